@@ -1,0 +1,72 @@
+// The flight calculation. There's no other: the preview, the flight and the recorded flight that
+// sets the alarms all come from `fly`.
+import ./calendar { Week, weeks_per_year }
+import ./plan { Plan, push }
+import ./system { System, sun_radius }
+import ./vector { Vector }
+
+const years_per_week = 1.0 / F64(weeks_per_year)
+
+pub data Ship { position: Vector, velocity: Vector }
+
+pub fn Ship.is_in_sun(self) -> Bool { @position.length() < sun_radius }
+
+// Where the ship is at the start of each week, beginning with week 0 in the dock.
+pub type Route { pub readonly ships: List<Ship> }
+  claim 1 <= @ships.size <= 100 * weeks_per_year + 1
+
+pub fn Route.last_week(self) -> Week { @ships.size - 1 }
+
+pub fn Route.ends_in_sun(self) -> Bool { @ships[@last_week()].is_in_sun() }
+
+// The ship at any time, which may fall between two weeks. After the end, it stays where it ended.
+pub fn Route.ship_at(self, time: F64) -> Ship {
+  week = time.floor().to_int_clamped(0, @last_week())
+  (from, to) = (@ships[week], @ships[min(week + 1, @last_week())])
+  share = time - F64(week)
+  Ship {
+    position: from.position.toward(to.position, share),
+    velocity: from.velocity.toward(to.velocity, share),
+  }
+}
+
+// Flies until `last_week`, or until the ship comes too near the sun.
+pub fn fly(system: System, plan: Plan, last_week: Week) -> Route {
+  var ships: List<Ship> = [docked(system, 0)]
+  for week in 0..last_week {
+    if ships[week].is_in_sun() { break }
+    ships.push(week_later(system, plan, ships[week], week))
+  }
+
+  Route { ships }
+}
+
+fn docked(system: System, week: Int) -> Ship {
+  Ship {
+    position: system.dock.position_at(F64(week)),
+    velocity: system.dock.velocity_at(F64(week)),
+  }
+}
+
+fn week_later(system: System, plan: Plan, ship: Ship, week: Int) -> Ship {
+  if week < plan.launch.week { return docked(system, week + 1) }
+
+  var velocity = ship.velocity
+  if week == plan.launch.week {
+    velocity += push(velocity, plan.launch.heading, plan.launch.speed)
+  }
+
+  if plan.correction is some(correction) and week == correction.week {
+    velocity += push(velocity, correction.heading, correction.speed)
+  }
+
+  coast(system, Ship { position: ship.position, velocity }, week)
+}
+
+// One week with nothing but gravity. Taking the pull at the middle of the week (the leapfrog
+// method) keeps an orbit from gaining or losing energy as the years go by.
+pub fn coast(system: System, ship: Ship, week: Int) -> Ship {
+  middle = ship.position + ship.velocity * (years_per_week / 2.0)
+  velocity = ship.velocity + system.pull_on(middle, F64(week) + 0.5) * years_per_week
+  Ship { position: middle + velocity * (years_per_week / 2.0), velocity }
+}
