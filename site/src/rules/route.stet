@@ -34,6 +34,8 @@ pub fn Route.ship_at(self, time: F64) -> Ship {
 pub fn fly(system: System, plan: Plan, last_week: Week) -> Route {
   var ships: List<Ship> = [docked(system, 0)]
   for week in 0..last_week {
+    invariant ships.size == week + 1
+
     if ships[week].is_in_sun() { break }
     ships.push(week_later(system, plan, ships[week], week))
   }

@@ -4,7 +4,7 @@ pub Vector is vector
 
 // The vector that's `length` long, and `angle` radians counterclockwise from the x axis.
 pub fn polar(length: F64, angle: F64) -> Vector {
-  Vector { x: length * angle.cos(), y: length * angle.sin() }
+  Vector { x: length * angle.cos_full_range(), y: length * angle.sin_full_range() }
 }
 
 pub fn Vector.dot(self, other: Vector) -> F64 { @x * other.x + @y * other.y }
