@@ -1,0 +1,43 @@
+// The close passes on a route, and what each did to the ship's speed.
+import ./calendar { Week, weeks_per_year }
+import ./route { Route }
+import ./system { System, World, km_per_second }
+
+// `world` is a position in the system's list, and `week` is when the ship was nearest to it. `gain`
+// is the speed that the world's own pull added, in km/s, which is negative if it stole some.
+pub data Flyby { world: Size, week: Week, distance: F64, gain: F64 }
+
+// They're in the order that they happen.
+pub fn flybys(system: System, route: Route) -> List<Flyby> {
+  var found = List<Flyby>()
+  for index, world in system.worlds {
+    found.append(visits(route, world, index).filter(visit => visit.distance <= world.ring))
+  }
+
+  found.sorted_by(flyby => flyby.week)
+}
+
+// Each stay within reach of the world's pull, however distant.
+fn visits(route: Route, world: World, index: Size) -> List<Flyby> {
+  var found = List<Flyby>(), was_in_reach = false
+  for week in 0..=route.last_week() {
+    ship = route.ships[week]
+    distance = world.distance_to(ship.position, week)
+    is_in_reach = distance < world.reach()
+    if is_in_reach {
+      if not was_in_reach {
+        found.push(Flyby { world: index, week, distance, gain: 0.0 })
+      }
+
+      edit visit = found[found.size - 1]
+      if distance < visit.distance { (visit.week, visit.distance) = (week, distance) }
+      forward_pull =
+        world.pull_on(ship.position, F64(week)).dot(ship.velocity) / ship.velocity.length()
+      visit.gain += forward_pull / F64(weeks_per_year) / km_per_second
+    }
+
+    was_in_reach = is_in_reach
+  }
+
+  found
+}
