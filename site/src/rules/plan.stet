@@ -25,6 +25,10 @@ pub data Correction { week: Week, heading: Heading, speed: CorrectionSpeed }
 // There's room for one correction, so no plan can have two.
 pub data Plan { launch: Launch, correction: Correction? = none }
 
+pub fn Plan.is_corrected_by(self, week: Week) -> Bool {
+  @correction is some(correction) and correction.week <= week
+}
+
 // The same direction, after any whole turns have been taken off.
 pub fn heading_of(tenths: Int) -> Heading {
   if -half_turn <= tenths <= half_turn { return tenths }

@@ -32,9 +32,13 @@ pub fn Route.ship_at(self, time: F64) -> Ship {
 
 // Flies until `last_week`, or until the ship comes too near the sun.
 pub fn fly(system: System, plan: Plan, last_week: Week) -> Route {
+  claim follows(result.ships, system, plan)
+  claim result.last_week() <= last_week
+  claim result.last_week() == last_week or result.ends_in_sun()
+
   var ships: List<Ship> = [docked(system, 0)]
   for week in 0..last_week {
-    invariant ships.size == week + 1
+    invariant ships.size == week + 1 and follows(ships, system, plan)
 
     if ships[week].is_in_sun() { break }
     ships.push(week_later(system, plan, ships[week], week))
@@ -71,4 +75,30 @@ pub fn coast(system: System, ship: Ship, week: Int) -> Ship {
   middle = ship.position + ship.velocity * (years_per_week / 2.0)
   velocity = ship.velocity + system.pull_on(middle, F64(week) + 0.5) * years_per_week
   Ship { position: middle + velocity * (years_per_week / 2.0), velocity }
+}
+
+// The ships begin in the dock, and each comes from the one before it.
+spec fn follows(ships: [Ship], system: System, plan: Plan) -> Bool {
+  ships.size >= 1 and identical(ships[0], docked(system, 0)) and every week in 0..ships.size - 1 {
+    not ships[week].is_in_sun()
+      and identical(ships[week + 1], week_later(system, plan, ships[week], week))
+  }
+}
+
+// Both routes last until `today`, and are the same up to then.
+pub spec fn share_past(a: Route, b: Route, today: Week) -> Bool {
+  today <= a.last_week()
+    and today <= b.last_week()
+    and every week in 0..=today { identical(a.ships[week], b.ships[week]) }
+}
+
+// Changing a correction that's still to come doesn't change what has happened.
+pub proof fn keeps_past(system: System, before: Plan, after: Plan, last_week: Week, today: Week) {
+  require before.launch == after.launch
+  require not before.is_corrected_by(today), not after.is_corrected_by(today)
+  require today <= fly(system, before, last_week).last_week()
+  decreases today
+  claim share_past(fly(system, before, last_week), fly(system, after, last_week), today)
+
+  if today > 0 { keeps_past(system, before, after, last_week, today - 1) }
 }

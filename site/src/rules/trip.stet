@@ -1,0 +1,97 @@
+// One try at a voyage, from aiming to the end. The preview and the flight are the same route, which
+// is drawn whole while the player aims, and then revealed a week at a time.
+import ./calendar { Week }
+import ./passenger { Passenger }
+import ./plan { Correction, Launch, Plan }
+import ./route { Route, keeps_past, share_past }
+import ./voyage { Voyage }
+
+pub type Trip {
+  pub readonly voyage: Voyage,
+  pub readonly plan: Plan,
+  pub readonly route: Route,
+  pub readonly is_launched: Bool = false,
+  pub readonly today: Week = 0,
+}
+  // The route is always the real flight for the plan as it stands.
+  claim identical(@route, @voyage.route_of(@plan))
+  claim @today <= @route.last_week()
+  claim @is_launched or @today == 0
+  claim not @plan.is_corrected_by(@plan.launch.week)
+  // Once the ship is away, its launch and the route behind it can't change.
+  claim every method {
+    if old @is_launched {
+      @is_launched
+        and @plan.launch == old @plan.launch
+        and @today >= old @today
+        and share_past(old @route, @route, old @today)
+    }
+  }
+  // A correction that has been made can't be taken back or replaced by a second.
+  claim every method {
+    if old @is_corrected() { @is_corrected() and @plan == old @plan }
+  }
+  // Whoever has left stays gone, and never leaves again in some other week.
+  claim every method {
+    identical(@voyage, old @voyage) and every passenger in @voyage.passengers {
+      if (old self).left_in(passenger) is some(week) { @left_in(passenger) == some(week) }
+    }
+  }
+
+// A correction that would come before the launch is put off until the week after it.
+pub fn Trip.new(voyage: Voyage, wanted: Plan) -> Trip {
+  claim not result.is_launched and result.plan.launch == wanted.launch
+  claim identical(result.voyage, voyage)
+
+  var plan = wanted
+  if edit plan.correction is some(correction) {
+    correction.week = max(correction.week, plan.launch.week + 1)
+  }
+
+  Trip { voyage, plan, route: voyage.route_of(plan) }
+}
+
+pub fn Trip.is_corrected(self) -> Bool { @plan.is_corrected_by(@today) }
+pub fn Trip.is_over(self) -> Bool { @is_launched and @today == @route.last_week() }
+
+// The week in which the passenger left, if that has happened yet.
+pub fn Trip.left_in(self, passenger: Passenger) -> Week? {
+  week = try passenger.leaving_week(@route)
+  if @is_launched and week <= @today { week } else { none }
+}
+
+// This does nothing after the launch.
+pub fn Trip.aim(edit self, launch: Launch) {
+  claim @is_launched or @plan.launch == launch
+
+  if not @is_launched { self = Trip(@voyage, Plan { ..@plan, launch }) }
+}
+
+// Sets, changes or cancels the correction. This does nothing if the correction has been made, or if
+// the new one would be in the past or before the launch.
+pub fn Trip.correct(edit self, correction: Correction?) {
+  spec is_in_time = if correction is some(new) { new.week > max(old @today, old @plan.launch.week) }
+  claim @plan.correction
+    == if is_in_time and not old @is_corrected() { correction } else { old @plan.correction }
+
+  plan = Plan { launch: @plan.launch, correction }
+  if @is_corrected() or plan.is_corrected_by(max(@today, plan.launch.week)) { return }
+  proof keeps_past(@voyage.system, @plan, plan, @voyage.last_week, @today)
+  @plan = plan
+  @route = @voyage.route_of(plan)
+}
+
+pub fn Trip.launch(edit self) {
+  // The ship flies just the route that was previewed.
+  claim @is_launched and identical(@route, old @route)
+
+  @is_launched = true
+  @advance_to(@plan.launch.week)
+}
+
+// Time only goes forward, and stops at the end of the route.
+pub fn Trip.advance_to(edit self, week: Week) {
+  claim identical(@route, old @route) and @is_launched == old @is_launched
+
+  if @is_launched { @today = max(@today, min(week, @route.last_week())) }
+}

@@ -1,0 +1,66 @@
+import ./timetable { Sailing }
+
+const night_mail = Sailing.night_mail.voyage()
+const winning = Plan { launch: night_mail.recorded }
+
+fn flown_to(week: Week) -> Trip {
+  var trip = Trip(night_mail, winning)
+  trip.launch()
+  trip.advance_to(week)
+  trip
+}
+
+fn shove(week: Week) -> Correction { Correction { week, heading: 1800, speed: 150 } }
+
+fn gone(trip: Trip) -> Int {
+  trip.voyage.passengers.count(passenger => trip.left_in(passenger) is not none)
+}
+
+test "time stands still until the launch, which skips to the launch date" {
+  var trip = Trip(night_mail, winning)
+  trip.advance_to(500)
+  expect trip.today == 0 and gone(trip) == 0 and not trip.is_over()
+  trip.launch()
+  expect trip.today == winning.launch.week
+}
+
+test "the aim can be changed until the launch, and not after" {
+  other = Launch { week: 3, heading: 20, speed: 300 }
+  var trip = Trip(night_mail, Plan { launch: other })
+  trip.aim(winning.launch)
+  expect night_mail.served_by(trip.route) == 5
+  trip.launch()
+  trip.aim(other)
+  expect trip.plan == winning
+}
+
+test "a later launch pushes an early correction ahead of it" {
+  var trip =
+    Trip(night_mail, Plan { launch: Launch { ..winning.launch, week: 10 }, correction: shove(20) })
+  trip.aim(Launch { ..winning.launch, week: 50 })
+  expect trip.plan.correction == shove(51)
+}
+
+test "a correction spoils the stops ahead, and leaves those behind alone" {
+  week = night_mail.passengers[1].sleeps()
+  var trip = flown_to(week)
+  expect gone(trip) == 2
+  trip.correct(shove(week + 1))
+  trip.advance_to(4800)
+  expect trip.is_over() and 2 <= gone(trip) < 5
+  expect gone(flown_to(4800)) == 5
+}
+
+test "a correction can be changed or canceled until it's made, and there's no second" {
+  var trip = flown_to(200)
+  trip.correct(shove(200))
+  expect trip.plan.correction is none
+  trip.correct(shove(201))
+  trip.correct(none)
+  expect trip.route == flown_to(200).route
+
+  trip.correct(shove(210))
+  trip.advance_to(210)
+  trip.correct(each(none, some(shove(300))))
+  expect trip.plan.correction == shove(210)
+}
