@@ -4,12 +4,39 @@
 
 :root {
   --night: #0b1026;
+  --panel: #111733;
+  --line: #f6eedc1f;
   --cream: #f6eedc;
+  --dim: #aab0cc;
+  --gold: #ffd479;
   --font-heading: "Iowan Old Style", "Palatino Linotype", Palatino, Georgia, "Liberation Serif", serif;
 }
 
 body { background: var(--night) }
 
-.game { height: 100dvh; display: grid; color: var(--cream) }
-.stage { position: relative; min-width: 0; min-height: 0 }
+/* The chart fills the window, with a panel down its side. */
+.game {
+  display: grid;
+  grid-template:
+    "stage masthead" auto
+    "stage manifest" auto
+    "stage controls" 1fr / 1fr 23.5rem;
+  min-height: 100dvh;
+  background: var(--panel);
+  color: var(--cream);
+}
+
+.masthead { grid-area: masthead; padding: 1.1rem 1.4rem 0.4rem }
+.masthead h1 { font-size: 2rem; font-weight: 400; letter-spacing: -0.01em }
+.masthead em { color: var(--gold) }
+.masthead p { margin-top: 0.2rem; color: var(--dim); font-size: 0.85rem; line-height: 1.4 }
+
+.stage { grid-area: stage; position: relative; min-width: 0; border-right: 1px solid var(--line) }
 .stage canvas { position: absolute; inset: 0; width: 100%; height: 100% }
+
+@media (max-width: 52rem) {
+  .game { grid-template: "masthead" auto "stage" auto "controls" auto "manifest" 1fr / minmax(0, 1fr) }
+  .masthead { padding: 0.7rem 1rem }
+  .masthead h1 { font-size: 1.6rem }
+  .stage { height: min(100vw, 70dvh); border: 0 }
+}

@@ -1,10 +1,45 @@
 import test_tabs { css, open_tab }
+import ./helpers { outlooks, readings, set_dials, shows }
+import ./rules/plan { Launch, Plan }
+import ./rules/timetable { Sailing }
+import ./rules/vector { Vector }
+import ./story/cast { tickets_for }
 
 with test_tabs
 
-test "the sun is in the middle of the chart" {
+const night_mail = Sailing.night_mail.voyage()
+
+test "the sun is in the middle of the chart" { expect shows(open_tab("/"), Vector {}, "#fff1c9") }
+
+test "the dials read back what's set, and their buttons move one step" {
   tab = open_tab("/")
-  box = tab.bounding_box(css("#chart"))
-  sun = tab.color_at(css("#chart"), box.width / 2.0, box.height / 2.0)
-  expect (sun.r, sun.g, sun.b) == (255, 241, 201)
+  set_dials(tab, Launch { week: 54, heading: -125, speed: 507 })
+  expect readings(tab) == ["15 Feb 2302", "12.5° left", "5.07 km/s"]
+  tab.click("Launch date: one step up")
+  tab.click("Direction: one step up")
+  tab.click("Speed: one step down")
+  expect readings(tab) == ["22 Feb 2302", "12.4° left", "5.06 km/s"]
+}
+
+test "a dial stops at its ends" {
+  tab = open_tab("/")
+  set_dials(tab, Launch { week: 0, heading: 1800, speed: 900 })
+  tab.click("Launch date: one step down")
+  tab.click("Direction: one step up")
+  tab.click("Speed: one step up")
+  expect readings(tab) == ["1 Jan 2301", "straight back", "9.00 km/s"]
+  expect outlooks(tab).all(outlook => outlook == "won't wake")
+}
+
+test "the recorded launch puts everyone on course, and the chart draws its real route" {
+  tab = open_tab("/")
+  expect not tab.is_visible("5 of 5 on course")
+  set_dials(tab, night_mail.recorded)
+  expect tab.is_visible("5 of 5 on course")
+
+  route = night_mail.route_of(Plan { launch: night_mail.recorded })
+  tickets = tickets_for(:night_mail, night_mail)
+  for index, passenger in night_mail.passengers {
+    expect shows(tab, route.ships[passenger.sleeps() - 3].position, tickets[index].place.color)
+  }
 }

@@ -1,30 +1,47 @@
-// The canvas.
+// The canvas, which is painted again whenever its scene changes.
 import browser
 import ./art/camera { overview }
-import ./art/chart { Scene, draw_chart }
+import ./art/chart { draw_chart }
 import ./art/pen { sharp_pen }
+import ./art/scene { Scene }
 import ./game
+import ./rules/vector { Vector }
 
-fn paint(canvas: HTMLCanvasElement) {
-  camera = overview(F64(canvas.client_width), F64(canvas.client_height))
-  pen = sharp_pen(canvas, camera.size) else return
-  draw_chart(pen, Scene { trip: game.trip, tickets: game.tickets, camera, time: game.time })
+var size = Vector { x: 1.0, y: 1.0 }
+
+live scene = Scene {
+  trip: game.trip,
+  stops: game.stops,
+  tickets: game.tickets,
+  camera: overview(@size.x, @size.y),
+  time: game.time,
 }
 
-fn keep_painting(canvas: HTMLCanvasElement) {
-  loop {
-    paint(canvas)
-    _ = await Window.next_frame()
-  }
+fn measure(canvas: HTMLCanvasElement) {
+  @size = Vector { x: F64(canvas.client_width), y: F64(canvas.client_height) }
+}
+
+fn watch_size(canvas: HTMLCanvasElement) {
+  measure(canvas)
+  ResizeObserver(_ => measure(canvas)).observe(canvas)
 }
 
 pub view Stage() {
+  task paint {
+    restart on @scene
+
+    await next_draw()
+    canvas = document.element("canvas#chart")
+    pen = sharp_pen(canvas, @size) else return
+    draw_chart(pen, @scene)
+  }
+
   <div class="stage">
     <canvas
       id="chart"
       role="img"
       aria-label="A chart of the planets and the ship's route"
-      on.mount={await keep_painting(element)}
+      on.mount={watch_size(element)}
     ></canvas>
   </div>
 }

@@ -1,38 +1,52 @@
-// The main picture: the system as it is on one date.
+// The main picture, put together from back to front.
 import browser
-import ../rules/system { World }
-import ../rules/trip { Trip }
+import ../rules/plan { fastest_launch }
 import ../rules/vector { Vector }
-import ../story/cast { Place, Ticket }
-import ./camera { Camera }
-import ./pen { Pen, cream, faded, label, stroke, trace_circle }
-import ./planet { draw_planet }
+import ./craft { draw_dock, draw_push, draw_ship }
+import ./pen { Pen, cream, disc, faded, stroke, trace_circle }
+import ./preview { draw_meeting, draw_route, draw_waking_arc }
+import ./scene { Scene }
 import ./sky { draw_sky, draw_sun }
-
-// `time` is the date that's shown, in weeks.
-pub data Scene { trip: read Trip, tickets: [Ticket], camera: Camera, time: F64 }
 
 pub fn draw_chart(pen: Pen, scene: Scene) {
   draw_sky(pen, scene.camera)
   draw_orbits(pen, scene)
   draw_sun(pen, scene.camera)
-  for index, world in scene.trip.voyage.system.worlds {
-    draw_world(pen, scene, world, scene.tickets[index].place)
-  }
+  draw_dock(pen, scene)
+  draw_plan(pen, scene)
+  draw_ship(pen, scene)
 }
 
 fn draw_orbits(pen: Pen, scene: Scene) {
   system = scene.trip.voyage.system
   for orbit in system.worlds.map(world => world.orbit) + [system.dock] {
-    trace_circle(pen, scene.camera.pixel_of(Vector {}), orbit.radius * scene.camera.scale)
+    trace_circle(pen, scene.pixel_of(Vector {}), orbit.radius * scene.camera.scale)
     stroke(pen, faded(cream, 0.1), 1.0)
   }
 }
 
-fn draw_world(pen: Pen, scene: Scene, world: World, place: Place) {
-  camera = scene.camera
-  center = camera.pixel_of(world.orbit.position_at(scene.time))
-  radius = world.ring * 0.28 * camera.scale
-  draw_planet(pen, place, center, radius, (camera.pixel_of(Vector {}) - center).angle())
-  label(pen, place.title, center + Vector { y: radius + 13.0 }, place.color)
+// The whole route, with each world where it will be met. A dot shows where it is today.
+fn draw_plan(pen: Pen, scene: Scene) {
+  for index, stop in scene.stops {
+    place = scene.tickets[index].place
+    draw_waking_arc(pen, scene, stop, place)
+    disc(
+      pen,
+      scene.pixel_of(stop.passenger.world.orbit.position_at(scene.time)),
+      3.0,
+      faded(place.color, 0.6),
+    )
+  }
+
+  launch = scene.trip.plan.launch
+  route = scene.trip.route
+  draw_route(pen, scene, F64(launch.week), F64(route.last_week()))
+  for index, stop in scene.stops { draw_meeting(pen, scene, stop, scene.tickets[index].place) }
+  draw_push(
+    pen,
+    scene,
+    route.ships[launch.week],
+    launch.heading,
+    F64(launch.speed) / F64(fastest_launch),
+  )
 }

@@ -1,11 +1,16 @@
 // A world's portrait, at any size.
 import browser
 import math { pi, tau }
+import ../rules/system { World }
 import ../rules/vector { Vector, polar }
 import ../story/cast { Place }
+import ./camera { Camera }
 import ./pen { Pen, cream, disc, faded, fill, night, stroke, trace_circle }
 
 const tilt = -0.35
+
+// Worlds are drawn far larger than life, or they couldn't be seen.
+pub fn planet_radius(world: World, camera: Camera) -> F64 { world.ring * 0.3 * camera.scale }
 
 // `light` is the angle on the canvas that the sunlight comes from.
 pub fn draw_planet(pen: Pen, place: Place, center: Vector, radius: F64, light: F64) {

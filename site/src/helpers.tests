@@ -1,0 +1,33 @@
+// Steps and questions that the page's tests share.
+import test_tabs { BrowserTab, TestColor, css }
+import ./rules/plan { Launch }
+import ./rules/vector { Vector }
+
+pub fn set_dials(tab: BrowserTab, launch: Launch) {
+  tab.type("Launch date", "{launch.week}")
+  tab.type("Direction", "{launch.heading}")
+  tab.type("Speed", "{launch.speed}")
+}
+
+pub fn readings(tab: BrowserTab) -> List<Text> { tab.texts(css(".reading")) }
+pub fn outlooks(tab: BrowserTab) -> List<Text> { tab.texts(css(".outlook")) }
+
+// Where a place is on the whole chart, which is 22.4 AU across its shorter side.
+pub fn pixel_of(tab: BrowserTab, place: Vector) -> Vector {
+  box = tab.bounding_box(css("#chart"))
+  scale = min(box.width, box.height) / 22.4
+  Vector { x: box.width / 2.0 + place.x * scale, y: box.height / 2.0 - place.y * scale }
+}
+
+pub fn color_of(tab: BrowserTab, place: Vector) -> TestColor {
+  pixel = pixel_of(tab, place)
+  tab.color_at(css("#chart"), pixel.x.floor(), pixel.y.floor())
+}
+
+// Whether the chart has this color, of the form "#rrggbb", at a place.
+pub fn shows(tab: BrowserTab, place: Vector, color: Str) -> Bool {
+  seen = color_of(tab, place)
+  [(seen.r, 1), (seen.g, 3), (seen.b, 5)].all(((level, at)) => {
+    (level - (color[at..at + 2].parse_digits(16) else panic("that isn't a color"))).abs() <= 12
+  })
+}

@@ -1,0 +1,25 @@
+// How a route turns out for one passenger.
+import ./calendar { Week }
+import ./passenger { Approach, Passenger }
+import ./route { Route }
+
+// `nearest` is the best approach to their own world in their waking years. It's none if the route
+// ends before they wake.
+pub data Stop { passenger: Passenger, leaves: Week?, nearest: Approach? }
+
+pub fn stops_on(route: Route, passengers: [Passenger]) -> List<Stop> {
+  passengers.map(passenger => Stop {
+    passenger,
+    leaves: passenger.leaving_week(route),
+    nearest: passenger.approach_to(route, passenger.world),
+  })
+}
+
+pub fn Stop.is_served(self) -> Bool { @leaves is not none }
+
+// How far outside the ring the ship stays, in AU. It's rounded up, so a miss never reads as 0.00.
+pub fn Stop.miss(self) -> F64? {
+  nearest = try @nearest
+  if @is_served() { return none }
+  ((nearest.distance - @passenger.world.ring) * 100.0).ceil() / 100.0
+}

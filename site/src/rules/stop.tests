@@ -1,0 +1,20 @@
+import ./plan { Launch, Plan }
+import ./system { Orbit, World }
+import ./timetable { Sailing }
+
+const night_mail = Sailing.night_mail.voyage()
+
+test "a miss is measured from the ring, and rounded up" {
+  world = World { orbit: Orbit { radius: 4.0, phase: 0.0 }, mass: 1.0, ring: 0.5 }
+  passenger = Passenger { world, alarm_year: 0, waking_years: 1 }
+  stop = Stop { passenger, leaves: none, nearest: Approach { week: 9, distance: 0.501 } }
+  expect stop.miss() == 0.01
+}
+
+// The chart draws the nearest approach, so it has to agree with who leaves.
+test "a stop is served just when its nearest approach is in the ring" (launch: Launch) {
+  for stop in stops_on(night_mail.route_of(Plan { launch }), night_mail.passengers) {
+    distance = stop.nearest?.distance else F64.infinity()
+    expect stop.is_served() == (distance <= stop.passenger.world.ring)
+  }
+}
