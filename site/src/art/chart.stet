@@ -4,7 +4,7 @@ import ../rules/plan { fastest_launch }
 import ../rules/vector { Vector }
 import ./craft { draw_dock, draw_push, draw_ship }
 import ./pen { Pen, cream, disc, faded, stroke, trace_circle }
-import ./preview { draw_meeting, draw_route, draw_waking_arc }
+import ./preview { draw_meeting, draw_ring, draw_route, draw_waking_arc }
 import ./scene { Scene }
 import ./sky { draw_sky, draw_sun }
 
@@ -30,6 +30,7 @@ fn draw_plan(pen: Pen, scene: Scene) {
   for index, stop in scene.stops {
     place = scene.tickets[index].place
     draw_waking_arc(pen, scene, stop, place)
+    draw_ring(pen, scene, stop, place)
     disc(
       pen,
       scene.pixel_of(stop.passenger.world.orbit.position_at(scene.time)),

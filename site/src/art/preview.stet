@@ -45,24 +45,36 @@ pub fn draw_waking_arc(pen: Pen, scene: Scene, stop: Stop, place: Place) {
   stroke(pen, faded(place.color, 0.13), 0.4 * scene.camera.scale)
 }
 
-// The world as it will be when its passenger comes nearest, and the gap that's left.
+// Where the world will be when its passenger comes nearest. If they never wake, it's the middle of
+// their waking years.
+fn meeting_pixel(scene: Scene, stop: Stop) -> Vector {
+  week = stop.nearest?.week else (stop.passenger.wakes() + stop.passenger.sleeps()) / 2
+  scene.pixel_of(stop.passenger.world.orbit.position_at(F64(week)))
+}
+
+// The ring is solid if the route gets inside it in time, and dashed if not.
+pub fn draw_ring(pen: Pen, scene: Scene, stop: Stop, place: Place) {
+  trace_circle(pen, meeting_pixel(scene, stop), stop.passenger.world.ring * scene.camera.scale)
+  fill(pen, faded(place.color, if stop.is_served() { 0.2 } else { 0.05 }))
+  stroke(pen, place.color, 1.5, dashes: if stop.is_served() { [] } else { [3.0, 5.0][..] })
+}
+
+// The world in its ring, and a bead on the route where the ship is at the same moment.
 pub fn draw_meeting(pen: Pen, scene: Scene, stop: Stop, place: Place) {
   world = stop.passenger.world
-  week = stop.nearest?.week else (stop.passenger.wakes() + stop.passenger.sleeps()) / 2
-  center = scene.pixel_of(world.orbit.position_at(F64(week)))
+  center = meeting_pixel(scene, stop)
   ring = world.ring * scene.camera.scale
-  trace_circle(pen, center, ring)
-  fill(pen, faded(place.color, if stop.is_served() { 0.22 } else { 0.05 }))
-  stroke(pen, place.color, 1.5, dashes: if stop.is_served() { [] } else { [3.0, 5.0][..] })
-
   light = (scene.pixel_of(Vector {}) - center).angle()
   draw_planet(pen, place, center, planet_radius(world, scene.camera), light)
-  if stop.nearest is not none { draw_gap(pen, scene.ship_pixel(week), center, ring, place) }
+  if stop.nearest is some(nearest) {
+    draw_bead(pen, scene.ship_pixel(nearest.week), center, ring, place)
+  }
+
   title = if stop.is_served() { "✓ {place.title}" } else { "{place.title}" }
   label(pen, title, center + Vector { y: ring + 11.0 }, place.color)
 }
 
-fn draw_gap(pen: Pen, ship: Vector, world: Vector, ring: F64, place: Place) {
+fn draw_bead(pen: Pen, ship: Vector, world: Vector, ring: F64, place: Place) {
   distance = ship.distance_to(world)
   if distance > ring {
     trace_line(pen, [ship, world.toward(ship, ring / distance)])

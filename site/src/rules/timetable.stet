@@ -7,18 +7,18 @@ import ./plan { Launch }
 import ./voyage { Voyage }
 
 pub table Sailing | title: Str        | level: Level | seed: Int {
-  night_mail      | "The Night Mail"  | :gentle      | 483487
+  night_mail      | "The Night Mail"  | :gentle      | 1354673
   forty_winks     | "Forty Winks"     | :gentle      | 247509
-  milk_run        | "The Milk Run"    | :gentle      | 193554
-  long_lie_in     | "The Long Lie-In" | :gentle      | 331564
+  milk_run        | "The Milk Run"    | :gentle      | 134891
+  long_lie_in     | "The Long Lie-In" | :gentle      | 268542
   counting_sheep  | "Counting Sheep"  | :brisk       | 557484
-  small_hours     | "The Small Hours" | :brisk       | 438322
-  red_eye         | "The Red-Eye"     | :brisk       | 363718
-  snooze_button   | "Snooze Button"   | :brisk       | 244546
-  sleepwalker     | "The Sleepwalker" | :wild        | 312714
-  toss_and_turn   | "Toss and Turn"   | :wild        | 364781
-  fever_dream     | "Fever Dream"     | :wild        | 513890
-  rude_awakening  | "Rude Awakening"  | :wild        | 507703
+  small_hours     | "The Small Hours" | :brisk       | 363718
+  red_eye         | "The Red-Eye"     | :brisk       | 244546
+  snooze_button   | "Snooze Button"   | :brisk       | 93489
+  sleepwalker     | "The Sleepwalker" | :wild        | 507703
+  toss_and_turn   | "Toss and Turn"   | :wild        | 513890
+  fever_dream     | "Fever Dream"     | :wild        | 401216
+  rude_awakening  | "Rude Awakening"  | :wild        | 586748
 }
 
 pub fn Sailing.number(self) -> Int { Int(self) + 1 }

@@ -2,7 +2,7 @@
 import ./calendar { Week, weeks_per_year }
 import ./flyby { flybys }
 import ./passenger { AlarmYear, Passenger, WakingYears }
-import ./plan { Launch, Plan }
+import ./plan { Launch, Plan, last_launch_week }
 import ./route { Route, fly }
 import ./system { System }
 
@@ -21,6 +21,8 @@ pub type Voyage {
 }
   claim @passengers.size == passenger_count and @system.worlds.size == passenger_count
   claim every i in 0..passenger_count { identical(@passengers[i].world, @system.worlds[i]) }
+  // Everyone is still asleep at the launch, however late that is.
+  claim @passengers[0].wakes() > last_launch_week
   // No two alarms are set for the same year, and only one passenger is awake at a time.
   claim every i in 1..passenger_count { @passengers[i - 1].sleeps() <= @passengers[i].wakes() }
   // The voyage lasts until everyone has had their waking years.
@@ -33,10 +35,12 @@ pub fn serves_all(route: Route, passengers: [Passenger]) -> Bool {
 }
 
 // Flies `launch`, and sets each alarm from the week in which it passes that passenger's world. It's
-// none if the flight misses a world, or if the passes are out of order or too near each other.
+// none if the flight misses a world, or if its passes are too early, out of order or too near each
+// other.
 pub fn Voyage.record(system: System, launch: Launch, waking_years: WakingYears) -> Voyage? {
   if system.worlds.size != passenger_count { return none }
   passengers = try book(system, fly(system, Plan { launch }, last_stop_week), waking_years)
+  if passengers[0].wakes() <= last_launch_week { return none }
   for i in 1..passenger_count {
     if passengers[i].wakes() < passengers[i - 1].sleeps() { return none }
   }
