@@ -1,0 +1,127 @@
+// Dragging the route by hand. The route isn't bent to follow the pointer. A tug only looks for a
+// plan whose real flight goes there, and the trip then flies that plan like any other.
+import ./calendar { Week }
+import ./least_squares { Fit, fit }
+import ./passenger { Passenger }
+import ./plan {
+  Correction, Heading, Launch, LaunchWeek, Plan, fastest_launch, heading_of, largest_correction,
+  slowest_launch,
+}
+import ./route { fly }
+import ./stop { stops_on }
+import ./system { System }
+import ./trip { Trip }
+import ./vector { Vector, polar }
+
+// An AU of straying from a stop that's held counts for this many AU between the route and the
+// pointer.
+const hold_strength = 8.0
+
+// The same for each step of a dial. Of two plans that do as well, the one nearer the start is
+// chosen.
+const dial_stiffness = 0.0003
+
+// One move of the pointer shifts the launch by no more weeks than this, which keeps it quick.
+const most_date_steps = 6
+
+// An earlier stop that's being made, and that a tug tries to keep within `leash` of its world.
+data Hold { passenger: Passenger, leash: F64 }
+
+// `week` is the point of the route that's held, and `start` is the plan when it was picked up. A
+// tug turns the correction's dials if it has one, and otherwise the launch's.
+pub type Tug {
+  system: System,
+  pub readonly week: Week,
+  pub readonly start: Plan,
+  correction: Correction?,
+  holds: List<Hold>,
+}
+
+// This is none if nothing can move that point any more.
+pub fn Tug.of(trip: Trip, week: Week) -> Tug? {
+  if week <= trip.plan.launch.week or week > trip.route.last_week() or trip.is_corrected() {
+    return none
+  }
+
+  correction = if trip.plan.is_corrected_by(week - 1) { trip.plan.correction } else { none }
+  if trip.is_launched and correction is none { return none }
+  Tug {
+    system: trip.voyage.system,
+    week,
+    start: trip.plan,
+    correction,
+    holds: holds_before(trip, week),
+  }
+}
+
+fn holds_before(trip: Trip, week: Week) -> List<Hold> {
+  stops_on(trip.route, trip.voyage.passengers).filter_map(stop => {
+    nearest = try stop.nearest
+    if not stop.is_served() or stop.passenger.sleeps() > week { return none }
+    Hold {
+      passenger: stop.passenger,
+      leash: max(nearest.distance, stop.passenger.world.ring * 0.85),
+    }
+  })
+}
+
+// A plan that takes the held point nearer to `target` than `current` does, if it can find one.
+pub fn Tug.toward(self, target: Vector, current: Plan) -> Plan {
+  var week = current.launch.week
+  var best = @fit_on(week, @knobs_of(current), target)
+
+  // Two dials are enough to reach one place. Keeping the earlier stops too takes the third.
+  if @correction is none and not @holds.is_empty() {
+    for direction in [1, -1] {
+      for _ in 0..most_date_steps {
+        other_week = LaunchWeek.of(week + direction) else break
+        other = @fit_on(other_week, best.knobs, target)
+        if other.cost >= best.cost { break }
+        (week, best) = (other_week, other)
+      }
+    }
+  }
+
+  @plan_of(week, best.knobs)
+}
+
+fn Tug.fit_on(self, launch_week: LaunchWeek, knobs: Vector, target: Vector) -> Fit {
+  probe = if @correction is none { 1.0 } else { 4.0 }
+  fit(knobs, probe, turned => @errors(@plan_of(launch_week, turned), target))
+}
+
+fn Tug.errors(self, plan: Plan, target: Vector) -> List<F64> {
+  route = fly(@system, plan, @week)
+  miss = route.ships[route.last_week()].position - target
+  turn = (@knobs_of(plan) - @knobs_of(@start)) * dial_stiffness
+  var errors: List<F64> = [miss.x, miss.y, turn.x, turn.y]
+  for hold in @holds {
+    distance = hold.passenger.approach_to(route, hold.passenger.world)?.distance else 99.0
+    errors.push(max(0.0, distance - hold.leash) * hold_strength)
+  }
+
+  errors
+}
+
+// A launch's knobs are its heading and its speed. A correction may have no speed, when its heading
+// would do nothing, so its knobs are its speeds ahead and to the right.
+fn Tug.knobs_of(self, plan: Plan) -> Vector {
+  if @correction is not none and plan.correction is some(correction) {
+    return polar(F64(correction.speed), (F64(correction.heading) / 10.0).to_radians())
+  }
+
+  Vector { x: F64(plan.launch.heading), y: F64(plan.launch.speed) }
+}
+
+fn Tug.plan_of(self, launch_week: LaunchWeek, knobs: Vector) -> Plan {
+  if @correction is some(correction) {
+    heading = nearest_heading(knobs.angle().to_degrees() * 10.0)
+    speed = knobs.length().round().to_int_clamped(0, largest_correction)
+    return Plan { ..@start, correction: Correction { week: correction.week, heading, speed } }
+  }
+
+  speed = knobs.y.round().to_int_clamped(slowest_launch, fastest_launch)
+  Plan { ..@start, launch: Launch { week: launch_week, heading: nearest_heading(knobs.x), speed } }
+}
+
+fn nearest_heading(tenths: F64) -> Heading { heading_of(tenths.round().to_int_clamped()) }
