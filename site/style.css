@@ -32,7 +32,9 @@ body { background: var(--night) }
 .masthead p { margin-top: 0.2rem; color: var(--dim); font-size: 0.85rem; line-height: 1.4 }
 
 .stage { grid-area: stage; position: relative; min-width: 0; border-right: 1px solid var(--line) }
-.stage canvas { position: absolute; inset: 0; width: 100%; height: 100% }
+.stage canvas { position: absolute; inset: 0; width: 100%; height: 100%; touch-action: none }
+.stage .grabbable { cursor: grab }
+.stage .grabbed { cursor: grabbing }
 
 @media (max-width: 52rem) {
   .game { grid-template: "masthead" auto "stage" auto "controls" auto "manifest" 1fr / minmax(0, 1fr) }

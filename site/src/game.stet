@@ -21,3 +21,9 @@ fn opening_trip(chosen: Sailing) -> Trip {
 }
 
 pub fn aim(launch: Launch) { @trip.aim(launch) }
+
+// Changes as much of the plan as the trip still allows.
+pub fn follow(plan: Plan) {
+  if plan.launch != @trip.plan.launch { @trip.aim(plan.launch) }
+  if plan.correction != @trip.plan.correction { @trip.correct(plan.correction) }
+}

@@ -31,3 +31,8 @@ pub fn shows(tab: BrowserTab, place: Vector, color: Str) -> Bool {
     (level - (color[at..at + 2].parse_digits(16) else panic("that isn't a color"))).abs() <= 12
   })
 }
+
+pub fn point_at(tab: BrowserTab, place: Vector) {
+  pixel = pixel_of(tab, place)
+  tab.point_at(css("#chart"), pixel.x, pixel.y)
+}

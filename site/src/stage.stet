@@ -5,6 +5,7 @@ import ./art/chart { draw_chart }
 import ./art/pen { sharp_pen }
 import ./art/scene { Scene }
 import ./game
+import ./hand
 import ./rules/vector { Vector }
 
 var size = Vector { x: 1.0, y: 1.0 }
@@ -15,6 +16,7 @@ live scene = Scene {
   tickets: game.tickets,
   camera: overview(@size.x, @size.y),
   time: game.time,
+  held: hand.week,
 }
 
 fn measure(canvas: HTMLCanvasElement) {
@@ -41,6 +43,13 @@ pub view Stage() {
       id="chart"
       role="img"
       aria-label="A chart of the planets and the ship's route"
+      class.grabbable={hand.week is not none}
+      class.grabbed={hand.is_dragging}
+      on.pointerdown={hand.press(event, @scene.camera)}
+      on.pointermove={hand.move(event, @scene.camera)}
+      on.pointerup={hand.lift(event)}
+      on.pointercancel={hand.cancel()}
+      on.pointerleave={hand.leave()}
       on.mount={watch_size(element)}
     ></canvas>
   </div>

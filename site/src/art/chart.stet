@@ -4,7 +4,7 @@ import ../rules/plan { fastest_launch }
 import ../rules/vector { Vector }
 import ./craft { draw_dock, draw_push, draw_ship }
 import ./pen { Pen, cream, disc, faded, stroke, trace_circle }
-import ./preview { draw_meeting, draw_ring, draw_route, draw_waking_arc }
+import ./preview { draw_handle, draw_meeting, draw_ring, draw_route, draw_waking_arc }
 import ./scene { Scene }
 import ./sky { draw_sky, draw_sun }
 
@@ -15,6 +15,7 @@ pub fn draw_chart(pen: Pen, scene: Scene) {
   draw_dock(pen, scene)
   draw_plan(pen, scene)
   draw_ship(pen, scene)
+  if scene.held is some(week) { draw_handle(pen, scene, week) }
 }
 
 fn draw_orbits(pen: Pen, scene: Scene) {

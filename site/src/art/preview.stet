@@ -1,5 +1,6 @@
 // The route, and where it meets or misses each passenger's world.
 import browser
+import ../rules/calendar { Week, month_text }
 import ../rules/stop { Stop }
 import ../rules/vector { Vector }
 import ../story/cast { Place }
@@ -83,4 +84,11 @@ fn draw_bead(pen: Pen, ship: Vector, world: Vector, ring: F64, place: Place) {
 
   disc(pen, ship, 5.5, night)
   stroke(pen, place.color, 2.5)
+}
+
+pub fn draw_handle(pen: Pen, scene: Scene, week: Week) {
+  center = scene.pixel_of(scene.trip.route.ship_at(F64(week)).position)
+  disc(pen, center, 12.0, faded(cream, 0.25))
+  disc(pen, center, 4.0, cream)
+  label(pen, month_text(week), center - Vector { y: 24.0 }, cream)
 }

@@ -37,14 +37,16 @@ pub type Tug {
   holds: List<Hold>,
 }
 
-// This is none if nothing can move that point any more.
-pub fn Tug.of(trip: Trip, week: Week) -> Tug? {
-  if week <= trip.plan.launch.week or week > trip.route.last_week() or trip.is_corrected() {
-    return none
-  }
+// Before the launch, that's any of the route. In flight, it's just the part after a correction
+// that's still to come.
+pub fn can_move(trip: Trip, week: Week) -> Bool {
+  if week <= trip.plan.launch.week or week > trip.route.last_week() { return false }
+  not trip.is_launched or (trip.plan.is_corrected_by(week - 1) and not trip.is_corrected())
+}
 
+pub fn Tug.of(trip: Trip, week: Week) -> Tug? {
+  if not can_move(trip, week) { return none }
   correction = if trip.plan.is_corrected_by(week - 1) { trip.plan.correction } else { none }
-  if trip.is_launched and correction is none { return none }
   Tug {
     system: trip.voyage.system,
     week,

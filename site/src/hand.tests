@@ -1,0 +1,78 @@
+import test_tabs { BrowserTab, css, open_tab }
+import ./helpers { outlooks, pixel_of, point_at, readings, shows }
+import ./rules/plan { Plan }
+import ./rules/timetable { Sailing, opening_launch }
+
+with test_tabs
+
+const night_mail = Sailing.night_mail.voyage()
+const opening_route = night_mail.route_of(Plan { launch: opening_launch(night_mail) })
+const opening_readings: List<Text> = ["1 Jan 2303", "straight ahead", "4.00 km/s"]
+
+// Where the second passenger's bead is at first, and the middle of their ring.
+fn bead_and_ring() -> (Vector, Vector) {
+  passenger = night_mail.passengers[1]
+  nearest = passenger.approach_to(opening_route, passenger.world) else panic("they do wake")
+  (opening_route.ships[nearest.week].position, passenger.world.orbit.position_at(F64(nearest.week)))
+}
+
+fn drag_bead_to_ring(tab: BrowserTab) {
+  (bead, ring) = bead_and_ring()
+  point_at(tab, bead)
+  tab.pointer_down()
+  for step in 1..=4 { point_at(tab, bead.toward(ring, F64(step) / 4.0)) }
+}
+
+test "dragging a bead into its ring puts that passenger on course, and keeps the one before" {
+  tab = open_tab("/")
+  expect outlooks(tab)[0] == "on course" and outlooks(tab)[1] != "on course"
+  drag_bead_to_ring(tab)
+  tab.pointer_up()
+  expect outlooks(tab)[..2] == ["on course", "on course"]
+
+  // Once it has been let go, the route stays where it is.
+  dropped = readings(tab)
+  point_at(tab, Vector { x: 5.0, y: 5.0 })
+  tab.press("escape")
+  expect readings(tab) == dropped and dropped != opening_readings
+}
+
+test "Escape puts back a drag that's under way" {
+  tab = open_tab("/")
+  drag_bead_to_ring(tab)
+  tab.press("escape")
+  point_at(tab, Vector { x: 5.0, y: 5.0 })
+  tab.pointer_up()
+  expect readings(tab) == opening_readings
+}
+
+test "pointing at the route shows a handle, and neither a click nor a drag in space moves it" {
+  tab = open_tab("/")
+  (bead, _) = bead_and_ring()
+  expect not shows(tab, bead, "#f6eedc")
+  point_at(tab, bead)
+  expect shows(tab, bead, "#f6eedc")
+  tab.pointer_down()
+  tab.pointer_up()
+
+  point_at(tab, Vector { x: 9.0, y: 9.0 })
+  tab.pointer_down()
+  point_at(tab, bead)
+  tab.pointer_up()
+  expect readings(tab) == opening_readings
+}
+
+test "a second finger is ignored, and an interrupted touch is put back" {
+  tab = open_tab("/")
+  (bead, ring) = bead_and_ring()
+  (from, to) = (pixel_of(tab, bead), pixel_of(tab, ring))
+  tab.finger_down(css("#chart"), from.x, from.y)
+  tab.finger_down(css("#chart"), from.x + 5.0, from.y, finger: 2)
+  tab.finger_move(css("#chart"), to.x, to.y, finger: 2)
+  tab.finger_up(finger: 2)
+  expect readings(tab) == opening_readings
+  tab.finger_move(css("#chart"), to.x, to.y)
+  expect readings(tab) != opening_readings
+  tab.cancel_touch()
+  expect readings(tab) == opening_readings
+}
