@@ -1,14 +1,41 @@
 // The dials and buttons that steer the trip.
 import ./dial { Dial }
 import ./game
-import ./rules/calendar { date_text }
+import ./rules/calendar { date_text, month_text }
 import ./rules/plan { Launch, fastest_launch, half_turn, last_launch_week, slowest_launch }
+import ./rules/system { km_per_second }
 import ./story/figures { heading_text, speed_text }
 
 pub view Controls() {
   <section class="controls" aria-label="Controls">
-    <LaunchDials launch={game.trip.plan.launch}/>
+    if game.phase == :aiming {
+      <LaunchDials launch={game.trip.plan.launch}/>
+    } else {
+      <Instruments/>
+    }
+    <div class="actions">
+      if game.phase != :aiming {
+        <button on.click={game.return_to_dock()}>"Back to dock"</button>
+        <button on.click={game.skip_to_end()}>"Skip to end"</button>
+      }
+      <button class="primary" id="go" on.click={game.go_or_pause()}>
+        match game.phase {
+          :aiming => "Launch"
+          :paused => "Resume"
+          :flying | :over => "Pause"
+        }
+      </button>
+    </div>
   </section>
+}
+
+view Instruments() {
+  live speed = game.trip.route.ships[game.week].velocity.length() / km_per_second
+
+  <dl class="instruments">
+    <div><dt>"Date"</dt><dd>{month_text(game.week)}</dd></div>
+    <div><dt>"Speed"</dt><dd>"{@speed.to_fixed(1)} km/s"</dd></div>
+  </dl>
 }
 
 view LaunchDials(launch: Launch) {

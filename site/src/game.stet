@@ -1,19 +1,44 @@
 // The state of the game, and all the ways in which it changes.
+import ./rules/calendar { Week }
+import ./rules/passenger { is_close_pass }
 import ./rules/plan { Launch, Plan }
 import ./rules/stop { stops_on }
 import ./rules/timetable { Sailing, opening_launch }
 import ./rules/trip { Trip }
 import ./story/cast { tickets_for }
 
+// These are in weeks a second. Time slows for a close pass, so that it can be watched.
+const cruising_pace = 60.0
+const passing_pace = 30.0
+
+pub type Phase = aiming | flying | paused | over
+
 pub var sailing = Sailing.night_mail
 pub var trip = opening_trip(@sailing)
+
+var is_paused = false
+
+// How much of the trip's current week has gone by.
+var part_week = 0.0
+
+pub live phase = if not @trip.is_launched {
+  Phase.aiming
+} else if @trip.is_over() {
+  Phase.over
+} else if @is_paused {
+  Phase.paused
+} else {
+  Phase.flying
+}
 
 pub live tickets = tickets_for(@sailing, @trip.voyage)
 pub live stops = stops_on(@trip.route, @trip.voyage.passengers)
 pub live served = @stops.count(stop => stop.is_served())
+pub live delivered = @trip.voyage.passengers.count(it => @trip.left_in(it) is not none)
 
-// The date on show, in weeks.
-pub live time = F64(@trip.plan.launch.week)
+// While the player aims, it's the day of the launch.
+pub live week: Week = if @trip.is_launched { @trip.today } else { @trip.plan.launch.week }
+pub live time = F64(@week) + if @phase == :over { 0.0 } else { @part_week }
 
 fn opening_trip(chosen: Sailing) -> Trip {
   voyage = chosen.voyage()
@@ -26,4 +51,38 @@ pub fn aim(launch: Launch) { @trip.aim(launch) }
 pub fn follow(plan: Plan) {
   if plan.launch != @trip.plan.launch { @trip.aim(plan.launch) }
   if plan.correction != @trip.plan.correction { @trip.correct(plan.correction) }
+}
+
+// Launches, pauses or resumes.
+pub fn go_or_pause() {
+  @is_paused = @phase == :flying
+  @trip.launch()
+}
+
+pub fn skip_to_end() { @trip.advance_to(@trip.route.last_week()) }
+
+// Starts a new trip with the same plan.
+pub fn return_to_dock() {
+  @trip = Trip(@trip.voyage, @trip.plan)
+  @part_week = 0.0
+}
+
+task fly {
+  run while @phase == :flying
+
+  var last_frame = await Window.next_frame()
+  loop {
+    now = await Window.next_frame()
+
+    // A hidden tab gets no frames, so a long gap counts as a short one.
+    pass_time(min(now - last_frame, 100.0) / 1000.0)
+    last_frame = now
+  }
+}
+
+fn pass_time(seconds: F64) {
+  is_passing = @trip.voyage.system.worlds.any(world => is_close_pass(@trip.route, world, @week))
+  later = @time + seconds * if is_passing { passing_pace } else { cruising_pace }
+  @trip.advance_to(later.floor().to_int_clamped(0, @trip.route.last_week()))
+  @part_week = later - later.floor()
 }

@@ -20,12 +20,20 @@ pub live is_dragging = @grip is not none
 // The week of the route that's held, or that would be picked up by a press.
 pub live week = if @grip is some(grip) { some(grip.tug.week) } else { @hovered }
 
+// A key can launch the ship in the middle of a drag.
+task let_go_at_each_phase {
+  restart on game.phase
+
+  let_go()
+}
+
 fn place_of(event: PointerEvent, camera: Camera) -> Vector {
   camera.place_at(Vector { x: event.x, y: event.y })
 }
 
 // A bead is chosen ahead of the plain route that passes near it.
 fn tug_under(event: PointerEvent, camera: Camera) -> Tug? {
+  if game.phase is :flying | :over { return none }
   trip = game.trip
   place = place_of(event, camera)
   reach = (if event.touch { finger_reach } else { mouse_reach }) / camera.scale
@@ -72,7 +80,7 @@ pub fn cancel() {
 
 pub fn leave() { @hovered = none }
 
-pub fn let_go() {
+fn let_go() {
   @grip = none
   @hovered = none
 }

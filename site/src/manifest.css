@@ -28,3 +28,14 @@ li {
 .outlook { color: var(--dim); font-size: 0.82rem; font-variant-numeric: tabular-nums }
 .served .outlook { color: inherit; font-weight: 600 }
 .ticket { grid-column: 2 / span 2; font-size: 0.78rem }
+.berth-missed .porthole { opacity: 0.4 }
+.berth-awake .porthole { box-shadow: 0 0 0.9rem currentColor }
+
+@media (prefers-reduced-motion: no-preference) {
+  .berth-awake .porthole { animation: ring 0.12s 6 alternate }
+}
+
+@keyframes ring {
+  from { rotate: -14deg }
+  to { rotate: 14deg }
+}

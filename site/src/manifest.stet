@@ -1,13 +1,22 @@
 // The list of passengers, and how each is doing.
 import icons { Icon }
 import ./game
+import ./rules/passenger { Passenger }
 import ./rules/stop { Stop }
 import ./story/cast { Ticket }
 import ./story/figures { distance_text, waking_text }
 
+type State = asleep | awake | delivered | missed
+
 pub view Manifest() {
   <section class="manifest" aria-label="Passengers">
-    <h2 role="status">"{game.served} of 5 on course"</h2>
+    <h2 role="status">
+      if game.phase is :aiming | :paused {
+        "{game.served} of 5 on course"
+      } else {
+        "{game.delivered} of 5 delivered"
+      }
+    </h2>
     <ol>
       for index, stop in game.stops key index { <Berth stop={stop} ticket={game.tickets[index]}/> }
     </ol>
@@ -15,17 +24,38 @@ pub view Manifest() {
 }
 
 view Berth(stop: Stop, ticket: Ticket) {
-  <li class.served={stop.is_served()} style.color={ticket.place.color}>
+  live state = state_of(stop.passenger)
+  live is_ticked = @state == :delivered or (game.phase != :flying and stop.is_served())
+
+  <li class="berth-{@state.name}" class.served={@is_ticked} style.color={ticket.place.color}>
     <span class="porthole">
-      <Icon name={if stop.is_served() { icons.check } else { icons.moon }}/>
+      <Icon
+        name={
+          if @is_ticked {
+            icons.check
+          } else if @state == :awake {
+            icons.alarm_clock
+          } else {
+            icons.moon
+          }
+        }
+      />
     </span>
     <span class="who">{ticket.person.title}</span>
-    <span class="outlook">{outlook_text(stop)}</span>
+    <span class="outlook">{outlook_text(stop, @state)}</span>
     <span class="ticket"><b>{ticket.place.title}</b>" · awake {waking_text(stop.passenger)}"</span>
   </li>
 }
 
-fn outlook_text(stop: Stop) -> Text {
+fn state_of(passenger: Passenger) -> State {
+  if game.trip.left_in(passenger) is not none { return :delivered }
+  if game.week < passenger.wakes() { return :asleep }
+  if passenger.is_awake(game.week) { :awake } else { :missed }
+}
+
+// This says how they are while the ship is moving, and otherwise what's in store for them.
+fn outlook_text(stop: Stop, state: State) -> Text {
+  if state is :delivered | :missed or game.phase == :flying { return state.name }
   if stop.is_served() { return "on course" }
   miss = stop.miss() else return "won't wake"
   "{distance_text(miss)} off"

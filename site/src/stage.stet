@@ -8,15 +8,42 @@ import ./game
 import ./hand
 import ./rules/vector { Vector }
 
+const fade_seconds = 0.7
+
 var size = Vector { x: 1.0, y: 1.0 }
+var prefers_stillness = Window.matches_media("(prefers-reduced-motion: reduce)")
+
+// This goes steadily from 0 to 1 as the ship gets under way, and back when it's paused.
+var fade = 0.0
+
+live wanted_fade = if game.phase is :flying | :over { 1.0 } else { 0.0 }
+live eased_fade = @fade * @fade * (3.0 - 2.0 * @fade)
+
+live camera = overview(@size.x, @size.y).closing_on(
+  game.trip.route.ship_at(game.time).position,
+  if @prefers_stillness { 0.0 } else { @eased_fade },
+)
 
 live scene = Scene {
   trip: game.trip,
   stops: game.stops,
   tickets: game.tickets,
-  camera: overview(@size.x, @size.y),
+  camera: @camera,
   time: game.time,
+  liveliness: @eased_fade,
   held: hand.week,
+}
+
+task follow_phase {
+  run while @fade != @wanted_fade
+
+  var last_frame = await Window.next_frame()
+  loop {
+    now = await Window.next_frame()
+    step = (now - last_frame) / 1000.0 / fade_seconds
+    last_frame = now
+    @fade = @wanted_fade.clamp(@fade - step, @fade + step)
+  }
 }
 
 fn measure(canvas: HTMLCanvasElement) {
@@ -45,8 +72,8 @@ pub view Stage() {
       aria-label="A chart of the planets and the ship's route"
       class.grabbable={hand.week is not none}
       class.grabbed={hand.is_dragging}
-      on.pointerdown={hand.press(event, @scene.camera)}
-      on.pointermove={hand.move(event, @scene.camera)}
+      on.pointerdown={hand.press(event, @camera)}
+      on.pointermove={hand.move(event, @camera)}
       on.pointerup={hand.lift(event)}
       on.pointercancel={hand.cancel()}
       on.pointerleave={hand.leave()}

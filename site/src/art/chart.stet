@@ -2,18 +2,28 @@
 import browser
 import ../rules/plan { fastest_launch }
 import ../rules/vector { Vector }
+import ./action { draw_landing, draw_world }
 import ./craft { draw_dock, draw_push, draw_ship }
-import ./pen { Pen, cream, disc, faded, stroke, trace_circle }
+import ./pen { Pen, cream, disc, faded, stroke, trace_circle, with_opacity }
 import ./preview { draw_handle, draw_meeting, draw_ring, draw_route, draw_waking_arc }
 import ./scene { Scene }
 import ./sky { draw_sky, draw_sun }
 
 pub fn draw_chart(pen: Pen, scene: Scene) {
+  planning = 1.0 - scene.liveliness
   draw_sky(pen, scene.camera)
   draw_orbits(pen, scene)
   draw_sun(pen, scene.camera)
   draw_dock(pen, scene)
-  draw_plan(pen, scene)
+  with_opacity(pen, planning, () => draw_targets(pen, scene))
+
+  // While aiming, the route ahead is what matters. In motion, it's the trail behind.
+  (launch, end) = (F64(scene.trip.plan.launch.week), F64(scene.trip.route.last_week()))
+  with_opacity(pen, 1.0 - 0.7 * planning, () => draw_route(pen, scene, launch, scene.time))
+  with_opacity(pen, 0.2 + 0.8 * planning, () => draw_route(pen, scene, scene.time, end))
+
+  with_opacity(pen, planning, () => draw_plan(pen, scene))
+  with_opacity(pen, scene.liveliness, () => draw_action(pen, scene))
   draw_ship(pen, scene)
   if scene.held is some(week) { draw_handle(pen, scene, week) }
 }
@@ -26,29 +36,29 @@ fn draw_orbits(pen: Pen, scene: Scene) {
   }
 }
 
-// The whole route, with each world where it will be met. A dot shows where it is today.
-fn draw_plan(pen: Pen, scene: Scene) {
+// Each world is shown where it will be met, and a dot marks where it is today.
+fn draw_targets(pen: Pen, scene: Scene) {
   for index, stop in scene.stops {
     place = scene.tickets[index].place
+    today = stop.passenger.world.orbit.position_at(scene.time)
     draw_waking_arc(pen, scene, stop, place)
     draw_ring(pen, scene, stop, place)
-    disc(
-      pen,
-      scene.pixel_of(stop.passenger.world.orbit.position_at(scene.time)),
-      3.0,
-      faded(place.color, 0.6),
-    )
+    disc(pen, scene.pixel_of(today), 3.0, faded(place.color, 0.6))
   }
+}
+
+fn draw_plan(pen: Pen, scene: Scene) {
+  for index, stop in scene.stops { draw_meeting(pen, scene, stop, scene.tickets[index].place) }
 
   launch = scene.trip.plan.launch
-  route = scene.trip.route
-  draw_route(pen, scene, F64(launch.week), F64(route.last_week()))
-  for index, stop in scene.stops { draw_meeting(pen, scene, stop, scene.tickets[index].place) }
-  draw_push(
-    pen,
-    scene,
-    route.ships[launch.week],
-    launch.heading,
-    F64(launch.speed) / F64(fastest_launch),
-  )
+  if not scene.trip.is_launched {
+    draw_push(pen, scene, launch.week, launch.heading, F64(launch.speed) / F64(fastest_launch))
+  }
+}
+
+fn draw_action(pen: Pen, scene: Scene) {
+  for index, stop in scene.stops {
+    draw_world(pen, scene, stop, scene.tickets[index].place)
+    draw_landing(pen, scene, stop, scene.tickets[index].place)
+  }
 }

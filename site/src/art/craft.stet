@@ -1,7 +1,7 @@
 // The ship and its dock.
 import browser
+import ../rules/calendar { Week }
 import ../rules/plan { Heading, push }
-import ../rules/route { Ship }
 import ../rules/vector { Vector, polar }
 import ./pen { Pen, cream, disc, faded, fill, glow, night, stroke, trace_circle, trace_line }
 import ./scene { Scene }
@@ -28,8 +28,7 @@ pub fn draw_ship(pen: Pen, scene: Scene) {
   pen.scale(size, size)
   draw_hull(pen)
   for index, stop in scene.stops {
-    is_lit = F64(stop.passenger.wakes()) <= scene.time
-      and scene.time < F64(stop.leaves else stop.passenger.sleeps())
+    is_lit = stop.is_waiting_at(scene.time)
     color = if is_lit { scene.tickets[index].place.color } else { "#141a3a" }
     porthole = Vector { x: 6.4 - 3.6 * F64(index) }
     if is_lit { glow(pen, porthole, 12.0, color, 0.9) }
@@ -54,7 +53,8 @@ fn draw_hull(pen: Pen) {
 
 // An arrow from the ship, along a push that it's given. Its length shows the share of the top
 // speed.
-pub fn draw_push(pen: Pen, scene: Scene, ship: Ship, heading: Heading, share: F64) {
+pub fn draw_push(pen: Pen, scene: Scene, week: Week, heading: Heading, share: F64) {
+  ship = scene.trip.route.ships.get(week) else return
   angle = canvas_angle(push(ship.velocity, heading, 100))
   start = scene.pixel_of(ship.position)
   tip = start + polar(14.0 + 1.6 * scene.camera.scale * share, angle)

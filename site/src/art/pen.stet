@@ -27,6 +27,13 @@ pub fn faded(color: Str, opacity: F64) -> Text {
   "{color}{(opacity * 255.0).round().to_int_clamped(0, 255).hex(2)}"
 }
 
+pub fn with_opacity(pen: Pen, opacity: F64, draw: fn()) {
+  if opacity <= 0.0 { return }
+  pen.global_alpha = opacity
+  draw()
+  pen.global_alpha = 1
+}
+
 pub fn trace_circle(pen: Pen, center: Vector, radius: F64) {
   pen.begin_path()
   pen.arc(center.x, center.y, radius, 0, tau)

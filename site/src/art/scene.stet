@@ -6,15 +6,14 @@ import ../rules/vector { Vector }
 import ../story/cast { Ticket }
 import ./camera { Camera }
 
-// `stops` and `tickets` have an item for each passenger. `time` is the date on show, in weeks, and
-// `held` is the week of the route that's under the pointer.
 pub data Scene {
   trip: Trip,
-  stops: List<Stop>,
+  stops: List<Stop>,  // This and `tickets` have an item for each passenger.
   tickets: List<Ticket>,
   camera: Camera,
-  time: F64,
-  held: Week?,
+  time: F64,        // The date on show, in weeks.
+  liveliness: F64,  // At 0 the chart shows the plan, and at 1 the worlds in motion.
+  held: Week?,      // The week of the route that's under the pointer.
 }
 
 pub fn Scene.pixel_of(self, place: Vector) -> Vector { @camera.pixel_of(place) }

@@ -17,6 +17,11 @@ pub fn stops_on(route: Route, passengers: [Passenger]) -> List<Stop> {
 
 pub fn Stop.is_served(self) -> Bool { @leaves is not none }
 
+// Whether the passenger is awake and still aboard, at a time in weeks.
+pub fn Stop.is_waiting_at(self, time: F64) -> Bool {
+  F64(@passenger.wakes()) <= time < F64(@leaves else @passenger.sleeps())
+}
+
 // How far outside the ring the ship stays, in AU. It's rounded up, so a miss never reads as 0.00.
 pub fn Stop.miss(self) -> F64? {
   nearest = try @nearest
