@@ -1,4 +1,6 @@
 // The dials and buttons that steer the trip.
+import widgets/tabs
+import ./correction { CorrectionPanel }
 import ./dial { Dial }
 import ./game
 import ./rules/calendar { date_text, month_text }
@@ -6,12 +8,15 @@ import ./rules/plan { Launch, fastest_launch, half_turn, last_launch_week, slowe
 import ./rules/system { km_per_second }
 import ./story/figures { heading_text, speed_text }
 
+type Part = fling | correction
+
 pub view Controls() {
   <section class="controls" aria-label="Controls">
     if game.phase == :aiming {
-      <LaunchDials launch={game.trip.plan.launch}/>
+      <Planner/>
     } else {
       <Instruments/>
+      <CorrectionPanel/>
     }
     <div class="actions">
       if game.phase != :aiming {
@@ -27,6 +32,32 @@ pub view Controls() {
       </button>
     </div>
   </section>
+}
+
+view Planner() {
+  var part = Part.fling
+
+  <tabs.Tabs
+    id="plan"
+    aria-label="The plan"
+    items={Part.all}
+    selected={@part}
+    on.select={@part = value}
+  >
+    view label(tab) {
+      match tab {
+        :fling => "The fling"
+        :correction if game.trip.plan.correction is none => "Correction"
+        :correction => "Correction (planned)"
+      }
+    }
+  </tabs.Tabs>
+  <tabs.Panel id="plan">
+    match @part {
+      :fling => <LaunchDials launch={game.trip.plan.launch}/>
+      :correction => <CorrectionPanel/>
+    }
+  </tabs.Panel>
 }
 
 view Instruments() {

@@ -1,7 +1,7 @@
 // The state of the game, and all the ways in which it changes.
-import ./rules/calendar { Week }
+import ./rules/calendar { Week, weeks_per_year }
 import ./rules/passenger { is_close_pass }
-import ./rules/plan { Launch, Plan }
+import ./rules/plan { Correction, Launch, Plan }
 import ./rules/stop { stops_on }
 import ./rules/timetable { Sailing, opening_launch }
 import ./rules/trip { Trip }
@@ -40,6 +40,8 @@ pub live delivered = @trip.voyage.passengers.count(it => @trip.left_in(it) is no
 pub live week: Week = if @trip.is_launched { @trip.today } else { @trip.plan.launch.week }
 pub live time = F64(@week) + if @phase == :over { 0.0 } else { @part_week }
 
+pub live has_time_to_correct = @week + 1 < @trip.route.last_week()
+
 fn opening_trip(chosen: Sailing) -> Trip {
   voyage = chosen.voyage()
   Trip(voyage, Plan { launch: opening_launch(voyage) })
@@ -53,13 +55,39 @@ pub fn follow(plan: Plan) {
   if plan.correction != @trip.plan.correction { @trip.correct(plan.correction) }
 }
 
+pub fn correct(correction: Correction?) { @trip.correct(correction) }
+
+// Adds a correction that does nothing yet. In flight it's for next week, and the ship is paused.
+pub fn start_correction() {
+  if not @has_time_to_correct { return }
+  when = if @trip.is_launched { @week + 1 } else { suggested_correction_week() }
+  @trip.correct(Correction { week: when, heading: 0, speed: 0 })
+  @is_paused = true
+}
+
+// A nudge does the most good if it's early, but not so early that it spoils the stops before it.
+fn suggested_correction_week() -> Week {
+  first_miss = @stops.find_where(stop => not stop.is_served()) else @stops.size - 1
+  last_stop = @stops[..first_miss].last()?.nearest?.week else @week
+  min(last_stop + weeks_per_year / 2, @trip.route.last_week() - 1)
+}
+
+// The only piano isn't wasted on a nudge of nothing.
+fn drop_idle_correction() {
+  if @trip.plan.correction?.speed == 0 { @trip.correct(none) }
+}
+
 // Launches, pauses or resumes.
 pub fn go_or_pause() {
+  drop_idle_correction()
   @is_paused = @phase == :flying
   @trip.launch()
 }
 
-pub fn skip_to_end() { @trip.advance_to(@trip.route.last_week()) }
+pub fn skip_to_end() {
+  drop_idle_correction()
+  @trip.advance_to(@trip.route.last_week())
+}
 
 // Starts a new trip with the same plan.
 pub fn return_to_dock() {

@@ -1,10 +1,11 @@
 // The main picture, put together from back to front.
 import browser
-import ../rules/plan { fastest_launch }
+import ../rules/plan { fastest_launch, largest_correction }
 import ../rules/vector { Vector }
 import ./action { draw_landing, draw_world }
 import ./craft { draw_dock, draw_push, draw_ship }
 import ./pen { Pen, cream, disc, faded, stroke, trace_circle, with_opacity }
+import ./piano { draw_planned_piano, draw_thrown_piano }
 import ./preview { draw_handle, draw_meeting, draw_ring, draw_route, draw_waking_arc }
 import ./scene { Scene }
 import ./sky { draw_sky, draw_sun }
@@ -54,6 +55,14 @@ fn draw_plan(pen: Pen, scene: Scene) {
   if not scene.trip.is_launched {
     draw_push(pen, scene, launch.week, launch.heading, F64(launch.speed) / F64(fastest_launch))
   }
+
+  if scene.trip.plan.correction is some(nudge) {
+    if nudge.speed > 0 {
+      draw_push(pen, scene, nudge.week, nudge.heading, F64(nudge.speed) / F64(largest_correction))
+    }
+
+    draw_planned_piano(pen, scene, nudge)
+  }
 }
 
 fn draw_action(pen: Pen, scene: Scene) {
@@ -61,4 +70,6 @@ fn draw_action(pen: Pen, scene: Scene) {
     draw_world(pen, scene, stop, scene.tickets[index].place)
     draw_landing(pen, scene, stop, scene.tickets[index].place)
   }
+
+  if scene.trip.plan.correction is some(nudge) { draw_thrown_piano(pen, scene, nudge) }
 }

@@ -1,0 +1,53 @@
+// The piano, which is thrown one way to nudge the ship the other.
+import browser
+import ../rules/calendar { weeks_per_year }
+import ../rules/plan { Correction, push }
+import ../rules/route { Ship, coast }
+import ../rules/vector { Vector }
+import ./pen { Pen, cream, fill, night, stroke }
+import ./scene { Scene }
+
+// It's lighter than the ship, so it leaves this many times as fast.
+const recoil = 3.0
+
+// A mark on the route where the piano is to be thrown.
+pub fn draw_planned_piano(pen: Pen, scene: Scene, correction: Correction) {
+  ship = scene.trip.route.ships.get(correction.week) else return
+  draw_piano(pen, scene.pixel_of(ship.position), 0.9, 0.0)
+}
+
+// Once it's thrown, it tumbles along an orbit of its own.
+pub fn draw_thrown_piano(pen: Pen, scene: Scene, correction: Correction) {
+  ship = scene.trip.route.ships.get(correction.week) else return
+  elapsed = scene.time - F64(correction.week)
+  if elapsed < 0.0 { return }
+
+  throw = push(ship.velocity, correction.heading, correction.speed) * -recoil
+  var piano = Ship { position: ship.position, velocity: ship.velocity + throw }
+  for week in correction.week..scene.time.floor().to_int_clamped() {
+    if piano.is_in_sun() { return }
+    piano = coast(scene.trip.voyage.system, piano, week)
+  }
+
+  position = piano.position + piano.velocity * ((elapsed - elapsed.floor()) / F64(weeks_per_year))
+  draw_piano(pen, scene.pixel_of(position), max(0.7, scene.camera.scale / 60.0), elapsed * 0.05)
+}
+
+fn draw_piano(pen: Pen, center: Vector, size: F64, angle: F64) {
+  pen.save()
+  pen.translate(center.x, center.y)
+  pen.rotate(angle)
+  pen.scale(size, size)
+  pen.begin_path()
+  pen.move_to(-7, 7)
+  pen.line_to(-7, -5)
+  pen.bezier_curve_to(-7, -11, 1, -11, 1, -5)
+  pen.bezier_curve_to(1, -1, 7, -3, 7, 2)
+  pen.line_to(7, 7)
+  pen.close_path()
+  fill(pen, night)
+  stroke(pen, cream, 1.2)
+  pen.fill_style = cream
+  for key in 0..5 { pen.fill_rect(-6.0 + 2.5 * F64(key), 3, 1.9, 4) }
+  pen.restore()
+}

@@ -1,0 +1,82 @@
+import test_tabs { BrowserTab, css, open_tab, wait }
+import ./helpers { outlooks, point_at, readings, set_dials }
+import ./rules/plan { Plan }
+import ./rules/timetable { Sailing }
+import ./rules/vector { Vector }
+
+with test_tabs
+
+const night_mail = Sailing.night_mail.voyage()
+
+fn aim_winner() -> BrowserTab {
+  tab = open_tab("/")
+  tab.set_frame_rate(10)
+  set_dials(tab, night_mail.recorded)
+  tab
+}
+
+fn plan_shove(tab: BrowserTab, week: Int) {
+  tab.click("Correction")
+  tab.click("Plan a correction")
+  tab.type("Correction date", "{week}")
+  tab.type("Nudge speed", "150")
+}
+
+test "a planned correction changes the stops after it, and keeping the piano undoes it" {
+  tab = aim_winner()
+  plan_shove(tab, 480)
+  expect readings(tab) == ["1 Jan 2311", "straight ahead", "1.50 km/s"]
+  expect outlooks(tab)[..2] == ["on course", "on course"] and outlooks(tab)[3].ends_with("AU off")
+  tab.click("Keep the piano")
+  expect tab.is_visible("5 of 5 on course") and tab.is_visible("Plan a correction")
+}
+
+test "a correction can be changed in flight until it's made, and there's no second" {
+  tab = aim_winner()
+  plan_shove(tab, 192)
+  tab.click("Launch")
+  expect tab.is_visible("The piano goes overboard on 1 Jan 2305.")
+  tab.click("Pause")
+  tab.click("Correction date: one step up")
+  tab.click("Resume")
+  wait(3s)
+  tab.click("Pause")
+  expect tab.is_visible("The piano went overboard on 8 Jan 2305. There isn't another.")
+  expect readings(tab).is_empty() and tab.count(css(".correction button")) == 0
+}
+
+test "correcting in flight pauses the ship, and can't reach into the past" {
+  tab = aim_winner()
+  tab.click("Launch")
+  wait(3s)
+  tab.click("Correct the course")
+  expect tab.is_visible("Resume")
+  earliest = readings(tab)[0]
+  tab.click("Correction date: one step down")
+  tab.type("Nudge speed", "150")
+  expect readings(tab)[0] == earliest and outlooks(tab)[0] == "delivered"
+  expect not tab.is_visible("5 of 5 on course")
+}
+
+test "a nudge of nothing doesn't use up the correction" {
+  tab = aim_winner()
+  tab.click("Launch")
+  tab.click("Correct the course")
+  tab.click("Resume")
+  wait(1s)
+  expect tab.is_enabled("Correct the course")
+}
+
+test "dragging the route after the piano turns the correction's dials, and not the launch's" {
+  tab = aim_winner()
+  plan_shove(tab, 300)
+  tab.type("Nudge speed", "0")
+  place = night_mail.route_of(Plan { launch: night_mail.recorded }).ships[340].position
+  point_at(tab, place)
+  tab.pointer_down()
+  point_at(tab, place + Vector { x: 0.1 })
+  tab.pointer_up()
+  expect readings(tab)[2] != "0.00 km/s"
+  tab.click("The fling")
+  expect readings(tab) == ["22 Jan 2303", "29.7° left", "5.19 km/s"]
+}
