@@ -1,0 +1,42 @@
+import ./plan { Correction, Launch, Plan }
+import ./timetable { Sailing }
+
+const night_mail = Sailing.night_mail.voyage()
+
+fn story_of(plan: Plan) -> Text {
+  logbook(Trip(night_mail, plan))
+    .map(entry => match entry.event {
+      :launched => "launch"
+      :woke(who) => "woke{who}"
+      :left(who) => "left{who}"
+      :slept(who) => "slept{who}"
+      :flew_by(flyby) => "by{flyby.world}"
+      :corrected => "piano"
+      :towed => "towed"
+    })
+    .join(" ")
+}
+
+test "on the recorded flight, each passenger wakes and then leaves as their world comes near" {
+  expect story_of(Plan { launch: night_mail.recorded })
+    == "launch woke0 left0 by0 woke1 left1 by1 woke2 left2 by2 woke3 left3 by3 woke4 left4 by4"
+}
+
+test "on a flight that goes nowhere, each wakes and goes back to sleep" {
+  launch = Launch { week: 0, heading: 1800, speed: 100 }
+  expect story_of(Plan { launch, correction: Correction { week: 200, heading: 1800, speed: 1 } })
+    == "launch woke0 piano slept0 woke1 slept1 woke2 slept2 woke3 slept3 woke4 slept4"
+}
+
+test "nothing happens after the ship is towed" {
+  launch = Launch { week: 143, heading: 1800, speed: 900 }
+  correction = Correction { week: 600, heading: 0, speed: 50 }
+  expect story_of(Plan { launch, correction }) == "launch woke0 towed"
+}
+
+test "every logbook begins with the launch, and stays within the route" (plan: Plan) {
+  trip = Trip(night_mail, plan)
+  entries = logbook(trip)
+  expect entries[0].event == :launched
+  expect entries.all(entry => entry.week <= trip.route.last_week())
+}
