@@ -31,7 +31,8 @@ body { background: var(--night) }
 .masthead em { color: var(--gold) }
 .masthead p { margin-top: 0.2rem; color: var(--dim); font-size: 0.85rem; line-height: 1.4 }
 
-.stage { grid-area: stage; position: relative; min-width: 0; border-right: 1px solid var(--line) }
+.stage { grid-area: stage; position: relative; display: grid; background: var(--night) }
+.window { position: relative }
 .stage canvas { position: absolute; inset: 0; width: 100%; height: 100%; touch-action: none }
 .stage .grabbable { cursor: grab }
 .stage .grabbed { cursor: grabbing }
@@ -40,5 +41,5 @@ body { background: var(--night) }
   .game { grid-template: "masthead" auto "stage" auto "controls" auto "manifest" 1fr / minmax(0, 1fr) }
   .masthead { padding: 0.7rem 1rem }
   .masthead h1 { font-size: 1.6rem }
-  .stage { height: min(100vw, 70dvh); border: 0 }
+  .window { height: min(100vw, 70dvh) }
 }

@@ -1,5 +1,6 @@
 // The state of the game, and all the ways in which it changes.
 import ./rules/calendar { Week, weeks_per_year }
+import ./rules/logbook { logbook }
 import ./rules/passenger { is_close_pass }
 import ./rules/plan { Correction, Launch, Plan }
 import ./rules/stop { stops_on }
@@ -36,6 +37,12 @@ pub live stops = stops_on(@trip.route, @trip.voyage.passengers)
 pub live served = @stops.count(stop => stop.is_served())
 pub live delivered = @trip.voyage.passengers.count(it => @trip.left_in(it) is not none)
 
+pub live entries = logbook(@trip)
+
+// The first passenger who's going to miss their stop, and hasn't yet.
+pub live next_miss =
+  @stops.find_where(stop => not stop.is_served() and @week < stop.passenger.sleeps())
+
 // While the player aims, it's the day of the launch.
 pub live week: Week = if @trip.is_launched { @trip.today } else { @trip.plan.launch.week }
 pub live time = F64(@week) + if @phase == :over { 0.0 } else { @part_week }
@@ -67,7 +74,7 @@ pub fn start_correction() {
 
 // A nudge does the most good if it's early, but not so early that it spoils the stops before it.
 fn suggested_correction_week() -> Week {
-  first_miss = @stops.find_where(stop => not stop.is_served()) else @stops.size - 1
+  first_miss = @next_miss else @stops.size - 1
   last_stop = @stops[..first_miss].last()?.nearest?.week else @week
   min(last_stop + weeks_per_year / 2, @trip.route.last_week() - 1)
 }

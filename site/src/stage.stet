@@ -4,6 +4,7 @@ import ./art/camera { overview }
 import ./art/chart { draw_chart }
 import ./art/pen { sharp_pen }
 import ./art/scene { Scene }
+import ./caption { Caption }
 import ./game
 import ./hand
 import ./rules/vector { Vector }
@@ -31,6 +32,7 @@ live scene = Scene {
   camera: @camera,
   time: game.time,
   liveliness: @eased_fade,
+  next_miss: game.next_miss,
   held: hand.week,
 }
 
@@ -66,18 +68,21 @@ pub view Stage() {
   }
 
   <div class="stage">
-    <canvas
-      id="chart"
-      role="img"
-      aria-label="A chart of the planets and the ship's route"
-      class.grabbable={hand.week is not none}
-      class.grabbed={hand.is_dragging}
-      on.pointerdown={hand.press(event, @camera)}
-      on.pointermove={hand.move(event, @camera)}
-      on.pointerup={hand.lift(event)}
-      on.pointercancel={hand.cancel()}
-      on.pointerleave={hand.leave()}
-      on.mount={watch_size(element)}
-    ></canvas>
+    <div class="window">
+      <canvas
+        id="chart"
+        role="img"
+        aria-label="A chart of the planets and the ship's route"
+        class.grabbable={hand.week is not none}
+        class.grabbed={hand.is_dragging}
+        on.pointerdown={hand.press(event, @camera)}
+        on.pointermove={hand.move(event, @camera)}
+        on.pointerup={hand.lift(event)}
+        on.pointercancel={hand.cancel()}
+        on.pointerleave={hand.leave()}
+        on.mount={watch_size(element)}
+      ></canvas>
+    </div>
+    <Caption/>
   </div>
 }

@@ -6,7 +6,9 @@ import ./action { draw_landing, draw_world }
 import ./craft { draw_dock, draw_push, draw_ship }
 import ./pen { Pen, cream, disc, faded, stroke, trace_circle, with_opacity }
 import ./piano { draw_planned_piano, draw_thrown_piano }
-import ./preview { draw_handle, draw_meeting, draw_ring, draw_route, draw_waking_arc }
+import ./preview {
+  draw_bead, draw_handle, draw_meeting, draw_ring, draw_route, draw_waking_arc, for_each_stop,
+}
 import ./scene { Scene }
 import ./sky { draw_sky, draw_sun }
 
@@ -39,17 +41,17 @@ fn draw_orbits(pen: Pen, scene: Scene) {
 
 // Each world is shown where it will be met, and a dot marks where it is today.
 fn draw_targets(pen: Pen, scene: Scene) {
-  for index, stop in scene.stops {
-    place = scene.tickets[index].place
+  for_each_stop(pen, scene, (stop, place) => {
     today = stop.passenger.world.orbit.position_at(scene.time)
     draw_waking_arc(pen, scene, stop, place)
     draw_ring(pen, scene, stop, place)
     disc(pen, scene.pixel_of(today), 3.0, faded(place.color, 0.6))
-  }
+  })
 }
 
 fn draw_plan(pen: Pen, scene: Scene) {
-  for index, stop in scene.stops { draw_meeting(pen, scene, stop, scene.tickets[index].place) }
+  for_each_stop(pen, scene, (stop, place) => draw_meeting(pen, scene, stop, place))
+  for_each_stop(pen, scene, (stop, place) => draw_bead(pen, scene, stop, place))
 
   launch = scene.trip.plan.launch
   if not scene.trip.is_launched {

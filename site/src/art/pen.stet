@@ -29,9 +29,10 @@ pub fn faded(color: Str, opacity: F64) -> Text {
 
 pub fn with_opacity(pen: Pen, opacity: F64, draw: fn()) {
   if opacity <= 0.0 { return }
-  pen.global_alpha = opacity
+  outer = pen.global_alpha
+  pen.global_alpha = outer * opacity
   draw()
-  pen.global_alpha = 1
+  pen.global_alpha = outer
 }
 
 pub fn trace_circle(pen: Pen, center: Vector, radius: F64) {

@@ -4,18 +4,27 @@ import ../rules/calendar { Week, month_text }
 import ../rules/stop { Stop }
 import ../rules/vector { Vector }
 import ../story/cast { Place }
-import ./pen { Pen, cream, disc, faded, fill, label, night, stroke, trace_circle, trace_line }
+import ./pen {
+  Pen, cream, disc, faded, fill, glow, label, night, stroke, trace_circle, trace_line, with_opacity,
+}
 import ./planet { draw_planet, planet_radius }
 import ./scene { Scene }
 
 // Draws the route between two times. It takes a passenger's color for their waking years.
 pub fn draw_route(pen: Pen, scene: Scene, from: F64, to: F64) {
   trace_route(pen, scene, from, to)
-  stroke(pen, faded(cream, 0.5), 1.25)
-  for index, stop in scene.stops {
+  stroke(pen, faded(cream, 0.45), 1.25)
+  for_each_stop(pen, scene, (stop, place) => {
     wakes = F64(stop.passenger.wakes())
     trace_route(pen, scene, max(from, wakes), min(to, F64(stop.passenger.sleeps())))
-    stroke(pen, scene.tickets[index].place.color, 3.0)
+    stroke(pen, place.color, 3.0)
+  })
+}
+
+// Earlier stops are drawn over later ones.
+pub fn for_each_stop(pen: Pen, scene: Scene, draw: fn(Stop, Place)) {
+  for index, stop in reverse scene.stops {
+    with_opacity(pen, scene.emphasis_of(index), () => draw(stop, scene.tickets[index].place))
   }
 }
 
@@ -60,30 +69,34 @@ pub fn draw_ring(pen: Pen, scene: Scene, stop: Stop, place: Place) {
   stroke(pen, place.color, 1.5, dashes: if stop.is_served() { [] } else { [3.0, 5.0][..] })
 }
 
-// The world in its ring, and a bead on the route where the ship is at the same moment.
 pub fn draw_meeting(pen: Pen, scene: Scene, stop: Stop, place: Place) {
   world = stop.passenger.world
   center = meeting_pixel(scene, stop)
-  ring = world.ring * scene.camera.scale
   light = (scene.pixel_of(Vector {}) - center).angle()
   draw_planet(pen, place, center, planet_radius(world, scene.camera), light)
-  if stop.nearest is some(nearest) {
-    draw_bead(pen, scene.ship_pixel(nearest.week), center, ring, place)
-  }
-
   title = if stop.is_served() { "✓ {place.title}" } else { "{place.title}" }
-  label(pen, title, center + Vector { y: ring + 11.0 }, place.color)
+  label(pen, title, center + Vector { y: world.ring * scene.camera.scale + 11.0 }, place.color)
 }
 
-fn draw_bead(pen: Pen, ship: Vector, world: Vector, ring: F64, place: Place) {
-  distance = ship.distance_to(world)
-  if distance > ring {
-    trace_line(pen, [ship, world.toward(ship, ring / distance)])
-    stroke(pen, faded(place.color, 0.7), 1.25, dashes: [1.0, 5.0])
+// A bead marks where the ship is at the meeting, and a dotted line the gap to the ring.
+pub fn draw_bead(pen: Pen, scene: Scene, stop: Stop, place: Place) {
+  is_next = scene.next_miss is some(next) and scene.tickets[next].place == place
+  nearest = stop.nearest else return
+  bead = scene.ship_pixel(nearest.week)
+  if not stop.is_served() {
+    edge = meeting_pixel(scene, stop).toward(bead, stop.passenger.world.ring / nearest.distance)
+    trace_line(pen, [bead, edge])
+    stroke(pen, place.color, 2.0, dashes: [0.1, 6.0])
   }
 
-  disc(pen, ship, 5.5, night)
-  stroke(pen, place.color, 2.5)
+  if is_next {
+    glow(pen, bead, 34.0, place.color, 0.6)
+    trace_circle(pen, bead, 13.0)
+    stroke(pen, cream, 2.0)
+  }
+
+  disc(pen, bead, if is_next { 7.0 } else { 5.5 }, place.color)
+  stroke(pen, night, 2.0)
 }
 
 pub fn draw_handle(pen: Pen, scene: Scene, week: Week) {

@@ -1,0 +1,50 @@
+// The words over the chart: what to try next, or what has just happened.
+import ./game
+import ./rules/calendar { month_text }
+import ./rules/tug { can_move }
+import ./story/narration { event_color, event_text }
+
+const lines_of_news = 3
+
+pub view Caption() {
+  <div class="caption">
+    if game.phase == :flying {
+      <News/>
+    } else if game.phase != :over {
+      <p class="advice">{advice()}</p>
+    }
+  </div>
+}
+
+view News() {
+  live past = game.entries.count(entry => entry.week <= game.week)
+
+  <div role="log" aria-label="News">
+    for index in max(0, @past - lines_of_news)..@past {
+      entry = game.entries[index]
+      <p class="news" style.color={event_color(entry.event, game.tickets)}>
+        <time>{month_text(entry.week)}</time>
+        " {event_text(entry.event, game.trip.plan, game.tickets)}"
+      </p>
+    }
+  </div>
+}
+
+fn advice() -> Text {
+  if game.trip.route.ends_in_sun() { return "This route falls into the sun. Aim wider of it." }
+  if game.served == game.stops.size {
+    return "Everyone's on course. {if game.phase == :aiming { "Launch" } else { "Resume" }} when you're ready."
+  }
+
+  index = game.next_miss else return "There's nobody left to steer for."
+  ticket = game.tickets[index]
+  if game.stops[index].nearest is some(bead) and can_move(game.trip, bead.week) {
+    return "Drag the glowing bead to {ticket.place.title}, or turn the dials. It marks the nearest that {ticket.person.title} gets while awake."
+  }
+
+  if game.trip.is_corrected() {
+    return "The correction is spent. It's all up to gravity now."
+  }
+
+  "{ticket.person.title} will miss {ticket.place.title}. An early correction could mend that."
+}
