@@ -12,7 +12,7 @@
   --font-heading: "Iowan Old Style", "Palatino Linotype", Palatino, Georgia, "Liberation Serif", serif;
 }
 
-body { background: var(--night) }
+body, body > .dark { background: var(--night) }
 
 /* The chart fills the window, with a panel down its side. */
 .game {

@@ -1,10 +1,18 @@
 import ./controls { Controls }
+import ./game
 import ./hand
 import ./manifest { Manifest }
+import ./report { Report }
 import ./stage { Stage }
 
 view Page() {
-  <main class="game dark" on.keydown.escape={hand.cancel()}>
+  <div class="dark" on.keydown.escape={hand.cancel()}>
+    if game.phase == :over { <Report/> } else { <Bridge/> }
+  </div>
+}
+
+view Bridge() {
+  <main class="game">
     <header class="masthead">
       <h1>"Wake Me at " <em>"Saturn"</em></h1>
       <p>"Five sleepers, five alarms and no engine. Pass each one's world while they're awake."</p>

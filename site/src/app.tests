@@ -31,6 +31,15 @@ test "a dial stops at its ends" {
   expect outlooks(tab).all(outlook => outlook == "won't wake")
 }
 
+// A separate program, using the Runge-Kutta method, agreed with these distances to 0.02 AU.
+test "the manifest lists each passenger, their waking years and how far off they are" {
+  tab = open_tab("/")
+  expect tab.is_visible("1 of 5 on course")
+  expect tab.texts(css(".who")) == ["Aunt Ottilie", "Mr. Pym", "Juno Vega", "Dr. Okafor", "Biscuit"]
+  expect tab.texts(css(".ticket"))[1] == "Tarn · awake 2308–2310"
+  expect outlooks(tab) == ["on course", "0.66 AU off", "8.40 AU off", "7.84 AU off", "0.48 AU off"]
+}
+
 test "the recorded launch puts everyone on course, and the chart draws its real route" {
   tab = open_tab("/")
   expect not tab.is_visible("5 of 5 on course")

@@ -31,7 +31,7 @@ test "the news tells the last three things that happened, and nothing that's sti
   tab.set_frame_rate(10)
   set_dials(tab, night_mail.recorded)
   tab.click("Launch")
-  expect tab.texts(css(".news")) == ["Jan 2303 The ship is flung from the dock at 5.19 km/s."]
+  expect tab.texts(css(".news")) == ["Jan 2303 The ship is flung at 5.19 km/s."]
   expect becomes_true(5s, () => tab.has_text(css(".news"), "Verdigris steals 1.5 km/s."))
   news = tab.texts(css(".news"))
   expect news.size == 3 and news[0] == "Jan 2304 Aunt Ottilie wakes, and looks for Verdigris."

@@ -3,8 +3,9 @@ import browser
 import ../rules/stop { Stop }
 import ../rules/vector { Vector }
 import ../story/cast { Place }
-import ./pen { Pen, cream, disc, faded, fill, glow, label, stroke, trace_circle }
+import ./pen { Pen, cream, disc, faded, fill, glow, stroke, trace_circle }
 import ./planet { draw_planet, planet_radius }
+import ./preview { draw_name }
 import ./scene { Scene }
 
 const landing_weeks = 20.0
@@ -24,8 +25,7 @@ pub fn draw_world(pen: Pen, scene: Scene, stop: Stop, place: Place) {
   light = (scene.pixel_of(Vector {}) - center).angle()
   draw_planet(pen, place, center, planet_radius(world, scene.camera), light)
   has_landed = stop.leaves is some(week) and F64(week) <= scene.time
-  title = if has_landed { "✓ {place.title}" } else { "{place.title}" }
-  label(pen, title, center + Vector { y: ring + 11.0 }, place.color)
+  draw_name(pen, scene, stop, place, center, has_landed)
 }
 
 // A pod drops from the ship to the world, and a ripple spreads from where it lands.

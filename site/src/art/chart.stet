@@ -7,7 +7,8 @@ import ./craft { draw_dock, draw_push, draw_ship }
 import ./pen { Pen, cream, disc, faded, stroke, trace_circle, with_opacity }
 import ./piano { draw_planned_piano, draw_thrown_piano }
 import ./preview {
-  draw_bead, draw_handle, draw_meeting, draw_ring, draw_route, draw_waking_arc, for_each_stop,
+  draw_bead, draw_handle, draw_meeting, draw_meeting_name, draw_ring, draw_route, draw_waking_arc,
+  for_each_stop,
 }
 import ./scene { Scene }
 import ./sky { draw_sky, draw_sun }
@@ -31,6 +32,16 @@ pub fn draw_chart(pen: Pen, scene: Scene) {
   if scene.held is some(week) { draw_handle(pen, scene, week) }
 }
 
+// A small chart of a trip that's over.
+pub fn draw_souvenir(pen: Pen, scene: Scene) {
+  draw_sky(pen, scene.camera)
+  draw_orbits(pen, scene)
+  draw_sun(pen, scene.camera)
+  for_each_stop(pen, scene, (stop, place) => draw_ring(pen, scene, stop, place))
+  draw_route(pen, scene, F64(scene.trip.plan.launch.week), scene.time)
+  for_each_stop(pen, scene, (stop, place) => draw_meeting(pen, scene, stop, place))
+}
+
 fn draw_orbits(pen: Pen, scene: Scene) {
   system = scene.trip.voyage.system
   for orbit in system.worlds.map(world => world.orbit) + [system.dock] {
@@ -51,6 +62,7 @@ fn draw_targets(pen: Pen, scene: Scene) {
 
 fn draw_plan(pen: Pen, scene: Scene) {
   for_each_stop(pen, scene, (stop, place) => draw_meeting(pen, scene, stop, place))
+  for_each_stop(pen, scene, (stop, place) => draw_meeting_name(pen, scene, stop, place))
   for_each_stop(pen, scene, (stop, place) => draw_bead(pen, scene, stop, place))
 
   launch = scene.trip.plan.launch

@@ -74,8 +74,25 @@ pub fn draw_meeting(pen: Pen, scene: Scene, stop: Stop, place: Place) {
   center = meeting_pixel(scene, stop)
   light = (scene.pixel_of(Vector {}) - center).angle()
   draw_planet(pen, place, center, planet_radius(world, scene.camera), light)
-  title = if stop.is_served() { "✓ {place.title}" } else { "{place.title}" }
-  label(pen, title, center + Vector { y: world.ring * scene.camera.scale + 11.0 }, place.color)
+}
+
+pub fn draw_meeting_name(pen: Pen, scene: Scene, stop: Stop, place: Place) {
+  draw_name(pen, scene, stop, place, meeting_pixel(scene, stop), stop.is_served())
+}
+
+// A world's name goes under its ring, and is nudged inward if the canvas's edge would cut it.
+pub fn draw_name(
+  pen: Pen,
+  scene: Scene,
+  stop: Stop,
+  place: Place,
+  center: Vector,
+  is_ticked: Bool,
+) {
+  var spot = center + Vector { y: stop.passenger.world.ring * scene.camera.scale + 11.0 }
+  width = scene.camera.size.x
+  if 0.0 < spot.x < width { spot.x = max(36.0, min(spot.x, width - 36.0)) }
+  label(pen, "{if is_ticked { "✓ " } else { "" }}{place.title}", spot, place.color)
 }
 
 // A bead marks where the ship is at the meeting, and a dotted line the gap to the ring.

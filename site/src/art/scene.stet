@@ -11,10 +11,10 @@ pub data Scene {
   stops: List<Stop>,  // This and `tickets` have an item for each passenger.
   tickets: List<Ticket>,
   camera: Camera,
-  time: F64,         // The date on show, in weeks.
-  liveliness: F64,   // At 0 the chart shows the plan, and at 1 the worlds in motion.
-  next_miss: Size?,  // The passenger whose bead stands out.
-  held: Week?,       // The week of the route that's under the pointer.
+  time: F64,                // The date on show, in weeks.
+  liveliness: F64 = 0.0,    // At 0 the chart shows the plan, and at 1 the worlds in motion.
+  next_miss: Size? = none,  // The passenger whose bead stands out.
+  held: Week? = none,       // The week of the route that's under the pointer.
 }
 
 pub fn Scene.pixel_of(self, place: Vector) -> Vector { @camera.pixel_of(place) }

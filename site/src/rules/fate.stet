@@ -4,8 +4,8 @@ import ./passenger { Passenger }
 import ./route { Route }
 import ./system { World }
 
-// A world that's this many AU away still fills a porthole.
-const sight_distance = 2.5
+// A world that's this many AU away can still be made out from a porthole.
+const sight_distance = 4.0
 
 // Only a passenger who's `delivered` has left the ship. `world` is a position in the system's list.
 pub type Fate =
@@ -14,7 +14,8 @@ pub type Fate =
   | adrift(week: Week)
   | never_woke
 
-// The wrong world is the other one that came nearest in their waking years, if any came in sight.
+// The wrong world is the one that came nearest in their waking years, if that wasn't their own and
+// it was in sight.
 pub fn fate_of(passenger: Passenger, route: Route, worlds: [World]) -> Fate {
   claim (result is :delivered(_)) == (passenger.leaving_week(route) is not none)
   claim if result is :delivered(week) { passenger.may_leave(route, week) }
@@ -22,10 +23,10 @@ pub fn fate_of(passenger: Passenger, route: Route, worlds: [World]) -> Fate {
   if passenger.leaving_week(route) is some(week) { return :delivered(week) }
   best_try = passenger.approach_to(route, passenger.world) else return :never_woke
 
-  var fate = Fate.adrift(best_try.week), nearest = sight_distance
+  var fate = Fate.adrift(best_try.week), nearest = min(best_try.distance, sight_distance)
   for index, world in worlds {
     approach = passenger.approach_to(route, world) else continue
-    if world != passenger.world and approach.distance < nearest {
+    if approach.distance < nearest {
       (fate, nearest) = (Fate.wrong_world(index, approach.week), approach.distance)
     }
   }

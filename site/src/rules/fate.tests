@@ -17,12 +17,15 @@ test "the right world wins, even if a wrong one is nearer" {
   expect fate_among([1.1, 1.2], 1.2) == :delivered(0)
 }
 
-test "the wrong world is the nearest one in sight that isn't their own" {
-  expect fate_among([3.0, 1.5, 2.0, 3.2], 1.5) == :wrong_world(2, 0)
+test "the wrong world is the nearest one, if that's in sight and isn't their own" {
+  expect fate_among([3.0, 3.5, 2.0, 3.2], 3.5) == :wrong_world(2, 0)
+  expect fate_among([3.0, 3.5, 2.0, 3.2], 2.0) == :adrift(0)
+  expect fate_among([4.9, 9.0], 9.0) == :wrong_world(0, 0)
+  expect fate_among([5.1, 9.0], 9.0) == :adrift(0)
 }
 
-test "with no other world in sight, they wake adrift" {
-  expect fate_among([3.6, 4.0], 4.0, alarm_year: 1) == :adrift(55)
+test "they're adrift in the week that they came nearest" {
+  expect fate_among([4.0], 4.0, alarm_year: 1) == :adrift(55)
 }
 
 test "if the route ends before their alarm, they never wake" {

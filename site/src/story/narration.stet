@@ -7,10 +7,10 @@ import ./figures { speed_text }
 
 pub fn event_text(event: Event, plan: Plan, tickets: [Ticket]) -> Text {
   match event {
-    :launched => "The ship is flung from the dock at {speed_text(plan.launch.speed)}."
+    :launched => "The ship is flung at {speed_text(plan.launch.speed)}."
     :woke(who) => "{tickets[who].person.title} wakes, and looks for {tickets[who].place.title}."
     :left(who) => "{tickets[who].person.title} steps off at {tickets[who].place.title}."
-    :slept(who) => "{tickets[who].person.title} gives up, and goes back to sleep."
+    :slept(who) => "{tickets[who].person.title} gives up, and dozes off."
     :flew_by(flyby) => flyby_text(flyby, tickets[flyby.world].place.title)
     :corrected => "The piano goes overboard."
     :towed => "The ship comes too near the sun, and is towed away."

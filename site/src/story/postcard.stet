@@ -4,8 +4,9 @@ import ../rules/fate { Fate }
 import ./cast { Person, Place, Ticket }
 import ./letters { from_nowhere, from_right_world, from_wrong_world }
 
-// What's on the front: their own world from the ground, or a porthole with another world or none.
-pub type Picture = landscape(Place) | porthole(Place?)
+// What's on the front: their own world from the ground, a wrong world in the porthole, or their own
+// as a speck in it.
+pub type Picture = landscape(Place) | porthole(Place) | speck(Place)
 
 pub data Postcard { ticket: Ticket, picture: Picture, posted: Week, message: Text }
 
@@ -30,7 +31,7 @@ pub fn postcard_for(ticket: Ticket, fate: Fate, tickets: [Ticket]) -> Postcard? 
     }
     :adrift(posted) => Postcard {
       ticket,
-      picture: :porthole(none),
+      picture: :speck(place),
       posted,
       message: from_nowhere(person, place),
     }

@@ -1,0 +1,96 @@
+// The end of a trip: the postcards and the timeline.
+import browser
+import ./art/camera { overview }
+import ./art/chart { draw_souvenir }
+import ./art/pen { sharp_pen }
+import ./art/scene { Scene }
+import ./card { Card }
+import ./game
+import ./rules/calendar { date_text, month_text }
+import ./rules/fate { fate_of }
+import ./story/cast { Ticket }
+import ./story/figures { heading_text, speed_text }
+import ./story/narration { event_color, event_text }
+import ./story/postcard { postcard_for }
+
+table verdict(delivered: Int) -> Str {
+  5     => "Everyone woke at the right world."
+  4     => "So nearly a perfect trip."
+  2..=3 => "The reviews are mixed."
+  1     => "Well, one of them is happy."
+  else  => "There will be complaints."
+}
+
+pub view Report() {
+  <main class="report">
+    <header>
+      <hgroup>
+        <h1 tabindex="-1" autofocus>{verdict(game.delivered)}</h1>
+        <p>"{game.sailing.title}: {game.delivered} of 5 delivered"</p>
+      </hgroup>
+      <div class="row">
+        <button class="primary" on.click={game.return_to_dock()}>"Aim again"</button>
+      </div>
+    </header>
+    <ul class="postcards" aria-label="Postcards">
+      for index, ticket in game.tickets key index { <li><Mail ticket={ticket} index={index}/></li> }
+      <li><Souvenir/></li>
+    </ul>
+    <Timeline/>
+  </main>
+}
+
+view Mail(ticket: Ticket, index: Size) {
+  voyage = game.trip.voyage
+  fate = fate_of(voyage.passengers[index], game.trip.route, voyage.system.worlds)
+
+  if postcard_for(ticket, fate, game.tickets) is some(card) {
+    <Card card={card}/>
+  } else {
+    <p class="no-mail">"Nothing from {ticket.person.title}, who slept through the whole thing."</p>
+  }
+}
+
+fn paint_souvenir(canvas: HTMLCanvasElement) {
+  camera = overview(320.0, 320.0)
+  pen = sharp_pen(canvas, camera.size) else return
+  draw_souvenir(pen, Scene {
+    trip: game.trip,
+    stops: game.stops,
+    tickets: game.tickets,
+    camera,
+    time: game.time,
+  })
+}
+
+view Souvenir() {
+  launch = game.trip.plan.launch
+
+  <figure>
+    <canvas
+      role="img"
+      aria-label="The route that was flown"
+      on.mount={paint_souvenir(element)}
+    ></canvas>
+    <figcaption>
+      "{date_text(launch.week)} · {heading_text(launch.heading)} · {speed_text(launch.speed)}"
+    </figcaption>
+  </figure>
+}
+
+view Timeline() {
+  <section class="timeline" aria-label="Timeline">
+    <h2>"Timeline"</h2>
+    <ol>
+      for index, entry in game.entries key index {
+        <li
+          class.landing={entry.event is :left(_)}
+          style.color={event_color(entry.event, game.tickets)}
+        >
+          <time>{month_text(entry.week)}</time>
+          <span>" {event_text(entry.event, game.trip.plan, game.tickets)}"</span>
+        </li>
+      }
+    </ol>
+  </section>
+}

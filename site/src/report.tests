@@ -1,0 +1,64 @@
+import test_tabs { BrowserTab, becomes_true, css, open_tab }
+import ./helpers { readings, set_dials }
+import ./rules/plan { Launch }
+import ./rules/timetable { Sailing }
+
+with test_tabs
+
+const night_mail = Sailing.night_mail.voyage()
+
+fn finish(launch: Launch) -> BrowserTab {
+  tab = open_tab("/")
+  set_dials(tab, launch)
+  tab.click("Launch")
+  tab.click("Skip to end")
+  tab
+}
+
+// The dates and the worlds in these tests were checked with a separate program.
+test "a flight that's watched to the end brings five postcards, and a timeline that agrees" {
+  set_time_limit(120s)
+  tab = open_tab("/")
+  tab.set_frame_rate(10)
+  set_dials(tab, night_mail.recorded)
+  tab.click("Launch")
+  expect becomes_true(40s, () => tab.is_visible("The Night Mail: 5 of 5 delivered"))
+  expect tab.texts(css("h1")) == ["Everyone woke at the right world."]
+  expect tab.texts(css(".postcard h3"))
+    == ["Verdigris", "Tarn", "Ember", "Saturn", "Vesper"].map(name => "Greetings from {name}")
+  expect tab.texts(css(".postmark"))
+    == ["Nov 2304", "Oct 2308", "Mar 2314", "Jul 2318", "Dec 2323"].map(it => "Delivered {it}")
+  expect tab.texts(css(".landing")) == [
+    "Nov 2304 Aunt Ottilie steps off at Verdigris.",
+    "Oct 2308 Mr. Pym steps off at Tarn.",
+    "Mar 2314 Juno Vega steps off at Ember.",
+    "Jul 2318 Dr. Okafor steps off at Saturn.",
+    "Dec 2323 Biscuit steps off at Vesper.",
+  ]
+  expect tab.texts(css("figcaption")) == ["22 Jan 2303 · 29.7° left · 5.19 km/s"]
+}
+
+test "those who miss their stops write from the wrong world, or from nowhere" {
+  tab = finish(Launch { week: 96, heading: 0, speed: 400 })
+  expect tab.is_visible("The Night Mail: 1 of 5 delivered")
+  expect tab.texts(css(".postcard h3"))
+    == ["Verdigris", "Tarn Nowhere", "Ember Nowhere", "Saturn Tarn", "Vesper Nowhere"].map(
+      name => "Greetings from {name}"
+    )
+  expect tab.texts(css(".postcard del")) == ["Tarn", "Ember", "Saturn", "Vesper"]
+  expect tab.count(css(".postmark"), showing: "Still aboard") == 4
+  expect tab.texts(css(".timeline li"))[5] == "Jan 2311 Mr. Pym gives up, and dozes off."
+}
+
+test "if the ship is towed, those who never woke send nothing" {
+  tab = finish(Launch { week: 143, heading: 1800, speed: 900 })
+  expect tab.texts(css(".signature b")) == ["Aunt Ottilie"] and tab.count(css(".no-mail")) == 4
+  expect tab.texts(css(".timeline li"))[2].ends_with("is towed away.")
+  expect tab.texts(css("h1")) == ["There will be complaints."]
+}
+
+test "aiming again keeps the plan" {
+  tab = finish(Launch { week: 54, heading: -125, speed: 507 })
+  tab.click("Aim again")
+  expect readings(tab) == ["15 Feb 2302", "12.5° left", "5.07 km/s"]
+}
