@@ -14,6 +14,10 @@
 
 body, body > .dark { background: var(--night) }
 
+dialog { background: var(--panel); color: var(--cream) }
+button:not(.primary, .ghost, .link) { background: #f6eedc14; color: var(--cream) }
+button:not(.primary, .ghost, .link):hover { background: #f6eedc29 }
+
 /* The chart fills the window, with a panel down its side. */
 .game {
   display: grid;
@@ -33,6 +37,11 @@ body, body > .dark { background: var(--night) }
 
 .stage { grid-area: stage; position: relative; display: grid; background: var(--night) }
 .window { position: relative }
+
+/* Only its buttons take the pointer, so that the route can be dragged beneath it. */
+.toolbar { position: absolute; inset: 0.8rem 0.8rem auto; z-index: 1; display: flex; pointer-events: none }
+.toolbar > * { pointer-events: auto }
+
 .stage canvas { position: absolute; inset: 0; width: 100%; height: 100%; touch-action: none }
 .stage .grabbable { cursor: grab }
 .stage .grabbed { cursor: grabbing }
@@ -41,5 +50,6 @@ body, body > .dark { background: var(--night) }
   .game { grid-template: "masthead" auto "stage" auto "controls" auto "manifest" 1fr / minmax(0, 1fr) }
   .masthead { padding: 0.7rem 1rem }
   .masthead h1 { font-size: 1.6rem }
+  .toolbar { position: static; padding: 0.2rem 0.3rem }
   .window { height: min(100vw, 70dvh) }
 }

@@ -1,4 +1,5 @@
 // The state of the game, and all the ways in which it changes.
+import ./progress
 import ./rules/calendar { Week, weeks_per_year }
 import ./rules/logbook { logbook }
 import ./rules/passenger { is_close_pass }
@@ -14,7 +15,7 @@ const passing_pace = 30.0
 
 pub type Phase = aiming | flying | paused | over
 
-pub var sailing = Sailing.night_mail
+pub var sailing = progress.last_sailing()
 pub var trip = opening_trip(@sailing)
 
 var is_paused = false
@@ -51,7 +52,29 @@ pub live has_time_to_correct = @week + 1 < @trip.route.last_week()
 
 fn opening_trip(chosen: Sailing) -> Trip {
   voyage = chosen.voyage()
-  Trip(voyage, Plan { launch: opening_launch(voyage) })
+  Trip(voyage, progress.plan_for(chosen) else Plan { launch: opening_launch(voyage) })
+}
+
+pub fn choose(chosen: Sailing) {
+  progress.save_plan(@sailing, @trip.plan)
+  @sailing = chosen
+  @trip = opening_trip(chosen)
+  @part_week = 0.0
+  progress.save_plan(@sailing, @trip.plan)
+}
+
+// This waits for a drag to settle, so that it doesn't save at every move.
+task save_plan {
+  restart on @trip.plan
+
+  await sleep(300ms)
+  progress.save_plan(@sailing, @trip.plan)
+}
+
+task save_result {
+  run while @phase == :over
+
+  progress.save_result(@sailing, @delivered)
 }
 
 pub fn aim(launch: Launch) { @trip.aim(launch) }
@@ -69,7 +92,7 @@ pub fn start_correction() {
   if not @has_time_to_correct { return }
   when = if @trip.is_launched { @week + 1 } else { suggested_correction_week() }
   @trip.correct(Correction { week: when, heading: 0, speed: 0 })
-  @is_paused = true
+  pause()
 }
 
 // A nudge does the most good if it's early, but not so early that it spoils the stops before it.
@@ -90,6 +113,8 @@ pub fn go_or_pause() {
   @is_paused = @phase == :flying
   @trip.launch()
 }
+
+pub fn pause() { @is_paused = true }
 
 pub fn skip_to_end() {
   drop_idle_correction()

@@ -22,6 +22,8 @@ table verdict(delivered: Int) -> Str {
 }
 
 pub view Report() {
+  live is_perfect = game.delivered == game.tickets.size
+
   <main class="report">
     <header>
       <hgroup>
@@ -29,7 +31,12 @@ pub view Report() {
         <p>"{game.sailing.title}: {game.delivered} of 5 delivered"</p>
       </hgroup>
       <div class="row">
-        <button class="primary" on.click={game.return_to_dock()}>"Aim again"</button>
+        <button class.primary={not @is_perfect} on.click={game.return_to_dock()}>
+          "Aim again"
+        </button>
+        if game.sailing.next() is some(next) {
+          <button class.primary={@is_perfect} on.click={game.choose(next)}>"Next voyage"</button>
+        }
       </div>
     </header>
     <ul class="postcards" aria-label="Postcards">

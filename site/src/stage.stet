@@ -7,6 +7,7 @@ import ./art/scene { Scene }
 import ./caption { Caption }
 import ./game
 import ./hand
+import ./picker { Picker }
 import ./rules/vector { Vector }
 
 const fade_seconds = 0.7
@@ -68,6 +69,7 @@ pub view Stage() {
   }
 
   <div class="stage">
+    <div class="toolbar"><Picker/></div>
     <div class="window">
       <canvas
         id="chart"

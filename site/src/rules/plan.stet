@@ -1,5 +1,6 @@
 // All that the player chooses. It's in whole numbers, so the figures on the screen are the whole
 // plan, and anyone who copies them flies the same route.
+import json { Json }
 import ./calendar { Week, weeks_per_year }
 import ./system { km_per_second }
 import ./vector { Vector, polar }
@@ -24,6 +25,10 @@ pub data Correction { week: Week, heading: Heading, speed: CorrectionSpeed }
 
 // There's room for one correction, so no plan can have two.
 pub data Plan { launch: Launch, correction: Correction? = none }
+
+pub Launch is Json
+pub Correction is Json
+pub Plan is Json
 
 pub fn Plan.is_corrected_by(self, week: Week) -> Bool {
   @correction is some(correction) and correction.week <= week

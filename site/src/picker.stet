@@ -1,0 +1,70 @@
+// The choice of voyage.
+import icons { Icon }
+import widgets/dialog
+import ./game
+import ./progress
+import ./rules/charting { Level }
+import ./rules/timetable { Sailing }
+import ./rules/voyage { passenger_count }
+
+pub view Picker() {
+  var is_open = false
+
+  fn open() {
+    game.pause()
+    @is_open = true
+  }
+
+  fn pick(sailing: Sailing) {
+    if sailing != game.sailing { game.choose(sailing) }
+    @is_open = false
+  }
+
+  <button class="ghost current" aria-haspopup="dialog" on.click={open()}>
+    <small>"Voyage {game.sailing.number()} "</small>
+    "{game.sailing.title}"
+    <Icon name={icons.chevron_down}/>
+  </button>
+  if @is_open {
+    <dialog.Dialog class="voyages" aria-label="Voyages" on.close={@is_open = false}>
+      <header>
+        <h2>"Voyages"</h2>
+        <button class="ghost icon" aria-label="Close" on.click={@is_open = false}>
+          <Icon name={icons.x}/>
+        </button>
+      </header>
+      for level in Level.all {
+        <h3>"{level.label} "<small>{level_note(level)}</small></h3>
+        <div class="sailings">
+          for sailing in Sailing.all if sailing.level == level {
+            <Choice sailing={sailing} on.pick={pick(sailing)}/>
+          }
+        </div>
+      }
+    </dialog.Dialog>
+  }
+}
+
+table level_note(level: Level) -> Str {
+  :gentle => "Wide rings, and three years awake"
+  :brisk  => "Smaller rings, and two years awake"
+  :wild   => "Tight rings, and you may need the piano"
+}
+
+view Choice(sailing: Sailing, on.pick) {
+  live best = progress.best_on(sailing)
+
+  <button
+    class="choice"
+    class.perfect={@best == passenger_count}
+    aria-label={sailing.title}
+    aria-describedby="best-{sailing.name}"
+    aria-current={if sailing == game.sailing { "true" }}
+    on.click={on.pick()}
+  >
+    <span>"{sailing.number()}. {sailing.title}"</span>
+    <small id="best-{sailing.name}">
+      if @best is some(best) { "Best: {best} of 5" } else { "Not flown" }
+    </small>
+  </button>
+}

@@ -1,0 +1,87 @@
+import test_tabs { BrowserTab, css, open_blank_tab, open_tab, wait }
+import ./helpers { readings, set_dials }
+import ./rules/plan { Launch }
+
+with test_tabs
+
+fn pick(tab: BrowserTab, title: Str) {
+  tab.click(css(".current"))
+  tab.click(title)
+}
+
+fn finish(tab: BrowserTab) {
+  tab.click("Launch")
+  tab.click("Skip to end")
+}
+
+fn bests(tab: BrowserTab) -> List<Text> {
+  tab.click(css(".current"))
+  found = tab.texts(css(".choice small"))
+  tab.click("Close")
+  found[..3]
+}
+
+test "each voyage keeps its own plan, through a change of voyage and a reload" {
+  tab = open_tab("/")
+  set_dials(tab, Launch { week: 54, heading: -125, speed: 507 })
+  pick(tab, "Fever Dream")
+  expect readings(tab) == ["1 Jan 2303", "straight ahead", "4.00 km/s"]
+  tab.type("Speed", "612")
+  wait(1s)
+  tab.reload()
+  expect tab.has_text(css(".current"), "Fever Dream") and readings(tab)[2] == "6.12 km/s"
+  pick(tab, "The Night Mail")
+  expect readings(tab) == ["15 Feb 2302", "12.5° left", "5.07 km/s"]
+}
+
+test "the best is the best finished trip, and a worse one doesn't replace it" {
+  tab = open_tab("/")
+  tab.click("Launch")
+  tab.click("Back to dock")
+  expect bests(tab) == ["Not flown", "Not flown", "Not flown"]
+  finish(tab)
+  tab.click("Aim again")
+  expect bests(tab)[0] == "Best: 1 of 5"
+  tab.type("Speed", "100")
+  finish(tab)
+  expect tab.is_visible("The Night Mail: 0 of 5 delivered")
+  tab.click("Next voyage")
+  expect tab.has_text(css(".current"), "Forty Winks")
+  expect bests(tab) == ["Best: 1 of 5", "Not flown", "Not flown"]
+}
+
+test "two tabs don't lose each other's results" {
+  (first, second) = (open_tab("/"), open_tab("/"))
+  pick(second, "Forty Winks")
+  first.click("Launch")
+  second.click("Launch")
+  first.click("Skip to end")
+  second.click("Skip to end")
+  first.reload()
+  expect bests(first) == ["Best: 1 of 5", "Best: 0 of 5", "Not flown"]
+}
+
+test "opening the list pauses a flight, which goes on if the same voyage is picked" {
+  tab = open_tab("/")
+  tab.click("Launch")
+  pick(tab, "The Night Mail")
+  expect tab.is_visible("Resume")
+  pick(tab, "Rude Awakening")
+  finish(tab)
+  expect tab.is_visible("Aim again") and tab.count(css("header button")) == 1
+}
+
+test "saved text that makes no sense gives a fresh start" {
+  tab = open_blank_tab()
+  tab.store(
+    :local,
+    "progress",
+    each(
+      "nonsense",
+      `{"sailing":"atlantis"}`,
+      `{"plans":{"night_mail":{"launch":{"week":999,"heading":0,"speed":400}}}}`,
+    ),
+  )
+  tab.visit("/")
+  expect readings(tab) == ["1 Jan 2303", "straight ahead", "4.00 km/s"]
+}
