@@ -15,8 +15,8 @@
 body, body > .dark { background: var(--night) }
 
 dialog { background: var(--panel); color: var(--cream) }
-button:not(.primary, .ghost, .link) { background: #f6eedc14; color: var(--cream) }
-button:not(.primary, .ghost, .link):hover { background: #f6eedc29 }
+button:not(.primary, .ghost, .link, [role=tab]) { background: #f6eedc14; color: var(--cream) }
+button:not(.primary, .ghost, .link, [role=tab]):hover { background: #f6eedc29 }
 
 /* The chart fills the window, with a panel down its side. */
 .game {
@@ -35,7 +35,7 @@ button:not(.primary, .ghost, .link):hover { background: #f6eedc29 }
 .masthead em { color: var(--gold) }
 .masthead p { margin-top: 0.2rem; color: var(--dim); font-size: 0.85rem; line-height: 1.4 }
 
-.stage { grid-area: stage; position: relative; display: grid; background: var(--night) }
+.stage { grid-area: stage; position: relative; display: grid; grid-template-rows: 1fr auto; background: var(--night) }
 .window { position: relative }
 
 /* Only its buttons take the pointer, so that the route can be dragged beneath it. */

@@ -1,6 +1,6 @@
 .caption {
   position: absolute;
-  inset: auto 1.2rem 0.9rem;
+  inset: auto 1.2rem 4.3rem;
   pointer-events: none;
   text-shadow: 0 0 4px var(--night), 0 0 10px var(--night);
 }

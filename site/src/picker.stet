@@ -48,7 +48,7 @@ pub view Picker() {
 table level_note(level: Level) -> Str {
   :gentle => "Wide rings, and three years awake"
   :brisk  => "Smaller rings, and two years awake"
-  :wild   => "Tight rings, and you may need the piano"
+  :wild   => "Tight rings, where the piano helps"
 }
 
 view Choice(sailing: Sailing, on.pick) {

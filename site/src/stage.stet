@@ -9,6 +9,7 @@ import ./game
 import ./hand
 import ./picker { Picker }
 import ./rules/vector { Vector }
+import ./years { Years }
 
 const fade_seconds = 0.7
 
@@ -31,8 +32,8 @@ live scene = Scene {
   stops: game.stops,
   tickets: game.tickets,
   camera: @camera,
-  time: game.time,
-  liveliness: @eased_fade,
+  time: years.peek.map(week => F64(week)) else game.time,
+  liveliness: if years.peek is none { @eased_fade } else { 1.0 },
   next_miss: game.next_miss,
   held: hand.week,
 }
@@ -86,5 +87,6 @@ pub view Stage() {
       ></canvas>
     </div>
     <Caption/>
+    <Years/>
   </div>
 }

@@ -9,6 +9,7 @@ import ./pen { Pen, cream, disc, faded, glow, night }
 // `place` is a share of the picture's width and height.
 data Star { place: Vector, brightness: F64 }
 
+const pixels_per_star = 2000.0
 const stars = scatter_stars(260)
 
 fn scatter_stars(count: Size) -> List<Star> {
@@ -40,7 +41,13 @@ pub fn draw_sky(pen: Pen, camera: Camera) {
   pen.fill_rect(0, 0, size.x, size.y)
   glow(pen, Vector { x: size.x * 0.1, y: size.y * 0.15 }, size.x * 0.55, "#4a3a9c", 0.3)
   glow(pen, Vector { x: size.x * 0.95, y: size.y * 0.9 }, size.x * 0.5, "#17698a", 0.28)
-  draw_stars(pen, size, Vector { x: -camera.center.x, y: camera.center.y } * 6.0)
+  drift = Vector { x: -camera.center.x, y: camera.center.y } * 6.0
+  draw_stars(
+    pen,
+    size,
+    drift,
+    count: (size.x * size.y / pixels_per_star).to_int_clamped(0, stars.size),
+  )
 }
 
 pub fn draw_sun(pen: Pen, camera: Camera) {
