@@ -16,6 +16,14 @@ test "the advice names the first stop that's missed, and knows a win and a fall"
   expect tab.has_text(css(".advice"), "falls into the sun")
 }
 
+test "the advice doesn't point to a bead that's off the chart" {
+  tab = open_tab("/")
+  tab.click(css(".current"))
+  tab.click("Snooze Button")
+  set_dials(tab, Launch { week: 0, heading: 0, speed: 900 })
+  expect tab.has_text(css(".advice"), "wakes beyond the last orbit.")
+}
+
 test "in flight, the advice is to drag only once there's a correction to drag by" {
   tab = open_tab("/")
   tab.click("Launch")

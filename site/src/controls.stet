@@ -3,6 +3,7 @@ import widgets/tabs
 import ./correction { CorrectionPanel }
 import ./dial { Dial }
 import ./game
+import ./hints { Hints }
 import ./rules/calendar { date_text, month_text }
 import ./rules/plan { Launch, fastest_launch, half_turn, last_launch_week, slowest_launch }
 import ./rules/system { km_per_second }
@@ -54,7 +55,10 @@ view Planner() {
   </tabs.Tabs>
   <tabs.Panel id="plan">
     match @part {
-      :fling => <LaunchDials launch={game.trip.plan.launch}/>
+      :fling => {
+        <LaunchDials launch={game.trip.plan.launch}/>
+        <Hints/>
+      }
       :correction => <CorrectionPanel/>
     }
   </tabs.Panel>

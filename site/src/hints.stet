@@ -1,0 +1,50 @@
+// Help for a player who's stuck. Each hint sets one more dial as it was on the recorded flight.
+import icons { Icon }
+import ./game
+import ./rules/calendar { date_text }
+import ./rules/plan { Launch, Plan }
+import ./rules/timetable { Sailing, opening_launch }
+import ./story/figures { heading_text, speed_text }
+
+const hint_count = 3
+
+var taken_on = Map<Sailing, Int>()
+
+live taken = @taken_on.get(game.sailing) else 0
+
+// The recorded flight had no correction, so a hint removes the player's.
+fn take_hint() {
+  @taken_on[game.sailing] = min(@taken + 1, hint_count)
+  (recorded, current) = (game.trip.voyage.recorded, game.trip.plan.launch)
+  launch = Launch {
+    week: recorded.week,
+    heading: if @taken >= 2 { recorded.heading } else { current.heading },
+    speed: if @taken >= 3 { recorded.speed } else { current.speed },
+  }
+
+  game.follow(Plan { launch })
+}
+
+fn hint_text(recorded: Launch) -> Text {
+  date = date_text(recorded.week)
+  match @taken {
+    0 => "A ship once made all five stops, with no correction. The alarms were set from its flight."
+    1 => "The recorded flight left on {date}."
+    2 => "The recorded flight left on {date}, aimed {heading_text(recorded.heading)}."
+    else => "The recorded flight left on {date}, aimed {heading_text(recorded.heading)}, at {speed_text(recorded.speed)}."
+  }
+}
+
+pub view Hints() {
+  <div class="hints">
+    <p aria-live="polite">{hint_text(game.trip.voyage.recorded)}</p>
+    <button class="small" on.click={take_hint()}>
+      <Icon name={icons.lightbulb}/>
+      if @taken < hint_count { "Hint {@taken + 1} of {hint_count}" } else { "Copy that flight" }
+    </button>
+    <button class="small" on.click={game.follow(Plan { launch: opening_launch(game.trip.voyage) })}>
+      <Icon name={icons.rotate_ccw}/>
+      "Start over"
+    </button>
+  </div>
+}
