@@ -41,6 +41,7 @@ button:not(.primary, .ghost, .link, [role=tab]):hover { background: #f6eedc29 }
 /* Only its buttons take the pointer, so that the route can be dragged beneath it. */
 .toolbar { position: absolute; inset: 0.8rem 0.8rem auto; z-index: 1; display: flex; pointer-events: none }
 .toolbar > * { pointer-events: auto }
+.toolbar .end { display: flex; margin-left: auto }
 
 .stage canvas { position: absolute; inset: 0; width: 100%; height: 100%; touch-action: none }
 .stage .grabbable { cursor: grab }

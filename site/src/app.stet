@@ -1,13 +1,18 @@
 import ./controls { Controls }
 import ./game
 import ./hand
+import ./help { Help, press_key }
 import ./manifest { Manifest }
 import ./report { Report }
 import ./stage { Stage }
 
 view Page() {
-  <div class="dark" on.keydown.escape={hand.cancel()}>
+  <div
+    class="dark"
+    on.keydown={if event.key == "Escape" { hand.cancel() } else { press_key(event) }}
+  >
     if game.phase == :over { <Report/> } else { <Bridge/> }
+    <Help/>
   </div>
 }
 

@@ -46,6 +46,18 @@ test "Escape puts back a drag that's under way" {
   expect readings(tab) == opening_readings
 }
 
+test "launching by a key in the middle of a drag flies the route as it stands" {
+  tab = open_tab("/")
+  drag_bead_to_ring(tab)
+  dragged = readings(tab)
+  tab.press("l")
+  point_at(tab, Vector { x: 5.0, y: 5.0 })
+  tab.press("d")
+  point_at(tab, Vector { x: 4.0, y: 5.0 })
+  tab.pointer_up()
+  expect readings(tab) == dragged
+}
+
 test "pointing at the route shows a handle, and neither a click nor a drag in space moves it" {
   tab = open_tab("/")
   (bead, _) = bead_and_ring()

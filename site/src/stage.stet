@@ -7,6 +7,7 @@ import ./art/scene { Scene }
 import ./caption { Caption }
 import ./game
 import ./hand
+import ./help { HelpButton }
 import ./picker { Picker }
 import ./rules/vector { Vector }
 import ./years { Years }
@@ -70,7 +71,7 @@ pub view Stage() {
   }
 
   <div class="stage">
-    <div class="toolbar"><Picker/></div>
+    <div class="toolbar"><Picker/><span class="end"><HelpButton/></span></div>
     <div class="window">
       <canvas
         id="chart"
