@@ -18,10 +18,8 @@ pub view Caption() {
 }
 
 view News() {
-  live past = game.entries.count(entry => entry.week <= game.week)
-
   <div role="log" aria-label="News">
-    for index in max(0, @past - lines_of_news)..@past {
+    for index in max(0, game.news_count - lines_of_news)..game.news_count {
       entry = game.entries[index]
       <p class="news" style.color={event_color(entry.event, game.tickets)}>
         <time>{month_text(entry.week)}</time>

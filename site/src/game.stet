@@ -40,6 +40,9 @@ pub live delivered = @trip.voyage.passengers.count(it => @trip.left_in(it) is no
 
 pub live entries = logbook(@trip)
 
+// How many of the entries have happened.
+pub live news_count = @entries.count(entry => @trip.is_launched and entry.week <= @week)
+
 // The first passenger who's going to miss their stop, and hasn't yet.
 pub live next_miss =
   @stops.find_where(stop => not stop.is_served() and @week < stop.passenger.sleeps())

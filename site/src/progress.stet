@@ -5,10 +5,18 @@ import ./rules/plan { Plan }
 import ./rules/timetable { Sailing }
 
 // Sailings are saved by name, so that the timetable can be put in another order.
-data Progress { sailing: Text = "", plans: Map<Text, Plan> = Map(), best: Map<Text, Int> = Map() }
+data Progress {
+  sailing: Text = "",
+  plans: Map<Text, Plan> = Map(),
+  best: Map<Text, Int> = Map(),
+  is_muted: Bool = false,
+}
+
 Progress is Json
 
 live saved = storage.slot("progress", Progress {})
+
+pub live is_muted = @saved.value.is_muted
 
 pub fn last_sailing() -> Sailing { Sailing.from_name(@saved.value.sailing) else :night_mail }
 
@@ -29,3 +37,5 @@ pub fn save_result(sailing: Sailing, delivered: Int) {
     progress.best[sailing.name] = max(delivered, progress.best.get(sailing.name) else 0)
   })
 }
+
+pub fn save_muted(muted: Bool) { @saved.change(progress => progress.is_muted = muted) }

@@ -10,6 +10,7 @@ import ./hand
 import ./help { HelpButton }
 import ./picker { Picker }
 import ./rules/vector { Vector }
+import ./sound { SoundButton }
 import ./years { Years }
 
 const fade_seconds = 0.7
@@ -71,7 +72,7 @@ pub view Stage() {
   }
 
   <div class="stage">
-    <div class="toolbar"><Picker/><span class="end"><HelpButton/></span></div>
+    <div class="toolbar"><Picker/><span class="end"><SoundButton/><HelpButton/></span></div>
     <div class="window">
       <canvas
         id="chart"
