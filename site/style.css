@@ -31,11 +31,21 @@ button:not(.primary, .ghost, .link, [role=tab]):hover { background: #f6eedc29 }
 }
 
 .masthead { grid-area: masthead; padding: 1.1rem 1.4rem 0.4rem }
-.masthead h1 { font-size: 2rem; font-weight: 400; letter-spacing: -0.01em }
+.masthead h1 { margin: 0; font-size: 2rem; font-weight: 400; letter-spacing: -0.01em }
 .masthead em { color: var(--gold) }
-.masthead p { margin-top: 0.2rem; color: var(--dim); font-size: 0.85rem; line-height: 1.4 }
+.masthead p { margin: 0.1rem 0 0; color: var(--dim); font-size: 0.85rem; line-height: 1.4 }
 
-.stage { grid-area: stage; position: relative; display: grid; grid-template-rows: 1fr auto; background: var(--night) }
+/* In a short window, the panel scrolls and the chart stays in view. */
+.stage {
+  grid-area: stage;
+  position: sticky;
+  top: 0;
+  display: grid;
+  grid-template-rows: 1fr auto;
+  height: 100dvh;
+  background: var(--night);
+}
+
 .window { position: relative }
 
 /* Only its buttons take the pointer, so that the route can be dragged beneath it. */
@@ -51,6 +61,7 @@ button:not(.primary, .ghost, .link, [role=tab]):hover { background: #f6eedc29 }
   .game { grid-template: "masthead" auto "stage" auto "controls" auto "manifest" 1fr / minmax(0, 1fr) }
   .masthead { padding: 0.7rem 1rem }
   .masthead h1 { font-size: 1.6rem }
+  .stage { position: relative; height: auto }
   .toolbar { position: static; padding: 0.2rem 0.3rem }
   .window { height: min(100vw, 70dvh) }
 }

@@ -52,3 +52,24 @@ test "the recorded launch puts everyone on course, and the chart draws its real 
     expect shows(tab, route.ships[passenger.sleeps() - 3].position, tickets[index].place.color)
   }
 }
+
+test "on a phone and in a short window, nothing spills and Launch is in view" {
+  tab = open_tab("/")
+  (width, height) = each((360, 740), (1280, 600))
+  tab.resize(width, height)
+  button = tab.bounding_box("Launch")
+  chart = tab.bounding_box(css("#chart"))
+  expect max(button.y + button.height, chart.y + chart.height) <= F64(height)
+  expect not tab.overflows_horizontally(css("html"))
+  tab.click("Launch")
+  expect not tab.overflows_horizontally(css("html"))
+  tab.click("Skip to end")
+  expect not tab.overflows_horizontally(css("html"))
+}
+
+test "nothing breaks under random use" {
+  set_time_limit(120s)
+  tab = open_tab("/")
+  tab.set_frame_rate(4)
+  tab.run_random_steps(80)
+}

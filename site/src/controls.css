@@ -4,13 +4,24 @@
   flex-direction: column;
   gap: 0.35rem;
   margin-top: 0.4rem;
-  padding: 0.3rem 1.4rem 1rem;
+  padding: 0.3rem 1.4rem 0;
   border-top: 1px solid var(--line);
 }
 
-.actions { display: flex; gap: 0.4rem; margin-top: auto; padding-top: 0.4rem }
-.actions button { height: 2.6rem; white-space: nowrap }
-.actions .primary { flex: 1; font-size: 1rem; font-weight: 600 }
+.actions {
+  position: sticky;
+  bottom: 0;
+  display: flex;
+  margin-top: auto;
+  padding: 0.5rem 0 0.9rem;
+  background: var(--panel);
+}
+
+.actions button { flex: 1; height: 2.6rem; font-size: 1rem; font-weight: 600 }
+
+/* These have a row of their own, so that a double click on Launch can't land on one. */
+.ways-out { display: grid; grid-template-columns: 1fr 1fr; gap: 0.4rem; margin-top: auto; padding-top: 0.4rem }
+.ways-out + .actions { margin-top: 0 }
 
 .instruments { display: grid; grid-template-columns: 1fr 1fr; margin: 0.4rem 0 0 }
 dt { color: var(--dim); font-size: 0.82rem }

@@ -19,12 +19,14 @@ pub view Controls() {
       <Instruments/>
       <CorrectionPanel/>
     }
-    <div class="actions">
-      if game.phase != :aiming {
+    if game.phase != :aiming {
+      <div class="ways-out">
         <button on.click={game.return_to_dock()}>"Back to dock"</button>
         <button on.click={game.skip_to_end()}>"Skip to end"</button>
-      }
-      <button class="primary" id="go" on.click={game.go_or_pause()}>
+      </div>
+    }
+    <div class="actions">
+      <button class="primary" on.click={game.go_or_pause()}>
         match game.phase {
           :aiming => "Launch"
           :paused => "Resume"

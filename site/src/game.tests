@@ -80,3 +80,9 @@ test "the camera follows the ship, unless the player asks for less motion" {
   wait(2s)
   expect shows(tab, Vector {}, "#fff1c9") == is_still
 }
+
+test "a double click on Launch doesn't skip the flight" {
+  tab = open_tab("/")
+  tab.double_click("Launch")
+  expect tab.is_visible("Resume")
+}

@@ -1,5 +1,5 @@
 .manifest { grid-area: manifest; padding: 0.6rem 1.4rem }
-h2 { font-size: 1.15rem; font-weight: 400 }
+h2 { font: 1.3rem var(--font-heading) }
 ol { display: grid; gap: 0.45rem; margin: 0.5rem 0 0; padding: 0; list-style: none }
 
 li {
