@@ -41,7 +41,7 @@ button:not(.primary, .ghost, .link, [role=tab]):hover { background: #f6eedc29 }
   position: sticky;
   top: 0;
   display: grid;
-  grid-template-rows: 1fr auto;
+  grid-template-rows: 1fr auto auto;
   height: 100dvh;
   background: var(--night);
 }
@@ -53,7 +53,15 @@ button:not(.primary, .ghost, .link, [role=tab]):hover { background: #f6eedc29 }
 .toolbar > * { pointer-events: auto }
 .toolbar .end { display: flex; margin-left: auto }
 
-.stage canvas { position: absolute; inset: 0; width: 100%; height: 100%; touch-action: none }
+.stage canvas {
+  position: absolute;
+  inset: 0;
+  width: 100%;
+  height: 100%;
+  mask-image: linear-gradient(to top, transparent, black 1.2rem);
+  touch-action: none;
+}
+
 .stage .grabbable { cursor: grab }
 .stage .grabbed { cursor: grabbing }
 

@@ -9,7 +9,7 @@ with test_tabs
 
 const night_mail = Sailing.night_mail.voyage()
 
-test "the sun is in the middle of the chart" { expect shows(open_tab("/"), Vector {}, "#fff1c9") }
+test "the sun is drawn in its place" { expect shows(open_tab("/"), Vector {}, "#fff1c9") }
 
 test "the dials read back what's set, and their buttons move one step" {
   tab = open_tab("/")
@@ -49,7 +49,14 @@ test "the recorded launch puts everyone on course, and the chart draws its real 
   route = night_mail.route_of(Plan { launch: night_mail.recorded })
   tickets = tickets_for(:night_mail, night_mail)
   for index, passenger in night_mail.passengers {
-    expect shows(tab, route.ships[passenger.sleeps() - 3].position, tickets[index].place.color)
+    color = tickets[index].place.color
+    expect shows(tab, route.ships[passenger.wakes() + 3].position, color)
+    expect not shows(tab, route.ships[passenger.wakes() - 6].position, color)
+
+    // The very end of the route runs beneath Mr. Pym's stretch.
+    if index < 4 {
+      expect shows(tab, route.ships[passenger.sleeps() - 3].position, color)
+    }
   }
 }
 

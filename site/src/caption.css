@@ -1,12 +1,10 @@
-.caption {
-  position: absolute;
-  inset: auto 1.2rem 4.3rem;
-  pointer-events: none;
-  text-shadow: 0 0 4px var(--night), 0 0 10px var(--night);
-}
+.caption { position: relative; height: 2.6rem; text-shadow: 0 0 4px var(--night), 0 0 10px var(--night) }
+
+/* The news rises over the chart, which takes the pointer through it. */
+.caption > * { position: absolute; inset: auto 1.2rem 0.5rem; margin: 0; pointer-events: none }
 
 p { margin: 0 }
-.advice { max-width: 17rem; font: italic 1.05rem / 1.35 var(--font-heading) }
+.advice { font: italic 1.05rem / 1.35 var(--font-heading) }
 .news { font: 1.05rem / 1.5 var(--font-heading); opacity: 0.55 }
 .news:last-child { opacity: 1; animation: arrive 0.3s }
 time { display: inline-block; width: 4.4rem; color: var(--dim); font: 0.78rem var(--font-sans) }
@@ -16,7 +14,8 @@ time { display: inline-block; width: 4.4rem; color: var(--dim); font: 0.78rem va
 }
 
 @media (max-width: 52rem) {
-  .caption { position: static; display: grid; align-items: center; height: 3.6rem; padding: 0 1rem }
-  .advice, .news { max-width: none; font-size: 0.95rem }
+  .caption { height: 3.5rem }
+  .caption > * { inset-inline: 1rem }
+  .advice, .news { font-size: 0.95rem }
   .news:not(:last-child) { display: none }
 }

@@ -1,7 +1,6 @@
 // The words over the chart: what to try next, or what has just happened.
 import ./game
 import ./rules/calendar { month_text }
-import ./rules/charting { chart_radius }
 import ./rules/tug { can_move }
 import ./story/narration { event_color, event_text }
 
@@ -38,8 +37,8 @@ fn advice() -> Text {
   index = game.next_miss else return "There's nobody left to steer for."
   ticket = game.tickets[index]
   if game.stops[index].nearest is some(bead) and can_move(game.trip, bead.week) {
-    if game.trip.route.ships[bead.week].position.length() > chart_radius {
-      return "{ticket.person.title} wakes beyond the last orbit. Drag the route inward, or try less speed."
+    if not game.frame.has(game.trip.route.ships[bead.week].position) {
+      return "{ticket.person.title} wakes far off course. Drag the line toward the middle, or turn the dials."
     }
 
     return "Drag the glowing bead to {ticket.place.title}, or turn the dials. It marks the nearest that {ticket.person.title} gets while awake."

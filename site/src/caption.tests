@@ -21,7 +21,7 @@ test "the advice doesn't point to a bead that's off the chart" {
   tab.click(css(".current"))
   tab.click("Snooze Button")
   set_dials(tab, Launch { week: 0, heading: 0, speed: 900 })
-  expect tab.has_text(css(".advice"), "wakes beyond the last orbit.")
+  expect tab.has_text(css(".advice"), "wakes far off course.")
 }
 
 test "in flight, the advice is to drag only once there's a correction to drag by" {

@@ -1,4 +1,5 @@
 // The state of the game, and all the ways in which it changes.
+import ./art/frame { frame_of }
 import ./progress
 import ./rules/calendar { Week, weeks_per_year }
 import ./rules/logbook { logbook }
@@ -33,6 +34,7 @@ pub live phase = if not @trip.is_launched {
   Phase.flying
 }
 
+pub live frame = frame_of(@sailing.voyage())
 pub live tickets = tickets_for(@sailing, @trip.voyage)
 pub live stops = stops_on(@trip.route, @trip.voyage.passengers)
 pub live served = @stops.count(stop => stop.is_served())

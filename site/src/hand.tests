@@ -67,7 +67,7 @@ test "pointing at the route shows a handle, and neither a click nor a drag in sp
   tab.pointer_down()
   tab.pointer_up()
 
-  point_at(tab, Vector { x: 9.0, y: 9.0 })
+  point_at(tab, Vector { x: -10.0, y: 4.0 })
   tab.pointer_down()
   point_at(tab, bead)
   tab.pointer_up()

@@ -1,7 +1,12 @@
 // Steps and questions that the page's tests share.
 import test_tabs { BrowserTab, TestColor, css }
+import ./art/camera { overview }
+import ./art/frame { frame_of }
 import ./rules/plan { Launch }
+import ./rules/timetable { Sailing }
 import ./rules/vector { Vector }
+
+const first_frame = frame_of(Sailing.night_mail.voyage())
 
 pub fn set_dials(tab: BrowserTab, launch: Launch) {
   tab.type("Launch date", "{launch.week}")
@@ -12,16 +17,15 @@ pub fn set_dials(tab: BrowserTab, launch: Launch) {
 pub fn readings(tab: BrowserTab) -> List<Text> { tab.texts(css(".reading")) }
 pub fn outlooks(tab: BrowserTab) -> List<Text> { tab.texts(css(".outlook")) }
 
-// Where a place is on the whole chart, which is 22.4 AU across its shorter side.
+// Where a place is on the first voyage's chart, while the player aims.
 pub fn pixel_of(tab: BrowserTab, place: Vector) -> Vector {
   box = tab.bounding_box(css("#chart"))
-  scale = min(box.width, box.height) / 22.4
-  Vector { x: box.width / 2.0 + place.x * scale, y: box.height / 2.0 - place.y * scale }
+  overview(first_frame, Vector { x: box.width, y: box.height }).pixel_of(place)
 }
 
 pub fn color_of(tab: BrowserTab, place: Vector) -> TestColor {
   pixel = pixel_of(tab, place)
-  tab.color_at(css("#chart"), pixel.x.floor(), pixel.y.floor())
+  tab.color_at(css("#chart"), pixel.x, pixel.y)
 }
 
 // Whether the chart has this color, of the form "#rrggbb", at a place.

@@ -8,6 +8,7 @@ import ./card { Card }
 import ./game
 import ./rules/calendar { date_text, month_text }
 import ./rules/fate { fate_of }
+import ./rules/vector { Vector }
 import ./story/cast { Ticket }
 import ./story/figures { heading_text, speed_text }
 import ./story/narration { event_color, event_text }
@@ -59,7 +60,7 @@ view Mail(ticket: Ticket, index: Size) {
 }
 
 fn paint_souvenir(canvas: HTMLCanvasElement) {
-  camera = overview(320.0, 320.0)
+  camera = overview(game.frame, Vector { x: 320.0, y: 320.0 })
   pen = sharp_pen(canvas, camera.size) else return
   draw_souvenir(pen, Scene {
     trip: game.trip,

@@ -24,7 +24,7 @@ var fade = 0.0
 live wanted_fade = if game.phase is :flying | :over { 1.0 } else { 0.0 }
 live eased_fade = @fade * @fade * (3.0 - 2.0 * @fade)
 
-live camera = overview(@size.x, @size.y).closing_on(
+live camera = overview(game.frame, @size).closing_on(
   game.trip.route.ship_at(game.time).position,
   if @prefers_stillness { 0.0 } else { @eased_fade },
 )

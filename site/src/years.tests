@@ -19,10 +19,10 @@ test "each passenger's bar covers their waking years, and is filled if they're o
 test "looking ahead moves the worlds to that date, and changes nothing else" {
   tab = open_tab("/")
   before = readings(tab)
-  saturn = night_mail.system.worlds[3].orbit.position_at(500.0)
+  saturn = night_mail.system.worlds[3].orbit.position_at(880.0)
   expect color_of(tab, saturn).r < 60
-  tab.type("Look ahead", "500")
-  expect tab.texts(css(".years b")) == ["Jun 2311"] and color_of(tab, saturn).r > 150
+  tab.type("Look ahead", "880")
+  expect tab.texts(css(".years b")) == ["May 2319"] and color_of(tab, saturn).r > 150
   tab.focus("Speed")
   expect tab.texts(css(".years b")) == ["Jan 2303"] and readings(tab) == before
 }

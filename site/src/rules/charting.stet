@@ -11,7 +11,7 @@ import ./system { Orbit, System, World, orbit_through }
 import ./voyage { Voyage, passenger_count }
 
 // The recorded flight and every world's ring stay within this distance of the sun.
-pub const chart_radius = 11.2
+const chart_radius = 11.2
 
 const dock_radius = 2.6
 const orbit_radii: List<F64> = [4.0, 5.5, 7.0, 8.5, 10.0]
