@@ -45,6 +45,7 @@ test "the recorded launch puts everyone on course, and the chart draws its real 
   expect not tab.is_visible("5 of 5 on course")
   set_dials(tab, night_mail.recorded)
   expect tab.is_visible("5 of 5 on course")
+  expect tab.texts(css(".gain")) == ["−1.5", "+1.2", "+1.1", "−1.5", "+1.4"].map(it => "{it} km/s")
 
   route = night_mail.route_of(Plan { launch: night_mail.recorded })
   tickets = tickets_for(:night_mail, night_mail)

@@ -27,7 +27,9 @@ li {
 .who { color: var(--cream); font-size: 0.92rem }
 .outlook { color: var(--dim); font-size: 0.82rem; font-variant-numeric: tabular-nums }
 .served .outlook { color: inherit; font-weight: 600 }
-.ticket { grid-column: 2 / span 2; font-size: 0.78rem }
+.ticket { grid-column: 2; font-size: 0.78rem; white-space: nowrap }
+.gain { color: var(--dim); font-size: 0.78rem; font-variant-numeric: tabular-nums }
+.outlook, .gain { text-align: end }
 .berth-missed .porthole { opacity: 0.4 }
 .berth-awake .porthole { box-shadow: 0 0 0.9rem currentColor }
 

@@ -1,10 +1,11 @@
 // The list of passengers, and how each is doing.
 import icons { Icon }
 import ./game
+import ./rules/logbook { gain_at_stop }
 import ./rules/passenger { Passenger }
 import ./rules/stop { Stop }
 import ./story/cast { Ticket }
-import ./story/figures { distance_text, waking_text }
+import ./story/figures { distance_text, gain_text, waking_text }
 
 type State = asleep | awake | delivered | missed
 
@@ -18,12 +19,14 @@ pub view Manifest() {
       }
     </h2>
     <ol>
-      for index, stop in game.stops key index { <Berth stop={stop} ticket={game.tickets[index]}/> }
+      for index, stop in game.stops key index {
+        <Berth stop={stop} ticket={game.tickets[index]} gain={gain_at_stop(game.entries, index)}/>
+      }
     </ol>
   </section>
 }
 
-view Berth(stop: Stop, ticket: Ticket) {
+view Berth(stop: Stop, ticket: Ticket, gain: F64?) {
   live state = state_of(stop.passenger)
   live is_ticked = @state == :delivered or (game.phase != :flying and stop.is_served())
 
@@ -44,6 +47,7 @@ view Berth(stop: Stop, ticket: Ticket) {
     <span class="who">{ticket.person.title}</span>
     <span class="outlook">{outlook_text(stop, @state)}</span>
     <span class="ticket"><b>{ticket.place.title}</b>" · awake {waking_text(stop.passenger)}"</span>
+    if @is_ticked and gain is some(speed) { <span class="gain">{gain_text(speed)}</span> }
   </li>
 }
 

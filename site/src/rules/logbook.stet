@@ -56,6 +56,17 @@ pub fn logbook(trip: Trip) -> List<Entry> {
   entries
 }
 
+// The speed that a passenger's own world adds, in the flyby that they leave during.
+pub fn gain_at_stop(entries: [Entry], passenger: Size) -> F64? {
+  leaving = try entries.first_where(entry => entry.event == :left(passenger))
+  own_flybys = entries.filter_map(entry => match entry.event {
+    :flew_by(flyby) if flyby.world == passenger => some(flyby)
+    else => none
+  })
+
+  own_flybys.min_by(flyby => (flyby.week - leaving.week).abs())?.gain
+}
+
 fn ship_entries(trip: Trip) -> List<Entry> {
   claim every entry in result { entry.event is not :left(_) }
 

@@ -13,6 +13,10 @@ pub fn speed_text(hundredths: Int) -> Text {
   "{hundredths / 100}.{(hundredths % 100).zero_pad(2)} km/s"
 }
 
+pub fn gain_text(gain: F64) -> Text {
+  "{if gain < 0.0 { "−" } else { "+" }}{gain.abs().to_fixed(1)} km/s"
+}
+
 pub fn distance_text(distance: F64) -> Text { "{distance.to_fixed(2)} AU" }
 
 // The first and the last year in which they're awake.
@@ -23,3 +27,4 @@ pub fn waking_text(passenger: Passenger) -> Text {
 expect heading_text(-5) == "0.5° left" and heading_text(1234) == "123.4° right"
 expect heading_text(0) == "straight ahead" and heading_text(-1800) == "straight back"
 expect speed_text(405) == "4.05 km/s" and speed_text(7) == "0.07 km/s"
+expect gain_text(1.26) == "+1.3 km/s" and gain_text(-0.5) == "−0.5 km/s"
