@@ -1,7 +1,8 @@
 // The words over the chart: what to try next, or what has just happened.
 import ./game
-import ./rules/calendar { month_text }
+import ./rules/calendar { Week, month_text }
 import ./rules/tug { can_move }
+import ./story/cast { Ticket }
 import ./story/narration { event_color, event_text }
 
 const lines_of_news = 3
@@ -37,16 +38,25 @@ fn advice() -> Text {
   index = game.next_miss else return "There's nobody left to steer for."
   ticket = game.tickets[index]
   if game.stops[index].nearest is some(bead) and can_move(game.trip, bead.week) {
-    if not game.frame.has(game.trip.route.ships[bead.week].position) {
-      return "{ticket.person.title} wakes far off course. Drag the line toward the middle, or turn the dials."
-    }
-
-    return "Drag the glowing bead to {ticket.place.title}, or turn the dials. It marks the nearest that {ticket.person.title} gets while awake."
+    return advice_on_dragging(ticket, bead.week)
   }
 
   if game.trip.is_corrected() {
     return "The correction is spent. It's all up to gravity now."
   }
 
-  "{ticket.person.title} will miss {ticket.place.title}. An early correction could mend that."
+  "{ticket.person.title} will miss {ticket.place.title}. An early correction might mend that."
+}
+
+fn advice_on_dragging(ticket: Ticket, bead: Week) -> Text {
+  (person, world) = (ticket.person.title, ticket.place.title)
+  if not game.frame.has(game.trip.route.ships[bead].position) {
+    return "{person} wakes far off course. Drag the line toward the middle, or turn the dials."
+  }
+
+  if game.trip.plan.is_corrected_by(bead - 1) {
+    return "Drag the glowing bead to {world}. It comes after the piano, so it steers the correction."
+  }
+
+  "Drag the glowing bead to {world}, or turn the dials. It marks the nearest that {person} gets while awake."
 }

@@ -31,7 +31,7 @@ test "in flight, the advice is to drag only once there's a correction to drag by
   tab.click("Pause")
   expect tab.has_text(css(".advice"), "Mr. Pym will miss Tarn.")
   tab.click("Correct the course")
-  expect tab.has_text(css(".advice"), "bead to Tarn")
+  expect tab.has_text(css(".advice"), "bead to Tarn. It comes after the piano")
 }
 
 test "the news tells the last three things that happened, and nothing that's still to come" {

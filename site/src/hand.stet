@@ -31,24 +31,26 @@ fn place_of(event: PointerEvent, camera: Camera) -> Vector {
   camera.place_at(Vector { x: event.x, y: event.y })
 }
 
-// A bead is chosen ahead of the plain route that passes near it.
+// Where several things are in reach, the glowing bead comes first, and the plain route last.
 fn tug_under(event: PointerEvent, camera: Camera) -> Tug? {
   if game.phase is :flying | :over { return none }
-  trip = game.trip
   place = place_of(event, camera)
   reach = (if event.touch { finger_reach } else { mouse_reach }) / camera.scale
   beads = game.stops.filter_map(stop => stop.nearest?.week)
-  whole_route = List.filled_by(trip.route.last_week() + 1, week => Week(week))
-  for weeks in [beads, whole_route] {
-    nearest = weeks
-      .filter(
-        week => can_move(trip, week) and trip.route.ships[week].position.distance_to(place) <= reach
-      )
-      .min_by(week => trip.route.ships[week].position.distance_to(place))
-    if nearest is some(week) { return Tug.of(trip, week) }
+  glowing = if game.next_miss is some(next) { beads.get(next) } else { none }
+  whole_route = List.filled_by(game.trip.route.last_week() + 1, index => Week(index))
+  for weeks in [beads.filter(bead => bead == glowing), beads, whole_route] {
+    if nearest_within(reach, place, weeks) is some(found) { return Tug.of(game.trip, found) }
   }
 
   none
+}
+
+fn nearest_within(reach: F64, place: Vector, weeks: [Week]) -> Week? {
+  ships = game.trip.route.ships
+  weeks
+    .filter(it => can_move(game.trip, it) and ships[it].position.distance_to(place) <= reach)
+    .min_by(it => ships[it].position.distance_to(place))
 }
 
 pub fn press(event: PointerEvent, camera: Camera) {

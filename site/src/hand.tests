@@ -88,3 +88,13 @@ test "a second finger is ignored, and an interrupted touch is put back" {
   tab.cancel_touch()
   expect readings(tab) == opening_readings
 }
+
+test "on a crowded phone, a finger that's nearer a faint bead still takes the glowing one" {
+  tab = open_tab("/")
+  tab.resize(390, 760)
+  (bead, ring) = bead_and_ring()
+  (from, to) = (pixel_of(tab, bead) - Vector { y: 15.0 }, pixel_of(tab, ring) - Vector { y: 15.0 })
+  tab.finger_down(css("#chart"), from.x, from.y)
+  tab.finger_move(css("#chart"), to.x, to.y)
+  expect outlooks(tab)[..2] == ["on course", "on course"]
+}

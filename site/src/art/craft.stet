@@ -1,5 +1,6 @@
 // The ship and its dock.
 import browser
+import math { tau }
 import ../rules/calendar { Week }
 import ../rules/plan { Heading, push }
 import ../rules/vector { Vector, polar }
@@ -9,7 +10,9 @@ import ./scene { Scene }
 // The angle on the canvas, where y points down, of a direction in the system.
 fn canvas_angle(direction: Vector) -> F64 { -direction.angle() }
 
+// The ship hides the dock until it has left.
 pub fn draw_dock(pen: Pen, scene: Scene) {
+  if scene.time <= F64(scene.trip.plan.launch.week) { return }
   center = scene.pixel_of(scene.trip.voyage.system.dock.position_at(scene.time))
   disc(pen, center, 7.0, night)
   stroke(pen, cream, 1.5)
@@ -47,7 +50,7 @@ fn draw_hull(pen: Pen) {
   ])
   fill(pen, "#d9695a")
   pen.begin_path()
-  pen.ellipse(0, 0, 13, 4.6, 0, 0, 7)
+  pen.ellipse(0, 0, 13, 4.6, 0, 0, tau)
   fill(pen, cream)
 }
 
