@@ -1,7 +1,7 @@
 import test_tabs { css, open_tab }
 import ./helpers { outlooks, readings, set_dials, shows }
 import ./rules/plan { Launch, Plan }
-import ./rules/timetable { Sailing }
+import ./rules/timetable { Sailing, opening_launch }
 import ./rules/vector { Vector }
 import ./story/cast { tickets_for }
 
@@ -80,4 +80,25 @@ test "nothing breaks under random use" {
   tab = open_tab("/")
   tab.set_frame_rate(4)
   tab.run_random_steps(80)
+}
+
+test "a world is drawn where it will be met, with a bead where the ship is then" {
+  tab = open_tab("/")
+  route = night_mail.route_of(Plan { launch: opening_launch(night_mail) })
+
+  // Mr. Pym comes nearest to Tarn in February 2308. Tarn's sunward side is lit.
+  tarn = night_mail.system.worlds[1].orbit.position_at(342.0)
+  expect shows(tab, tarn * 0.968, "#7cc8ff")
+  expect shows(tab, route.ships[342].position + Vector { x: 0.08 }, "#7cc8ff")
+  expect not shows(tab, route.ships[380].position + Vector { x: 0.08 }, "#7cc8ff")
+}
+
+test "the ship is drawn on the previewed route, at the date that's shown" {
+  tab = open_tab("/")
+  route = night_mail.route_of(Plan { launch: opening_launch(night_mail) })
+  nose = route.ships[500].position
+    + route.ships[500].velocity * (0.24 / route.ships[500].velocity.length())
+  expect not shows(tab, nose, "#f6eedc")
+  tab.type("Look ahead", "500")
+  expect shows(tab, nose, "#f6eedc")
 }

@@ -15,6 +15,12 @@ fn finish(launch: Launch) -> BrowserTab {
   tab
 }
 
+fn porthole_blue(tab: BrowserTab, person: Str) -> Int {
+  picture = css("[aria-label='From {person}'] canvas")
+  box = tab.bounding_box(picture)
+  tab.color_at(picture, box.width * 0.76, box.height * 0.5).b
+}
+
 // The dates and the worlds in these tests were checked with a separate program.
 test "a flight that's watched to the end brings five postcards, and a timeline that agrees" {
   set_time_limit(120s)
@@ -46,6 +52,9 @@ test "those who miss their stops write from the wrong world, or from nowhere" {
       name => "Greetings from {name}"
     )
   expect tab.texts(css(".postcard del")) == ["Tarn", "Ember", "Saturn", "Vesper"]
+
+  // Dr. Okafor's porthole is filled by Tarn, which is blue, and Mr. Pym's is dark.
+  expect porthole_blue(tab, "Dr. Okafor") > 150 and porthole_blue(tab, "Mr. Pym") < 80
   expect tab.count(css(".postmark"), showing: "Still aboard") == 4
   expect tab.texts(css(".timeline li"))[5] == "Jan 2311 Mr. Pym gives up, and dozes off."
 }

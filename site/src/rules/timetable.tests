@@ -1,7 +1,8 @@
 import ./flyby { flybys }
-import ./plan { Plan }
+import ./plan { Plan, push }
 import ./route { fly }
 import ./system { System }
+import ./vector { Vector }
 
 fn served(voyage: Voyage, launch: Launch) -> Size {
   voyage.served_by(voyage.route_of(Plan { launch }))
@@ -39,4 +40,37 @@ test "a launch that's a tenth of a degree off still wins" {
 
 test "the sailings follow each other" {
   expect Sailing.night_mail.next() == Sailing.forty_winks and Sailing.rude_awakening.next() is none
+}
+
+// The ship's place in each week from its launch on, by the Runge-Kutta method with four steps a
+// week.
+fn careful_flight(system: System, launch: Launch, last_week: Int) -> List<Vector> {
+  (weeks, years) = (0.25, 0.25 / 48.0)
+  var position = system.dock.position_at(F64(launch.week))
+  var velocity = system.dock.velocity_at(F64(launch.week))
+  velocity += push(velocity, launch.heading, launch.speed)
+  var places = List<Vector>()
+  for step in launch.week * 4..=last_week * 4 {
+    if step % 4 == 0 { places.push(position) }
+    time = F64(step) * weeks
+    first = system.pull_on(position, time)
+    middle = system.pull_on(
+      position + velocity * (years / 2.0) + first * (years * years / 8.0),
+      time + weeks / 2.0,
+    )
+    last =
+      system.pull_on(position + velocity * years + middle * (years * years / 2.0), time + weeks)
+    position += velocity * years + (first + middle * 2.0) * (years * years / 6.0)
+    velocity += (first + middle * 4.0 + last) * (years / 6.0)
+  }
+
+  places
+}
+
+test "a slower and more exact method flies the same route" {
+  voyage = each(Sailing.all).voyage()
+  route = voyage.route_of(Plan { launch: voyage.recorded })
+  for offset, place in careful_flight(voyage.system, voyage.recorded, voyage.last_week) {
+    expect route.ships[voyage.recorded.week + offset].position.distance_to(place) < 0.1
+  }
 }

@@ -92,6 +92,8 @@ pub fn Trip.launch(edit self) {
 // Time only goes forward, and stops at the end of the route.
 pub fn Trip.advance_to(edit self, week: Week) {
   claim identical(@route, old @route) and @is_launched == old @is_launched
+  claim if @is_launched and old @today <= week <= @route.last_week() { @today == week }
+  claim if @is_launched and week >= @route.last_week() { @is_over() }
 
   if @is_launched { @today = max(@today, min(week, @route.last_week())) }
 }
