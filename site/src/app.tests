@@ -1,5 +1,5 @@
 import test_tabs { css, open_tab }
-import ./helpers { outlooks, readings, set_dials, shows }
+import ./helpers { color_of, outlooks, readings, set_dials, shows }
 import ./rules/plan { Launch, Plan }
 import ./rules/timetable { Sailing, opening_launch }
 import ./rules/vector { Vector }
@@ -101,4 +101,17 @@ test "the ship is drawn on the previewed route, at the date that's shown" {
   expect not shows(tab, nose, "#f6eedc")
   tab.type("Look ahead", "500")
   expect shows(tab, nose, "#f6eedc")
+}
+
+test "a band covers a world's waking years, and a ring is filled once its stop is made" {
+  tab = open_tab("/")
+  orbit = night_mail.system.worlds[0].orbit
+  awake = color_of(tab, orbit.position_at(270.0) * 1.02)
+  asleep = color_of(tab, orbit.position_at(310.0) * 1.02)
+  expect awake.g > asleep.g + 15
+
+  // Verdigris is met in March 2305, and Tarn is missed in February 2308.
+  made = color_of(tab, orbit.position_at(202.0) + Vector { x: 0.6, y: -0.3 })
+  missed = color_of(tab, night_mail.system.worlds[1].orbit.position_at(342.0) + Vector { x: 0.7 })
+  expect made.g > 55 and missed.g < 40
 }

@@ -45,3 +45,13 @@ test "the news tells the last three things that happened, and nothing that's sti
   expect news.size == 3 and news[0] == "Jan 2304 Aunt Ottilie wakes, and looks for Verdigris."
   expect news[1].ends_with("Aunt Ottilie steps off at Verdigris.")
 }
+
+test "once a stop has been missed, the advice moves on to the next" {
+  tab = open_tab("/")
+  tab.set_frame_rate(10)
+  tab.type("Speed", "100")
+  tab.click("Launch")
+  wait(4s)
+  tab.click("Pause")
+  expect tab.has_text(css(".advice"), "Mr. Pym will miss Tarn.")
+}

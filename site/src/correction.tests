@@ -64,7 +64,9 @@ test "a nudge of nothing doesn't use up the correction" {
   tab.click("Correct the course")
   tab.click("Resume")
   wait(1s)
-  expect tab.is_enabled("Correct the course")
+  tab.click("Correct the course")
+  tab.click("Skip to end")
+  expect tab.has_text(css(".timeline"), "flung") and not tab.has_text(css(".timeline"), "piano")
 }
 
 test "dragging the route after the piano turns the correction's dials, and not the launch's" {
@@ -79,4 +81,15 @@ test "dragging the route after the piano turns the correction's dials, and not t
   expect readings(tab)[2] != "0.00 km/s"
   tab.click("The fling")
   expect readings(tab) == ["22 Jan 2303", "29.7° left", "5.19 km/s"]
+}
+
+test "a correction is first offered for half a year after the last good stop, and is logged" {
+  tab = open_tab("/")
+  tab.click("Correction")
+  tab.click("Plan a correction")
+  expect readings(tab) == ["15 Sep 2305", "straight ahead", "0.00 km/s"]
+  tab.click("Nudge speed: one step up")
+  tab.click("Launch")
+  tab.click("Skip to end")
+  expect tab.texts(css(".timeline li")).has("Sep 2305 The piano goes overboard.")
 }

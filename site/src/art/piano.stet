@@ -3,6 +3,7 @@ import browser
 import ../rules/calendar { weeks_per_year }
 import ../rules/plan { Correction, push }
 import ../rules/route { Ship, coast }
+import ../rules/trip { Trip }
 import ../rules/vector { Vector }
 import ./pen { Pen, cream, fill, night, stroke }
 import ./scene { Scene }
@@ -16,21 +17,24 @@ pub fn draw_planned_piano(pen: Pen, scene: Scene, correction: Correction) {
   draw_piano(pen, scene.pixel_of(ship.position), 0.9, 0.0)
 }
 
-// Once it's thrown, it tumbles along an orbit of its own.
 pub fn draw_thrown_piano(pen: Pen, scene: Scene, correction: Correction) {
-  ship = scene.trip.route.ships.get(correction.week) else return
-  elapsed = scene.time - F64(correction.week)
-  if elapsed < 0.0 { return }
+  position = thrown_position(scene.trip, correction, scene.time) else return
+  tumble = (scene.time - F64(correction.week)) * 0.05
+  draw_piano(pen, scene.pixel_of(position), max(0.7, scene.camera.scale / 60.0), tumble)
+}
 
+// It follows an orbit of its own. This is none before it's thrown, and if the sun has got it.
+fn thrown_position(trip: Trip, correction: Correction, time: F64) -> Vector? {
+  if time < F64(correction.week) { return none }
+  ship = try trip.route.ships.get(correction.week)
   throw = push(ship.velocity, correction.heading, correction.speed) * -recoil
   var piano = Ship { position: ship.position, velocity: ship.velocity + throw }
-  for week in correction.week..scene.time.floor().to_int_clamped() {
-    if piano.is_in_sun() { return }
-    piano = coast(scene.trip.voyage.system, piano, week)
+  for week in correction.week..time.floor().to_int_clamped() {
+    if piano.is_in_sun() { return none }
+    piano = coast(trip.voyage.system, piano, week)
   }
 
-  position = piano.position + piano.velocity * ((elapsed - elapsed.floor()) / F64(weeks_per_year))
-  draw_piano(pen, scene.pixel_of(position), max(0.7, scene.camera.scale / 60.0), elapsed * 0.05)
+  piano.position + piano.velocity * ((time - time.floor()) / F64(weeks_per_year))
 }
 
 fn draw_piano(pen: Pen, center: Vector, size: F64, angle: F64) {

@@ -18,3 +18,11 @@ test "a stop is served just when its nearest approach is in the ring" (launch: L
     expect stop.is_served() == (distance <= stop.passenger.world.ring)
   }
 }
+
+test "a passenger waits from their alarm until they leave, or else until they sleep" {
+  passenger = night_mail.passengers[0]
+  missed = Stop { passenger, leaves: none, nearest: none }
+  times = [143.9, 144.0, 199.9, 200.0, 287.9, 288.0]
+  expect times.filter(time => missed.is_waiting_at(time)) == [144.0, 199.9, 200.0, 287.9]
+  expect times.filter(time => Stop { ..missed, leaves: 200 }.is_waiting_at(time)) == [144.0, 199.9]
+}

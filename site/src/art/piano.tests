@@ -1,0 +1,14 @@
+import ../rules/plan { Plan }
+import ../rules/timetable { Sailing }
+
+// They part at 4 km/s, which is 0.070 AU in four weeks.
+test "a piano that nudges the ship ahead falls behind it" {
+  voyage = Sailing.night_mail.voyage()
+  correction = Correction { week: 500, heading: 0, speed: 100 }
+  trip = Trip(voyage, Plan { launch: voyage.recorded, correction })
+  expect thrown_position(trip, correction, 499.5) is none
+
+  ship = trip.route.ships[504]
+  piano = thrown_position(trip, correction, 504.0) else panic("it has been thrown")
+  expect (piano - ship.position).dot(ship.velocity / ship.velocity.length()).is_near(-0.070, 0.001)
+}
