@@ -3,10 +3,10 @@ import browser
 import ./art/pen { sharp_pen }
 import ./art/scenery { draw_picture, picture_size }
 import ./rules/calendar { month_text }
-import ./story/postcard { Picture, Postcard }
+import ./story/postcard { Postcard }
 
-fn paint(canvas: HTMLCanvasElement, picture: Picture) {
-  draw_picture(sharp_pen(canvas, picture_size) else return, picture)
+fn paint(canvas: HTMLCanvasElement, card: Postcard) {
+  draw_picture(sharp_pen(canvas, picture_size) else return, card)
 }
 
 pub view Card(card: Postcard) {
@@ -18,7 +18,7 @@ pub view Card(card: Postcard) {
     aria-label="From {card.ticket.person.title}"
   >
     <div class="front">
-      <canvas aria-hidden="true" on.mount={paint(element, card.picture)}></canvas>
+      <canvas aria-hidden="true" on.mount={paint(element, card)}></canvas>
       <h3>
         <small>"Greetings from "</small>
         if not @is_delivered { <del>"{card.ticket.place.title} "</del> }

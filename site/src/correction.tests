@@ -92,4 +92,5 @@ test "a correction is first offered for half a year after the last good stop, an
   tab.click("Launch")
   tab.click("Skip to end")
   expect tab.texts(css(".timeline li")).has("Sep 2305 The piano goes overboard.")
+  expect tab.has_text(css("figcaption"), "4.00 km/s, and a nudge of 0.01 km/s on 15 Sep 2305")
 }

@@ -82,6 +82,9 @@ view Souvenir() {
     ></canvas>
     <figcaption>
       "{date_text(launch.week)} · {heading_text(launch.heading)} · {speed_text(launch.speed)}"
+      if game.trip.is_corrected() and game.trip.plan.correction is some(nudge) {
+        ", and a nudge of {speed_text(nudge.speed)} on {date_text(nudge.week)}"
+      }
     </figcaption>
   </figure>
 }

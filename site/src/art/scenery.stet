@@ -2,23 +2,23 @@
 import browser
 import math { pi, tau }
 import ../rules/vector { Vector, polar }
-import ../story/cast { Place, Terrain }
-import ../story/postcard { Picture }
+import ../story/cast { Person, Place, Terrain }
+import ../story/postcard { Postcard }
 import ./pen { Pen, cream, disc, faded, fill, glow, night, stroke, trace_circle, trace_line }
 import ./planet { draw_planet }
 import ./sky { draw_stars }
 
 pub const picture_size = Vector { x: 320.0, y: 160.0 }
 
-pub fn draw_picture(pen: Pen, picture: Picture) {
-  match picture {
-    :landscape(place) => draw_landscape(pen, place)
+pub fn draw_picture(pen: Pen, card: Postcard) {
+  match card.picture {
+    :landscape(place) => draw_landscape(pen, place, card.ticket.person)
     :porthole(place) => draw_porthole(pen, place, 36.0)
     :speck(place) => draw_porthole(pen, place, 3.5)
   }
 }
 
-fn draw_landscape(pen: Pen, place: Place) {
+fn draw_landscape(pen: Pen, place: Place, person: Person) {
   sky = pen.create_linear_gradient(0, 0, 0, picture_size.y)
   sky.add_color_stop(0, night)
   sky.add_color_stop(0.4, place.shade)
@@ -39,7 +39,8 @@ fn draw_landscape(pen: Pen, place: Place) {
   draw_departing_ship(pen)
   for layer in 0..3 { draw_ridge(pen, place, layer) }
   disc(pen, Vector { x: 262.0, y: 250.0 }, 112.0, night)
-  draw_traveler(pen, Vector { x: 262.0, y: 139.0 })
+  feet = Vector { x: 262.0, y: 139.0 }
+  if person == :biscuit { draw_dog(pen, feet) } else { draw_traveler(pen, feet) }
 }
 
 fn draw_rings_overhead(pen: Pen) {
@@ -105,6 +106,23 @@ fn draw_traveler(pen: Pen, feet: Vector) {
 
   disc(pen, shoulder - Vector { x: 0.5, y: 5.0 }, 3.3, night)
   pen.fill_rect(feet.x - 15.0, feet.y - 6.0, 9, 8)
+}
+
+fn draw_dog(pen: Pen, feet: Vector) {
+  (rump, chest) = (feet + Vector { x: -6.0, y: -8.0 }, feet + Vector { x: 5.0, y: -8.0 })
+  head = chest + Vector { x: 3.0, y: -6.0 }
+  for (from, to, width) in [
+    (rump, chest, 6.5),
+    (chest, head, 5.5),
+    (head, head + Vector { x: 5.5, y: -1.5 }, 3.2),
+    (head, head + Vector { x: -2.5, y: -4.5 }, 2.2),
+    (rump, rump + Vector { x: -6.0, y: -7.0 }, 2.0),
+    (rump, rump + Vector { x: -2.0, y: 8.0 }, 2.6),
+    (chest, chest + Vector { x: 1.0, y: 8.0 }, 2.6),
+  ] {
+    trace_line(pen, [from, to])
+    stroke(pen, night, width)
+  }
 }
 
 fn draw_porthole(pen: Pen, place: Place, radius: F64) {
