@@ -85,3 +85,41 @@ test "saved text that makes no sense gives a fresh start" {
   tab.visit("/")
   expect readings(tab) == ["1 Jan 2303", "straight ahead", "4.00 km/s"]
 }
+
+// Each voyage's name, its recorded launch, and how many are delivered after the correction below.
+const saved_flights: List<(Text, Int, Int, Int, Int)> = [
+  ("night_mail", 99, -297, 519, 4),
+  ("forty_winks", 113, -84, 450, 4),
+  ("milk_run", 61, -101, 433, 4),
+  ("long_lie_in", 85, 52, 421, 4),
+  ("counting_sheep", 77, -1, 497, 5),
+  ("small_hours", 74, 116, 394, 5),
+  ("red_eye", 50, 329, 553, 5),
+  ("snooze_button", 105, -188, 486, 3),
+  ("sleepwalker", 92, -218, 472, 5),
+  ("toss_and_turn", 96, -225, 572, 5),
+  ("fever_dream", 109, -132, 494, 3),
+  ("rude_awakening", 58, -203, 567, 4),
+]
+
+// This is the text that players' browsers hold. It's flown by the page's JavaScript, where the
+// tests of the timetable run as native code.
+test "a plan and a best result that were saved earlier still mean the same, on every voyage" {
+  set_time_limit(120s)
+  (name, week, heading, speed, delivered) = each(saved_flights)
+  saved =
+    `{"sailing":"NAME","plans":{"NAME":{"launch":{LAUNCH},"correction":{NUDGE}}},"best":{"NAME":2}}`
+      .replace("NAME", name)
+      .replace("LAUNCH", "\"week\":{week},\"heading\":{heading},\"speed\":{speed}")
+      .replace("NUDGE", `"week":500,"heading":600,"speed":20`)
+  tab = open_blank_tab()
+  tab.store(:local, "progress", saved)
+  tab.visit("/")
+  expect tab.is_visible("{delivered} of 5 on course")
+  tab.click(css(".current"))
+  expect tab.texts(css("#best-{name}")) == ["Best: 2 of 5"]
+  tab.click("Close")
+  tab.click("Correction (planned)")
+  tab.click("Keep the piano")
+  expect tab.is_visible("5 of 5 on course")
+}
