@@ -21,7 +21,23 @@ pub fn Passenger.is_awake(self, week: Week) -> Bool {
   @wakes() <= week < @sleeps()
 }
 
+// They're awake in at least one of the route's weeks.
+pub spec fn Passenger.wakes_on(self, route: Route) -> Bool {
+  claim result == any week in 0..route.ships.size { @is_awake(week) }
+
+  prove @is_awake(@wakes())
+
+  @wakes() <= route.last_week()
+}
+
+// How far the ship is from a world, in one of the route's weeks.
+pub spec fn gap(route: Route, world: World, week: Week) -> F64 {
+  world.distance_to(route.ships[week].position, week)
+}
+
 pub fn is_close_pass(route: Route, world: World, week: Week) -> Bool {
+  claim result == (week < route.ships.size and gap(route, world, week) <= world.ring)
+
   week <= route.last_week() and world.distance_to(route.ships[week].position, week) <= world.ring
 }
 
@@ -51,12 +67,39 @@ pub fn Passenger.leaving_week(self, route: Route) -> Week? {
 // The nearest that the ship comes to a world in some stretch of time.
 pub data Approach { week: Week, distance: F64 }
 
+// The approach is in one of those weeks, has that week's real distance, and is beaten by no other.
+// A distance that isn't a number beats nothing.
+pub spec fn is_nearest(
+  approach: Approach,
+  route: Route,
+  world: World,
+  from: Int,
+  until: Int,
+) -> Bool {
+  end = min(until, route.ships.size)
+  0 <= from <= approach.week < end
+    and identical(approach.distance, gap(route, world, approach.week))
+    and every week in from..end {
+      gap(route, world, week).is_nan() or approach.distance <= gap(route, world, week)
+    }
+}
+
 // This looks at the weeks from `from` up to `until`, and is none if the route has none of them.
 pub fn nearest_approach(route: Route, world: World, from: Week, until: Week) -> Approach? {
+  claim (result is none) == (until <= from or route.last_week() < from)
+  claim if result is some(found) { is_nearest(found, route, world, from, until) }
+
   var nearest: Approach? = none
   for week in from..min(until, route.last_week() + 1) {
+    invariant (nearest is none) == (week == from)
+    invariant if nearest is some(found) { is_nearest(found, route, world, from, week) }
+
     distance = world.distance_to(route.ships[week].position, week)
-    if distance < (nearest?.distance else F64.infinity()) { nearest = Approach { week, distance } }
+    if nearest is some(best) and not (distance < best.distance or best.distance.is_nan()) {
+      continue
+    }
+
+    nearest = Approach { week, distance }
   }
 
   nearest
@@ -64,5 +107,9 @@ pub fn nearest_approach(route: Route, world: World, from: Week, until: Week) -> 
 
 // The nearest that they come to any world while they're awake.
 pub fn Passenger.approach_to(self, route: Route, world: World) -> Approach? {
+  claim (result is none) == not @wakes_on(route)
+  claim if result is some(found) { is_nearest(found, route, world, @wakes(), @sleeps()) }
+  claim if result is some(found) { @is_awake(found.week) }
+
   nearest_approach(route, world, @wakes(), @sleeps())
 }

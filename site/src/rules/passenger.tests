@@ -46,3 +46,15 @@ test "the nearest approach is the nearest while they're awake" {
   expect approach.week == 55 and approach.distance.is_near(3.0, 0.001)
   expect sleeper(3, 1).approach_to(waiting_until(143), lapped) is none
 }
+
+test "a passenger who's awake only for the route's last week has a nearest approach" {
+  expect sleeper(1, 1).approach_to(waiting_until(48), lapped)?.week == 48
+  expect sleeper(1, 1).approach_to(waiting_until(47), lapped) is none
+}
+
+test "the very edge of a ring counts as inside it" {
+  route = waiting_until(143)
+  edge = lapped.distance_to(route.ships[55].position, 55)
+  expect is_close_pass(route, World { ..lapped, ring: edge }, 55)
+  expect not is_close_pass(route, World { ..lapped, ring: edge - 1e-9 }, 55)
+}

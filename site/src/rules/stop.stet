@@ -1,6 +1,6 @@
 // How a route turns out for one passenger.
 import ./calendar { Week }
-import ./passenger { Approach, Passenger }
+import ./passenger { Approach, Passenger, is_close_pass, is_nearest }
 import ./route { Route }
 
 // `nearest` is the best approach to their own world in their waking years. It's none if the route
@@ -8,6 +8,27 @@ import ./route { Route }
 pub data Stop { passenger: Passenger, leaves: Week?, nearest: Approach? }
 
 pub fn stops_on(route: Route, passengers: [Passenger]) -> List<Stop> {
+  claim result.size == passengers.size
+  claim every who, stop in result {
+    identical(stop.passenger, passengers[who])
+      and stop.leaves == passengers[who].leaving_week(route)
+  }
+
+  // Everyone who wakes has a bead, at the nearest that they come to their own world while awake.
+  claim every stop in result {
+    it = stop.passenger
+    match stop.nearest {
+      some(bead) => is_nearest(bead, route, it.world, it.wakes(), it.sleeps())
+      none => not it.wakes_on(route)
+    }
+  }
+
+  // The bead is in its ring just when they're on course.
+  claim every stop in result {
+    stop.is_served()
+      == (stop.nearest is some(bead) and is_close_pass(route, stop.passenger.world, bead.week))
+  }
+
   passengers.map(passenger => Stop {
     passenger,
     leaves: passenger.leaving_week(route),
@@ -24,6 +45,8 @@ pub fn Stop.is_waiting_at(self, time: F64) -> Bool {
 
 // How far outside the ring the ship stays, in AU. It's rounded up, so a miss never reads as 0.00.
 pub fn Stop.miss(self) -> F64? {
+  claim (result is none) == (@is_served() or @nearest is none)
+
   nearest = try @nearest
   if @is_served() { return none }
   ((nearest.distance - @passenger.world.ring) * 100.0).ceil() / 100.0

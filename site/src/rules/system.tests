@@ -28,3 +28,8 @@ test "the sun's pull and a world's add up" {
   system = System { dock: Orbit { radius: 2.0, phase: 0.0 }, worlds: [giant] }
   expect system.pull_on(Vector { x: 5.0 }, 0.0).x.is_near(-1.579 - 0.169, 0.001)
 }
+
+test "a distance is measured to where the world is in that week" {
+  expect giant.distance_to(Vector { x: 1.0, y: 4.0 }, 0).is_near(5.0, 1e-9)
+  expect giant.distance_to(Vector { x: 1.0, y: 4.0 }, 96).is_near(1.0, 1e-9)
+}
