@@ -43,6 +43,11 @@ pub fn heading_of(tenths: Int) -> Heading {
 
 // What a launch or a correction adds to the velocity of a ship that's going at `velocity`.
 pub fn push(velocity: Vector, heading: Heading, speed: Int) -> Vector {
+  // It's just as hard as the dial says. The prover can't follow sines and cosines.
+  tested claim if 0 <= speed <= fastest_launch and not velocity.angle().is_nan() {
+    (result.length() * 474.05).is_near(F64(speed), 1e-9)
+  }
+
   polar(F64(speed) / 100.0 * km_per_second, velocity.angle() - (F64(heading) / 10.0).to_radians())
 }
 

@@ -1,7 +1,7 @@
 // The flight calculation. There's no other: the preview, the flight and the recorded flight that
 // sets the alarms all come from `fly`.
 import ./calendar { Week, weeks_per_year }
-import ./plan { Plan, push }
+import ./plan { Heading, Plan, push }
 import ./system { System, sun_radius }
 import ./vector { Vector }
 
@@ -33,6 +33,13 @@ pub fn Route.ship_at(self, time: F64) -> Ship {
 // Flies until `last_week`, or until the ship comes too near the sun.
 pub fn fly(system: System, plan: Plan, last_week: Week) -> Route {
   claim follows(result.ships, system, plan)
+
+  // The ship has no engine. Once it's away, only the correction's week has anything but gravity.
+  claim every week in plan.launch.week + 1..result.last_week() {
+    plan.correction?.week == some(week)
+      or identical(result.ships[week + 1], coast(system, result.ships[week], week))
+  }
+
   claim result.last_week() <= last_week
   claim result.last_week() == last_week or result.ends_in_sun()
 
@@ -62,7 +69,7 @@ fn week_later(system: System, plan: Plan, ship: Ship, week: Int) -> Ship {
     velocity += push(velocity, plan.launch.heading, plan.launch.speed)
   }
 
-  if plan.correction is some(correction) and week == correction.week {
+  if plan.correction is some(correction) and week == correction.week and correction.speed > 0 {
     velocity += push(velocity, correction.heading, correction.speed)
   }
 
@@ -81,8 +88,25 @@ pub fn coast(system: System, ship: Ship, week: Int) -> Ship {
 spec fn follows(ships: [Ship], system: System, plan: Plan) -> Bool {
   ships.size >= 1 and identical(ships[0], docked(system, 0)) and every week in 0..ships.size - 1 {
     not ships[week].is_in_sun()
-      and identical(ships[week + 1], week_later(system, plan, ships[week], week))
+      and identical(ships[week + 1], as_planned(system, plan, ships[week], week))
   }
+}
+
+// What the dials promise for one week. This is kept apart from `week_later`, which it checks.
+spec fn as_planned(system: System, plan: Plan, ship: Ship, week: Int) -> Ship {
+  launch = plan.launch
+  flung = if week == launch.week { pushed(ship, launch.heading, launch.speed) } else { ship }
+  nudged = match plan.correction {
+    some(nudge) if nudge.week == week and nudge.speed != 0 =>
+      pushed(flung, nudge.heading, nudge.speed)
+    else => flung
+  }
+
+  if week < launch.week { docked(system, week + 1) } else { coast(system, nudged, week) }
+}
+
+spec fn pushed(ship: Ship, heading: Heading, speed: Int) -> Ship {
+  Ship { ..ship, velocity: ship.velocity + push(ship.velocity, heading, speed) }
 }
 
 // Both routes last until `today`, and are the same up to then.
@@ -101,4 +125,13 @@ pub proof fn keeps_past(system: System, before: Plan, after: Plan, last_week: We
   claim share_past(fly(system, before, last_week), fly(system, after, last_week), today)
 
   if today > 0 { keeps_past(system, before, after, last_week, today - 1) }
+}
+
+// A correction with no speed makes no difference to the flight.
+pub proof fn ignores_idle_correction(system: System, plan: Plan, last_week: Week) {
+  require plan.correction is some(correction) and correction.speed == 0
+  claim identical(
+    fly(system, plan, last_week),
+    fly(system, Plan { launch: plan.launch }, last_week),
+  )
 }

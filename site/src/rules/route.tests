@@ -51,6 +51,24 @@ test "a correction adds its speed once, in its own week" {
   expect energy(after.ships[400]).is_near(energy(after.ships[101]), 1e-4)
 }
 
+// In a week, the ship moves by the average of its first and last velocities. So the first, which
+// has any push in it, can be worked out from the route alone.
+test "after the launch, the only push is the correction's, as hard as its dial says" (
+  launch: Launch,
+  delay: u8,
+  heading: Heading,
+  speed: plan.CorrectionSpeed,
+) {
+  correction = Correction { week: launch.week + 1 + delay, heading, speed }
+  ships = fly(empty, Plan { launch, correction }, 420).ships
+  for week in launch.week + 1..ships.size - 1 {
+    (from, to) = (ships[week], ships[week + 1])
+    at_start = (to.position - from.position) * 96.0 - to.velocity
+    felt = at_start.distance_to(from.velocity) * 474.05
+    expect felt.is_near(if week == correction.week { F64(speed) } else { 0.0 }, 1e-6)
+  }
+}
+
 test "a route ends where it comes too near the sun" {
   route = fly(empty, Plan { launch: Launch { week: 0, heading: 1800, speed: 900 } }, 800)
   expect route.ends_in_sun() and route.last_week() < 96
