@@ -107,24 +107,15 @@ fn suggested_correction_week() -> Week {
   min(last_stop + weeks_per_year / 2, @trip.route.last_week() - 1)
 }
 
-// The only piano isn't wasted on a nudge of nothing.
-fn drop_idle_correction() {
-  if @trip.plan.correction?.speed == 0 { @trip.correct(none) }
-}
-
 // Launches, pauses or resumes.
 pub fn go_or_pause() {
-  drop_idle_correction()
   @is_paused = @phase == :flying
   @trip.launch()
 }
 
 pub fn pause() { @is_paused = true }
 
-pub fn skip_to_end() {
-  drop_idle_correction()
-  @trip.advance_to(@trip.route.last_week())
-}
+pub fn skip_to_end() { @trip.advance_to(@trip.route.last_week()) }
 
 // Starts a new trip with the same plan.
 pub fn return_to_dock() {

@@ -3,7 +3,7 @@
 import ./calendar { Week }
 import ./passenger { Passenger }
 import ./plan { Correction, Launch, Plan }
-import ./route { Route, keeps_past, share_past }
+import ./route { Route, ignores_idle_correction, keeps_past, share_past }
 import ./voyage { Voyage }
 
 pub type Trip {
@@ -18,6 +18,10 @@ pub type Trip {
   claim @today <= @route.last_week()
   claim @is_launched or @today == 0
   claim not @plan.is_corrected_by(@plan.launch.week)
+  // The only piano is never spent on a nudge of nothing.
+  claim if @is_corrected() { @plan.correction?.speed != 0 }
+  // Only aiming and correcting change the route, so the ship flies what was last previewed.
+  claim every method except [aim, correct] { identical(@route, old @route) }
   // Once the ship is away, its launch and the route behind it can't change.
   claim every method {
     if old @is_launched {
@@ -42,6 +46,7 @@ pub type Trip {
 pub fn Trip.new(voyage: Voyage, wanted: Plan) -> Trip {
   claim not result.is_launched and result.plan.launch == wanted.launch
   claim identical(result.voyage, voyage)
+  claim result.plan.correction == put_off(wanted.correction, wanted.launch)
 
   var plan = wanted
   if edit plan.correction is some(correction) {
@@ -51,7 +56,17 @@ pub fn Trip.new(voyage: Voyage, wanted: Plan) -> Trip {
   Trip { voyage, plan, route: voyage.route_of(plan) }
 }
 
-pub fn Trip.is_corrected(self) -> Bool { @plan.is_corrected_by(@today) }
+spec fn put_off(correction: Correction?, launch: Launch) -> Correction? {
+  wanted = try correction
+  if wanted.week > launch.week { wanted } else { Correction { ..wanted, week: launch.week + 1 } }
+}
+
+pub fn Trip.is_corrected(self) -> Bool {
+  claim result == (@plan.correction is some(correction) and correction.week <= @today)
+
+  @plan.is_corrected_by(@today)
+}
+
 pub fn Trip.is_over(self) -> Bool { @is_launched and @today == @route.last_week() }
 
 // The week in which the passenger left, if that has happened yet.
@@ -62,7 +77,11 @@ pub fn Trip.left_in(self, passenger: Passenger) -> Week? {
 
 // This does nothing after the launch.
 pub fn Trip.aim(edit self, launch: Launch) {
-  claim @is_launched or @plan.launch == launch
+  claim if old @is_launched {
+    identical(self, old self)
+  } else {
+    not @is_launched and @plan == Plan { launch, correction: put_off(old @plan.correction, launch) }
+  }
 
   if not @is_launched { self = Trip(@voyage, Plan { ..@plan, launch }) }
 }
@@ -73,6 +92,9 @@ pub fn Trip.correct(edit self, correction: Correction?) {
   spec is_in_time = if correction is some(new) { new.week > max(old @today, old @plan.launch.week) }
   claim @plan.correction
     == if is_in_time and not old @is_corrected() { correction } else { old @plan.correction }
+  claim @plan.launch == old @plan.launch
+    and @today == old @today
+    and @is_launched == old @is_launched
 
   plan = Plan { launch: @plan.launch, correction }
   if @is_corrected() or plan.is_corrected_by(max(@today, plan.launch.week)) { return }
@@ -84,16 +106,25 @@ pub fn Trip.correct(edit self, correction: Correction?) {
 pub fn Trip.launch(edit self) {
   // The ship flies just the route that was previewed.
   claim @is_launched and identical(@route, old @route)
+  claim @today == max(old @today, min(@plan.launch.week, @route.last_week()))
 
   @is_launched = true
   @advance_to(@plan.launch.week)
 }
 
-// Time only goes forward, and stops at the end of the route.
+// Time only goes forward, and stops at the end of the route. A correction with no speed is dropped.
 pub fn Trip.advance_to(edit self, week: Week) {
   claim identical(@route, old @route) and @is_launched == old @is_launched
   claim if @is_launched and old @today <= week <= @route.last_week() { @today == week }
   claim if @is_launched and week >= @route.last_week() { @is_over() }
+  claim @today <= max(old @today, week)
+  claim @plan == old @plan or (old @plan.correction?.speed == 0 and @plan.correction is none)
 
-  if @is_launched { @today = max(@today, min(week, @route.last_week())) }
+  if not @is_launched { return }
+  if @plan.correction?.speed == 0 {
+    proof ignores_idle_correction(@voyage.system, @plan, @voyage.last_week)
+    @plan.correction = none
+  }
+
+  @today = max(@today, min(week, @route.last_week()))
 }

@@ -64,3 +64,13 @@ test "a correction can be changed or canceled until it's made, and there's no se
   trip.correct(each(none, some(shove(300))))
   expect trip.plan.correction == shove(210)
 }
+
+test "a correction with no speed is dropped as the ship goes on, and the piano can still be thrown" {
+  var trip = flown_to(200)
+  trip.correct(Correction { week: 201, heading: 900, speed: 0 })
+  expect trip.plan.correction is not none
+  trip.advance_to(250)
+  expect trip.plan == winning and trip.route == flown_to(250).route
+  trip.correct(shove(300))
+  expect trip.plan.correction == shove(300)
+}

@@ -45,7 +45,7 @@ test "in flight, only the route after a correction that's still to come can be t
   expect Tug.of(trip, trip.plan.launch.week) is none
   trip.launch()
   expect Tug.of(trip, 500) is none
-  trip.correct(Correction { week: 400, heading: 0, speed: 0 })
+  trip.correct(Correction { week: 400, heading: 0, speed: each(0, 1) })
   expect Tug.of(trip, 400) is none and Tug.of(trip, 401) is not none
   trip.advance_to(400)
   expect Tug.of(trip, 500) is none
