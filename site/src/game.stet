@@ -5,7 +5,7 @@ import ./rules/calendar { Week, weeks_per_year }
 import ./rules/logbook { logbook }
 import ./rules/passenger { is_close_pass }
 import ./rules/plan { Correction, Launch, Plan }
-import ./rules/stop { stops_on }
+import ./rules/stop { count_on_course, stops_on }
 import ./rules/timetable { Sailing, opening_launch }
 import ./rules/trip { Trip }
 import ./story/cast { tickets_for }
@@ -37,8 +37,8 @@ pub live phase = if not @trip.is_launched {
 pub live frame = frame_of(@sailing.voyage())
 pub live tickets = tickets_for(@sailing, @trip.voyage)
 pub live stops = stops_on(@trip.route, @trip.voyage.passengers)
-pub live served = @stops.count(stop => stop.is_served())
-pub live delivered = @trip.voyage.passengers.count(it => @trip.left_in(it) is not none)
+pub live served = count_on_course(@stops)
+pub live delivered = @trip.delivered()
 
 pub live entries = logbook(@trip)
 

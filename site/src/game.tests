@@ -86,3 +86,18 @@ test "a double click on Launch doesn't skip the flight" {
   tab.double_click("Launch")
   expect tab.is_visible("Resume")
 }
+
+// Each answer has some on course and some not, so a list that's out of step would show.
+test "those who are shown as on course are the ones whose postcards say that they were delivered" {
+  tab = open_tab("/")
+  (heading, expected) = each((-270, "ynynn"), (-400, "nynnn"))
+  set_dials(tab, Launch { ..night_mail.recorded, heading })
+  shown = outlooks(tab).map(outlook => outlook == "on course")
+  expect shown.map(it => if it { "y" } else { "n" }).join("") == expected
+  count = shown.count(it => it)
+  expect tab.is_visible("{count} of 5 on course") and tab.count(css(".waking.served")) == count
+  tab.click("Launch")
+  tab.click("Skip to end")
+  expect tab.texts(css(".postmark b")).map(mark => mark == "Delivered") == shown
+  expect tab.is_visible("The Night Mail: {count} of 5 delivered")
+}

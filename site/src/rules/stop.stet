@@ -38,6 +38,8 @@ pub fn stops_on(route: Route, passengers: [Passenger]) -> List<Stop> {
 
 pub fn Stop.is_served(self) -> Bool { @leaves is not none }
 
+pub fn count_on_course(stops: [Stop]) -> Size { stops.count(stop => stop.is_served()) }
+
 // Whether the passenger is awake and still aboard, at a time in weeks.
 pub fn Stop.is_waiting_at(self, time: F64) -> Bool {
   F64(@passenger.wakes()) <= time < F64(@leaves else @passenger.sleeps())

@@ -4,6 +4,7 @@ import ./calendar { Week }
 import ./passenger { Passenger }
 import ./plan { Correction, Launch, Plan }
 import ./route { Route, ignores_idle_correction, keeps_past, share_past }
+import ./stop { count_on_course, stops_on }
 import ./voyage { Voyage }
 
 pub type Trip {
@@ -67,12 +68,31 @@ pub fn Trip.is_corrected(self) -> Bool {
   @plan.is_corrected_by(@today)
 }
 
-pub fn Trip.is_over(self) -> Bool { @is_launched and @today == @route.last_week() }
+pub fn Trip.is_over(self) -> Bool {
+  claim result == (@is_launched and @today + 1 == @route.ships.size)
+
+  @is_launched and @today == @route.last_week()
+}
 
 // The week in which the passenger left, if that has happened yet.
 pub fn Trip.left_in(self, passenger: Passenger) -> Week? {
+  claim if result is some(week) {
+    week <= @today and passenger.leaving_week(@route) == some(week)
+  }
+
+  claim (result is not none)
+    == (@is_launched and any week in 0..=@today { passenger.may_leave(@route, week) })
+
   week = try passenger.leaving_week(@route)
   if @is_launched and week <= @today { week } else { none }
+}
+
+pub fn Trip.delivered(self) -> Size {
+  claim result == @voyage.passengers.count(passenger => {
+    @is_launched and passenger.leaving_week(@route) is some(week) and week <= @today
+  })
+
+  @voyage.passengers.count(passenger => @left_in(passenger) is not none)
 }
 
 // This does nothing after the launch.
@@ -127,4 +147,19 @@ pub fn Trip.advance_to(edit self, week: Week) {
   }
 
   @today = max(@today, min(week, @route.last_week()))
+}
+
+// Those who are shown as on course are just those whom the flight delivers, each in the week that
+// was shown, unless the route is changed by aiming or correcting.
+pub proof fn delivers_those_on_course(shown: Trip, ended: Trip) {
+  require identical(ended.voyage, shown.voyage), identical(ended.route, shown.route)
+  require ended.is_over()
+
+  spec stops = stops_on(shown.route, shown.voyage.passengers)
+  claim every who, passenger in ended.voyage.passengers {
+    ended.left_in(passenger) == stops[who].leaves
+      and (ended.left_in(passenger) is not none) == stops[who].is_served()
+  }
+
+  claim ended.delivered() == count_on_course(stops)
 }
