@@ -7,12 +7,11 @@ import ./art/scene { Scene }
 import ./card { Card }
 import ./game
 import ./rules/calendar { date_text, month_text }
-import ./rules/fate { fate_of }
 import ./rules/vector { Vector }
 import ./story/cast { Ticket }
 import ./story/figures { heading_text, speed_text }
 import ./story/narration { event_color, event_text }
-import ./story/postcard { postcard_for }
+import ./story/postcard { mail_from }
 
 table verdict(delivered: Int) -> Str {
   5     => "Everyone woke at the right world."
@@ -49,10 +48,7 @@ pub view Report() {
 }
 
 view Mail(ticket: Ticket, index: Size) {
-  voyage = game.trip.voyage
-  fate = fate_of(voyage.passengers[index], game.trip.route, voyage.system.worlds)
-
-  if postcard_for(ticket, fate, game.tickets) is some(card) {
+  if mail_from(index, game.trip, game.tickets) is some(card) {
     <Card card={card}/>
   } else {
     <p class="no-mail">"Nothing from {ticket.person.title}, who slept through the whole thing."</p>

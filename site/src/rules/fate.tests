@@ -31,3 +31,12 @@ test "they're adrift in the week that they came nearest" {
 test "if the route ends before their alarm, they never wake" {
   expect fate_among([1.1], 1.1, alarm_year: 3) == :never_woke
 }
+
+test "of two wrong worlds that tie, it's the first, and one that ties with their own isn't wrong" {
+  expect fate_among([3.5, 2.0, 2.0], 3.5) == :wrong_world(1, 0)
+  expect fate_among([3.5, 3.5], 3.5) == :adrift(0)
+}
+
+test "with no worlds to see, someone who woke is adrift" {
+  expect fate_among([], 3.5) == :adrift(0)
+}

@@ -1,6 +1,7 @@
 // Turns a passenger's fate into their postcard.
 import ../rules/calendar { Week }
-import ../rules/fate { Fate }
+import ../rules/fate { Fate, fate_of }
+import ../rules/trip { Trip }
 import ./cast { Person, Place, Ticket }
 import ./letters { from_nowhere, from_right_world, from_wrong_world }
 
@@ -10,8 +11,58 @@ pub type Picture = landscape(Place) | porthole(Place) | speck(Place)
 
 pub data Postcard { ticket: Ticket, picture: Picture, posted: Week, message: Text }
 
+// What one passenger sends at the end of a trip. There's a ticket for each passenger.
+pub fn mail_from(who: Size, trip: Trip, tickets: [Ticket]) -> Postcard? {
+  require who < tickets.size, tickets.size == trip.voyage.passengers.size
+  spec passenger = trip.voyage.passengers[who]
+
+  // There's a postcard from everyone who woke, and from nobody else.
+  claim (result is not none) == passenger.wakes_on(trip.route)
+
+  // They signed it themselves, while they were awake and before the trip ended.
+  claim if result is some(card) {
+    card.ticket == tickets[who]
+      and passenger.is_awake(card.posted)
+      and card.posted <= trip.route.last_week()
+  }
+
+  // It's from their own world just if they left there, and then it has the date on which they did.
+  claim if result is some(card) {
+    match card.picture {
+      :landscape(place) =>
+        place == tickets[who].place and passenger.leaving_week(trip.route) == some(card.posted)
+      :porthole(place) => passenger.leaving_week(trip.route) is none
+        and any other, ticket in tickets { other != who and place == ticket.place }
+      :speck(place) => passenger.leaving_week(trip.route) is none and place == tickets[who].place
+    }
+  }
+
+  fate = fate_of(trip.voyage.passengers[who], trip.route, trip.voyage.system.worlds)
+  postcard_for(tickets[who], fate, tickets)
+}
+
 // Someone who never woke writes nothing.
-pub fn postcard_for(ticket: Ticket, fate: Fate, tickets: [Ticket]) -> Postcard? {
+fn postcard_for(ticket: Ticket, fate: Fate, tickets: [Ticket]) -> Postcard? {
+  claim (result is none) == (fate is :never_woke)
+  claim if result is some(card) {
+    card.ticket == ticket and match fate {
+      :delivered(week) => card.posted == week and card.picture == :landscape(ticket.place)
+      :wrong_world(world, week) =>
+        card.posted == week and card.picture == :porthole(tickets[world].place)
+      :adrift(week) => card.posted == week and card.picture == :speck(ticket.place)
+      :never_woke => false
+    }
+  }
+
+  // The words go with the picture.
+  claim if result is some(card) {
+    card.message == match card.picture {
+      :landscape(place) => from_right_world(ticket.person, place)
+      :porthole(place) => from_wrong_world(ticket.person, ticket.place, place)
+      :speck(place) => from_nowhere(ticket.person, place)
+    }
+  }
+
   Ticket { person, place } = ticket
   match fate {
     :delivered(posted) => Postcard {
