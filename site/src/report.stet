@@ -69,6 +69,7 @@ fn paint_souvenir(canvas: HTMLCanvasElement) {
 
 view Souvenir() {
   launch = game.trip.plan.launch
+  was_nudged = game.entries.any(entry => entry.event is :corrected)
 
   <figure>
     <canvas
@@ -78,7 +79,7 @@ view Souvenir() {
     ></canvas>
     <figcaption>
       "{date_text(launch.week)} · {heading_text(launch.heading)} · {speed_text(launch.speed)}"
-      if game.trip.is_corrected() and game.trip.plan.correction is some(nudge) {
+      if was_nudged and game.trip.plan.correction is some(nudge) {
         ", and a nudge of {speed_text(nudge.speed)} on {date_text(nudge.week)}"
       }
     </figcaption>

@@ -71,3 +71,21 @@ test "aiming again keeps the plan" {
   tab.click("Aim again")
   expect readings(tab) == ["15 Feb 2302", "12.5° left", "5.07 km/s"]
 }
+
+test "a piano that's due as the ship is towed is neither in the timeline nor under the chart" {
+  tab = open_tab("/")
+  set_dials(tab, Launch { week: 104, heading: 1800, speed: 900 })
+  tab.click("Correction")
+  tab.click("Plan a correction")
+  tab.type("Correction date", "144")
+  tab.type("Nudge speed", "50")
+  tab.click("Launch")
+  tab.click("Skip to end")
+  expect tab.texts(css("figcaption")) == ["1 Mar 2303 · straight back · 9.00 km/s"]
+  expect tab.texts(css(".timeline li")) == [
+    "Mar 2303 The ship is flung at 9.00 km/s.",
+    "Jan 2304 Aunt Ottilie wakes, and looks for Verdigris.",
+    "Jan 2304 The ship comes too near the sun, and is towed away.",
+  ]
+  expect tab.texts(css(".postmark")) == ["Still aboard Jan 2304"]
+}

@@ -52,8 +52,17 @@ pub fn logbook(trip: Trip) -> List<Entry> {
     entries.append(passenger_entries(trip.route, passenger, who))
   }
 
-  entries.sort_by(entry => entry.week)
+  entries.sort_by(entry => (entry.week, turn_of(entry.event)))
   entries
+}
+
+// The order of the events within one week.
+table turn_of(event: Event) -> Int {
+  :launched or :flew_by(_) or :corrected => 0
+  :slept(_)                              => 1
+  :woke(_)                               => 2
+  :left(_)                               => 3
+  :towed                                 => 4
 }
 
 // The speed that a passenger's own world adds, in the flyby that they leave during.

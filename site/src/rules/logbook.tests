@@ -49,3 +49,8 @@ test "a stop's gain is from its own world's flyby at that time, and not an earli
   entries = flew_by + [Entry { week: 300, event: :left(0) }]
   expect gain_at_stop(entries, 0) == 3.0 and gain_at_stop(entries, 1) is none
 }
+
+test "if the ship is towed in the very week of an alarm, the passenger wakes first" {
+  expect story_of(Plan { launch: Launch { week: 104, heading: 1800, speed: 900 } })
+    == "launch woke0 towed"
+}
