@@ -1,5 +1,6 @@
 // The close passes on a route, and what each did to the ship's speed.
 import ./calendar { Week, weeks_per_year }
+import ./passenger { gap, is_close_pass }
 import ./route { Route }
 import ./system { System, World, km_per_second }
 
@@ -9,6 +10,11 @@ pub data Flyby { world: Size, week: Week, distance: F64, gain: F64 }
 
 // They're in the order that they happen.
 pub fn flybys(system: System, route: Route) -> List<Flyby> {
+  claim every flyby in result {
+    flyby.world < system.worlds.size
+      and is_close_pass(route, system.worlds[flyby.world], flyby.week)
+  }
+
   var found = List<Flyby>()
   for index, world in system.worlds {
     found.append(visits(route, world, index).filter(visit => visit.distance <= world.ring))
@@ -19,6 +25,12 @@ pub fn flybys(system: System, route: Route) -> List<Flyby> {
 
 // Each stay within reach of the world's pull, however distant.
 fn visits(route: Route, world: World, index: Size) -> List<Flyby> {
+  claim every visit in result {
+    visit.world == index
+      and visit.week <= route.last_week()
+      and identical(visit.distance, gap(route, world, visit.week))
+  }
+
   var found = List<Flyby>(), was_in_reach = false
   for week in 0..=route.last_week() {
     ship = route.ships[week]

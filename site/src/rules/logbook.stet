@@ -1,7 +1,7 @@
 // All that happens on a trip, in order.
 import ./calendar { Week }
 import ./flyby { Flyby, flybys }
-import ./passenger { Passenger }
+import ./passenger { Passenger, is_close_pass }
 import ./route { Route }
 import ./trip { Trip }
 
@@ -17,23 +17,63 @@ pub type Event =
 
 pub data Entry { week: Week, event: Event }
 
-// How many of the entries say that this passenger left.
-spec fn times_left(entries: [Entry], passenger: Int) -> Int {
-  entries.count(entry => entry.event is :left(who) and who == passenger)
+// How many of the entries tell of this event.
+spec fn times(entries: [Entry], event: Event) -> Int {
+  entries.count(entry => entry.event == event)
 }
 
-spec fn one_if_served(passenger: Passenger, route: Route) -> Int {
-  if passenger.leaving_week(route) is none { 0 } else { 1 }
+spec fn once_if(condition: Bool) -> Int {
+  if condition { 1 } else { 0 }
+}
+
+// A passenger wakes once if the route lasts until their alarm. They leave once if they had the
+// chance, and otherwise doze off once if the route lasts that long.
+spec fn tells_of(entries: [Entry], who: Size, passenger: Passenger, route: Route) -> Bool {
+  is_served = passenger.leaving_week(route) is not none
+  times(entries, :woke(who)) == once_if(passenger.wakes_on(route))
+    and times(entries, :left(who)) == once_if(is_served)
+    and times(entries, :slept(who))
+      == once_if(not is_served and passenger.sleeps() <= route.last_week())
+}
+
+spec fn is_silent_on(entries: [Entry], who: Size) -> Bool {
+  times(entries, :woke(who)) == 0
+    and times(entries, :left(who)) == 0
+    and times(entries, :slept(who)) == 0
+}
+
+// The launch is told once, and so are the piano and the tow if they happen.
+spec fn tells_of_ship(entries: [Entry], trip: Trip) -> Bool {
+  is_thrown = trip.plan.correction is some(nudge) and nudge.week < trip.route.last_week()
+  times(entries, :launched) == 1
+    and times(entries, :corrected) == once_if(is_thrown)
+    and times(entries, :towed) == once_if(trip.route.ends_in_sun())
+}
+
+spec fn is_on_its_date(entry: Entry, trip: Trip) -> Bool {
+  (passengers, route, week) = (trip.voyage.passengers, trip.route, entry.week)
+  match entry.event {
+    :launched => week == trip.plan.launch.week
+    :woke(who) => who < passengers.size and week == passengers[who].wakes() <= route.last_week()
+    :left(who) => who < passengers.size and passengers[who].leaving_week(route) == some(week)
+    :slept(who) => who < passengers.size and week == passengers[who].sleeps() <= route.last_week()
+    :flew_by(flyby) => week == flyby.week
+      and flyby.world < passengers.size
+      and is_close_pass(route, passengers[flyby.world].world, week)
+    :corrected => trip.plan.correction?.week == some(week) and week < route.last_week()
+    :towed => week == route.last_week()
+  }
 }
 
 // This runs to the end of the route, so while the ship is flying, some of it is still to come.
 pub fn logbook(trip: Trip) -> List<Entry> {
   claim every i in 1..result.size { result[i - 1].week <= result[i].week }
-
-  // A passenger leaves once if they had the chance, and otherwise never.
   claim every who, passenger in trip.voyage.passengers {
-    times_left(result, who) == one_if_served(passenger, trip.route)
+    tells_of(result, who, passenger, trip.route)
   }
+
+  claim tells_of_ship(result, trip)
+  claim every entry in result { is_on_its_date(entry, trip) }
 
   // They leave only during a close pass of their own world, within their waking years.
   claim every entry in result {
@@ -43,13 +83,44 @@ pub fn logbook(trip: Trip) -> List<Entry> {
     }
   }
 
+  // Nobody both steps off and dozes off, or does either one without having woken.
+  claim every who in 0..trip.voyage.passengers.size {
+    times(result, :left(who)) + times(result, :slept(who)) <= times(result, :woke(who)) <= 1
+  }
+
+  // Their waking is told first, even if they step off in the same week.
+  claim every i, first in result {
+    every j, second in result {
+      if first.event is :woke(who) and (second.event == :left(who) or second.event == :slept(who)) {
+        i < j
+      }
+    }
+  }
+
+  // Nothing is told after the tow, unless the dock itself was in the sun.
+  claim every i, entry in result {
+    if entry.event is :towed and trip.plan.launch.week <= entry.week { i == result.size - 1 }
+  }
+
   var entries = ship_entries(trip)
   for who, passenger in trip.voyage.passengers {
     invariant every other, it in trip.voyage.passengers {
-      times_left(entries, other) == if other < who { one_if_served(it, trip.route) } else { 0 }
+      if other < who {
+        tells_of(entries, other, it, trip.route)
+      } else {
+        is_silent_on(entries, other)
+      }
     }
 
-    entries.append(passenger_entries(trip.route, passenger, who))
+    invariant tells_of_ship(entries, trip)
+    invariant every entry in entries { is_on_its_date(entry, trip) }
+
+    theirs = passenger_entries(trip.route, passenger, who)
+    prove every event: Event {
+      times(entries + theirs, event) == times(entries, event) + times(theirs, event)
+    }
+
+    entries.append(theirs)
   }
 
   entries.sort_by(entry => (entry.week, turn_of(entry.event)))
@@ -77,11 +148,17 @@ pub fn gain_at_stop(entries: [Entry], passenger: Size) -> F64? {
 }
 
 fn ship_entries(trip: Trip) -> List<Entry> {
-  claim every entry in result { entry.event is not :left(_) }
+  claim tells_of_ship(result, trip)
+  claim every who: Size { is_silent_on(result, who) }
+  claim every entry in result { is_on_its_date(entry, trip) }
 
   route = trip.route
   var entries: List<Entry> = [Entry { week: trip.plan.launch.week, event: :launched }]
   for flyby in flybys(trip.voyage.system, route) {
+    invariant times(entries, :launched) == 1
+      and times(entries, :corrected) == 0
+      and times(entries, :towed) == 0
+
     entries.push(Entry { week: flyby.week, event: :flew_by(flyby) })
   }
 
@@ -97,12 +174,15 @@ fn ship_entries(trip: Trip) -> List<Entry> {
 }
 
 fn passenger_entries(route: Route, passenger: Passenger, who: Size) -> List<Entry> {
-  claim every other: Int {
-    times_left(result, other) == if other == who { one_if_served(passenger, route) } else { 0 }
-  }
-
+  claim tells_of(result, who, passenger, route)
+  claim every other: Size { other == who or is_silent_on(result, other) }
   claim every entry in result {
-    if entry.event is :left(it) { it == who and passenger.may_leave(route, entry.week) }
+    match entry.event {
+      :woke(it) => it == who and entry.week == passenger.wakes() <= route.last_week()
+      :left(it) => it == who and passenger.leaving_week(route) == some(entry.week)
+      :slept(it) => it == who and entry.week == passenger.sleeps() <= route.last_week()
+      else => false
+    }
   }
 
   woke = Entry { week: passenger.wakes(), event: :woke(who) }
