@@ -1,10 +1,18 @@
 import ./controls { Controls }
+import ./current
 import ./game
 import ./hand
 import ./help { Help, press_key }
 import ./manifest { Manifest }
 import ./report { Report }
+import ./rules/trip { Trip }
 import ./stage { Stage }
+
+// A trip starts over only by going back to the dock or choosing a voyage. The other two that can
+// make one are the page's opening, and aiming, which does nothing once the ship is away.
+claim never uses Trip.new except [current.return_to_dock, current.opening_trip, Trip.aim]
+claim never uses current.return_to_dock except [game.return_to_dock]
+claim never uses current.choose except [game.choose]
 
 view Page() {
   <div

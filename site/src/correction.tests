@@ -94,3 +94,21 @@ test "a correction is first offered for half a year after the last good stop, an
   expect tab.texts(css(".timeline li")).has("Sep 2305 The piano goes overboard.")
   expect tab.has_text(css("figcaption"), "4.00 km/s, and a nudge of 0.01 km/s on 15 Sep 2305")
 }
+
+test "neither the keys nor the sheets give the piano back, until the ship is back in the dock" {
+  tab = aim_winner()
+  plan_shove(tab, 192)
+  tab.click("Launch")
+  wait(3s)
+  tab.press("l")
+  tab.press("escape")
+  tab.click("How to play")
+  tab.click("Got it")
+  tab.click(css(".current"))
+  tab.click("The Night Mail")
+  expect tab.is_visible("The piano went overboard on 1 Jan 2305. There isn't another.")
+  expect outlooks(tab)[0] == "delivered"
+  tab.press("d")
+  tab.click("Correction (planned)")
+  expect outlooks(tab)[0] == "on course" and tab.is_visible("Keep the piano")
+}

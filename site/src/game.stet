@@ -1,13 +1,13 @@
-// The state of the game, and all the ways in which it changes.
+// The state of the game, and all that the player can do. The trip itself is in current.stet.
 import ./art/frame { frame_of }
+import ./current
 import ./progress
 import ./rules/calendar { Week, weeks_per_year }
 import ./rules/logbook { logbook }
 import ./rules/passenger { is_close_pass }
 import ./rules/plan { Correction, Launch, Plan }
 import ./rules/stop { count_on_course, stops_on }
-import ./rules/timetable { Sailing, opening_launch }
-import ./rules/trip { Trip }
+import ./rules/timetable { Sailing }
 import ./story/cast { tickets_for }
 
 // These are in weeks a second. Time slows for a close pass, so that it can be watched.
@@ -16,8 +16,8 @@ const passing_pace = 30.0
 
 pub type Phase = aiming | flying | paused | over
 
-pub var sailing = progress.last_sailing()
-pub var trip = opening_trip(@sailing)
+pub live sailing = current.sailing
+pub live trip = current.trip
 
 var is_paused = false
 
@@ -55,15 +55,9 @@ pub live time = F64(@week) + if @phase == :over { 0.0 } else { @part_week }
 
 pub live has_time_to_correct = @week + 1 < @trip.route.last_week()
 
-fn opening_trip(chosen: Sailing) -> Trip {
-  voyage = chosen.voyage()
-  Trip(voyage, progress.plan_for(chosen) else Plan { launch: opening_launch(voyage) })
-}
-
 pub fn choose(chosen: Sailing) {
   progress.save_plan(@sailing, @trip.plan)
-  @sailing = chosen
-  @trip = opening_trip(chosen)
+  current.choose(chosen)
   @part_week = 0.0
   progress.save_plan(@sailing, @trip.plan)
 }
@@ -82,21 +76,21 @@ task save_result {
   progress.save_result(@sailing, @delivered)
 }
 
-pub fn aim(launch: Launch) { @trip.aim(launch) }
+pub fn aim(launch: Launch) { current.aim(launch) }
 
 // Changes as much of the plan as the trip still allows.
 pub fn follow(plan: Plan) {
-  if plan.launch != @trip.plan.launch { @trip.aim(plan.launch) }
-  if plan.correction != @trip.plan.correction { @trip.correct(plan.correction) }
+  if plan.launch != @trip.plan.launch { current.aim(plan.launch) }
+  if plan.correction != @trip.plan.correction { current.correct(plan.correction) }
 }
 
-pub fn correct(correction: Correction?) { @trip.correct(correction) }
+pub fn correct(correction: Correction?) { current.correct(correction) }
 
 // Adds a correction that does nothing yet. In flight it's for next week, and the ship is paused.
 pub fn start_correction() {
   if not @has_time_to_correct { return }
   when = if @trip.is_launched { @week + 1 } else { suggested_correction_week() }
-  @trip.correct(Correction { week: when, heading: 0, speed: 0 })
+  current.correct(Correction { week: when, heading: 0, speed: 0 })
   pause()
 }
 
@@ -109,17 +103,24 @@ fn suggested_correction_week() -> Week {
 
 // Launches, pauses or resumes.
 pub fn go_or_pause() {
+  // The button flies just the route that's on show.
+  claim current.trip.is_launched and identical(current.trip.route, old current.trip.route)
+
   @is_paused = @phase == :flying
-  @trip.launch()
+  current.launch()
 }
 
 pub fn pause() { @is_paused = true }
 
-pub fn skip_to_end() { @trip.advance_to(@trip.route.last_week()) }
+pub fn skip_to_end() {
+  claim identical(current.trip.route, old current.trip.route)
+
+  current.advance_to(@trip.route.last_week())
+}
 
 // Starts a new trip with the same plan.
 pub fn return_to_dock() {
-  @trip = Trip(@trip.voyage, @trip.plan)
+  current.return_to_dock()
   @part_week = 0.0
 }
 
@@ -139,6 +140,6 @@ task fly {
 fn pass_time(seconds: F64) {
   is_passing = @trip.voyage.system.worlds.any(world => is_close_pass(@trip.route, world, @week))
   later = @time + seconds * if is_passing { passing_pace } else { cruising_pace }
-  @trip.advance_to(later.floor().to_int_clamped(0, @trip.route.last_week()))
+  current.advance_to(later.floor().to_int_clamped(0, @trip.route.last_week()))
   @part_week = later - later.floor()
 }

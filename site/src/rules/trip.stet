@@ -23,25 +23,28 @@ pub type Trip {
   claim if @is_corrected() { @plan.correction?.speed != 0 }
   // Only aiming and correcting change the route, so the ship flies what was last previewed.
   claim every method except [aim, correct] { identical(@route, old @route) }
+  claim every method { carries_on(old self, self) }
+
+// It's the same trip, and nothing that had happened in it has been undone.
+pub spec fn carries_on(before: Trip, after: Trip) -> Bool {
   // Once the ship is away, its launch and the route behind it can't change.
-  claim every method {
-    if old @is_launched {
-      @is_launched
-        and @plan.launch == old @plan.launch
-        and @today >= old @today
-        and share_past(old @route, @route, old @today)
-    }
+  keeps_flown = if before.is_launched {
+    after.is_launched
+      and after.plan.launch == before.plan.launch
+      and after.today >= before.today
+      and share_past(before.route, after.route, before.today)
   }
+
   // A correction that has been made can't be taken back or replaced by a second.
-  claim every method {
-    if old @is_corrected() { @is_corrected() and @plan == old @plan }
-  }
+  keeps_correction = if before.is_corrected() { after.is_corrected() and after.plan == before.plan }
+
   // Whoever has left stays gone, and never leaves again in some other week.
-  claim every method {
-    identical(@voyage, old @voyage) and every passenger in @voyage.passengers {
-      if (old self).left_in(passenger) is some(week) { @left_in(passenger) == some(week) }
-    }
+  keeps_leavings = every passenger in after.voyage.passengers {
+    if before.left_in(passenger) is some(week) { after.left_in(passenger) == some(week) }
   }
+
+  identical(after.voyage, before.voyage) and keeps_flown and keeps_correction and keeps_leavings
+}
 
 // A correction that would come before the launch is put off until the week after it.
 pub fn Trip.new(voyage: Voyage, wanted: Plan) -> Trip {
