@@ -15,7 +15,11 @@ pub fn Ship.is_in_sun(self) -> Bool { @position.length() < sun_radius }
 pub type Route { pub readonly ships: List<Ship> }
   claim 1 <= @ships.size <= 100 * weeks_per_year + 1
 
-pub fn Route.last_week(self) -> Week { @ships.size - 1 }
+pub fn Route.last_week(self) -> Week {
+  claim result + 1 == @ships.size
+
+  @ships.size - 1
+}
 
 pub fn Route.ends_in_sun(self) -> Bool { @ships[@last_week()].is_in_sun() }
 

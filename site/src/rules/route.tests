@@ -76,6 +76,11 @@ test "a route ends where it comes too near the sun" {
   expect not fly(empty, straight_ahead(230), 800).ends_in_sun()
 }
 
+test "too near the sun means within 0.8 AU" {
+  expect Ship { position: Vector { y: 0.799 }, velocity: Vector {} }.is_in_sun()
+  expect not Ship { position: Vector { x: -0.8 }, velocity: Vector {} }.is_in_sun()
+}
+
 test "between two weeks, the ship is between two places" {
   route = fly(empty, straight_ahead(230), 10)
   middle = (route.ships[3].position + route.ships[4].position) / 2.0

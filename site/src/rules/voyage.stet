@@ -31,6 +31,8 @@ pub type Voyage {
   claim serves_all(fly(@system, Plan { launch: @recorded }, @last_week), @passengers)
 
 pub fn serves_all(route: Route, passengers: [Passenger]) -> Bool {
+  claim result == every passenger in passengers { passenger.leaving_week(route) is not none }
+
   passengers.all(passenger => passenger.leaving_week(route) is not none)
 }
 
@@ -38,6 +40,10 @@ pub fn serves_all(route: Route, passengers: [Passenger]) -> Bool {
 // none if the flight misses a world, or if its passes are too early, out of order or too near each
 // other.
 pub fn Voyage.record(system: System, launch: Launch, waking_years: WakingYears) -> Voyage? {
+  claim if result is some(voyage) {
+    voyage.recorded == launch and identical(voyage.system, system)
+  }
+
   if system.worlds.size != passenger_count { return none }
   passengers = try book(system, fly(system, Plan { launch }, last_stop_week), waking_years)
   if passengers[0].wakes() <= last_launch_week { return none }
@@ -79,7 +85,11 @@ fn alarm_for(week: Week, waking_years: WakingYears) -> AlarmYear {
   max(0, (week - (waking_years - 1) * weeks_per_year / 2) / weeks_per_year)
 }
 
-pub fn Voyage.route_of(self, plan: Plan) -> Route { fly(@system, plan, @last_week) }
+pub fn Voyage.route_of(self, plan: Plan) -> Route {
+  claim identical(result, fly(@system, plan, @last_week))
+
+  fly(@system, plan, @last_week)
+}
 
 // How many passengers would leave at their own worlds.
 pub fn Voyage.served_by(self, route: Route) -> Size {
