@@ -1,4 +1,5 @@
 // The words over the chart: what to try next, or what has just happened.
+import ./current
 import ./game
 import ./rules/calendar { Week, month_text }
 import ./rules/tug { can_move }
@@ -23,25 +24,25 @@ view News() {
       entry = game.entries[index]
       <p class="news" style.color={event_color(entry.event, game.tickets)}>
         <time>{month_text(entry.week)}</time>
-        " {event_text(entry.event, game.trip.plan, game.tickets)}"
+        " {event_text(entry.event, current.trip.plan, game.tickets)}"
       </p>
     }
   </div>
 }
 
 fn advice() -> Text {
-  if game.trip.route.ends_in_sun() { return "This route falls into the sun. Aim wider of it." }
+  if current.trip.route.ends_in_sun() { return "This route falls into the sun. Aim wider of it." }
   if game.served == game.stops.size {
     return "Everyone's on course. {if game.phase == :aiming { "Launch" } else { "Resume" }} when you're ready."
   }
 
   index = game.next_miss else return "There's nobody left to steer for."
   ticket = game.tickets[index]
-  if game.stops[index].nearest is some(bead) and can_move(game.trip, bead.week) {
+  if game.stops[index].nearest is some(bead) and can_move(current.trip, bead.week) {
     return advice_on_dragging(ticket, bead.week)
   }
 
-  if game.trip.is_corrected() {
+  if current.trip.is_corrected() {
     return "The correction is spent. It's all up to gravity now."
   }
 
@@ -50,11 +51,11 @@ fn advice() -> Text {
 
 fn advice_on_dragging(ticket: Ticket, bead: Week) -> Text {
   (person, world) = (ticket.person.title, ticket.place.title)
-  if not game.frame.has(game.trip.route.ships[bead].position) {
+  if not game.frame.has(current.trip.route.ships[bead].position) {
     return "{person} wakes far off course. Drag the line toward the middle, or turn the dials."
   }
 
-  if game.trip.plan.is_corrected_by(bead - 1) {
+  if current.trip.plan.is_corrected_by(bead - 1) {
     return "Drag the glowing bead to {world}. It comes after the piano, so it steers the correction."
   }
 

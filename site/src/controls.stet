@@ -1,6 +1,7 @@
 // The dials and buttons that steer the trip.
 import widgets/tabs
 import ./correction { CorrectionPanel }
+import ./current
 import ./dial { Dial }
 import ./game
 import ./hints { Hints }
@@ -50,7 +51,7 @@ view Planner() {
     view label(tab) {
       match tab {
         :fling => "The fling"
-        :correction if game.trip.plan.correction is none => "Correction"
+        :correction if current.trip.plan.correction is none => "Correction"
         :correction => "Correction (planned)"
       }
     }
@@ -58,7 +59,7 @@ view Planner() {
   <tabs.Panel id="plan">
     match @part {
       :fling => {
-        <LaunchDials launch={game.trip.plan.launch}/>
+        <LaunchDials launch={current.trip.plan.launch}/>
         <Hints/>
       }
       :correction => <CorrectionPanel/>
@@ -67,7 +68,7 @@ view Planner() {
 }
 
 view Instruments() {
-  live speed = game.trip.route.ships[game.week].velocity.length() / km_per_second
+  live speed = current.trip.route.ships[game.week].velocity.length() / km_per_second
 
   <dl class="instruments">
     <div><dt>"Date"</dt><dd>{month_text(game.week)}</dd></div>

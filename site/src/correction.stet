@@ -1,5 +1,6 @@
 // The controls for the one correction.
 import icons { Icon }
+import ./current
 import ./dial { Dial }
 import ./game
 import ./rules/calendar { date_text }
@@ -8,8 +9,8 @@ import ./story/figures { heading_text, speed_text }
 
 pub view CorrectionPanel() {
   <div class="correction" tabindex="-1">
-    match game.trip.plan.correction {
-      some(correction) if game.trip.is_corrected() => <p>
+    match current.trip.plan.correction {
+      some(correction) if current.trip.is_corrected() => <p>
         "The piano went overboard on {date_text(correction.week)}. There isn't another."
       </p>
       some(correction) if game.phase != :flying => <CorrectionDials correction={correction}/>
@@ -36,7 +37,7 @@ view CorrectionDials(correction: Correction) {
     reading={date_text(correction.week)}
     setting={correction.week}
     low={game.week + 1}
-    high={game.trip.voyage.last_week - 1}
+    high={current.trip.voyage.last_week - 1}
     on.turn={game.correct(Correction { ..correction, week: value })}
   />
   <Dial

@@ -17,16 +17,15 @@ const passing_pace = 30.0
 pub type Phase = aiming | flying | paused | over
 
 pub live sailing = current.sailing
-pub live trip = current.trip
 
 var is_paused = false
 
 // How much of the trip's current week has gone by.
 var part_week = 0.0
 
-pub live phase = if not @trip.is_launched {
+pub live phase = if not current.trip.is_launched {
   Phase.aiming
-} else if @trip.is_over() {
+} else if current.trip.is_over() {
   Phase.over
 } else if @is_paused {
   Phase.paused
@@ -35,39 +34,44 @@ pub live phase = if not @trip.is_launched {
 }
 
 pub live frame = frame_of(@sailing.voyage())
-pub live tickets = tickets_for(@sailing, @trip.voyage)
-pub live stops = stops_on(@trip.route, @trip.voyage.passengers)
+pub live tickets = tickets_for(@sailing, current.trip.voyage)
+pub live stops = stops_on(current.trip.route, current.trip.voyage.passengers)
 pub live served = count_on_course(@stops)
-pub live delivered = @trip.delivered()
+pub live delivered = current.trip.delivered()
 
-pub live entries = logbook(@trip)
+pub live entries = logbook(current.trip)
 
 // How many of the entries have happened.
-pub live news_count = @entries.count(entry => @trip.is_launched and entry.week <= @week)
+pub live news_count = @entries.count(entry => current.trip.is_launched and entry.week <= @week)
 
 // The first passenger who's going to miss their stop, and hasn't yet.
 pub live next_miss =
   @stops.find_where(stop => not stop.is_served() and @week < stop.passenger.sleeps())
 
 // While the player aims, it's the day of the launch.
-pub live week: Week = if @trip.is_launched { @trip.today } else { @trip.plan.launch.week }
+pub live week: Week = if current.trip.is_launched {
+  current.trip.today
+} else {
+  current.trip.plan.launch.week
+}
+
 pub live time = F64(@week) + if @phase == :over { 0.0 } else { @part_week }
 
-pub live has_time_to_correct = @week + 1 < @trip.route.last_week()
+pub live has_time_to_correct = @week + 1 < current.trip.route.last_week()
 
 pub fn choose(chosen: Sailing) {
-  progress.save_plan(@sailing, @trip.plan)
+  progress.save_plan(@sailing, current.trip.plan)
   current.choose(chosen)
   @part_week = 0.0
-  progress.save_plan(@sailing, @trip.plan)
+  progress.save_plan(@sailing, current.trip.plan)
 }
 
 // This waits for a drag to settle, so that it doesn't save at every move.
 task save_plan {
-  restart on @trip.plan
+  restart on current.trip.plan
 
   await sleep(300ms)
-  progress.save_plan(@sailing, @trip.plan)
+  progress.save_plan(@sailing, current.trip.plan)
 }
 
 task save_result {
@@ -80,8 +84,8 @@ pub fn aim(launch: Launch) { current.aim(launch) }
 
 // Changes as much of the plan as the trip still allows.
 pub fn follow(plan: Plan) {
-  if plan.launch != @trip.plan.launch { current.aim(plan.launch) }
-  if plan.correction != @trip.plan.correction { current.correct(plan.correction) }
+  if plan.launch != current.trip.plan.launch { current.aim(plan.launch) }
+  if plan.correction != current.trip.plan.correction { current.correct(plan.correction) }
 }
 
 pub fn correct(correction: Correction?) { current.correct(correction) }
@@ -89,7 +93,7 @@ pub fn correct(correction: Correction?) { current.correct(correction) }
 // Adds a correction that does nothing yet. In flight it's for next week, and the ship is paused.
 pub fn start_correction() {
   if not @has_time_to_correct { return }
-  when = if @trip.is_launched { @week + 1 } else { suggested_correction_week() }
+  when = if current.trip.is_launched { @week + 1 } else { suggested_correction_week() }
   current.correct(Correction { week: when, heading: 0, speed: 0 })
   pause()
 }
@@ -98,7 +102,7 @@ pub fn start_correction() {
 fn suggested_correction_week() -> Week {
   first_miss = @next_miss else @stops.size - 1
   last_stop = @stops[..first_miss].last()?.nearest?.week else @week
-  min(last_stop + weeks_per_year / 2, @trip.route.last_week() - 1)
+  min(last_stop + weeks_per_year / 2, current.trip.route.last_week() - 1)
 }
 
 // Launches, pauses or resumes.
@@ -115,7 +119,7 @@ pub fn pause() { @is_paused = true }
 pub fn skip_to_end() {
   claim identical(current.trip.route, old current.trip.route)
 
-  current.advance_to(@trip.route.last_week())
+  current.advance_to(current.trip.route.last_week())
 }
 
 // Starts a new trip with the same plan.
@@ -138,8 +142,9 @@ task fly {
 }
 
 fn pass_time(seconds: F64) {
-  is_passing = @trip.voyage.system.worlds.any(world => is_close_pass(@trip.route, world, @week))
+  is_passing =
+    current.trip.voyage.system.worlds.any(world => is_close_pass(current.trip.route, world, @week))
   later = @time + seconds * if is_passing { passing_pace } else { cruising_pace }
-  current.advance_to(later.floor().to_int_clamped(0, @trip.route.last_week()))
+  current.advance_to(later.floor().to_int_clamped(0, current.trip.route.last_week()))
   @part_week = later - later.floor()
 }

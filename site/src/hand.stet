@@ -1,5 +1,6 @@
 // Dragging the route with a mouse or a finger.
 import ./art/camera { Camera }
+import ./current
 import ./game
 import ./rules/calendar { Week }
 import ./rules/tug { Tug, can_move }
@@ -38,32 +39,32 @@ fn tug_under(event: PointerEvent, camera: Camera) -> Tug? {
   reach = (if event.touch { finger_reach } else { mouse_reach }) / camera.scale
   beads = game.stops.filter_map(stop => stop.nearest?.week)
   glowing = if game.next_miss is some(next) { beads.get(next) } else { none }
-  whole_route = List.filled_by(game.trip.route.last_week() + 1, index => Week(index))
+  whole_route = List.filled_by(current.trip.route.last_week() + 1, index => Week(index))
   for weeks in [beads.filter(bead => bead == glowing), beads, whole_route] {
-    if nearest_within(reach, place, weeks) is some(found) { return Tug.of(game.trip, found) }
+    if nearest_within(reach, place, weeks) is some(found) { return Tug.of(current.trip, found) }
   }
 
   none
 }
 
 fn nearest_within(reach: F64, place: Vector, weeks: [Week]) -> Week? {
-  ships = game.trip.route.ships
+  ships = current.trip.route.ships
   weeks
-    .filter(it => can_move(game.trip, it) and ships[it].position.distance_to(place) <= reach)
+    .filter(it => can_move(current.trip, it) and ships[it].position.distance_to(place) <= reach)
     .min_by(it => ships[it].position.distance_to(place))
 }
 
 pub fn press(event: PointerEvent, camera: Camera) {
   if event.button != 0 or @is_dragging { return }
   tug = tug_under(event, camera) else return
-  offset = game.trip.route.ships[tug.week].position - place_of(event, camera)
+  offset = current.trip.route.ships[tug.week].position - place_of(event, camera)
   @grip = Grip { tug, pointer_id: event.id, offset }
 }
 
 pub fn move(event: PointerEvent, camera: Camera) {
   if @grip is some(grip) {
     if event.id == grip.pointer_id {
-      game.follow(grip.tug.toward(place_of(event, camera) + grip.offset, game.trip.plan))
+      game.follow(grip.tug.toward(place_of(event, camera) + grip.offset, current.trip.plan))
     }
   } else {
     @hovered = tug_under(event, camera)?.week

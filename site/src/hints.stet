@@ -1,5 +1,6 @@
 // Help for a player who's stuck. Each hint sets one more dial as it was on the recorded flight.
 import icons { Icon }
+import ./current
 import ./game
 import ./rules/calendar { date_text }
 import ./rules/plan { Launch, Plan }
@@ -15,7 +16,7 @@ live taken = @taken_on.get(game.sailing) else 0
 // The recorded flight had no correction, so a hint removes the player's.
 fn take_hint() {
   @taken_on[game.sailing] = min(@taken + 1, hint_count)
-  (recorded, current) = (game.trip.voyage.recorded, game.trip.plan.launch)
+  (recorded, current) = (current.trip.voyage.recorded, current.trip.plan.launch)
   launch = Launch {
     week: recorded.week,
     heading: if @taken >= 2 { recorded.heading } else { current.heading },
@@ -37,12 +38,15 @@ fn hint_text(recorded: Launch) -> Text {
 
 pub view Hints() {
   <div class="hints">
-    <p aria-live="polite">{hint_text(game.trip.voyage.recorded)}</p>
+    <p aria-live="polite">{hint_text(current.trip.voyage.recorded)}</p>
     <button class="small" on.click={take_hint()}>
       <Icon name={icons.lightbulb}/>
       if @taken < hint_count { "Hint {@taken + 1} of {hint_count}" } else { "Copy that flight" }
     </button>
-    <button class="small" on.click={game.follow(Plan { launch: opening_launch(game.trip.voyage) })}>
+    <button
+      class="small"
+      on.click={game.follow(Plan { launch: opening_launch(current.trip.voyage) })}
+    >
       <Icon name={icons.rotate_ccw}/>
       "Start over"
     </button>

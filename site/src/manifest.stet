@@ -1,5 +1,6 @@
 // The list of passengers, and how each is doing.
 import icons { Icon }
+import ./current
 import ./game
 import ./rules/logbook { gain_at_stop }
 import ./rules/passenger { Passenger }
@@ -52,7 +53,7 @@ view Berth(stop: Stop, ticket: Ticket, gain: F64?) {
 }
 
 fn state_of(passenger: Passenger) -> State {
-  if game.trip.left_in(passenger) is not none { return :delivered }
+  if current.trip.left_in(passenger) is not none { return :delivered }
   if game.week < passenger.wakes() { return :asleep }
   if passenger.is_awake(game.week) { :awake } else { :missed }
 }

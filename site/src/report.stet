@@ -5,6 +5,7 @@ import ./art/chart { draw_souvenir }
 import ./art/pen { sharp_pen }
 import ./art/scene { Scene }
 import ./card { Card }
+import ./current
 import ./game
 import ./rules/calendar { date_text, month_text }
 import ./rules/vector { Vector }
@@ -48,7 +49,7 @@ pub view Report() {
 }
 
 view Mail(ticket: Ticket, index: Size) {
-  if mail_from(index, game.trip, game.tickets) is some(card) {
+  if mail_from(index, current.trip, game.tickets) is some(card) {
     <Card card={card}/>
   } else {
     <p class="no-mail">"Nothing from {ticket.person.title}, who slept through the whole thing."</p>
@@ -59,7 +60,7 @@ fn paint_souvenir(canvas: HTMLCanvasElement) {
   camera = overview(game.frame, Vector { x: 320.0, y: 320.0 })
   pen = sharp_pen(canvas, camera.size) else return
   draw_souvenir(pen, Scene {
-    trip: game.trip,
+    trip: current.trip,
     stops: game.stops,
     tickets: game.tickets,
     camera,
@@ -68,7 +69,7 @@ fn paint_souvenir(canvas: HTMLCanvasElement) {
 }
 
 view Souvenir() {
-  launch = game.trip.plan.launch
+  launch = current.trip.plan.launch
   was_nudged = game.entries.any(entry => entry.event is :corrected)
 
   <figure>
@@ -79,7 +80,7 @@ view Souvenir() {
     ></canvas>
     <figcaption>
       "{date_text(launch.week)} · {heading_text(launch.heading)} · {speed_text(launch.speed)}"
-      if was_nudged and game.trip.plan.correction is some(nudge) {
+      if was_nudged and current.trip.plan.correction is some(nudge) {
         ", and a nudge of {speed_text(nudge.speed)} on {date_text(nudge.week)}"
       }
     </figcaption>
@@ -96,7 +97,7 @@ view Timeline() {
           style.color={event_color(entry.event, game.tickets)}
         >
           <time>{month_text(entry.week)}</time>
-          <span>" {event_text(entry.event, game.trip.plan, game.tickets)}"</span>
+          <span>" {event_text(entry.event, current.trip.plan, game.tickets)}"</span>
         </li>
       }
     </ol>

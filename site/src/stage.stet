@@ -5,6 +5,7 @@ import ./art/chart { draw_chart }
 import ./art/pen { sharp_pen }
 import ./art/scene { Scene }
 import ./caption { Caption }
+import ./current
 import ./game
 import ./hand
 import ./help { HelpButton }
@@ -25,12 +26,12 @@ live wanted_fade = if game.phase is :flying | :over { 1.0 } else { 0.0 }
 live eased_fade = @fade * @fade * (3.0 - 2.0 * @fade)
 
 live camera = overview(game.frame, @size).closing_on(
-  game.trip.route.ship_at(game.time).position,
+  current.trip.route.ship_at(game.time).position,
   if @prefers_stillness { 0.0 } else { @eased_fade },
 )
 
 live scene = Scene {
-  trip: game.trip,
+  trip: current.trip,
   stops: game.stops,
   tickets: game.tickets,
   camera: @camera,

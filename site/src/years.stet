@@ -1,4 +1,5 @@
 // The strip of years under the chart. It shows who's awake when, and sliding along it looks ahead.
+import ./current
 import ./game
 import ./rules/calendar { Week, first_year, month_text, weeks_per_year }
 
@@ -15,7 +16,7 @@ task stop_peeking_at_each_phase {
   @peek = none
 }
 
-fn percent_of(weeks: Int) -> F64 { 100.0 * F64(weeks) / F64(game.trip.voyage.last_week) }
+fn percent_of(weeks: Int) -> F64 { 100.0 * F64(weeks) / F64(current.trip.voyage.last_week) }
 
 pub view Years() {
   <div class="years">
@@ -35,7 +36,7 @@ pub view Years() {
           style.color={game.tickets[index].place.color}
         ></span>
       }
-      for year in 0..game.trip.voyage.last_week / weeks_per_year {
+      for year in 0..current.trip.voyage.last_week / weeks_per_year {
         if (first_year + year) % years_between_marks != 0 { continue }
         <span class="mark" style.left="{percent_of(year * weeks_per_year)}%">
           "{first_year + year}"
@@ -46,7 +47,7 @@ pub view Years() {
         aria-label="Look ahead"
         aria-valuetext={month_text(@shown_week)}
         min={0}
-        max={game.trip.voyage.last_week}
+        max={current.trip.voyage.last_week}
         disabled={game.phase == :flying}
         value={@shown_week}
         on.input={@peek = value}
