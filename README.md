@@ -19,16 +19,21 @@ There are twelve voyages. The browser keeps your plan and your best result for e
 
 ## The rules, and how they're kept
 
-| Rule | How |
-|-|-|
-| A passenger leaves only during a close pass of their own world, within their waking years. They leave at their first chance. | Proved. Measuring whether the ship is inside a ring is only tested. |
-| A passenger leaves only once. | Proved: the logbook behind the timeline has one leaving for each passenger who's served and none for the rest, and nothing that's done later in a trip undoes or moves a leaving. |
-| Alarms are set from a recorded flight that serves all five. They're in five different years, after the last launch date. | Checked each time that a voyage is made, and it's proved that no voyage can exist without passing. That all twelve do pass, and that each alarm is centered on its flyby, is tested. |
-| The preview uses the real flight calculation. | Proved: a trip has one route, which is always the flight for its current plan, and launching doesn't change it. That the canvas draws that route is tested. |
-| There's one small correction. | A plan has room for one, of up to 1.5 km/s. It's proved that it can't change the route that has been flown, and can't be taken back or replaced once it's made. |
+| Rule | What's proved | Where the proof stops |
+|-|-|-|
+| A passenger leaves only during a close pass of their own world, within their waking years. | That, and that they leave at their first chance. | The distance from the ship to a world is only tested. Every claim about rings, beads and wrong worlds relies on it. |
+| A passenger leaves only once. | The logbook has one leaving for each passenger who's served, and none for the rest. Nothing that's done later in a trip undoes or moves a leaving. | See the last row. |
+| Alarms are set from a recorded flight that serves all five. | No voyage can exist unless that flight serves everyone, and the alarms are in five different years after the last launch date. | That holds because it's checked each time that a voyage is made. That all twelve pass, and that each alarm is centered on its flyby, is tested. |
+| The preview uses the real flight calculation. | A trip has one route, which is always the flight for its current plan. Only aiming and correcting change it, so Launch, Pause, Resume and Skip to end don't. | That the canvas draws that route is tested. |
+| Those who are shown as on course get there. | Unless the route is changed, a finished trip has delivered just those passengers, in the same weeks, and the two counts agree. Everyone who wakes has a bead, at their nearest approach while awake. It's inside the ring just when they're on course. | That the list, the heading and the chart show those answers is tested. |
+| There's one small correction. | A plan has room for one, with a dial that stops at 1.5 km/s. After the launch, the ship gets that one push, in its week, and otherwise only coasts. It can't change the route that has been flown, can't be taken back or replaced once it's made, and isn't spent if it has no speed. | That a push is as hard as its dial says, and goes that way, is tested, for every setting of the correction's dials. The prover can't follow sines. Coasting is only tested too. |
+| There's a postcard from everyone who woke, and from nobody else. | Each is signed by its passenger, and dated in their waking years and within the trip. It's from their own world just if they left there, with that date. A wrong world is another passenger's, and was the nearest and within 4 AU. It's from Nowhere only if there was no such world. | That the five worlds have different names is tested, for all twelve voyages. So are the letters' words, and the cards on the page. |
+| The timeline tells what happened. | It's in order, and each event has its real date. A passenger wakes once at most, and before they step off or doze off, and nobody does both. The launch is there once, and so are the piano and the tow if they happen. Nothing comes after the tow of a ship that was launched. Each flyby is a real close pass. | That no flyby is left out, the speed that each adds, and the wording are tested. |
+| A trip starts over only by going back to the dock or choosing a voyage. | Only current.stet can change the trip, and its other functions undo nothing that has happened. The compiler refuses a handler or a task that makes a new trip in any other way. | Any handler may call those two. A function that's added to current.stet needs the same claim as the others there, or it could put back a copy of an earlier trip. Stet's claims about a page's vars are experimental. |
 
 Everything else is only tested, if that:
 
+- **The twelve voyages** are pinned by name: their recorded launches, alarms and leavings, and where two flights end on each. A saved plan and best result are read back on each in the browser. Players' saves depend on these, so a voyage that changes needs a new name.
 - **The physics,** against Kepler's ellipse and a slower, more exact method.
 - **Dragging,** including that each gentle voyage can be won by dragging the beads in turn.
 - **The page:** its figures, lists and postcards, sample pixels of the chart, interrupted gestures, saving, and small screens.
@@ -37,7 +42,7 @@ Everything else is only tested, if that:
 ## Where the brief was silent
 
 - A close pass means being inside a world's ring. Worlds move on fixed circles, and their gravity is softened in the middle and fades out at 1.8 times the ring's radius, so that a person can aim. Nothing crashes into a world.
-- A ship that comes within 0.8 AU of the sun is towed away, which ends the trip. Anyone who hasn't woken by then sends no postcard.
+- A ship that comes within 0.8 AU of the sun is towed away, which ends the trip. Anyone who hasn't woken by then sends no postcard. An alarm that's due in that very week still rings, but a piano that's due then isn't thrown.
 - A passenger who misses their stop stays aboard, and goes back to sleep. Their postcard is from the wrong world if another came nearer than their own, and within 4 AU. Otherwise it's from Nowhere.
 - A year has 48 weeks, and the flight is worked out a week at a time. Directions are measured from the way that the ship is already going.
 - The first aim is in the same half year as the recorded launch.
@@ -48,7 +53,7 @@ Everything else is only tested, if that:
 It's all in site/src.
 
 - rules/ has the flight, the passengers and the proofs, and knows nothing of the page. Start with route.stet, passenger.stet and trip.stet. charting.stet invents a system around a flight, and timetable.stet has the twelve seeds.
-- story/ has the cast and their words, and art/ draws on the canvas.
-- game.stet holds the state, and the files beside it are the views and the input.
+- story/ has the cast, their words and the postcards' claims, and art/ draws on the canvas.
+- current.stet holds the trip, and game.stet the rest of the state. The files beside them are the views and the input.
 
 The page uses Stet's look, icons, dialog, tabs and shortcuts. It leaves out extra/zoomable and extra/gestures, since a drag here moves the route and the camera moves itself. It leaves out toasts, since the news runs on the ship's clock and has to stop with it, and extra/data_table, since the passengers and the timeline are short lists in a fixed order.
