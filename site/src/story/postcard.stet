@@ -37,6 +37,10 @@ pub fn mail_from(who: Size, trip: Trip, tickets: [Ticket]) -> Postcard? {
     }
   }
 
+  // Which wrong world it's from, if any, is judged among all of the voyage's worlds.
+  spec real_fate = fate_of(passenger, trip.route, trip.voyage.system.worlds)
+  claim identical(result, postcard_for(tickets[who], real_fate, tickets))
+
   fate = fate_of(trip.voyage.passengers[who], trip.route, trip.voyage.system.worlds)
   postcard_for(tickets[who], fate, tickets)
 }
