@@ -124,7 +124,30 @@ pub fn logbook(trip: Trip) -> List<Entry> {
   }
 
   entries.sort_by(entry => (entry.week, turn_of(entry.event)))
+
+  // Only a second tow could sort after the tow, and there's no second.
+  prove every entry in entries {
+    entry.event is :launched or entry.week <= trip.route.last_week()
+  }
+
+  prove every i in 1..entries.size {
+    entries[i - 1].event is not :towed or entries[i].event is not :towed
+  } by {
+    counts_both_tows(entries, i)
+  }
+
   entries
+}
+
+proof fn counts_both_tows(entries: [Entry], i: Int) {
+  require 1 <= i < entries.size
+  claim if entries[i - 1].event is :towed and entries[i].event is :towed {
+    times(entries, :towed) >= 2
+  }
+
+  count_join(entries[..i], entries[i..], entry => entry.event == :towed)
+  prove if entries[i - 1].event is :towed { times(entries[..i], :towed) >= 1 }
+  prove if entries[i].event is :towed { times(entries[i..], :towed) >= 1 }
 }
 
 // The order of the events within one week.
