@@ -144,10 +144,6 @@ proof fn counts_both_tows(entries: [Entry], i: Int) {
   claim if entries[i - 1].event is :towed and entries[i].event is :towed {
     times(entries, :towed) >= 2
   }
-
-  count_join(entries[..i], entries[i..], entry => entry.event == :towed)
-  prove if entries[i - 1].event is :towed { times(entries[..i], :towed) >= 1 }
-  prove if entries[i].event is :towed { times(entries[i..], :towed) >= 1 }
 }
 
 // The order of the events within one week.
