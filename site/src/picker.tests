@@ -61,6 +61,23 @@ test "two tabs don't lose each other's results" {
   expect bests(first) == ["Best: 1 of 5", "Best: 0 of 5", "Not flown"]
 }
 
+test "a tab that has only shown a voyage doesn't replace the plan that another tab made for it" {
+  (idle, busy) = (open_tab("/"), open_tab("/"))
+  busy.type("Speed", "612")
+  wait(1s)
+  busy.close()
+  pick(idle, "Forty Winks")
+  pick(idle, "The Night Mail")
+  expect readings(idle)[2] == "6.12 km/s"
+}
+
+test "a plan is kept even if the page is reloaded straight after the change" {
+  tab = open_tab("/")
+  tab.type("Speed", "612")
+  tab.reload()
+  expect readings(tab)[2] == "6.12 km/s"
+}
+
 test "opening the list pauses a flight, which goes on if the same voyage is picked" {
   tab = open_tab("/")
   tab.click("Launch")
