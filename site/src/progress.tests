@@ -1,0 +1,79 @@
+import json
+import random
+import test_tabs { BrowserTab, css, open_tab, wait }
+import ./rules/plan { Correction, Launch }
+import ./rules/timetable { opening_launch }
+
+with test_tabs
+
+type Step = turn | nudge | start_over | change_voyage | fly | idle | reload
+
+// With only two voyages and two tabs, steps often meet on the same plan.
+const sailings: List<Sailing> = [:night_mail, :forty_winks]
+const openings = sailings.map(sailing => Plan { launch: opening_launch(sailing.voyage()) })
+
+// What a tab has on show. `voyage` is a position in `sailings`.
+data Shown { voyage: Int, plan: Plan }
+
+fn saved_plans(tab: BrowserTab) -> List<Plan> {
+  text = tab.stored(:local, "progress") else return openings
+  plans = json.decode<Progress>(text).plans
+  List.filled_by(sailings.size, voyage => plans.get(sailings[voyage].name) else openings[voyage])
+}
+
+fn change_plan(tab: BrowserTab, step: Step, edit shown: Shown) {
+  match step {
+    :turn => {
+      tab.click("Speed: one step up")
+      shown.plan.launch.speed += 1
+    }
+    :nudge => {
+      tab.press_in("The fling", "right")
+      if shown.plan.correction is none { tab.click("Plan a correction") }
+      speed = (shown.plan.correction?.speed else 0) + 1
+      tab.type("Correction date", "500")
+      tab.type("Nudge speed", "{speed}")
+      tab.click("The fling")
+      shown.plan.correction = Correction { week: 500, heading: 0, speed }
+    }
+    else => {
+      tab.click("Start over")
+      shown.plan = openings[shown.voyage]
+    }
+  }
+}
+
+// Opening a page is slow, so this draws a few long sessions and not many short ones.
+test "each voyage's saved plan is always the last that a player made for it, in any tab" {
+  set_time_limit(120s)
+  var rng = random.new(each(1..=3))
+  tabs = [open_tab("/"), open_tab("/")]
+  var shown = List.filled(2, Shown { voyage: 0, plan: openings[0] }), kept = openings
+  for _ in 0..30 {
+    (which, step) = (rng.below(2), Step.all[rng.below(Step.all.size)])
+    tab = tabs[which]
+    edit it = shown[which]
+    match step {
+      :turn | :nudge | :start_over => {
+        before = it.plan
+        change_plan(tab, step, edit it)
+        if it.plan != before { kept[it.voyage] = it.plan }
+      }
+      :change_voyage => {
+        it = Shown { voyage: 1 - it.voyage, plan: kept[1 - it.voyage] }
+        tab.click(css(".current"))
+        tab.click(sailings[it.voyage].title)
+      }
+      :fly => for button in ["Launch", "Skip to end", "Aim again"] { tab.click(button) }
+      :idle => wait(1s)
+      :reload => {
+        tab.reload()
+        voyage = if tab.has_text(css(".current"), sailings[0].title) { 0 } else { 1 }
+        it = Shown { voyage, plan: kept[voyage] }
+      }
+    }
+
+    expect tab.value("Speed") == "{it.plan.launch.speed}"
+    expect saved_plans(tab) == kept
+  }
+}
