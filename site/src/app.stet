@@ -4,6 +4,7 @@ import ./game
 import ./hand
 import ./help { Help, press_key }
 import ./manifest { Manifest }
+import ./progress
 import ./report { Report }
 import ./rules/trip { Trip }
 import ./stage { Stage }
@@ -13,6 +14,9 @@ import ./stage { Stage }
 claim never uses Trip.new except [current.return_to_dock, current.opening_trip, Trip.aim]
 claim never uses current.return_to_dock except [game.return_to_dock]
 claim never uses current.choose except [game.choose]
+
+// Nothing saves a plan but a change to it.
+claim never uses progress.save_plan except [game.save_plan]
 
 view Page() {
   <div

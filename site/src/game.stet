@@ -23,6 +23,9 @@ var is_paused = false
 // How much of the trip's current week has gone by.
 var part_week = 0.0
 
+// The plan as this tab last loaded or saved it.
+var kept_plan = current.trip.plan
+
 pub live phase = if not current.trip.is_launched {
   Phase.aiming
 } else if current.trip.is_over() {
@@ -60,18 +63,19 @@ pub live time = F64(@week) + if @phase == :over { 0.0 } else { @part_week }
 pub live has_time_to_correct = @week + 1 < current.trip.route.last_week()
 
 pub fn choose(chosen: Sailing) {
-  progress.save_plan(@sailing, current.trip.plan)
   current.choose(chosen)
   @part_week = 0.0
-  progress.save_plan(@sailing, current.trip.plan)
+  @kept_plan = current.trip.plan
+  progress.save_sailing(chosen)
 }
 
-// This waits for a drag to settle, so that it doesn't save at every move.
+// A plan is saved as it changes and at no other time, since another tab may have saved a newer one.
 task save_plan {
   restart on current.trip.plan
 
-  await sleep(300ms)
-  progress.save_plan(@sailing, current.trip.plan)
+  if current.trip.plan == @kept_plan { return }
+  @kept_plan = current.trip.plan
+  progress.save_plan(@sailing, @kept_plan)
 }
 
 task save_result {

@@ -25,6 +25,8 @@ pub fn plan_for(sailing: Sailing) -> Plan? { @saved.value.plans.get(sailing.name
 // The most passengers that a finished trip has delivered.
 pub fn best_on(sailing: Sailing) -> Int? { @saved.value.best.get(sailing.name) }
 
+pub fn save_sailing(sailing: Sailing) { @saved.change(progress => progress.sailing = sailing.name) }
+
 pub fn save_plan(sailing: Sailing, plan: Plan) {
   @saved.change(progress => {
     progress.sailing = sailing.name
