@@ -98,3 +98,24 @@ test "on a crowded phone, a finger that's nearer a faint bead still takes the gl
   tab.finger_move(css("#chart"), to.x, to.y)
   expect outlooks(tab)[..2] == ["on course", "on course"]
 }
+
+test "opening the help in the middle of a drag leaves the route where it is" {
+  tab = open_tab("/")
+  drag_bead_to_ring(tab)
+  dragged = readings(tab)
+  tab.press("?")
+  tab.point_at(css("dialog"), 40.0, 60.0)
+  tab.pointer_up()
+  tab.click("Got it")
+  expect readings(tab) == dragged
+}
+
+test "a drag that began on one voyage can't put its plan on another" {
+  tab = open_tab("/")
+  drag_bead_to_ring(tab)
+  tab.press_in(css(".current"), "enter")
+  tab.press_in("The Milk Run", "enter")
+  chosen = readings(tab)
+  tab.press("escape")
+  expect readings(tab) == chosen
+}
