@@ -119,3 +119,36 @@ test "a drag that began on one voyage can't put its plan on another" {
   tab.press("escape")
   expect readings(tab) == chosen
 }
+
+// Picks up the route, does something by the keyboard, and then puts everything back.
+fn interrupt_drag(tab: BrowserTab, interrupt: fn()) {
+  point_at(tab, bead_and_ring().0)
+  tab.pointer_down()
+  expect tab.count(css(".grabbed")) == 1
+  interrupt()
+  is_in_reach = tab.count(css("dialog")) == 0 and tab.is_visible("Launch")
+  expect tab.count(css(".grabbed")) == if is_in_reach { 1 } else { 0 }
+
+  tab.pointer_up()
+  for key in ["escape", "d"] { tab.press(key) }
+  tab.click("Start over")
+}
+
+// It finds the controls by Tab, so it also tries any that's added later.
+test "a drag lasts just as long as the route is in reach, whichever control or key is pressed" {
+  set_time_limit(120s)
+  tab = open_tab("/")
+  for key in ["l", "d", "?", "shift"] { interrupt_drag(tab, () => tab.press(key)) }
+
+  var tabs = 0, was_last = false
+  while not was_last {
+    interrupt_drag(tab, () => {
+      tab.focus(css(".current"))
+      for _ in 0..tabs { tab.press("tab") }
+      was_last = tab.is_focused("Launch")
+      tab.press("enter")
+    })
+
+    tabs += 1
+  }
+}
