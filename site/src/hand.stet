@@ -83,7 +83,8 @@ pub fn cancel() {
 
 pub fn leave() { @hovered = none }
 
-fn let_go() {
+// The pointer's moves still come here from over a dialog, so whatever opens one calls this.
+pub fn let_go() {
   @grip = none
   @hovered = none
 }

@@ -3,6 +3,7 @@ import icons { Icon }
 import widgets/dialog
 import widgets/shortcuts { Command }
 import ./game
+import ./hand
 
 type Shortcut = go | dock | help
 
@@ -27,6 +28,7 @@ pub fn press_key(event: KeyEvent) {
 
 fn open() {
   game.pause()
+  hand.let_go()
   @is_open = true
 }
 

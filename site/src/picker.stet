@@ -2,6 +2,7 @@
 import icons { Icon }
 import widgets/dialog
 import ./game
+import ./hand
 import ./progress
 import ./rules/charting { Level }
 import ./rules/timetable { Sailing }
@@ -12,6 +13,7 @@ pub view Picker() {
 
   fn open() {
     game.pause()
+    hand.let_go()
     @is_open = true
   }
 
