@@ -54,3 +54,18 @@ test "if the ship is towed in the very week of an alarm, the passenger wakes fir
   expect story_of(Plan { launch: Launch { week: 104, heading: 1800, speed: 900 } })
     == "launch woke0 towed"
 }
+
+// The ship is in the second world's ring in weeks 275 to 368, and again from week 862. It never
+// gets out of that world's pull in between.
+test "a world that's passed twice has two flybys, and the stop's gain is from the first" {
+  launch = Launch { week: 36, heading: 397, speed: 502 }
+  entries = logbook(Trip(Sailing.red_eye.voyage(), Plan { launch }))
+  passes = entries.filter_map(entry => match entry.event {
+    :flew_by(flyby) if flyby.world == 1 => some(flyby)
+    else => none
+  })
+
+  expect passes.size == 2
+  expect 275 <= passes[0].week <= 368 and 862 <= passes[1].week
+  expect gain_at_stop(entries, 1) == passes[0].gain
+}
