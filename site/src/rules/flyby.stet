@@ -15,12 +15,26 @@ pub fn flybys(system: System, route: Route) -> List<Flyby> {
       and is_close_pass(route, system.worlds[flyby.world], flyby.week)
   }
 
+  // No close pass is left out.
+  claim every index, world in system.worlds {
+    every week: Week {
+      if is_close_pass(route, world, week) {
+        any flyby in result { flyby.world == index and is_one_pass(route, world, week, flyby.week) }
+      }
+    }
+  }
+
   var found = List<Flyby>()
   for index, world in system.worlds {
     found.append(visits(route, world, index).filter(visit => visit.distance <= world.ring))
   }
 
   found.sorted_by(flyby => flyby.week)
+}
+
+// The ship is in the world's ring in both weeks, and in all those between.
+pub spec fn is_one_pass(route: Route, world: World, a: Week, b: Week) -> Bool {
+  every week: Week { if min(a, b) <= week <= max(a, b) { is_close_pass(route, world, week) } }
 }
 
 // Each stay within reach of the world's pull, however distant.

@@ -1,3 +1,4 @@
+import random
 import ./plan { Correction, Launch, Plan }
 import ./timetable { Sailing }
 
@@ -55,17 +56,62 @@ test "if the ship is towed in the very week of an alarm, the passenger wakes fir
     == "launch woke0 towed"
 }
 
+fn flybys_of(entries: [Entry], world: Size) -> List<Flyby> {
+  entries.filter_map(entry => match entry.event {
+    :flew_by(flyby) if flyby.world == world => some(flyby)
+    else => none
+  })
+}
+
 // The ship is in the second world's ring in weeks 275 to 368, and again from week 862. It never
 // gets out of that world's pull in between.
 test "a world that's passed twice has two flybys, and the stop's gain is from the first" {
   launch = Launch { week: 36, heading: 397, speed: 502 }
   entries = logbook(Trip(Sailing.red_eye.voyage(), Plan { launch }))
-  passes = entries.filter_map(entry => match entry.event {
-    :flew_by(flyby) if flyby.world == 1 => some(flyby)
-    else => none
-  })
-
+  passes = flybys_of(entries, 1)
   expect passes.size == 2
   expect 275 <= passes[0].week <= 368 and 862 <= passes[1].week
   expect gain_at_stop(entries, 1) == passes[0].gain
+}
+
+// The first and the last week of each unbroken stay in a world's ring.
+fn stays_in_ring(route: Route, passenger: Passenger) -> List<(Int, Int)> {
+  var stays = List<(Int, Int)>()
+  for week in 0..=route.last_week() {
+    if not is_close_pass(route, passenger.world, week) { continue }
+    if stays.last()?.1 == week - 1 {
+      stays[stays.size - 1].1 = week
+    } else {
+      stays.push((week, week))
+    }
+  }
+
+  stays
+}
+
+// Few routes come back to a ring, so this takes more launches than a test's parameter would give.
+test "each stay in a ring is told once, and a stop's gain is from the stay that it's made in" {
+  set_time_limit(120s)
+  voyage = each(Sailing.all).voyage()
+  var rng = random.new(1)
+  for _ in 0..300 {
+    launch = Launch {
+      week: rng.below(144),
+      heading: rng.below(1801) - 900,
+      speed: 100 + rng.below(500),
+    }
+
+    trip = Trip(voyage, Plan { launch })
+    entries = logbook(trip)
+    for who, passenger in voyage.passengers {
+      (stays, told) = (stays_in_ring(trip.route, passenger), flybys_of(entries, who))
+      expect told.size == stays.size
+      for i, (first, last) in stays {
+        expect first <= told[i].week <= last
+        if passenger.leaving_week(trip.route) is some(week) and first <= week <= last {
+          expect gain_at_stop(entries, who) == told[i].gain
+        }
+      }
+    }
+  }
 }
