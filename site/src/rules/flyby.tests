@@ -1,6 +1,7 @@
 import ./plan { Launch, Plan }
 import ./route { fly }
 import ./system { Orbit, orbit_through }
+import ./timetable { Sailing }
 
 const empty = System { dock: Orbit { radius: 4.0, phase: 0.0 }, worlds: [] }
 const outward = Plan { launch: Launch { week: 0, heading: 0, speed: 400 } }
@@ -24,7 +25,8 @@ test "flybys are listed by date, each at its nearest week" {
 test "a world that pulls from outside its ring makes no flyby" {
   world = world_met(100, 0.08)
   route = fly(System { ..empty, worlds: [world] }, outward, 400)
-  expect visits(route, world, 0).size == 1 and flybys_of([world]).is_empty()
+  expect world.pull_on(route.ships[100].position, 100.0).length() > 0.0
+  expect flybys_of([world]).is_empty()
 }
 
 // The check works the gain out in another way, from the energy that the ship has afterward.
@@ -41,4 +43,20 @@ test "the gain is the speed that the world added or stole" {
 
 fn energy(ship: route.Ship) -> F64 {
   ship.velocity.dot(ship.velocity) / 2.0 - system.sun_mass / ship.position.length()
+}
+
+test "two passes without a break in the world's pull share its speed, and count none twice" {
+  voyage = Sailing.red_eye.voyage()
+  route = voyage.route_of(Plan { launch: Launch { week: 36, heading: 397, speed: 502 } })
+  world = voyage.system.worlds[1]
+  [first, second] = flybys(voyage.system, route) else panic("there are two flybys")
+  var whole = 0.0
+  for week in 0..route.last_week() {
+    ship = route.ships[week]
+    pull = world.pull_on(ship.position, F64(week)) * 4.7405 / 48.0
+    whole += pull.dot(ship.velocity) / ship.velocity.length()
+  }
+
+  expect (first.gain + second.gain).is_near(whole, 1e-9)
+  expect min(first.gain.abs(), second.gain.abs()) > 0.1
 }

@@ -163,7 +163,7 @@ pub fn gain_at_stop(entries: [Entry], passenger: Size) -> F64? {
     else => none
   })
 
-  own_flybys.min_by(flyby => (flyby.week - leaving.week).abs())?.gain
+  own_flybys.last_where(flyby => flyby.entered <= leaving.week)?.gain
 }
 
 fn ship_entries(trip: Trip) -> List<Entry> {

@@ -44,7 +44,7 @@ test "every logbook begins with the launch, and stays within the route" (plan: P
 
 test "a stop's gain is from its own world's flyby at that time, and not an earlier one" {
   flew_by = [(0, 100, 1.0), (1, 299, 2.0), (0, 310, 3.0)].map(((world, week, gain)) => {
-    Entry { week, event: :flew_by(Flyby { world, week, distance: 0.1, gain }) }
+    Entry { week, event: :flew_by(Flyby { world, entered: week - 20, week, distance: 0.1, gain }) }
   })
 
   entries = flew_by + [Entry { week: 300, event: :left(0) }]

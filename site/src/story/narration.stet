@@ -33,7 +33,7 @@ pub fn event_color(event: Event, tickets: [Ticket]) -> Literal {
 }
 
 test "a flyby adds speed, steals it or leaves it" {
-  flyby = Flyby { world: 0, week: 0, distance: 0.1, gain: 1.26 }
+  flyby = Flyby { world: 0, entered: 0, week: 0, distance: 0.1, gain: 1.26 }
   expect flyby_text(flyby, "Tarn") == "Tarn adds 1.3 km/s."
   expect flyby_text(Flyby { ..flyby, gain: -0.5 }, "Tarn") == "Tarn steals 0.5 km/s."
   expect flyby_text(Flyby { ..flyby, gain: -0.04 }, "Tarn")
