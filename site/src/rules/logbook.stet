@@ -1,6 +1,6 @@
 // All that happens on a trip, in order.
 import ./calendar { Week }
-import ./flyby { Flyby, flybys }
+import ./flyby { Flyby, flybys, is_one_pass }
 import ./passenger { Passenger, is_close_pass }
 import ./route { Route }
 import ./trip { Trip }
@@ -50,6 +50,21 @@ spec fn tells_of_ship(entries: [Entry], trip: Trip) -> Bool {
     and times(entries, :towed) == once_if(trip.route.ends_in_sun())
 }
 
+// Each week in a ring is in the same pass as a flyby that's told.
+spec fn tells_of_passes(entries: [Entry], trip: Trip) -> Bool {
+  every index, world in trip.voyage.system.worlds {
+    every week: Week {
+      if is_close_pass(trip.route, world, week) {
+        any entry in entries {
+          entry.event is :flew_by(flyby)
+            and flyby.world == index
+            and is_one_pass(trip.route, world, week, flyby.week)
+        }
+      }
+    }
+  }
+}
+
 spec fn is_on_its_date(entry: Entry, trip: Trip) -> Bool {
   (passengers, route, week) = (trip.voyage.passengers, trip.route, entry.week)
   match entry.event {
@@ -73,6 +88,7 @@ pub fn logbook(trip: Trip) -> List<Entry> {
   }
 
   claim tells_of_ship(result, trip)
+  claim tells_of_passes(result, trip)
   claim every entry in result { is_on_its_date(entry, trip) }
 
   // They leave only during a close pass of their own world, within their waking years.
@@ -113,6 +129,7 @@ pub fn logbook(trip: Trip) -> List<Entry> {
     }
 
     invariant tells_of_ship(entries, trip)
+    invariant tells_of_passes(entries, trip)
     invariant every entry in entries { is_on_its_date(entry, trip) }
 
     theirs = passenger_entries(trip.route, passenger, who)
@@ -168,6 +185,7 @@ pub fn gain_at_stop(entries: [Entry], passenger: Size) -> F64? {
 
 fn ship_entries(trip: Trip) -> List<Entry> {
   claim tells_of_ship(result, trip)
+  claim tells_of_passes(result, trip)
   claim every who: Size { is_silent_on(result, who) }
   claim every entry in result { is_on_its_date(entry, trip) }
 
