@@ -1,6 +1,6 @@
 import test_tabs { BrowserTab, css, open_tab, wait }
 import ./helpers { outlooks, point_at, readings, set_dials }
-import ./rules/plan { Plan }
+import ./rules/plan { Launch, Plan }
 import ./rules/timetable { Sailing }
 import ./rules/vector { Vector }
 
@@ -111,4 +111,18 @@ test "neither the keys nor the sheets give the piano back, until the ship is bac
   tab.press("d")
   tab.click("Correction (planned)")
   expect outlooks(tab)[0] == "on course" and tab.is_visible("Keep the piano")
+}
+
+// The ship is towed in week 144.
+fn launch_at_sun(correction_week: Int) -> BrowserTab {
+  tab = open_tab("/")
+  set_dials(tab, Launch { week: 104, heading: 1800, speed: 900 })
+  plan_shove(tab, correction_week)
+  tab.click("Launch")
+  tab
+}
+
+test "a piano that's due years after the tow isn't said to go overboard" {
+  expect launch_at_sun(600).texts(css(".correction"))
+    == ["The ship will be towed before the piano is thrown."]
 }
