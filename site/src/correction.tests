@@ -126,3 +126,12 @@ test "a piano that's due years after the tow isn't said to go overboard" {
   expect launch_at_sun(600).texts(css(".correction"))
     == ["The ship will be towed before the piano is thrown."]
 }
+
+test "the piano is promised in flight just when the timeline goes on to tell of it" {
+  set_time_limit(120s)
+  week = each(105, 143, 144, 145, 1199)
+  tab = launch_at_sun(week)
+  is_promised = tab.has_text(css(".correction"), "goes overboard")
+  tab.click("Skip to end")
+  expect is_promised == tab.has_text(css(".timeline"), "goes overboard")
+}

@@ -1,4 +1,5 @@
-import ../rules/plan { Plan }
+import ../rules/logbook { logbook }
+import ../rules/plan { Launch, Plan }
 import ../rules/timetable { Sailing }
 
 // They part at 4 km/s, which is 0.070 AU in four weeks.
@@ -11,4 +12,13 @@ test "a piano that nudges the ship ahead falls behind it" {
   ship = trip.route.ships[504]
   piano = thrown_position(trip, correction, 504.0) else panic("it has been thrown")
   expect (piano - ship.position).dot(ship.velocity / ship.velocity.length()).is_near(-0.070, 0.001)
+}
+
+// The ship is towed in week 144.
+test "a piano is drawn overboard just when the logbook tells of it" {
+  correction = Correction { week: each(140..150), heading: 0, speed: 1 }
+  launch = Launch { week: 104, heading: 1800, speed: 900 }
+  trip = Trip(Sailing.night_mail.voyage(), Plan { launch, correction })
+  expect (thrown_position(trip, correction, F64(correction.week)) is not none)
+    == logbook(trip).any(entry => entry.event is :corrected)
 }
