@@ -14,7 +14,10 @@ pub view CorrectionPanel() {
         "The piano went overboard on {date_text(correction.week)}. There isn't another."
       </p>
       some(correction) if game.phase != :flying => <CorrectionDials correction={correction}/>
-      some(correction) => <p>"The piano goes overboard on {date_text(correction.week)}."</p>
+      some(correction) if current.trip.reaches(correction) => <p>
+        "The piano goes overboard on {date_text(correction.week)}."
+      </p>
+      some(_) => <p>"The ship will be towed before the piano is thrown."</p>
       none => <Offer/>
     }
   </div>

@@ -25,8 +25,8 @@ pub fn draw_thrown_piano(pen: Pen, scene: Scene, correction: Correction) {
 
 // It follows an orbit of its own. This is none before it's thrown, and if the sun has got it.
 fn thrown_position(trip: Trip, correction: Correction, time: F64) -> Vector? {
-  if time < F64(correction.week) { return none }
-  ship = try trip.route.ships.get(correction.week)
+  if time < F64(correction.week) or not trip.reaches(correction) { return none }
+  ship = trip.route.ships[correction.week]
   throw = push(ship.velocity, correction.heading, correction.speed) * -recoil
   var piano = Ship { position: ship.position, velocity: ship.velocity + throw }
   for week in correction.week..time.floor().to_int_clamped() {

@@ -71,6 +71,9 @@ pub fn Trip.is_corrected(self) -> Bool {
   @plan.is_corrected_by(@today)
 }
 
+// Whether the route lasts long enough for the correction to be made.
+pub fn Trip.reaches(self, correction: Correction) -> Bool { correction.week < @route.last_week() }
+
 pub fn Trip.is_over(self) -> Bool {
   claim result == (@is_launched and @today + 1 == @route.ships.size)
 
