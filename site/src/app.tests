@@ -115,3 +115,9 @@ test "a band covers a world's waking years, and a ring is filled once its stop i
   missed = color_of(tab, night_mail.system.worlds[1].orbit.position_at(342.0) + Vector { x: 0.7 })
   expect made.g > 55 and missed.g < 40
 }
+
+test "a stop that steals too little speed to show isn't listed as minus nothing" {
+  tab = open_tab("/")
+  set_dials(tab, Launch { week: 105, heading: -123, speed: 473 })
+  expect tab.texts(css(".gain")).has("0.0 km/s")
+}
