@@ -39,3 +39,13 @@ test "a flyby adds speed, steals it or leaves it" {
   expect flyby_text(Flyby { ..flyby, gain: -0.04 }, "Tarn")
     == "Tarn goes by, and leaves the speed as it was."
 }
+
+test "the timeline and the list of passengers agree on whether a flyby added speed or stole it" {
+  for thousandths in -3000..=3000 {
+    gain = F64(thousandths) / 1000.0
+    told = flyby_text(Flyby { world: 0, entered: 0, week: 0, distance: 0.1, gain }, "Tarn")
+    listed = figures.gain_text(gain)
+    expect listed.starts_with("+") == told.contains("adds")
+    expect listed.starts_with("−") == told.contains("steals")
+  }
+}
