@@ -14,7 +14,9 @@ pub fn speed_text(hundredths: Int) -> Text {
 }
 
 pub fn gain_text(gain: F64) -> Text {
-  "{if gain < 0.0 { "−" } else { "+" }}{gain.abs().to_fixed(1)} km/s"
+  amount = gain.abs().to_fixed(1)
+  sign = if amount == "0.0" { "" } else if gain < 0.0 { "−" } else { "+" }
+  "{sign}{amount} km/s"
 }
 
 pub fn distance_text(distance: F64) -> Text { "{distance.to_fixed(2)} AU" }
