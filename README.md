@@ -8,6 +8,14 @@ A puzzle in a web page. Five passengers are asleep on a ship with no engine, and
 
 It's written in Stet, whose pages are experimental, and needs Node 22.15 or later to build. It has only been tried in Chromium.
 
+## Questions for the owner
+
+- **Should there be an Undo?** A hint or Start over replaces the plan at one press, and removes its correction without saying so. Only the latest plan is kept, so the one that earned a best result can be lost. The page could offer Undo, or keep that plan too.
+- **Should a correction's date come back?** Moving the launch past it puts it off until the week after the launch, and it stays there if the launch is moved back. The launch's dial could stop short of it instead.
+- **Should a flight outlast a reload?** Today the ship is back in the dock, with the same plan.
+- **Should two tabs on one voyage follow each other?** Each shows its own plan, and the last one to be changed is kept.
+- **Should one unreadable plan cost all the progress?** If the saved text is damaged, every plan and best result starts afresh without a word. The old text is kept under `progress.unread`. The page could drop just the part that's bad.
+
 ## How to play
 
 - **Aim** with the dials for date, direction and speed, or drag the route itself. The route takes a passenger's color for their waking years, and a bead marks their nearest approach. Get each bead into its ring, starting with the one that glows.
@@ -28,23 +36,26 @@ There are twelve voyages. The browser keeps your plan and your best result for e
 | Those who are shown as on course get there. | Unless the route is changed, a finished trip has delivered just those passengers, in the same weeks, and the two counts agree. Everyone who wakes has a bead, at their nearest approach while awake. It's inside the ring just when they're on course. | That the list, the heading and the chart show those answers is tested. |
 | There's one small correction. | A plan has room for one, with a dial that stops at 1.5 km/s. After the launch, the ship gets that one push, in its week, and otherwise only coasts. It can't change the route that has been flown, can't be taken back or replaced once it's made, and isn't spent if it has no speed. | That a push is as hard as its dial says, and goes that way, is tested, for every setting of the correction's dials. The prover can't follow sines. Coasting is only tested too. |
 | There's a postcard from everyone who woke, and from nobody else. | Each is signed by its passenger, and dated in their waking years and within the trip. It's from their own world just if they left there, with that date. A wrong world is another passenger's, and was the nearest and within 4 AU. It's from Nowhere only if there was no such world. | That the five worlds have different names is tested, for all twelve voyages. So are the letters' words, and the cards on the page. |
-| The timeline tells what happened. | It's in order, and each event has its real date. A passenger wakes once at most, and before they step off or doze off, and nobody does both. The launch is there once, and so are the piano and the tow if they happen. Nothing comes after the tow of a ship that was launched. Each flyby is a real close pass. | That no flyby is left out, the speed that each adds, and the wording are tested. |
-| A trip starts over only by going back to the dock or choosing a voyage. | Only current.stet can change the trip, and its other functions undo nothing that has happened. The compiler refuses a handler or a task that makes a new trip in any other way. | Any handler may call those two. A function that's added to current.stet needs the same claim as the others there, or it could put back a copy of an earlier trip. Stet's claims about a page's vars are experimental. |
+| The timeline tells what happened. | It's in order, and each event has its real date. A passenger wakes once at most, and before they step off or doze off, and nobody does both. The launch is there once, and so are the piano and the tow if they happen. Nothing comes after the tow of a ship that was launched. Each flyby is a real close pass, and no close pass is left out. | That none is told twice, that it's dated at its nearest, the speed that it adds, and the wording are tested. |
+| While the page is open, a trip starts over only by going back to the dock or choosing a voyage. | Only current.stet can change the trip, and its other functions undo nothing that has happened. The compiler refuses a handler or a task that makes a new trip in any other way. | Any handler may call those two. A function that's added to current.stet needs the same claim as the others there, or it could put back a copy of an earlier trip. Stet's claims about a page's vars are experimental. |
 
 Everything else is only tested, if that:
 
 - **The twelve voyages** are pinned by name: their recorded launches, alarms and leavings, and where two flights end on each. A saved plan and best result are read back on each in the browser. Players' saves depend on these, so a voyage that changes needs a new name.
 - **The physics,** against Kepler's ellipse and a slower, more exact method.
 - **Dragging,** including that each gentle voyage can be won by dragging the beads in turn.
-- **The page:** its figures, lists and postcards, sample pixels of the chart, interrupted gestures, saving, and small screens.
+- **Saving,** against a model of two tabs. The compiler checks that only one task saves a plan.
+- **The page:** its figures, lists and postcards, sample pixels of the chart, interrupted gestures, and small screens.
 - **Not tested:** what the chimes sound like, and most of the decoration.
 
 ## Where the brief was silent
 
 - A close pass means being inside a world's ring. Worlds move on fixed circles, and their gravity is softened in the middle and fades out at 1.8 times the ring's radius, so that a person can aim. Nothing crashes into a world.
+- Each unbroken stay in a ring is one flyby. The speed that it adds includes the world's pull on the way in and out.
 - A ship that comes within 0.8 AU of the sun is towed away, which ends the trip. Anyone who hasn't woken by then sends no postcard. An alarm that's due in that very week still rings, but a piano that's due then isn't thrown.
 - A passenger who misses their stop stays aboard, and goes back to sleep. Their postcard is from the wrong world if another came nearer than their own, and within 4 AU. Otherwise it's from Nowhere.
 - A year has 48 weeks, and the flight is worked out a week at a time. Directions are measured from the way that the ship is already going.
+- Launching or opening a dialog in the middle of a drag lets go of the route where it is.
 - The first aim is in the same half year as the recorded launch.
 - A correction with no speed is dropped when the ship goes on, and doesn't use up the piano.
 
