@@ -152,3 +152,15 @@ test "a drag lasts just as long as the route is in reach, whichever control or k
     tabs += 1
   }
 }
+
+test "dragging the launch doesn't undo what a key has just done to the correction" {
+  tab = open_tab("/")
+  tab.click("Correction")
+  tab.click("Plan a correction")
+  tab.type("Correction date", "900")
+  drag_bead_to_ring(tab)
+  tab.press_in("Nudge speed", "right")
+  point_at(tab, bead_and_ring().0)
+  tab.pointer_up()
+  expect readings(tab) == ["1 Oct 2319", "straight ahead", "0.01 km/s"]
+}

@@ -1,17 +1,62 @@
 // Steps and questions that the page's tests share.
-import test_tabs { BrowserTab, TestColor, css }
+import json
+import test_tabs { BrowserTab, TestColor, css, open_blank_tab }
 import ./art/camera { overview }
 import ./art/frame { frame_of }
-import ./rules/plan { Launch }
+import ./rules/plan { Correction, Launch, Plan }
 import ./rules/timetable { Sailing }
 import ./rules/vector { Vector }
 
 const first_frame = frame_of(Sailing.night_mail.voyage())
 
+// This wins The Night Mail, but only with its correction, which is on 15 Apr 2303.
+pub const nudged_winner = Plan {
+  launch: Launch { week: 99, heading: -297, speed: 500 },
+  correction: Correction { week: 110, heading: 0, speed: 17 },
+}
+
 pub fn set_dials(tab: BrowserTab, launch: Launch) {
   tab.type("Launch date", "{launch.week}")
   tab.type("Direction", "{launch.heading}")
   tab.type("Speed", "{launch.speed}")
+}
+
+pub fn open_saved(text: Str) -> BrowserTab {
+  tab = open_blank_tab()
+  tab.store(:local, "progress", text)
+  tab.visit("/")
+  tab
+}
+
+pub fn open_plan(plan: Plan) -> BrowserTab {
+  open_saved(json.fill(`{"plans": {"night_mail": ?}}`, plan))
+}
+
+// Reads the plan from the sliders in the dock, and leaves the launch's on show.
+pub fn shown_plan(tab: BrowserTab) -> Plan {
+  tab.press_in("The fling", "end")
+  correction = if tab.is_visible("Keep the piano") {
+    some(Correction {
+      week: setting(tab, "Correction date"),
+      heading: setting(tab, "Nudge direction"),
+      speed: setting(tab, "Nudge speed"),
+    })
+  } else {
+    none
+  }
+
+  tab.press("home")
+  launch = Launch {
+    week: setting(tab, "Launch date"),
+    heading: setting(tab, "Direction"),
+    speed: setting(tab, "Speed"),
+  }
+
+  Plan { launch, correction }
+}
+
+fn setting(tab: BrowserTab, dial: Str) -> Int {
+  tab.value(dial).to_int() else panic("that isn't a slider")
 }
 
 pub fn readings(tab: BrowserTab) -> List<Text> { tab.texts(css(".reading")) }
