@@ -24,6 +24,11 @@ pub type Trip {
   // Only aiming and correcting change the route, so the ship flies what was last previewed.
   claim every method except [aim, correct] { identical(@route, old @route) }
   claim every method { carries_on(old self, self) }
+  // Only correcting changes the correction, though one with no speed is dropped once the ship is away.
+  claim every method except [correct] {
+    @plan.correction == old @plan.correction
+      or (@is_launched and old @plan.correction?.speed == 0 and @plan.correction is none)
+  }
 
 // It's the same trip, and nothing that had happened in it has been undone.
 pub spec fn carries_on(before: Trip, after: Trip) -> Bool {

@@ -40,6 +40,22 @@ test "after the correction, a tug turns the correction and leaves the launch" {
   expect night_mail.route_of(plan).ships[440].position.distance_to(target) < 0.02
 }
 
+// The correction is one that was planned after the route was picked up. Left alone, some of these
+// tugs would launch a week or more later.
+test "a tug on the launch keeps the plan's correction, and launches before it" {
+  trip = Trip(night_mail, Plan { launch: night_mail.recorded })
+  week = night_mail.passengers[each(1, 2)].sleeps() - 1
+  target = trip.route.ships[week].position + Vector { x: each(2.0, -2.0), y: each(2.0, -2.0) }
+  correction = Correction {
+    week: trip.plan.launch.week + each(1, 2),
+    heading: 0,
+    speed: each(0, 5),
+  }
+
+  plan = tug_at(trip, week).toward(target, Plan { ..trip.plan, correction })
+  expect plan.correction == correction and plan.launch.week < correction.week
+}
+
 test "in flight, only the route after a correction that's still to come can be tugged" {
   var trip = opening_trip(night_mail)
   expect Tug.of(trip, trip.plan.launch.week) is none
