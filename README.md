@@ -11,7 +11,6 @@ It's written in Stet, whose pages are experimental, and needs Node 22.15 or late
 ## Questions for the owner
 
 - **Should there be an Undo?** A hint or Start over replaces the plan at one press, and removes its correction without saying so. Only the latest plan is kept, so the one that earned a best result can be lost. The page could offer Undo, or keep that plan too.
-- **Should a correction's date come back?** Moving the launch past it puts it off until the week after the launch, and it stays there if the launch is moved back. The launch's dial could stop short of it instead.
 - **Should a flight outlast a reload?** Today the ship is back in the dock, with the same plan.
 - **Should two tabs on one voyage follow each other?** Each shows its own plan, and the last one to be changed is kept.
 - **Should one unreadable plan cost all the progress?** If the saved text is damaged, every plan and best result starts afresh without a word. The old text is kept under `progress.unread`. The page could drop just the part that's bad.
@@ -57,6 +56,7 @@ Everything else is only tested, if that:
 - A year has 48 weeks, and the flight is worked out a week at a time. Directions are measured from the way that the ship is already going.
 - Launching or opening a dialog in the middle of a drag lets go of the route where it is.
 - The first aim is in the same half year as the recorded launch.
+- The launch date stops at the week before a planned correction, even one with no speed, and the page says so while it's there. A saved correction that isn't after its launch is put off until the week after.
 - A correction with no speed is dropped when the ship goes on, and doesn't use up the piano.
 
 ## The code

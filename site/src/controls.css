@@ -28,3 +28,5 @@ dt { color: var(--dim); font-size: 0.82rem }
 dd { margin: 0; font: 1.45rem var(--font-heading); font-variant-numeric: tabular-nums }
 
 .controls :global([role=tabpanel]) { margin: 0; padding: 0.3rem 0 0 }
+
+.note { margin: 0 0 0.3rem; color: var(--gold); font-size: 0.8rem; line-height: 1.35 }

@@ -62,7 +62,10 @@ view Planner() {
         <LaunchDials launch={current.trip.plan.launch}/>
         <Hints/>
       }
-      :correction => <CorrectionPanel/>
+      :correction => {
+        <CorrectionPanel/>
+        <LaunchLimit/>
+      }
     }
   </tabs.Panel>
 }
@@ -82,9 +85,10 @@ view LaunchDials(launch: Launch) {
     reading={date_text(launch.week)}
     setting={launch.week}
     low={0}
-    high={last_launch_week}
+    high={current.trip.plan.latest_launch()}
     on.turn={game.aim(Launch { ..launch, week: value })}
   />
+  <LaunchLimit/>
   <Dial
     label="Direction"
     reading={heading_text(launch.heading)}
@@ -101,4 +105,14 @@ view LaunchDials(launch: Launch) {
     high={fastest_launch}
     on.turn={game.aim(Launch { ..launch, speed: value })}
   />
+}
+
+view LaunchLimit() {
+  plan = current.trip.plan
+
+  <div aria-live="polite">
+    if plan.launch.week == plan.latest_launch() and plan.launch.week < last_launch_week {
+      <p class="note">"To launch later, move or remove the correction."</p>
+    }
+  </div>
 }

@@ -34,6 +34,17 @@ pub fn Plan.is_corrected_by(self, week: Week) -> Bool {
   @correction is some(correction) and correction.week <= week
 }
 
+// The launch has to come before the correction, even one with no speed.
+pub fn Plan.latest_launch(self) -> LaunchWeek {
+  require not @is_corrected_by(@launch.week)
+  claim every week: LaunchWeek {
+    (week <= result) == if @correction is some(correction) { week < correction.week }
+  }
+
+  correction = @correction else return last_launch_week
+  min(correction.week - 1, last_launch_week)
+}
+
 // The same direction, after any whole turns have been taken off.
 pub fn heading_of(tenths: Int) -> Heading {
   if -half_turn <= tenths <= half_turn { return tenths }

@@ -24,7 +24,8 @@ pub type Trip {
   // Only aiming and correcting change the route, so the ship flies what was last previewed.
   claim every method except [aim, correct] { identical(@route, old @route) }
   claim every method { carries_on(old self, self) }
-  // Only correcting changes the correction, though one with no speed is dropped once the ship is away.
+  // Only correcting changes the correction, though one with no speed is dropped once the ship is
+  // away.
   claim every method except [correct] {
     @plan.correction == old @plan.correction
       or (@is_launched and old @plan.correction?.speed == 0 and @plan.correction is none)
@@ -106,15 +107,18 @@ pub fn Trip.delivered(self) -> Size {
   @voyage.passengers.count(passenger => @left_in(passenger) is not none)
 }
 
-// This does nothing after the launch.
+// The date stops short of the correction. This does nothing after the launch.
 pub fn Trip.aim(edit self, launch: Launch) {
   claim if old @is_launched {
     identical(self, old self)
   } else {
-    not @is_launched and @plan == Plan { launch, correction: put_off(old @plan.correction, launch) }
+    not @is_launched
+      and @plan.launch == Launch { ..launch, week: min(launch.week, old @plan.latest_launch()) }
   }
 
-  if not @is_launched { self = Trip(@voyage, Plan { ..@plan, launch }) }
+  if @is_launched { return }
+  week = min(launch.week, @plan.latest_launch())
+  self = Trip(@voyage, Plan { ..@plan, launch: Launch { ..launch, week } })
 }
 
 // Sets, changes or cancels the correction. This does nothing if the correction has been made, or if

@@ -34,11 +34,16 @@ test "the aim can be changed until the launch, and not after" {
   expect trip.plan == winning
 }
 
-test "a later launch pushes an early correction ahead of it" {
+test "a later launch stops at the week before the correction" {
   var trip =
     Trip(night_mail, Plan { launch: Launch { ..winning.launch, week: 10 }, correction: shove(20) })
   trip.aim(Launch { ..winning.launch, week: 50 })
-  expect trip.plan.correction == shove(51)
+  expect trip.plan == Plan { launch: Launch { ..winning.launch, week: 19 }, correction: shove(20) }
+}
+
+test "a saved correction that comes before its launch is put off until the week after" {
+  plan = Plan { launch: Launch { ..winning.launch, week: 50 }, correction: shove(each(0, 20, 50)) }
+  expect Trip(night_mail, plan).plan == Plan { ..plan, correction: shove(51) }
 }
 
 test "a correction spoils the stops ahead, and leaves those behind alone" {

@@ -4,8 +4,7 @@ import ./calendar { Week }
 import ./least_squares { Fit, fit }
 import ./passenger { Passenger }
 import ./plan {
-  Correction, Heading, Launch, LaunchWeek, Plan, fastest_launch, heading_of, largest_correction,
-  slowest_launch,
+  Correction, Heading, Launch, Plan, fastest_launch, heading_of, largest_correction, slowest_launch,
 }
 import ./route { fly }
 import ./stop { stops_on }
@@ -69,27 +68,29 @@ fn holds_before(trip: Trip, week: Week) -> List<Hold> {
 
 // A plan that takes the held point nearer to `target` than `current` does, if it can find one.
 pub fn Tug.toward(self, target: Vector, current: Plan) -> Plan {
-  var week = current.launch.week
-  var best = @fit_on(week, @knobs_of(current), target)
+  var plan = current
+  var best = @fit_on(plan, @knobs_of(current), target)
 
   // Two dials are enough to reach one place. Keeping the earlier stops too takes the third.
   if @correction is none and not @holds.is_empty() {
     for direction in [1, -1] {
       for _ in 0..most_date_steps {
-        other_week = LaunchWeek.of(week + direction) else break
-        other = @fit_on(other_week, best.knobs, target)
+        week = plan.launch.week + direction
+        if not (0 <= week <= current.latest_launch()) { break }
+        other_plan = Plan { ..plan, launch: Launch { ..plan.launch, week } }
+        other = @fit_on(other_plan, best.knobs, target)
         if other.cost >= best.cost { break }
-        (week, best) = (other_week, other)
+        (plan, best) = (other_plan, other)
       }
     }
   }
 
-  @plan_of(week, best.knobs)
+  @plan_of(plan, best.knobs)
 }
 
-fn Tug.fit_on(self, launch_week: LaunchWeek, knobs: Vector, target: Vector) -> Fit {
+fn Tug.fit_on(self, plan: Plan, knobs: Vector, target: Vector) -> Fit {
   probe = if @correction is none { 1.0 } else { 4.0 }
-  fit(knobs, probe, turned => @errors(@plan_of(launch_week, turned), target))
+  fit(knobs, probe, turned => @errors(@plan_of(plan, turned), target))
 }
 
 fn Tug.errors(self, plan: Plan, target: Vector) -> List<F64> {
@@ -115,7 +116,7 @@ fn Tug.knobs_of(self, plan: Plan) -> Vector {
   Vector { x: F64(plan.launch.heading), y: F64(plan.launch.speed) }
 }
 
-fn Tug.plan_of(self, launch_week: LaunchWeek, knobs: Vector) -> Plan {
+fn Tug.plan_of(self, plan: Plan, knobs: Vector) -> Plan {
   if @correction is some(correction) {
     heading = nearest_heading(knobs.angle().to_degrees() * 10.0)
     speed = knobs.length().round().to_int_clamped(0, largest_correction)
@@ -123,7 +124,7 @@ fn Tug.plan_of(self, launch_week: LaunchWeek, knobs: Vector) -> Plan {
   }
 
   speed = knobs.y.round().to_int_clamped(slowest_launch, fastest_launch)
-  Plan { ..@start, launch: Launch { week: launch_week, heading: nearest_heading(knobs.x), speed } }
+  Plan { ..plan, launch: Launch { ..plan.launch, heading: nearest_heading(knobs.x), speed } }
 }
 
 fn nearest_heading(tenths: F64) -> Heading { heading_of(tenths.round().to_int_clamped()) }
