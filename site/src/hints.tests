@@ -1,7 +1,10 @@
 import test_tabs { css, open_tab }
-import ./helpers { readings }
+import ./helpers { nudged_winner, open_plan, readings, shown_plan }
 
 with test_tabs
+
+const put_back = "Put my plan back"
+const removal_note = "Your correction was removed."
 
 test "three hints set the three dials in turn, and the last wins despite a correction" {
   tab = open_tab("/")
@@ -33,4 +36,16 @@ test "a hint on one voyage gives nothing away on another" {
   tab.click(css(".current"))
   tab.click("Forty Winks")
   expect tab.is_visible("Hint 1 of 3")
+}
+
+test "a plan that a hint replaced can be put back, and is saved, and the hint stays given" {
+  tab = open_plan(nudged_winner)
+  tab.click("Hint 1 of 3")
+  expect tab.is_visible("2 of 5 on course") and tab.is_visible(removal_note)
+  tab.click(put_back)
+  expect shown_plan(tab) == nudged_winner and tab.is_visible("5 of 5 on course")
+  expect not tab.is_visible(put_back) and not tab.is_visible(removal_note)
+  expect tab.is_visible("Hint 2 of 3")
+  tab.reload()
+  expect shown_plan(tab) == nudged_winner
 }
