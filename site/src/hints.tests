@@ -1,5 +1,7 @@
-import test_tabs { css, open_tab }
+import random
+import test_tabs { BrowserTab, css, open_tab }
 import ./helpers { nudged_winner, open_plan, readings, shown_plan }
+import ./rules/plan { Correction }
 
 with test_tabs
 
@@ -48,4 +50,75 @@ test "a plan that a hint replaced can be put back, and is saved, and the hint st
   expect tab.is_visible("Hint 2 of 3")
   tab.reload()
   expect shown_plan(tab) == nudged_winner
+}
+
+type Step = hint | start_over | restore | turn | nudge | fly | change_voyage | reload
+
+// The steps that make and use the offer come up more often than those that end it.
+const steps: List<Step> = Step.all + [:hint, :start_over, :restore, :restore, :nudge]
+
+// What the page should have on The Night Mail. `mine` is the plan that's on offer.
+data Model { plan: Plan, mine: Plan? = none, hints: Int = 0 }
+
+fn Model.replace(edit self, launch: Launch) {
+  if @mine is none and @plan != (Plan { launch }) { @mine = @plan }
+  @plan = Plan { launch }
+}
+
+fn Model.take_step(edit self, tab: BrowserTab, step: Step) {
+  match step {
+    :hint => {
+      @hints += 1
+      tab.click(if @hints > 3 { "Copy that flight" } else { "Hint {@hints} of 3" })
+      var launch = Launch { ..@plan.launch, week: 99 }
+      if @hints > 1 { launch.heading = -297 }
+      if @hints > 2 { launch.speed = 519 }
+      @replace(launch)
+    }
+    :start_over => {
+      tab.click("Start over")
+      @replace(Launch { week: 96, heading: 0, speed: 400 })
+    }
+    :restore => if @mine is some(mine) {
+      tab.click(put_back)
+      @plan = mine
+    }
+    :turn => {
+      tab.click("Speed: one step up")
+      @plan.launch.speed += 1
+    }
+    :nudge => {
+      tab.press_in("The fling", "end")
+      if @plan.correction is none { tab.click("Plan a correction") }
+      tab.press_in("Correction date", "home")
+      tab.click("Nudge speed: one step up")
+      speed = (@plan.correction?.speed else 0) + 1
+      @plan.correction = Correction { week: @plan.launch.week + 1, heading: 0, speed }
+    }
+    :fly => for button in ["Launch", "Skip to end", "Aim again"] { tab.click(button) }
+    :change_voyage => for title in ["Forty Winks", "The Night Mail"] {
+      tab.click(css(".current"))
+      tab.click(title)
+      expect not tab.is_visible(put_back)
+    }
+    :reload => {
+      tab.reload()
+      @hints = 0
+    }
+  }
+
+  if step is :restore | :turn | :nudge | :change_voyage | :reload { @mine = none }
+}
+
+test "the offer is always of the last plan that the player made, until they make another" {
+  set_time_limit(120s)
+  var rng = random.new(each(1..=3))
+  tab = open_plan(nudged_winner)
+  var model = Model { plan: nudged_winner }
+  for _ in 0..25 {
+    model.take_step(tab, steps[rng.below(steps.size)])
+    expect shown_plan(tab) == model.plan
+    expect tab.is_visible(put_back) == (model.mine is not none)
+    expect tab.is_visible(removal_note) == (model.mine?.correction is not none)
+  }
 }
