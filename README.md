@@ -10,7 +10,6 @@ It's written in Stet, whose pages are experimental, and needs Node 22.15 or late
 
 ## Questions for the owner
 
-- **Should there be an Undo?** A hint or Start over replaces the plan at one press, and removes its correction without saying so. Only the latest plan is kept, so the one that earned a best result can be lost. The page could offer Undo, or keep that plan too.
 - **Should a flight outlast a reload?** Today the ship is back in the dock, with the same plan.
 - **Should two tabs on one voyage follow each other?** Each shows its own plan, and the last one to be changed is kept.
 - **Should one unreadable plan cost all the progress?** If the saved text is damaged, every plan and best result starts afresh without a word. The old text is kept under `progress.unread`. The page could drop just the part that's bad.
@@ -54,8 +53,9 @@ Everything else is only tested, if that:
 - A ship that comes within 0.8 AU of the sun is towed away, which ends the trip. Anyone who hasn't woken by then sends no postcard. An alarm that's due in that very week still rings, but a piano that's due then isn't thrown.
 - A passenger who misses their stop stays aboard, and goes back to sleep. Their postcard is from the wrong world if another came nearer than their own, and within 4 AU. Otherwise it's from Nowhere.
 - A year has 48 weeks, and the flight is worked out a week at a time. Directions are measured from the way that the ship is already going.
-- Launching or opening a dialog in the middle of a drag lets go of the route where it is.
+- Launching, opening a dialog or putting a plan back in the middle of a drag lets go of the route where it is.
 - The first aim is in the same half year as the recorded launch.
+- Once a hint, "Copy that flight" or Start over has changed the plan, the dock offers "Put my plan back", and says so if a correction was removed. After several in a row, it's the plan from before the first. Hints stay given. The offer outlasts a flight. It ends when it's used, on a change of voyage or a reload, or when the plan is changed in any other way, which includes starting a correction in flight, and a drag that Escape then undoes.
 - The launch date stops at the week before a planned correction, even one with no speed, and the page says so while it's there. A saved correction that isn't after its launch is put off until the week after.
 - A correction with no speed is dropped when the ship goes on, and doesn't use up the piano.
 

@@ -15,6 +15,9 @@ claim never uses Trip.new except [current.return_to_dock, current.opening_trip, 
 claim never uses current.return_to_dock except [game.return_to_dock]
 claim never uses current.choose except [game.choose]
 
+// Only a drag sets a whole plan without offering the old one back.
+claim never uses game.follow except [hand.move, hand.cancel]
+
 // Nothing saves a plan but a change to it.
 claim never uses progress.save_plan except [game.save_plan]
 

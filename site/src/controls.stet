@@ -4,7 +4,7 @@ import ./correction { CorrectionPanel }
 import ./current
 import ./dial { Dial }
 import ./game
-import ./hints { Hints }
+import ./hints { Hints, PutBack }
 import ./rules/calendar { date_text, month_text }
 import ./rules/plan { Launch, fastest_launch, half_turn, last_launch_week, slowest_launch }
 import ./rules/system { km_per_second }
@@ -68,6 +68,7 @@ view Planner() {
       }
     }
   </tabs.Panel>
+  <PutBack/>
 }
 
 view Instruments() {

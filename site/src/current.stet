@@ -7,8 +7,14 @@ import ./rules/plan { Correction, Launch, Plan }
 import ./rules/timetable { Sailing, opening_launch }
 import ./rules/trip { Trip, carries_on }
 
+// A trip takes such a plan just as it is.
+type FlyablePlan = Plan where not it.is_corrected_by(it.launch.week)
+
 pub var sailing = progress.last_sailing()
 pub var trip = opening_trip(@sailing)
+
+// The player's own plan, which a hint or Start over has replaced, while it can still be put back.
+pub var replaced_plan: FlyablePlan? = none
 
 fn opening_trip(chosen: Sailing) -> Trip {
   voyage = chosen.voyage()
@@ -17,9 +23,11 @@ fn opening_trip(chosen: Sailing) -> Trip {
 
 pub fn choose(chosen: Sailing) {
   claim @sailing == chosen and identical(@trip.voyage, chosen.voyage()) and not @trip.is_launched
+  claim @replaced_plan is none
 
   @sailing = chosen
   @trip = opening_trip(chosen)
+  @replaced_plan = none
 }
 
 pub fn return_to_dock() {
@@ -31,14 +39,62 @@ pub fn return_to_dock() {
 
 pub fn aim(launch: Launch) {
   claim carries_on(old @trip, @trip)
+  claim @replaced_plan == if @trip.plan == old @trip.plan { old @replaced_plan } else { none }
 
+  before = @trip.plan
   @trip.aim(launch)
+  if @trip.plan != before { @replaced_plan = none }
 }
 
 pub fn correct(correction: Correction?) {
   claim carries_on(old @trip, @trip)
+  claim @replaced_plan == if @trip.plan == old @trip.plan { old @replaced_plan } else { none }
 
+  before = @trip.plan
   @trip.correct(correction)
+  if @trip.plan != before { @replaced_plan = none }
+}
+
+// Changes as much of the plan as the trip still allows.
+pub fn follow(plan: Plan) {
+  claim carries_on(old @trip, @trip)
+  claim if not old @trip.is_launched and not plan.is_corrected_by(plan.launch.week) {
+    @trip.plan == plan
+  }
+
+  // A correction that's in the new launch's way has to move first.
+  if @trip.plan.is_corrected_by(plan.launch.week) { correct(plan.correction) }
+  if plan.launch != @trip.plan.launch { aim(plan.launch) }
+  if plan.correction != @trip.plan.correction { correct(plan.correction) }
+}
+
+// Sets a launch that the player didn't make, with no correction.
+pub fn replace_plan(launch: Launch) {
+  claim carries_on(old @trip, @trip)
+  claim @trip.plan == if old @trip.is_launched { old @trip.plan } else { Plan { launch } }
+  claim if old @replaced_plan is none and @trip.plan != old @trip.plan {
+    @replaced_plan == old @trip.plan
+  } else {
+    @replaced_plan == old @replaced_plan
+  }
+
+  plan = Plan { launch }
+  if @trip.is_launched or plan == @trip.plan { return }
+  own_plan = @replaced_plan else @trip.plan
+  follow(plan)
+  @replaced_plan = own_plan
+}
+
+pub fn put_plan_back() {
+  claim carries_on(old @trip, @trip)
+  claim if not old @trip.is_launched and old @replaced_plan is some(plan) {
+    @trip.plan == plan and @replaced_plan is none
+  } else {
+    identical(@trip, old @trip)
+  }
+
+  if @trip.is_launched { return }
+  follow(@replaced_plan.take() else return)
 }
 
 pub fn launch() {

@@ -86,13 +86,11 @@ task save_result {
 
 pub fn aim(launch: Launch) { current.aim(launch) }
 
-// Changes as much of the plan as the trip still allows.
-pub fn follow(plan: Plan) {
-  // A correction that's in the new launch's way has to move first.
-  if current.trip.plan.is_corrected_by(plan.launch.week) { current.correct(plan.correction) }
-  if plan.launch != current.trip.plan.launch { current.aim(plan.launch) }
-  if plan.correction != current.trip.plan.correction { current.correct(plan.correction) }
-}
+pub fn follow(plan: Plan) { current.follow(plan) }
+
+pub fn replace_plan(launch: Launch) { current.replace_plan(launch) }
+
+pub fn put_plan_back() { current.put_plan_back() }
 
 pub fn correct(correction: Correction?) { current.correct(correction) }
 

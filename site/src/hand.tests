@@ -1,5 +1,7 @@
 import test_tabs { BrowserTab, css, open_tab }
-import ./helpers { outlooks, pixel_of, point_at, readings, shows }
+import ./helpers {
+  nudged_winner, open_plan, outlooks, pixel_of, point_at, readings, shown_plan, shows,
+}
 import ./rules/plan { Plan }
 import ./rules/timetable { Sailing, opening_launch }
 
@@ -120,6 +122,28 @@ test "a drag that began on one voyage can't put its plan on another" {
   expect readings(tab) == chosen
 }
 
+test "picking up the route leaves a plan on offer, and moving it ends the offer" {
+  tab = open_plan(nudged_winner)
+  tab.click("Start over")
+  point_at(tab, bead_and_ring().0)
+  tab.pointer_down()
+  expect tab.is_visible("Put my plan back")
+  point_at(tab, bead_and_ring().1)
+  expect not tab.is_visible("Put my plan back")
+}
+
+test "a plan that's put back while the route is held isn't dragged away again" {
+  tab = open_plan(nudged_winner)
+  tab.click("Start over")
+  point_at(tab, bead_and_ring().0)
+  tab.pointer_down()
+  tab.press_in("Put my plan back", "enter")
+  point_at(tab, bead_and_ring().1)
+  tab.press("escape")
+  tab.pointer_up()
+  expect shown_plan(tab) == nudged_winner
+}
+
 // Picks up the route, does something by the keyboard, and then puts everything back.
 fn interrupt_drag(tab: BrowserTab, interrupt: fn()) {
   point_at(tab, bead_and_ring().0)
@@ -127,7 +151,8 @@ fn interrupt_drag(tab: BrowserTab, interrupt: fn()) {
   expect tab.count(css(".grabbed")) == 1
   interrupt()
   is_in_reach = tab.count(css("dialog")) == 0 and tab.is_visible("Launch")
-  expect tab.count(css(".grabbed")) == if is_in_reach { 1 } else { 0 }
+  was_put_back = tab.count(css(".controls:has(.put-back:focus)")) == 1
+  expect tab.count(css(".grabbed")) == if is_in_reach and not was_put_back { 1 } else { 0 }
 
   tab.pointer_up()
   for key in ["escape", "d"] { tab.press(key) }

@@ -2,8 +2,9 @@
 import icons { Icon }
 import ./current
 import ./game
+import ./hand
 import ./rules/calendar { date_text }
-import ./rules/plan { Launch, Plan }
+import ./rules/plan { Launch }
 import ./rules/timetable { Sailing, opening_launch }
 import ./story/figures { heading_text, speed_text }
 
@@ -23,7 +24,7 @@ fn take_hint() {
     speed: if @taken >= 3 { recorded.speed } else { current.speed },
   }
 
-  game.follow(Plan { launch })
+  game.replace_plan(launch)
 }
 
 fn hint_text(recorded: Launch) -> Text {
@@ -43,12 +44,27 @@ pub view Hints() {
       <Icon name={icons.lightbulb}/>
       if @taken < hint_count { "Hint {@taken + 1} of {hint_count}" } else { "Copy that flight" }
     </button>
-    <button
-      class="small"
-      on.click={game.follow(Plan { launch: opening_launch(current.trip.voyage) })}
-    >
+    <button class="small" on.click={game.replace_plan(opening_launch(current.trip.voyage))}>
       <Icon name={icons.rotate_ccw}/>
       "Start over"
     </button>
+  </div>
+}
+
+// A drag that went on would pull the plan away again.
+fn put_plan_back() {
+  hand.let_go()
+  game.put_plan_back()
+}
+
+pub view PutBack() {
+  <div class="put-back" tabindex="-1" aria-live="polite">
+    if current.replaced_plan is some(plan) {
+      if plan.correction is not none { <small>"Your correction was removed."</small> }
+      <button class="small" on.click={put_plan_back()}>
+        <Icon name={icons.undo_2}/>
+        "Put my plan back"
+      </button>
+    }
   </div>
 }

@@ -1,7 +1,7 @@
 import random
 import test_tabs { BrowserTab, css, open_tab }
 import ./helpers { nudged_winner, open_plan, readings, shown_plan }
-import ./rules/plan { Correction }
+import ./rules/plan { Correction, Plan }
 
 with test_tabs
 
@@ -50,6 +50,48 @@ test "a plan that a hint replaced can be put back, and is saved, and the hint st
   expect tab.is_visible("Hint 2 of 3")
   tab.reload()
   expect shown_plan(tab) == nudged_winner
+}
+
+test "the offer outlasts more hints and a flight, but shows only in the dock" {
+  tab = open_plan(nudged_winner)
+  for hint in 1..=3 { tab.click("Hint {hint} of 3") }
+  tab.click("Start over")
+  for button in ["Launch", "Pause"] {
+    tab.click(button)
+    expect not tab.is_visible(put_back) and not tab.is_visible(removal_note)
+  }
+
+  tab.click("Back to dock")
+  tab.click("Correction")
+  tab.click(put_back)
+  expect shown_plan(tab) == nudged_winner
+}
+
+test "turning a dial ends the offer, even if it's turned back" {
+  tab = open_plan(nudged_winner)
+  tab.click("Start over")
+  expect tab.is_visible(put_back)
+  tab.click("Speed: one step up")
+  expect readings(tab)[2] == "4.01 km/s" and not tab.is_visible(put_back)
+  tab.click("Speed: one step down")
+  expect not tab.is_visible(put_back)
+}
+
+test "there's no offer on another voyage, nor on coming back" {
+  tab = open_plan(nudged_winner)
+  tab.click("Start over")
+  for title in ["Forty Winks", "The Night Mail"] {
+    tab.click(css(".current"))
+    tab.click(title)
+    expect not tab.is_visible(put_back)
+  }
+}
+
+test "on a fresh page, Start over changes nothing and offers nothing" {
+  tab = open_tab("/")
+  before = tab.screen()
+  tab.click("Start over")
+  expect tab.screen() == before and not tab.is_visible(put_back)
 }
 
 type Step = hint | start_over | restore | turn | nudge | fly | change_voyage | reload
