@@ -1,6 +1,7 @@
 import json
 import random
 import test_tabs { BrowserTab, css, open_tab, wait }
+import ./helpers { nudged_winner, open_saved, shown_plan }
 import ./rules/plan { Correction, Launch }
 import ./rules/timetable { opening_launch }
 
@@ -76,4 +77,49 @@ test "each voyage's saved plan is always the last that a player made for it, in 
     expect tab.value("Speed") == "{it.plan.launch.speed}"
     expect saved_plans(tab) == kept
   }
+}
+
+const winks_plan = Plan { launch: Launch { week: 113, heading: -84, speed: 450 } }
+
+const whole_save = json.fill(
+  `{"sailing": "night_mail", "plans": {"night_mail": ?, "forty_winks": ?}, "best": {"night_mail": 5, "forty_winks": 3}, "is_muted": true}`,
+  nudged_winner,
+  winks_plan,
+)
+
+const part_notice = "Part of your saved progress couldn't be read. The rest has been kept."
+
+fn notices(tab: BrowserTab) -> List<Text> {
+  tab.texts(css(".toast")).map(text => text.replace("×", "").trim())
+}
+
+// Goes to Forty Winks, and gives the first two voyages' bests, which are seen on the way.
+fn pick_forty_winks(tab: BrowserTab) -> List<Text> {
+  tab.click(css(".current"))
+  bests = tab.texts(css(".choice small"))
+  tab.click("Forty Winks")
+  bests[..2]
+}
+
+test "a plan that can't be read is all that's dropped, through later saves too" {
+  damaged = whole_save.replace("450", "901")
+  tab = open_saved(damaged)
+  expect shown_plan(tab) == nudged_winner and tab.is_visible("Turn sound on")
+  expect notices(tab) == [part_notice] and tab.stored(:local, "progress") == damaged
+  expect pick_forty_winks(tab) == ["Best: 5 of 5", "Best: 3 of 5"]
+  expect shown_plan(tab) == openings[1]
+
+  tab.click("Speed: one step up")
+  tab.reload()
+  expect tab.value("Speed") == "401" and saved_plans(tab)[0] == nudged_winner
+  expect pick_forty_winks(tab) == ["Best: 5 of 5", "Best: 3 of 5"]
+  expect tab.is_visible("Turn sound on") and notices(tab).is_empty()
+  expect tab.stored(:local, "progress.unread") == damaged
+}
+
+test "a best of 9 is dropped, and that voyage keeps its plan" {
+  tab = open_saved(whole_save.replace(`"forty_winks":3`, `"forty_winks":9`))
+  expect shown_plan(tab) == nudged_winner
+  expect pick_forty_winks(tab) == ["Best: 5 of 5", "Not flown"]
+  expect shown_plan(tab) == winks_plan and notices(tab) == [part_notice]
 }
