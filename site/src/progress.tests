@@ -123,3 +123,56 @@ test "a best of 9 is dropped, and that voyage keeps its plan" {
   expect pick_forty_winks(tab) == ["Best: 5 of 5", "Not flown"]
   expect shown_plan(tab) == winks_plan and notices(tab) == [part_notice]
 }
+
+const bad_plans: List<Text> = [
+  `null`,
+  `7`,
+  `{}`,
+  `{"launch":{"week":144,"heading":0,"speed":400}}`,
+  `{"launch":{"week":9,"heading":"0","speed":400}}`,
+  `{"launch":{"week":9,"week":8,"heading":0,"speed":400}}`,
+  `{"launch":{"week":9,"heading":0,"speed":1e999}}`,
+  `{"launch":{"week":9,"heading":0,"speed":400},"correction":{"week":50,"heading":0,"speed":151}}`,
+]
+
+const bad_bests: List<Text> = ["-1", "6", "2.5", `"3"`, "null", "[]", "99999999999999999999"]
+
+// A save of all twelve voyages with about one part in four damaged, and what's sound in it.
+fn draw_damaged_save(seed: Int) -> (Text, Progress) {
+  var rng = random.new(seed), sound = Progress {}
+  var plans = List<Text>(), bests = List<Text>()
+  for sailing in Sailing.all {
+    var plan = bad_plans[rng.below(bad_plans.size)], best = bad_bests[rng.below(bad_bests.size)]
+    if rng.below(4) > 0 {
+      launch = Launch { week: rng.below(110), heading: 0, speed: 100 + rng.below(801) }
+      sound.plans[sailing.name] = Plan { ..[nudged_winner, winks_plan][rng.below(2)], launch }
+      plan = json.encode(sound.plans.get(sailing.name))
+    }
+
+    if rng.below(4) > 0 {
+      sound.best[sailing.name] = rng.below(6)
+      best = json.encode(sound.best.get(sailing.name))
+    }
+
+    plans.push("\"{sailing.name}\":{plan}")
+    bests.push("\"{sailing.name}\":{best}")
+  }
+
+  if rng.below(4) > 0 { sound.sailing = "red_eye" }
+  sound.is_muted = rng.below(4) > 0
+  text = `{"sailing":SAILING,"plans":{PLANS},"best":{BESTS},"is_muted":MUTED}`
+    .replace("SAILING", if sound.sailing == "" { "7" } else { `"red_eye"` })
+    .replace("PLANS", plans.join(","))
+    .replace("BESTS", bests.join(","))
+    .replace("MUTED", if sound.is_muted { "true" } else { `"yes"` })
+  (text, sound)
+}
+
+test "whichever parts of a save are damaged, the next save has all of the others" {
+  (text, sound) = draw_damaged_save(each(1..=4))
+  tab = open_saved(text)
+  tab.click(css("[aria-label^='Turn sound']"))
+  expect json.decode<Progress>(tab.stored(:local, "progress") else "")
+    == Progress { ..sound, is_muted: not sound.is_muted }
+  expect tab.stored(:local, "progress.unread") == text and notices(tab) == [part_notice]
+}
