@@ -12,7 +12,6 @@ It's written in Stet, whose pages are experimental, and needs Node 22.15 or late
 
 - **Should a flight outlast a reload?** Today the ship is back in the dock, with the same plan.
 - **Should two tabs on one voyage follow each other?** Each shows its own plan, and the last one to be changed is kept.
-- **Should one unreadable plan cost all the progress?** If the saved text is damaged, every plan and best result starts afresh without a word. The old text is kept under `progress.unread`. The page could drop just the part that's bad.
 
 ## How to play
 
@@ -58,6 +57,8 @@ Everything else is only tested, if that:
 - Once a hint, "Copy that flight" or Start over has changed the plan, the dock offers "Put my plan back", and says so if a correction was removed. After several in a row, it's the plan from before the first. Hints stay given. The offer outlasts a flight. It ends when it's used, on a change of voyage or a reload, or when the plan is changed in any other way, which includes starting a correction in flight, and a drag that Escape then undoes.
 - The launch date stops at the week before a planned correction, even one with no speed, and the page says so while it's there. A saved correction that isn't after its launch is put off until the week after.
 - A correction with no speed is dropped when the ship goes on, and doesn't use up the piano.
+- A saved plan, best result or setting that can't be read is dropped, and everything else is kept. That includes a best outside 0 to 5, and a chosen voyage that isn't in the timetable. Text that's cut short, or isn't a save, gives a fresh start. Either way there's a notice, once a visit, which stays until it's dismissed. Opening the page saves nothing, and the next save first keeps the damaged text under `progress.unread`.
+- A plan or result under a voyage's name that the page doesn't know is kept, with no notice. If just the word "correction" is garbled, there's a notice, and the plan keeps its launch.
 
 ## The code
 
@@ -67,4 +68,4 @@ It's all in site/src.
 - story/ has the cast, their words and the postcards' claims, and art/ draws on the canvas.
 - current.stet holds the trip, and game.stet the rest of the state. The files beside them are the views and the input.
 
-The page uses Stet's look, icons, dialog, tabs and shortcuts. It leaves out extra/zoomable and extra/gestures, since a drag here moves the route and the camera moves itself. It leaves out toasts, since the news runs on the ship's clock and has to stop with it, and extra/data_table, since the passengers and the timeline are short lists in a fixed order.
+The page uses Stet's look, icons, dialog, tabs and shortcuts, and a toast for a damaged save. It leaves out extra/zoomable and extra/gestures, since a drag here moves the route and the camera moves itself. The news isn't in toasts, since it runs on the ship's clock and has to stop with it, and nor is "Put my plan back", which has to hide for a flight and then return. It leaves out extra/undo, since there's only one plan to put back, and extra/data_table, since the passengers and the timeline are short lists in a fixed order.

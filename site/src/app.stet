@@ -1,3 +1,4 @@
+import widgets/toasts
 import ./controls { Controls }
 import ./current
 import ./game
@@ -28,6 +29,7 @@ view Page() {
   >
     if game.phase == :over { <Report/> } else { <Bridge/> }
     <Help/>
+    <toasts.ToastList/>
   </div>
 }
 

@@ -1,8 +1,10 @@
 // What's kept in the browser between visits.
 import json { Json }
 import storage
+import widgets/toasts
 import ./rules/plan { Plan }
 import ./rules/timetable { Sailing }
+import ./rules/voyage { passenger_count }
 
 // Sailings are saved by name, so that the timetable can be put in another order.
 data Progress {
@@ -14,30 +16,112 @@ data Progress {
 
 Progress is Json
 
-live saved = storage.slot("progress", Progress {})
+// Both slots hold the same text. Saves go through `saved`, which counts any damage as unreadable,
+// and so keeps that text aside before replacing it. `salvaged` stands in until then.
+live saved = storage.slot("progress", Progress {}, from_text: read_whole)
+live salvaged = storage.slot("progress", Progress {}, from_text: salvage)
 
-pub live is_muted = @saved.value.is_muted
+live readable = @saved.found else @salvaged.value
 
-pub fn last_sailing() -> Sailing { Sailing.from_name(@saved.value.sailing) else :night_mail }
+var has_told_of_damage = false
 
-pub fn plan_for(sailing: Sailing) -> Plan? { @saved.value.plans.get(sailing.name) }
+pub live is_muted = @readable.is_muted
+
+fn read_whole(text: Str) -> Progress? {
+  progress = try json.try_decode<Progress>(text)
+  parts = json.parse(text) catch _ { return none }
+  is_damaged = salvage(text) != progress
+    or is_garbled(parts.root(), ["sailing", "plans", "best", "is_muted"])
+    or progress.plans.any((name, _) => is_garbled(parts.at("plans").at(name), [
+      "launch", "correction",
+    ]))
+  if is_damaged { none } else { progress }
+}
+
+// Decoding skips a name that it doesn't know, which a newer page may have added. That's damage only
+// if one of the known names is missing too.
+fn is_garbled(part: json.Node, names: [Str]) -> Bool {
+  for entry in part.as_object() else json.no_members {
+    if not names.has(entry.name) { return names.any(name => part.get(name) is none) }
+  }
+
+  false
+}
+
+// Every plan, best result and setting that can be read by itself.
+fn salvage(text: Str) -> Progress? {
+  parts = json.parse_with(text, json.Options { allow_duplicates: true }) catch _ { return none }
+  var progress = Progress { is_muted: parts.at("is_muted").as_bool() else false }
+  if parts.at("sailing").as_text() is some(name) and Sailing.from_name(name) is not none {
+    progress.sailing = name
+  }
+
+  for entry in parts.at("plans").as_object() else json.no_members {
+    progress.plans[entry.name] = json.try_decode<Plan>(entry.value.json()) else continue
+  }
+
+  for entry in parts.at("best").as_object() else json.no_members {
+    best = json.try_decode<Int>(entry.value.json()) else continue
+    if 0 <= best <= passenger_count { progress.best[entry.name] = best }
+  }
+
+  progress
+}
+
+task watch_for_damage {
+  run while @saved.is_unreadable
+
+  @salvaged.read_again()
+  tell_of_damage()
+}
+
+fn tell_of_damage() {
+  if @has_told_of_damage { return }
+  @has_told_of_damage = true
+  notice = if @salvaged.value == (Progress {}) {
+    "Your saved progress couldn't be read, so this is a fresh start."
+  } else {
+    "Part of your saved progress couldn't be read. The rest has been kept."
+  }
+
+  toasts.show(notice, kind: :warning, duration: 0s)
+}
+
+fn save(change: pure fn(edit Progress)) {
+  // A tab that was frozen may not have heard of the newest text.
+  @saved.read_again()
+  if not @saved.is_unreadable { return @saved.change(change) }
+
+  @salvaged.read_again()
+  tell_of_damage()
+  var progress = copy @readable
+  change(edit progress)
+
+  // A slot won't replace unreadable text with its default, so name the voyage that's implied.
+  if progress == (Progress {}) { progress.sailing = last_sailing().name }
+  @saved.set(progress)
+}
+
+pub fn last_sailing() -> Sailing { Sailing.from_name(@readable.sailing) else :night_mail }
+
+pub fn plan_for(sailing: Sailing) -> Plan? { @readable.plans.get(sailing.name) }
 
 // The most passengers that a finished trip has delivered.
-pub fn best_on(sailing: Sailing) -> Int? { @saved.value.best.get(sailing.name) }
+pub fn best_on(sailing: Sailing) -> Int? { @readable.best.get(sailing.name) }
 
-pub fn save_sailing(sailing: Sailing) { @saved.change(progress => progress.sailing = sailing.name) }
+pub fn save_sailing(sailing: Sailing) { save(progress => progress.sailing = sailing.name) }
 
 pub fn save_plan(sailing: Sailing, plan: Plan) {
-  @saved.change(progress => {
+  save(progress => {
     progress.sailing = sailing.name
     progress.plans[sailing.name] = plan
   })
 }
 
 pub fn save_result(sailing: Sailing, delivered: Int) {
-  @saved.change(progress => {
+  save(progress => {
     progress.best[sailing.name] = max(delivered, progress.best.get(sailing.name) else 0)
   })
 }
 
-pub fn save_muted(muted: Bool) { @saved.change(progress => progress.is_muted = muted) }
+pub fn save_muted(muted: Bool) { save(progress => progress.is_muted = muted) }

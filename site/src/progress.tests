@@ -88,6 +88,7 @@ const whole_save = json.fill(
 )
 
 const part_notice = "Part of your saved progress couldn't be read. The rest has been kept."
+const fresh_notice = "Your saved progress couldn't be read, so this is a fresh start."
 
 fn notices(tab: BrowserTab) -> List<Text> {
   tab.texts(css(".toast")).map(text => text.replace("×", "").trim())
@@ -175,4 +176,115 @@ test "whichever parts of a save are damaged, the next save has all of the others
   expect json.decode<Progress>(tab.stored(:local, "progress") else "")
     == Progress { ..sound, is_muted: not sound.is_muted }
   expect tab.stored(:local, "progress.unread") == text and notices(tab) == [part_notice]
+}
+
+test "just the sound parts of any save are read, and they make a whole one" (seed: u16) {
+  (text, sound) = draw_damaged_save(seed)
+  expect salvage(text) == sound and read_whole(json.encode(sound)) == sound
+  expect (read_whole(text) is none) == (text != json.encode(sound))
+}
+
+test "nothing is guessed from a save that's cut short, wherever it's cut" {
+  for size in 0..whole_save.size {
+    text = whole_save.first_bytes(size)
+    expect salvage(text) is none and read_whole(text) is none
+  }
+}
+
+test "a garbled name is damage, and costs no other part" {
+  whole = json.decode<Progress>(whole_save)
+  var uncorrected = whole
+  uncorrected.plans["night_mail"] = Plan { launch: nudged_winner.launch }
+  (name, garbled, rest) = each(
+    (`"correction"`, `"corruption"`, uncorrected),
+    (`"plans"`, `"plums"`, Progress { ..whole, plans: Map() }),
+    (`"best":`, `"best":[],"was":`, Progress { ..whole, best: Map() }),
+    (`:"night_mail"`, `:"night_mall"`, Progress { ..whole, sailing: "" }),
+  )
+
+  text = whole_save.replace(name, garbled)
+  expect salvage(text) == rest and read_whole(text) is none
+}
+
+test "a save from an older or a newer page isn't damaged" {
+  (old_part, new_part) =
+    each((`,"is_muted":true`, ""), (`"best"`, `"theme":1,"best"`), ("forty_winks", "catnap"))
+  text = whole_save.replace(old_part, new_part)
+  expect text != whole_save and read_whole(text) == json.decode<Progress>(text)
+}
+
+test "text that's cut short or isn't a save gives a notice and a fresh start, and is kept" {
+  text = each(Text(whole_save.first_bytes(whole_save.size - 9)), "", "[5]", `{"theme":1}`)
+  tab = open_saved(text)
+  expect shown_plan(tab) == openings[0] and tab.is_visible("Turn sound off")
+  wait(1m)
+  expect notices(tab) == [fresh_notice]
+  tab.click("Dismiss")
+  wait(1s)
+  expect notices(tab).is_empty()
+  expect tab.stored(:local, "progress") == text and tab.stored_keys(:local) == ["progress"]
+  expect pick_forty_winks(tab) == ["Not flown", "Not flown"]
+  expect tab.stored(:local, "progress.unread") == text and notices(tab).is_empty()
+}
+
+test "the notice covers no button, in the dock or on the report" {
+  tab = open_saved("nonsense")
+  (width, height) = each((360, 740), (1280, 800))
+  tab.resize(width, height)
+  for button in ["Launch", "Skip to end", "Aim again"] {
+    wait(500ms)
+    notice = tab.bounding_box(css(".toast"))
+    expect not tab.bounding_boxes(css("main button")).any(box => box.overlaps(notice))
+    tab.click(button)
+  }
+}
+
+test "there's no notice with a whole save, or with nothing saved" {
+  tab = if each(true, false) { open_saved(whole_save) } else { open_tab("/") }
+  expect notices(tab).is_empty()
+}
+
+test "the sound can be turned on when the silence is all that could be read" {
+  tab = open_saved(`{"plans":7,"is_muted":true}`)
+  tab.click("Turn sound on")
+  tab.reload()
+  expect tab.is_visible("Turn sound off") and notices(tab).is_empty()
+}
+
+test "two tabs that opened a damaged save keep each other's changes" {
+  first = open_saved(whole_save.replace("450", "901"))
+  second = open_tab("/")
+  first.click("Speed: one step up")
+  expect pick_forty_winks(second) == ["Best: 5 of 5", "Best: 3 of 5"]
+  second.click("Speed: one step up")
+  expect saved_plans(first).map(plan => plan.launch.speed) == [501, 401]
+}
+
+test "damage that comes while the page is open costs no more, even if the tab doesn't hear of it" {
+  tab = open_tab("/")
+  tab.store(:local, "progress", whole_save.replace("450", "901"), is_heard: each(true, false))
+  tab.click(css("[aria-label^='Turn sound']"))
+  expect saved_plans(tab) == [nudged_winner, openings[1]] and notices(tab) == [part_notice]
+}
+
+test "damaged text stays where it is while there's no room to keep it aside" {
+  damaged = whole_save.replace("450", "901")
+  tab = open_saved(damaged)
+  tab.set_storage_full(true)
+  tab.click("Speed: one step up")
+  expect tab.stored(:local, "progress") == damaged
+  tab.set_storage_full(false)
+  tab.click("Speed: one step up")
+  expect saved_plans(tab)[0].launch.speed == 502
+  expect tab.stored(:local, "progress.unread") == damaged
+  expect pick_forty_winks(tab) == ["Best: 5 of 5", "Best: 3 of 5"]
+}
+
+test "while nothing can be saved, one change doesn't undo another on the page" {
+  tab = open_saved(whole_save.replace("450", each("450", "901")))
+  tab.set_storage_full(true)
+  tab.click("Turn sound on")
+  tab.click("Speed: one step up")
+  expect tab.is_visible("Turn sound off")
+  expect pick_forty_winks(tab) == ["Best: 5 of 5", "Best: 3 of 5"]
 }
