@@ -24,7 +24,13 @@ fn take_hint() {
     speed: if @taken >= 3 { recorded.speed } else { current.speed },
   }
 
+  replace_plan(launch)
+}
+
+// In a short window, the offer would appear behind Launch.
+fn replace_plan(launch: Launch) {
   game.replace_plan(launch)
+  if current.replaced_plan is not none { Window.scroll_into_view("put-back") }
 }
 
 fn hint_text(recorded: Launch) -> Text {
@@ -44,7 +50,7 @@ pub view Hints() {
       <Icon name={icons.lightbulb}/>
       if @taken < hint_count { "Hint {@taken + 1} of {hint_count}" } else { "Copy that flight" }
     </button>
-    <button class="small" on.click={game.replace_plan(opening_launch(current.trip.voyage))}>
+    <button class="small" on.click={replace_plan(opening_launch(current.trip.voyage))}>
       <Icon name={icons.rotate_ccw}/>
       "Start over"
     </button>
@@ -58,7 +64,7 @@ fn put_plan_back() {
 }
 
 pub view PutBack() {
-  <div class="put-back" tabindex="-1" aria-live="polite">
+  <div id="put-back" class="put-back" tabindex="-1" aria-live="polite">
     if current.replaced_plan is some(plan) {
       if plan.correction is not none { <small>"Your correction was removed."</small> }
       <button class="small" on.click={put_plan_back()}>

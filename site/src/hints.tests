@@ -164,3 +164,11 @@ test "the offer is always of the last plan that the player made, until they make
     expect tab.is_visible(removal_note) == (model.mine?.correction is not none)
   }
 }
+
+test "in a window with no room below the hints, the offer isn't hidden behind Launch" {
+  tab = open_plan(nudged_winner)
+  tab.resize(1280, 720)
+  tab.click(each("Hint 1 of 3", "Start over"))
+  offer = tab.bounding_box(put_back)
+  expect offer.y + offer.height <= tab.bounding_box(css(".actions")).y
+}
