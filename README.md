@@ -34,11 +34,12 @@ There are twelve voyages. The browser keeps your plan and your best result for e
 | There's one small correction. | A plan has room for one, with a dial that stops at 1.5 km/s. After the launch, the ship gets that one push, in its week, and otherwise only coasts. It can't change the route that has been flown, can't be taken back or replaced once it's made, and isn't spent if it has no speed. | That a push is as hard as its dial says, and goes that way, is tested, for every setting of the correction's dials. The prover can't follow sines. Coasting is only tested too. |
 | There's a postcard from everyone who woke, and from nobody else. | Each is signed by its passenger, and dated in their waking years and within the trip. It's from their own world just if they left there, with that date. A wrong world is another passenger's, and was the nearest and within 4 AU. It's from Nowhere only if there was no such world. | That the five worlds have different names is tested, for all twelve voyages. So are the letters' words, and the cards on the page. |
 | The timeline tells what happened. | It's in order, and each event has its real date. A passenger wakes once at most, and before they step off or doze off, and nobody does both. The launch is there once, and so are the piano and the tow if they happen. Nothing comes after the tow of a ship that was launched. Each flyby is a real close pass, and no close pass is left out. | That none is told twice, that it's dated at its nearest, the speed that it adds, and the wording are tested. |
-| While the page is open, a trip starts over only by going back to the dock or choosing a voyage. | Only current.stet can change the trip, and its other functions undo nothing that has happened. The compiler refuses a handler or a task that makes a new trip in any other way. | Any handler may call those two. A function that's added to current.stet needs the same claim as the others there, or it could put back a copy of an earlier trip. Stet's claims about a page's vars are experimental. |
+| While the page is open, a trip starts over only by going back to the dock or choosing a voyage. | Only current.stet can change the trip, and its other functions undo nothing that has happened. The compiler refuses a handler or a task that makes a new trip in any other way. | Any handler may call those two. A function that's added to current.stet needs the same claim as the others there, or it could put back a copy of an earlier trip. Only a test looks for that (see below). Stet's claims about a page's vars are experimental. |
 
 Everything else is only tested, if that:
 
 - **The twelve voyages** are pinned by name: their recorded launches, alarms and leavings, and where two flights end on each. A saved plan and best result are read back on each in the browser. Players' saves depend on these, so a voyage that changes needs a new name.
+- **That no control or key takes a trip back,** so that the date goes back, or a passenger or the piano returns. current.tests presses every button and slider, each unshifted letter, digit and punctuation key, Escape, the arrows and other moving and deleting keys, and every shortcut in the help. It does that after the first stop of one voyage: in flight, paused, while correcting, in each dialog, on the report and back in the dock. It also tries the pointer on the chart. New controls and shortcuts are found without being listed. It would miss an edit that needs a longer run of presses, a delay, a later stop or another voyage, a combination of keys that isn't in the help, or a click on something that isn't a control.
 - **The physics,** against Kepler's ellipse and a slower, more exact method.
 - **Dragging,** including that each gentle voyage can be won by dragging the beads in turn.
 - **Saving,** against a model of two tabs. The compiler checks that only one task saves a plan.

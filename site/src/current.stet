@@ -1,6 +1,7 @@
 // The voyage that's chosen, and the trip that's being made on it. Only this file can change them,
 // so no handler can put an earlier trip back. Each function here claims that the trip carries on,
 // apart from `return_to_dock` and `choose`, which app.stet limits. Give any new one that claim too.
+// In case that's forgotten, current.tests tries the page's controls and keys.
 import ./progress
 import ./rules/calendar { Week }
 import ./rules/plan { Correction, Launch, Plan }

@@ -5,9 +5,9 @@ import widgets/shortcuts { Command }
 import ./game
 import ./hand
 
-type Shortcut = go | dock | help
+pub type Shortcut = go | dock | help
 
-const commands: List<Command<Shortcut>> = [
+pub const commands: List<Command<Shortcut>> = [
   Command { id: :go, label: "Launch, pause or resume", keys: "l" },
   Command { id: :dock, label: "Go back to the dock", keys: "d" },
   Command { id: :help, label: "How to play", keys: "?" },
