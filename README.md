@@ -8,17 +8,12 @@ A puzzle in a web page. Five passengers are asleep on a ship with no engine, and
 
 It's written in Stet, whose pages are experimental, and needs Node 22.15 or later to build. It has only been tried in Chromium.
 
-## Questions for the owner
-
-- **Should a flight outlast a reload?** Today the ship is back in the dock, with the same plan.
-- **Should two tabs on one voyage follow each other?** Each shows its own plan, and the last one to be changed is kept.
-
 ## How to play
 
 - **Aim** with the dials for date, direction and speed, or drag the route itself. The route takes a passenger's color for their waking years, and a bead marks their nearest approach. Get each bead into its ring, starting with the one that glows.
 - **Look ahead** on the strip of years, to see the worlds move.
 - **Correct the course** once, by throwing the piano overboard. Plan that in the dock, or decide in flight.
-- **Launch,** and read the mail. If you're stuck, three hints give away the recorded flight, a dial at a time.
+- **Launch,** and read the mail. If you're stuck, three hints give away the recorded flight, a dial at a time, and "Put my plan back" returns to your own.
 
 There are twelve voyages. The browser keeps your plan and your best result for each. `?` shows the help and the keys.
 
@@ -32,6 +27,8 @@ There are twelve voyages. The browser keeps your plan and your best result for e
 | The preview uses the real flight calculation. | A trip has one route, which is always the flight for its current plan. Only aiming and correcting change it, so Launch, Pause, Resume and Skip to end don't. | That the canvas draws that route is tested. |
 | Those who are shown as on course get there. | Unless the route is changed, a finished trip has delivered just those passengers, in the same weeks, and the two counts agree. Everyone who wakes has a bead, at their nearest approach while awake. It's inside the ring just when they're on course. | That the list, the heading and the chart show those answers is tested. |
 | There's one small correction. | A plan has room for one, with a dial that stops at 1.5 km/s. After the launch, the ship gets that one push, in its week, and otherwise only coasts. It can't change the route that has been flown, can't be taken back or replaced once it's made, and isn't spent if it has no speed. | That a push is as hard as its dial says, and goes that way, is tested, for every setting of the correction's dials. The prover can't follow sines. Coasting is only tested too. |
+| Changing the launch never changes the correction. | Only correcting changes a trip's correction, apart from dropping one with no speed once the ship is away. Aiming gives just the launch that was asked for, except that its date stops at the week before the correction. | That the dials and a drag of the launch ask for no other correction is tested. So are the slider's end and the note there. |
+| "Put my plan back" gives exactly the plan that the player had, on that voyage, and never touches a trip that's under way. | The plan that's kept is the one from before the first replacement. Putting it back in the dock gives just that plan and ends the offer, and does nothing to a ship that's away. Choosing a voyage ends the offer, and so does aiming or correcting if it changes the plan. | That the buttons call those functions, that a flight leaves the offer alone, that it shows only in the dock, and that the plan is then saved are tested. |
 | There's a postcard from everyone who woke, and from nobody else. | Each is signed by its passenger, and dated in their waking years and within the trip. It's from their own world just if they left there, with that date. A wrong world is another passenger's, and was the nearest and within 4 AU. It's from Nowhere only if there was no such world. | That the five worlds have different names is tested, for all twelve voyages. So are the letters' words, and the cards on the page. |
 | The timeline tells what happened. | It's in order, and each event has its real date. A passenger wakes once at most, and before they step off or doze off, and nobody does both. The launch is there once, and so are the piano and the tow if they happen. Nothing comes after the tow of a ship that was launched. Each flyby is a real close pass, and no close pass is left out. | That none is told twice, that it's dated at its nearest, the speed that it adds, and the wording are tested. |
 | While the page is open, a trip starts over only by going back to the dock or choosing a voyage. | Only current.stet can change the trip, and its other functions undo nothing that has happened. The compiler refuses a handler or a task that makes a new trip in any other way. | Any handler may call those two. A function that's added to current.stet needs the same claim as the others there, or it could put back a copy of an earlier trip. Only a test looks for that (see below). Stet's claims about a page's vars are experimental. |
@@ -43,6 +40,7 @@ Everything else is only tested, if that:
 - **The physics,** against Kepler's ellipse and a slower, more exact method.
 - **Dragging,** including that each gentle voyage can be won by dragging the beads in turn.
 - **Saving,** against a model of two tabs. The compiler checks that only one task saves a plan.
+- **That one unreadable plan or result costs no other,** on drawn saves of all twelve voyages, and with two tabs or a full storage. Damage that leaves another valid number can't be noticed.
 - **The page:** its figures, lists and postcards, sample pixels of the chart, interrupted gestures, and small screens.
 - **Not tested:** what the chimes sound like, and most of the decoration.
 
@@ -58,6 +56,9 @@ Everything else is only tested, if that:
 - Once a hint, "Copy that flight" or Start over has changed the plan, the dock offers "Put my plan back", and says so if a correction was removed. After several in a row, it's the plan from before the first. Hints stay given. The offer outlasts a flight. It ends when it's used, on a change of voyage or a reload, or when the plan is changed in any other way, which includes starting a correction in flight, and a drag that Escape then undoes.
 - The launch date stops at the week before a planned correction, even one with no speed, and the page says so while it's there. A saved correction that isn't after its launch is put off until the week after.
 - A correction with no speed is dropped when the ship goes on, and doesn't use up the piano.
+- A reload in flight returns to the dock, with the same plan.
+- Two tabs on one voyage each show their own plan, and the last change is kept.
+- A best result is a score. The plan that earned it isn't kept.
 - A saved plan, best result or setting that can't be read is dropped, and everything else is kept. That includes a best outside 0 to 5, and a chosen voyage that isn't in the timetable. Text that's cut short, or isn't a save, gives a fresh start. Either way there's a notice, once a visit, which stays until it's dismissed. Opening the page saves nothing, and the next save first keeps the damaged text under `progress.unread`.
 - A plan or result under a voyage's name that the page doesn't know is kept, with no notice. If just the word "correction" is garbled, there's a notice, and the plan keeps its launch.
 
