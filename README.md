@@ -14,8 +14,9 @@ It's written in Stet, whose pages are experimental, and needs Node 22.15 or late
 - **Look ahead** on the strip of years, to see the worlds move.
 - **Correct the course** once, by throwing the piano overboard. Plan that in the dock, or decide in flight.
 - **Launch,** and read the mail. If you're stuck, three hints give away the recorded flight, a dial at a time, and "Put my plan back" returns to your own.
+- **Experiment.** Undo and Redo are in the dock, on Ctrl+Z and Ctrl+Shift+Z (Cmd on a Mac).
 
-There are twelve voyages. The browser keeps your plan and your best result for each. `?` shows the help and the keys.
+There are twelve voyages. The browser keeps your plan, your hints and your best flight for each, and the list of voyages opens that flight's postcards again. `?` shows the help and the keys.
 
 ## The rules, and how they're kept
 
@@ -44,6 +45,31 @@ Everything else is only tested, if that:
 - **The page:** its figures, lists and postcards, sample pixels of the chart, interrupted gestures, and small screens.
 - **Not tested:** what the chimes sound like, and most of the decoration.
 
+## Undo and Redo
+
+- One step is a whole drag of the route or a slider, one press of a button or key, or all that a flight changed in the plan. A key that's held down is one press, and whatever is pressed in the middle of a drag is part of that drag.
+- Anything that leaves the plan as it was is no step, and keeps Redo. A new step clears Redo.
+- Each voyage keeps its last 1,000 steps, in that tab, until a reload.
+- They work only in the dock, and never behind a dialog. They save the plan, and end the offer of "Put my plan back". Hints stay given.
+- In the middle of a drag, Undo takes back the drag so far, and lets go of the route.
+- A plan that another tab saved, and that's loaded on coming back to a voyage, is no step. Undo and Redo still give the plans from before and after this tab's own steps.
+
+## The album
+
+- Each voyage keeps its best finished flight. A towed flight is finished, and an abandoned one isn't.
+- More delivered is better, then no hints, and then keeping the piano. On a full tie, the earlier flight stays.
+- A flight had hints if any was taken on that voyage before its launch, in any tab. It kept the piano if that was never thrown, even if a throw was planned for after the tow.
+- Looking at a kept flight changes nothing. "Use this plan" goes to that voyage's dock, which abandons any flight, and sets the plan as one step.
+- A best from before the album keeps its score, with no marks and nothing to open, until a flight equals or beats that score.
+- A kept flight that can't be read, or that disagrees with its score, is dropped alone, and the score stays. If just the score can't be read, the flight gives it back.
+
+## Reading a miss
+
+- A "Still aboard" card says how far it missed its own world, with the passenger list's figure.
+- On the chart, a world that's drawn at its bead's moment is labeled with that month and year, and the labels keep clear of one another. A world whose passenger never wakes has no bead, and so no date. The small picture of a finished route has no labels.
+- The glow and the advice are for the first passenger who'll miss their stop, and whose bead isn't behind the ship.
+- On an upright phone, the chart stays at the top of the screen, and the count is beside Launch.
+
 ## Where the brief was silent
 
 - A close pass means being inside a world's ring. Worlds move on fixed circles, and their gravity is softened in the middle and fades out at 1.8 times the ring's radius, so that a person can aim. Nothing crashes into a world.
@@ -58,8 +84,7 @@ Everything else is only tested, if that:
 - A correction with no speed is dropped when the ship goes on, and doesn't use up the piano.
 - A reload in flight returns to the dock, with the same plan.
 - Two tabs on one voyage each show their own plan, and the last change is kept.
-- A best result is a score. The plan that earned it isn't kept.
-- A saved plan, best result or setting that can't be read is dropped, and everything else is kept. That includes a best outside 0 to 5, and a chosen voyage that isn't in the timetable. Text that's cut short, or isn't a save, gives a fresh start. Either way there's a notice, once a visit, which stays until it's dismissed. Opening the page saves nothing, and the next save first keeps the damaged text under `progress.unread`.
+- A saved plan, best result, count of hints or setting that can't be read is dropped, and everything else is kept. That includes a best outside 0 to 5, and a chosen voyage that isn't in the timetable. Text that's cut short, or isn't a save, gives a fresh start. Either way there's a notice, once a visit, which stays until it's dismissed. Opening the page saves nothing, and the next save first keeps the damaged text under `progress.unread`.
 - A plan or result under a voyage's name that the page doesn't know is kept, with no notice. If just the word "correction" is garbled, there's a notice, and the plan keeps its launch.
 
 ## The code
