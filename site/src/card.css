@@ -27,6 +27,7 @@ h3 small { display: block; color: inherit; font-size: 0.9rem; font-style: italic
 del { display: block; color: var(--dim); font-size: 1.1rem; text-decoration-color: #ff7a6b }
 
 .message { flex: 1; margin: 0.6rem 0.35rem 0.4rem; font: italic 1rem / 1.3 var(--font-heading) }
+.miss { margin: 0 0.35rem 0.4rem; color: #a8352b; font-size: 0.8rem; font-weight: 600 }
 footer { display: flex; align-items: end; justify-content: space-between; gap: 0.5rem; margin: 0 0.35rem 0.15rem }
 .signature { font: 0.95rem / 1.15 var(--font-heading) }
 .signature small { display: block; color: #625b78; font-size: 0.78rem }

@@ -3,6 +3,7 @@ import browser
 import ./art/pen { sharp_pen }
 import ./art/scenery { draw_picture, picture_size }
 import ./rules/calendar { month_text }
+import ./story/figures { distance_text }
 import ./story/postcard { Postcard }
 
 fn paint(canvas: HTMLCanvasElement, card: Postcard) {
@@ -29,6 +30,9 @@ pub view Card(card: Postcard) {
       </h3>
     </div>
     <p class="message">{card.message}</p>
+    if card.miss is some(miss) {
+      <p class="miss">"Missed {card.ticket.place.title} by {distance_text(miss)}"</p>
+    }
     <footer>
       <span class="signature">
         <b>{card.ticket.person.title}</b>" "<small>{card.ticket.person.trade}</small>

@@ -59,6 +59,18 @@ test "those who miss their stops write from the wrong world, or from nowhere" {
   expect tab.texts(css(".timeline li"))[5] == "Jan 2311 Mr. Pym gives up, and dozes off."
 }
 
+test "each card from someone who's still aboard says how far they missed their own world" {
+  tab = finish(Launch { week: 96, heading: 0, speed: 400 })
+  expect tab.texts(css(".miss")) == [
+    "Missed Tarn by 0.66 AU",
+    "Missed Ember by 8.40 AU",
+    "Missed Saturn by 7.84 AU",
+    "Missed Vesper by 0.48 AU",
+  ]
+  expect tab.count(css("[aria-label='From Aunt Ottilie'] .miss")) == 0
+  expect tab.has_text(css("[aria-label='From Dr. Okafor']"), "Missed Saturn")
+}
+
 test "if the ship is towed, those who never woke send nothing" {
   tab = finish(Launch { week: 143, heading: 1800, speed: 900 })
   expect tab.texts(css(".signature b")) == ["Aunt Ottilie"] and tab.count(css(".no-mail")) == 4

@@ -1,6 +1,7 @@
 // Turns a passenger's fate into their postcard.
 import ../rules/calendar { Week }
 import ../rules/fate { Fate, fate_of }
+import ../rules/stop { stops_on }
 import ../rules/trip { Trip }
 import ./cast { Person, Place, Ticket }
 import ./letters { from_nowhere, from_right_world, from_wrong_world }
@@ -9,7 +10,8 @@ import ./letters { from_nowhere, from_right_world, from_wrong_world }
 // as a speck in it.
 pub type Picture = landscape(Place) | porthole(Place) | speck(Place)
 
-pub data Postcard { ticket: Ticket, picture: Picture, posted: Week, message: Text }
+// `miss` is how far they stayed outside their own world's ring, in AU.
+pub data Postcard { ticket: Ticket, picture: Picture, posted: Week, message: Text, miss: F64? }
 
 // What one passenger sends at the end of a trip. There's a ticket for each passenger.
 pub fn mail_from(who: Size, trip: Trip, tickets: [Ticket]) -> Postcard? {
@@ -37,19 +39,26 @@ pub fn mail_from(who: Size, trip: Trip, tickets: [Ticket]) -> Postcard? {
     }
   }
 
+  // Just those who are still aboard say how far they missed, and it's the passenger list's figure.
+  spec listed_miss = stops_on(trip.route, trip.voyage.passengers)[who].miss()
+  claim if result is some(card) {
+    identical(card.miss, listed_miss) and (card.miss is none) == (card.picture is :landscape(_))
+  }
+
   // Which wrong world it's from, if any, is judged among all of the voyage's worlds.
   spec real_fate = fate_of(passenger, trip.route, trip.voyage.system.worlds)
-  claim identical(result, postcard_for(tickets[who], real_fate, tickets))
+  claim identical(result, postcard_for(tickets[who], real_fate, listed_miss, tickets))
 
   fate = fate_of(trip.voyage.passengers[who], trip.route, trip.voyage.system.worlds)
-  postcard_for(tickets[who], fate, tickets)
+  miss = stops_on(trip.route, trip.voyage.passengers)[who].miss()
+  postcard_for(tickets[who], fate, miss, tickets)
 }
 
 // Someone who never woke writes nothing.
-fn postcard_for(ticket: Ticket, fate: Fate, tickets: [Ticket]) -> Postcard? {
+fn postcard_for(ticket: Ticket, fate: Fate, miss: F64?, tickets: [Ticket]) -> Postcard? {
   claim (result is none) == (fate is :never_woke)
   claim if result is some(card) {
-    card.ticket == ticket and match fate {
+    card.ticket == ticket and identical(card.miss, miss) and match fate {
       :delivered(week) => card.posted == week and card.picture == :landscape(ticket.place)
       :wrong_world(world, week) =>
         card.posted == week and card.picture == :porthole(tickets[world].place)
@@ -74,6 +83,7 @@ fn postcard_for(ticket: Ticket, fate: Fate, tickets: [Ticket]) -> Postcard? {
       picture: :landscape(place),
       posted,
       message: from_right_world(person, place),
+      miss,
     }
     :wrong_world(world, posted) => {
       seen = tickets[world].place
@@ -82,6 +92,7 @@ fn postcard_for(ticket: Ticket, fate: Fate, tickets: [Ticket]) -> Postcard? {
         picture: :porthole(seen),
         posted,
         message: from_wrong_world(person, place, seen),
+        miss,
       }
     }
     :adrift(posted) => Postcard {
@@ -89,6 +100,7 @@ fn postcard_for(ticket: Ticket, fate: Fate, tickets: [Ticket]) -> Postcard? {
       picture: :speck(place),
       posted,
       message: from_nowhere(person, place),
+      miss,
     }
     :never_woke => none
   }
@@ -98,6 +110,6 @@ test "every postcard names the world that its writer wanted, and the wrong one t
   ticket = Ticket { person: each(Person.all), place: :tarn }
   tickets = [ticket, Ticket { person: :wim, place: :ember }]
   fate = each(Fate.delivered(9), Fate.wrong_world(1, 9), Fate.adrift(9))
-  message = (postcard_for(ticket, fate, tickets)?.message else "").lower_ascii()
+  message = (postcard_for(ticket, fate, none, tickets)?.message else "").lower_ascii()
   expect message.contains("tarn") and message.contains("ember") == (fate is :wrong_world(_, _))
 }
