@@ -1,7 +1,7 @@
-import test_tabs { becomes_true, css, open_tab, wait }
-import ./helpers { set_dials }
-import ./rules/plan { Launch }
-import ./rules/timetable { Sailing }
+import test_tabs { BrowserTab, becomes_true, css, open_tab, wait }
+import ./helpers { pixel_of, set_dials }
+import ./rules/plan { Launch, Plan }
+import ./rules/timetable { Sailing, opening_launch }
 
 with test_tabs
 
@@ -54,4 +54,26 @@ test "once a stop has been missed, the advice moves on to the next" {
   wait(4s)
   tab.click("Pause")
   expect tab.has_text(css(".advice"), "Mr. Pym will miss Tarn.")
+}
+
+// The glowing bead has a cream circle around it.
+fn glows(tab: BrowserTab, week: Int) -> Bool {
+  route = night_mail.route_of(Plan { launch: opening_launch(night_mail) })
+  bead = pixel_of(tab, route.ships[week].position)
+  color = tab.color_at(css("#chart"), bead.x - 13.0, bead.y)
+  min(color.r, color.g) > 200
+}
+
+// Mr. Pym is awake until 2310, but his bead is in February 2308. Juno Vega's is in December 2315.
+test "the glow and the advice move on from a bead that's behind the ship" {
+  tab = open_tab("/")
+  tab.set_frame_rate(10)
+  expect glows(tab, 342) and not glows(tab, 719)
+  tab.click("Launch")
+  expect becomes_true(10s, () => tab.has_text(css(".instruments"), "2309"))
+  tab.click("Pause")
+  wait(1s)
+  expect tab.texts(css(".advice"))
+    == ["Juno Vega will miss Ember. An early correction might mend that."]
+  expect not glows(tab, 342) and glows(tab, 719)
 }

@@ -6,7 +6,7 @@ import ./rules/calendar { Week, weeks_per_year }
 import ./rules/logbook { logbook }
 import ./rules/passenger { is_close_pass }
 import ./rules/plan { Correction, Launch, Plan }
-import ./rules/stop { count_on_course, stops_on }
+import ./rules/stop { count_on_course, first_miss_ahead, stops_on }
 import ./rules/timetable { Sailing }
 import ./story/cast { tickets_for }
 
@@ -47,9 +47,8 @@ pub live entries = logbook(current.trip)
 // How many of the entries have happened.
 pub live news_count = @entries.count(entry => current.trip.is_launched and entry.week <= @week)
 
-// The first passenger who's going to miss their stop, and hasn't yet.
-pub live next_miss =
-  @stops.find_where(stop => not stop.is_served() and @week < stop.passenger.sleeps())
+// The passenger whom the glow and the advice are for.
+pub live next_miss = first_miss_ahead(@stops, @week)
 
 // While the player aims, it's the day of the launch.
 pub live week: Week = if current.trip.is_launched {

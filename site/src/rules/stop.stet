@@ -40,6 +40,19 @@ pub fn Stop.is_served(self) -> Bool { @leaves is not none }
 
 pub fn count_on_course(stops: [Stop]) -> Size { stops.count(stop => stop.is_served()) }
 
+// The first passenger who's going to miss their stop, and whose bead isn't behind the ship.
+pub fn first_miss_ahead(stops: [Stop], today: Week) -> Size? {
+  claim if result is some(who) { who < stops.size and is_miss_ahead(stops[who], today) }
+  claim every who in 0..(result else stops.size) { not is_miss_ahead(stops[who], today) }
+
+  stops.find_where(stop => not stop.is_served() and today <= (stop.nearest?.week else today))
+}
+
+// Someone who never wakes has no bead to fall behind.
+spec fn is_miss_ahead(stop: Stop, today: Week) -> Bool {
+  stop.leaves is none and not (stop.nearest is some(bead) and bead.week < today)
+}
+
 // Whether the passenger is awake and still aboard, at a time in weeks.
 pub fn Stop.is_waiting_at(self, time: F64) -> Bool {
   F64(@passenger.wakes()) <= time < F64(@leaves else @passenger.sleeps())

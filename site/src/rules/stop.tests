@@ -26,3 +26,10 @@ test "a passenger waits from their alarm until they leave, or else until they sl
   expect times.filter(time => missed.is_waiting_at(time)) == [144.0, 199.9, 200.0, 287.9]
   expect times.filter(time => Stop { ..missed, leaves: 200 }.is_waiting_at(time)) == [144.0, 199.9]
 }
+
+test "a miss is ahead until the week after its bead" {
+  plan = Plan { launch: Launch { week: 96, heading: 0, speed: 400 } }
+  stops = stops_on(night_mail.route_of(plan), night_mail.passengers)
+  expect [96, 342, 343, 719, 720, 1199].map(week => first_miss_ahead(stops, Week(week)))
+    == [some(1), some(1), some(2), some(2), some(3), none]
+}
