@@ -1,5 +1,6 @@
 import test_tabs { css, open_tab }
-import ./helpers { color_of, outlooks, readings, set_dials, shows }
+import ./art/labels { labels_of, scene_of }
+import ./helpers { color_of, outlooks, readings, set_dials, shows, shows_at_pixel }
 import ./rules/plan { Launch, Plan }
 import ./rules/timetable { Sailing, opening_launch }
 import ./rules/vector { Vector }
@@ -120,4 +121,18 @@ test "a stop that steals too little speed to show isn't listed as minus nothing"
   tab = open_tab("/")
   set_dials(tab, Launch { week: 105, heading: -123, speed: 473 })
   expect tab.texts(css(".gain")).has("0.0 km/s")
+}
+
+test "each world's date is drawn in its full color, on a desktop and on a phone" {
+  tab = open_tab("/")
+  (width, height) = each((1280, 800), (390, 800))
+  tab.resize(width, height)
+  chart = tab.bounding_box(css("#chart"))
+  size = Vector { x: chart.width, y: chart.height }
+  (labels, _) = labels_of(scene_of(:night_mail, night_mail, opening_launch(night_mail), size))
+  expect labels.size == 5
+  for it in labels {
+    along_date = List.filled_by(40, step => it.area.center + Vector { x: F64(step - 20), y: 6.0 })
+    expect along_date.any(pixel => shows_at_pixel(tab, pixel, it.color))
+  }
 }

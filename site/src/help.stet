@@ -55,8 +55,8 @@ pub view Help() {
         <dd>"is the stretch of its orbit that their world covers in those years."</dd>
         <dt>"A bead"</dt>
         <dd>
-          "is the ship at its nearest, and the world is drawn at that same moment. A small dot is "
-          "where the world is today."
+          "is the ship at its nearest, and the world is drawn and dated at that same moment. A small "
+          "dot is where the world is today."
         </dd>
         <dt>"Dragging"</dt>
         <dd>

@@ -75,7 +75,11 @@ pub fn color_of(tab: BrowserTab, place: Vector) -> TestColor {
 
 // Whether the chart has this color, of the form "#rrggbb", at a place.
 pub fn shows(tab: BrowserTab, place: Vector, color: Str) -> Bool {
-  seen = color_of(tab, place)
+  shows_at_pixel(tab, pixel_of(tab, place), color)
+}
+
+pub fn shows_at_pixel(tab: BrowserTab, pixel: Vector, color: Str) -> Bool {
+  seen = tab.color_at(css("#chart"), pixel.x, pixel.y)
   [(seen.r, 1), (seen.g, 3), (seen.b, 5)].all(((level, at)) => {
     (level - (color[at..at + 2].parse_digits(16) else panic("that isn't a color"))).abs() <= 12
   })

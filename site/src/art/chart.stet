@@ -4,10 +4,11 @@ import ../rules/plan { fastest_launch, largest_correction }
 import ../rules/vector { Vector }
 import ./action { draw_landing, draw_world }
 import ./craft { draw_dock, draw_push, draw_ship }
+import ./labels { draw_label, labels_of }
 import ./pen { Pen, cream, disc, faded, stroke, trace_circle, with_opacity }
 import ./piano { draw_planned_piano, draw_thrown_piano }
 import ./preview {
-  draw_bead, draw_handle, draw_meeting, draw_meeting_name, draw_ring, draw_route, draw_waking_arc,
+  draw_bead, draw_handle, draw_meeting, draw_ring, draw_route, draw_waking_arc,
   for_each_stop,
 }
 import ./scene { Scene }
@@ -30,6 +31,14 @@ pub fn draw_chart(pen: Pen, scene: Scene) {
   with_opacity(pen, scene.liveliness, () => draw_action(pen, scene))
   draw_ship(pen, scene)
   if scene.held is some(week) { draw_handle(pen, scene, week) }
+  if planning > 0.0 or scene.held is not none { draw_labels(pen, scene, planning) }
+}
+
+// They go over everything else, and aren't faint for the later stops, so that all can be read.
+fn draw_labels(pen: Pen, scene: Scene, planning: F64) {
+  (worlds, handle) = labels_of(scene)
+  with_opacity(pen, planning, () => for world in worlds { draw_label(pen, world) })
+  if handle is some(date) { draw_label(pen, date) }
 }
 
 // A small chart of a trip that's over.
@@ -62,7 +71,6 @@ fn draw_targets(pen: Pen, scene: Scene) {
 
 fn draw_plan(pen: Pen, scene: Scene) {
   for_each_stop(pen, scene, (stop, place) => draw_meeting(pen, scene, stop, place))
-  for_each_stop(pen, scene, (stop, place) => draw_meeting_name(pen, scene, stop, place))
   for_each_stop(pen, scene, (stop, place) => draw_bead(pen, scene, stop, place))
 
   launch = scene.trip.plan.launch

@@ -74,16 +74,16 @@ pub fn glow(pen: Pen, center: Vector, radius: F64, color: Str, opacity: F64) {
 }
 
 // Centered words, with a dark edge so that they can be read over lines.
-pub fn label(pen: Pen, text: Str, center: Vector, color: Str, size: Int = 12) {
+pub fn label(pen: Pen, text: Str, center: Vector, color: Str, size: Int = 12, max_width: F64 = 999.0) {
   pen.font = "600 {size}px system-ui, sans-serif"
   pen.text_align = :center
   pen.text_baseline = :middle
   pen.set_line_dash(List<F64>())
   pen.stroke_style = faded(night, 0.85)
   pen.line_width = 4
-  pen.stroke_text(text, center.x, center.y)
+  pen.stroke_text(text, center.x, center.y, max_width)
   pen.fill_style = color
-  pen.fill_text(text, center.x, center.y)
+  pen.fill_text(text, center.x, center.y, max_width)
 }
 
 expect faded("#102030", 0.5) == "#10203080" and faded("#102030", 0.0) == "#10203000"

@@ -1,6 +1,6 @@
 // The route, and where it meets or misses each passenger's world.
 import browser
-import ../rules/calendar { Week, month_text }
+import ../rules/calendar { Week }
 import ../rules/stop { Stop }
 import ../rules/vector { Vector }
 import ../story/cast { Place }
@@ -9,6 +9,8 @@ import ./pen {
 }
 import ./planet { draw_planet, planet_radius }
 import ./scene { Scene }
+
+pub const handle_radius = 12.0
 
 // Draws the route between two times. It takes a passenger's color for their waking years.
 pub fn draw_route(pen: Pen, scene: Scene, from: F64, to: F64) {
@@ -57,7 +59,7 @@ pub fn draw_waking_arc(pen: Pen, scene: Scene, stop: Stop, place: Place) {
 
 // Where the world will be when its passenger comes nearest. If they never wake, it's the middle of
 // their waking years.
-fn meeting_pixel(scene: Scene, stop: Stop) -> Vector {
+pub fn meeting_pixel(scene: Scene, stop: Stop) -> Vector {
   week = stop.nearest?.week else (stop.passenger.wakes() + stop.passenger.sleeps()) / 2
   scene.pixel_of(stop.passenger.world.orbit.position_at(F64(week)))
 }
@@ -76,11 +78,11 @@ pub fn draw_meeting(pen: Pen, scene: Scene, stop: Stop, place: Place) {
   draw_planet(pen, place, center, planet_radius(world, scene.camera), light)
 }
 
-pub fn draw_meeting_name(pen: Pen, scene: Scene, stop: Stop, place: Place) {
-  draw_name(pen, scene, stop, place, meeting_pixel(scene, stop), stop.is_served())
+pub fn name_text(place: Place, is_ticked: Bool) -> Text {
+  "{if is_ticked { "✓ " } else { "" }}{place.title}"
 }
 
-// A world's name goes under its ring, and is nudged inward if the canvas's edge would cut it.
+// A moving world's name goes under its ring, and is nudged inward if the canvas's edge would cut it.
 pub fn draw_name(
   pen: Pen,
   scene: Scene,
@@ -92,7 +94,7 @@ pub fn draw_name(
   var spot = center + Vector { y: stop.passenger.world.ring * scene.camera.scale + 11.0 }
   width = scene.camera.size.x
   if 0.0 < spot.x < width { spot.x = max(36.0, min(spot.x, width - 36.0)) }
-  label(pen, "{if is_ticked { "✓ " } else { "" }}{place.title}", spot, place.color)
+  label(pen, name_text(place, is_ticked), spot, place.color)
 }
 
 // A bead marks where the ship is at the meeting, and a dotted line the gap to the ring.
@@ -118,7 +120,6 @@ pub fn draw_bead(pen: Pen, scene: Scene, stop: Stop, place: Place) {
 
 pub fn draw_handle(pen: Pen, scene: Scene, week: Week) {
   center = scene.pixel_of(scene.trip.route.ship_at(F64(week)).position)
-  disc(pen, center, 12.0, faded(cream, 0.25))
+  disc(pen, center, handle_radius, faded(cream, 0.25))
   disc(pen, center, 4.0, cream)
-  label(pen, month_text(week), center - Vector { y: 24.0 }, cream)
 }
