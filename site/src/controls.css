@@ -27,6 +27,10 @@
 dt { color: var(--dim); font-size: 0.82rem }
 dd { margin: 0; font: 1.45rem var(--font-heading); font-variant-numeric: tabular-nums }
 
+.planner-head { display: flex; align-items: center; box-shadow: inset 0 -1px var(--line) }
+.planner-head :global([role=tablist]) { flex: 1; min-width: 0; margin: 0 }
+.planner-head > :global(button) { gap: 0.2rem; padding-inline: 0.35rem }
+
 .controls :global([role=tabpanel]) { margin: 0; padding: 0.3rem 0 0 }
 
 .note { margin: 0 0 0.3rem; color: var(--gold); font-size: 0.8rem; line-height: 1.35 }

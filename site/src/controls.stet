@@ -5,6 +5,7 @@ import ./current
 import ./dial { Dial }
 import ./game
 import ./hints { Hints, PutBack }
+import ./history { UndoButtons }
 import ./rules/calendar { date_text, month_text }
 import ./rules/plan { Launch, fastest_launch, half_turn, last_launch_week, slowest_launch }
 import ./rules/system { km_per_second }
@@ -41,21 +42,24 @@ pub view Controls() {
 view Planner() {
   var part = Part.fling
 
-  <tabs.Tabs
-    id="plan"
-    aria-label="The plan"
-    items={Part.all}
-    selected={@part}
-    on.select={@part = value}
-  >
-    view label(tab) {
-      match tab {
-        :fling => "The fling"
-        :correction if current.trip.plan.correction is none => "Correction"
-        :correction => "Correction (planned)"
+  <div class="planner-head">
+    <tabs.Tabs
+      id="plan"
+      aria-label="The plan"
+      items={Part.all}
+      selected={@part}
+      on.select={@part = value}
+    >
+      view label(tab) {
+        match tab {
+          :fling => "The fling"
+          :correction if current.trip.plan.correction is none => "Correction"
+          :correction => "Correction (planned)"
+        }
       }
-    }
-  </tabs.Tabs>
+    </tabs.Tabs>
+    <UndoButtons/>
+  </div>
   <tabs.Panel id="plan">
     match @part {
       :fling => {

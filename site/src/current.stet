@@ -4,18 +4,23 @@
 // In case that's forgotten, current.tests tries the page's controls and keys.
 import ./progress
 import ./rules/calendar { Week }
-import ./rules/plan { Correction, Launch, Plan }
+import ./rules/plan { Correction, FlyablePlan, Launch, Plan }
+import ./rules/steps { Steps }
 import ./rules/timetable { Sailing, opening_launch }
 import ./rules/trip { Trip, carries_on }
-
-// A trip takes such a plan just as it is.
-type FlyablePlan = Plan where not it.is_corrected_by(it.launch.week)
 
 pub var sailing = progress.last_sailing()
 pub var trip = opening_trip(@sailing)
 
 // The player's own plan, which a hint or Start over has replaced, while it can still be put back.
 pub var replaced_plan: FlyablePlan? = none
+
+// The chosen voyage's steps, and those that each had when it was left.
+var steps = Steps(@trip.plan)
+var steps_left_on = Map<Sailing, Steps>()
+
+pub live can_undo = not @trip.is_launched and @steps.can_undo(@trip.plan)
+pub live can_redo = not @trip.is_launched and @steps.can_redo(@trip.plan)
 
 fn opening_trip(chosen: Sailing) -> Trip {
   voyage = chosen.voyage()
@@ -26,8 +31,12 @@ pub fn choose(chosen: Sailing) {
   claim @sailing == chosen and identical(@trip.voyage, chosen.voyage()) and not @trip.is_launched
   claim @replaced_plan is none
 
+  @steps.end(@trip.plan)
+  @steps_left_on[@sailing] = @steps
   @sailing = chosen
   @trip = opening_trip(chosen)
+  @steps = @steps_left_on.get(chosen) else Steps(@trip.plan)
+  @steps.resume(@trip.plan)
   @replaced_plan = none
 }
 
@@ -98,10 +107,36 @@ pub fn put_plan_back() {
   follow(@replaced_plan.take() else return)
 }
 
+// A flight's step goes on until the ship is back in the dock.
+pub fn end_step() {
+  claim identical(@trip, old @trip)
+
+  if not @trip.is_launched { @steps.end(@trip.plan) }
+}
+
+pub fn undo() {
+  claim carries_on(old @trip, @trip)
+
+  if not @can_undo { return }
+  @steps.undo(@trip.plan)
+  follow(@steps.start)
+  @replaced_plan = none
+}
+
+pub fn redo() {
+  claim carries_on(old @trip, @trip)
+
+  if not @can_redo { return }
+  @steps.redo(@trip.plan)
+  follow(@steps.start)
+  @replaced_plan = none
+}
+
 pub fn launch() {
   claim carries_on(old @trip, @trip) and identical(@trip.route, old @trip.route)
   claim @trip.is_launched
 
+  end_step()
   @trip.launch()
 }
 

@@ -4,12 +4,15 @@ import widgets/dialog
 import widgets/shortcuts { Command }
 import ./game
 import ./hand
+import ./history
 
-pub type Shortcut = go | dock | help
+pub type Shortcut = go | dock | undo | redo | help
 
 pub const commands: List<Command<Shortcut>> = [
   Command { id: :go, label: "Launch, pause or resume", keys: "l" },
   Command { id: :dock, label: "Go back to the dock", keys: "d" },
+  Command { id: :undo, label: "Undo, in the dock", keys: "mod+z" },
+  Command { id: :redo, label: "Redo, in the dock", keys: "mod+shift+z" },
   Command { id: :help, label: "How to play", keys: "?" },
 ]
 
@@ -22,6 +25,8 @@ pub fn press_key(event: KeyEvent) {
   match shortcut {
     :go => game.go_or_pause()
     :dock => game.return_to_dock()
+    :undo => history.undo()
+    :redo => history.redo()
     :help => open()
   }
 }

@@ -15,6 +15,16 @@ pub const nudged_winner = Plan {
   correction: Correction { week: 110, heading: 0, speed: 17 },
 }
 
+// The Night Mail's opening aim, that plan without its correction, and the recorded flight.
+pub const opening_aim = Plan { launch: Launch { week: 96, heading: 0, speed: 400 } }
+pub const unnudged = Plan { launch: nudged_winner.launch }
+pub const recorded_winner = Plan { launch: Launch { week: 99, heading: -297, speed: 519 } }
+
+pub fn pick(tab: BrowserTab, title: Str) {
+  tab.click(css(".current"))
+  tab.click(title)
+}
+
 pub fn set_dials(tab: BrowserTab, launch: Launch) {
   tab.type("Launch date", "{launch.week}")
   tab.type("Direction", "{launch.heading}")

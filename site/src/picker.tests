@@ -1,13 +1,8 @@
 import test_tabs { BrowserTab, css, open_blank_tab, open_tab, wait }
-import ./helpers { readings, set_dials }
+import ./helpers { pick, readings, set_dials }
 import ./rules/plan { Launch }
 
 with test_tabs
-
-fn pick(tab: BrowserTab, title: Str) {
-  tab.click(css(".current"))
-  tab.click(title)
-}
 
 fn finish(tab: BrowserTab) {
   tab.click("Launch")

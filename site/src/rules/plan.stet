@@ -34,6 +34,9 @@ pub fn Plan.is_corrected_by(self, week: Week) -> Bool {
   @correction is some(correction) and correction.week <= week
 }
 
+// A trip takes such a plan just as it is.
+pub type FlyablePlan = Plan where not it.is_corrected_by(it.launch.week)
+
 // The launch has to come before the correction, even one with no speed.
 pub fn Plan.latest_launch(self) -> LaunchWeek {
   require not @is_corrected_by(@launch.week)

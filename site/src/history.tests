@@ -1,0 +1,159 @@
+import test_tabs { BrowserTab, css, open_tab }
+import ./helpers { nudged_winner, open_plan, opening_aim, pick, point_at, shown_plan, unnudged }
+import ./rules/plan { Correction, Launch, Plan }
+import ./rules/timetable { Sailing }
+import ./rules/vector { Vector }
+
+with test_tabs
+
+const night_mail = Sailing.night_mail.voyage()
+
+fn enabled(tab: BrowserTab) -> List<Text> {
+  names: List<Text> = ["Undo", "Redo"]
+  names.filter(name => tab.is_enabled(name))
+}
+
+// Picks up Mr. Pym's bead, moves it about, and keeps hold of it.
+fn drag_bead(tab: BrowserTab) {
+  before = shown_plan(tab)
+  (route, pym) = (night_mail.route_of(before), night_mail.passengers[1])
+  bead = route.ships[pym.approach_to(route, pym.world)?.week else panic("he does wake")].position
+  point_at(tab, bead)
+  tab.pointer_down()
+  for step in 1..=3 { point_at(tab, bead + Vector { x: 0.2, y: 0.1 } * F64(step)) }
+  expect tab.value("Speed") != "{before.launch.speed}"
+}
+
+test "Undo and Redo give a whole plan on either tab, save it, and end the offer" {
+  tab = open_plan(nudged_winner)
+  tab.click("Hint 1 of 3")
+  pick(tab, "Forty Winks")
+  expect enabled(tab).is_empty()
+  pick(tab, "The Night Mail")
+  tab.click("Undo")
+  expect shown_plan(tab) == nudged_winner and tab.is_visible("5 of 5 on course")
+  expect tab.is_visible("Hint 2 of 3")
+  tab.click("Correction (planned)")
+  tab.click("Redo")
+  expect shown_plan(tab) == unnudged
+
+  tab.click("Start over")
+  expect tab.is_visible("Put my plan back")
+  tab.click("Undo")
+  expect shown_plan(tab) == unnudged and not tab.is_visible("Put my plan back")
+  tab.click("Undo")
+  tab.reload()
+  expect shown_plan(tab) == nudged_winner and enabled(tab).is_empty()
+}
+
+test "the keys work after a button has disabled itself, and the help lists them" {
+  tab = open_tab("/")
+  tab.click("Speed: one step up")
+  tab.click("Undo")
+  tab.press("ctrl+shift+z")
+  expect tab.value("Speed") == "401"
+  tab.press_in("Speed", "ctrl+z")
+  expect tab.value("Speed") == "400"
+  tab.click("How to play")
+  keys = tab.texts(css("dialog dl"))[1].replace(" ", "")
+  expect keys.contains("Undo,inthedockCtrlZ") and keys.contains("Redo,inthedockCtrlShiftZ")
+}
+
+test "the keys do nothing in flight, on the report or behind a dialog" {
+  tab = open_tab("/")
+  for button in ["Speed: one step up", "Speed: one step up", "Undo"] { tab.click(button) }
+  key = each("ctrl+z", "ctrl+shift+z")
+  for button in ["How to play", "Got it", css(".current"), "Close", "Launch", "Skip to end"] {
+    tab.click(button)
+    if button is not "Got it" | "Close" { tab.press(key) }
+  }
+
+  tab.click("Aim again")
+  expect tab.value("Speed") == "401" and enabled(tab) == ["Undo", "Redo"]
+}
+
+test "what leaves the plan as it was is no step, and keeps Redo" {
+  tab = open_tab("/")
+  tab.click("Speed: one step up")
+  tab.click("Undo")
+  for button in ["Start over", "Launch", "Correct the course", "Skip to end", "Aim again"] {
+    tab.click(button)
+  }
+
+  drag_bead(tab)
+  tab.press("escape")
+  tab.pointer_up()
+  expect enabled(tab) == ["Redo"]
+}
+
+test "all that a flight changed is one step, however the flight is left" {
+  tab = open_plan(unnudged)
+  for button in ["Launch", "Correct the course"] { tab.click(button) }
+  tab.type("Correction date", "110")
+  tab.type("Nudge speed", "17")
+  if each(true, false) {
+    tab.click("Back to dock")
+  } else {
+    for button in ["Skip to end", "Next voyage"] { tab.click(button) }
+    expect enabled(tab).is_empty()
+    pick(tab, "The Night Mail")
+  }
+
+  tab.click("Undo")
+  expect shown_plan(tab) == unnudged and enabled(tab) == ["Redo"]
+  tab.click("Redo")
+  expect shown_plan(tab) == nudged_winner
+}
+
+test "a drag that ends in a launch is a step apart from the flight's" {
+  tab = open_tab("/")
+  drag_bead(tab)
+  dragged = shown_plan(tab)
+  tab.press("l")
+  tab.pointer_up()
+  for button in ["Correct the course", "Back to dock", "Undo"] { tab.click(button) }
+  expect shown_plan(tab) == dragged
+  tab.click("Undo")
+  expect shown_plan(tab) == opening_aim
+}
+
+test "Undo in the middle of a drag takes back the drag, and lets go" {
+  tab = open_tab("/")
+  drag_bead(tab)
+  dragged = shown_plan(tab)
+  tab.press("ctrl+z")
+  point_at(tab, Vector { x: -5.0 })
+  tab.pointer_up()
+  expect shown_plan(tab) == opening_aim
+  tab.click("Redo")
+  expect shown_plan(tab) == dragged
+}
+
+test "Undo and Redo move the launch and the correction past each other" {
+  early = Plan {
+    launch: Launch { week: 0, heading: 0, speed: 400 },
+    correction: Correction { week: 1, heading: 0, speed: 5 },
+  }
+
+  tab = open_plan(early)
+  for button in ["Start over", "Undo"] { tab.click(button) }
+  expect shown_plan(tab) == early
+  tab.click("Redo")
+  expect shown_plan(tab) == opening_aim
+}
+
+test "a plan from another tab is no step, and doesn't change this tab's" {
+  (first, second) = (open_tab("/"), open_tab("/"))
+  first.click("Speed: one step up")
+  pick(first, "Forty Winks")
+  second.type("Speed", "612")
+  pick(first, "The Night Mail")
+  first.click("Speed: one step up")
+  var speeds = List<Text>()
+  for button in ["Undo", "Undo", "Redo", "Redo"] {
+    first.click(button)
+    speeds.push(first.value("Speed"))
+  }
+
+  expect speeds == ["612", "400", "401", "613"]
+}
