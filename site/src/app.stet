@@ -4,6 +4,7 @@ import ./current
 import ./game
 import ./hand
 import ./help { Help, press_key }
+import ./history
 import ./manifest { Manifest }
 import ./progress
 import ./report { Report }
@@ -26,6 +27,7 @@ view Page() {
   <div
     class="dark"
     on.keydown={if event.key == "Escape" { hand.cancel() } else { press_key(event) }}
+    on.mount={history.watch_for_releases()}
   >
     if game.phase == :over { <Report/> } else { <Bridge/> }
     <Help/>

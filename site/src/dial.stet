@@ -1,9 +1,10 @@
 import icons { Icon }
+import ./history
 
 // A slider for large moves, between two buttons for the smallest ones. `reading` is its value in
 // words.
 pub view Dial(label: Str, reading: Str, setting: Int, low: Int, high: Int, on.turn: Int) {
-  <div class="dial" role="group" aria-label="{label} controls">
+  <div class="dial" role="group" aria-label="{label} controls" on.keydown={history.hold_key(event)}>
     <span class="dial-label">{label}</span>
     <span class="reading">{reading}</span>
     <button
@@ -20,6 +21,7 @@ pub view Dial(label: Str, reading: Str, setting: Int, low: Int, high: Int, on.tu
       min={low}
       max={high}
       value={setting}
+      on.pointerdown={history.hold_pointer(event)}
       on.input={on.turn(value.clamp(low, high))}
     />
     <button

@@ -1,5 +1,7 @@
 import test_tabs { BrowserTab, css, open_tab }
-import ./helpers { nudged_winner, open_plan, opening_aim, pick, point_at, shown_plan, unnudged }
+import ./helpers {
+  nudged_winner, open_plan, opening_aim, pick, point_at, readings, shown_plan, unnudged,
+}
 import ./rules/plan { Correction, Launch, Plan }
 import ./rules/timetable { Sailing }
 import ./rules/vector { Vector }
@@ -22,6 +24,93 @@ fn drag_bead(tab: BrowserTab) {
   tab.pointer_down()
   for step in 1..=3 { point_at(tab, bead + Vector { x: 0.2, y: 0.1 } * F64(step)) }
   expect tab.value("Speed") != "{before.launch.speed}"
+}
+
+// Drags a slider through several settings, and keeps hold of it.
+fn drag_slider(tab: BrowserTab, dial: Str) {
+  tab.point_at(dial, 130.0, 8.0)
+  tab.pointer_down()
+  for x in [140.0, 150.0, 135.0] { tab.point_at(dial, x, 8.0) }
+}
+
+test "a press, a drag of a slider and a drag of the route are a step each, until a reload" {
+  tab = open_tab("/")
+  expect enabled(tab).is_empty()
+  for _ in 0..2 { tab.click("Speed: one step up") }
+  drag_slider(tab, "Direction")
+  tab.pointer_up()
+  drag_bead(tab)
+  tab.pointer_up()
+  for _ in 0..3 { tab.click("Undo") }
+  expect readings(tab) == ["1 Jan 2303", "straight ahead", "4.01 km/s"]
+
+  drag_bead(tab)
+  tab.press("escape")
+  tab.pointer_up()
+  tab.click("Redo")
+  expect readings(tab) == ["1 Jan 2303", "straight ahead", "4.02 km/s"]
+  tab.click("Speed: one step up")
+  expect enabled(tab) == ["Undo"]
+  tab.reload()
+  expect readings(tab)[2] == "4.03 km/s" and enabled(tab).is_empty()
+}
+
+test "a slider that's dragged back to where it was keeps Redo, even if it's let go elsewhere" {
+  tab = open_tab("/")
+  drag_slider(tab, "Direction")
+  tab.pointer_up()
+  for button in ["Speed: one step up", "Undo"] { tab.click(button) }
+  drag_slider(tab, "Direction")
+  tab.pointer_up()
+  expect enabled(tab) == ["Undo", "Redo"]
+
+  before = readings(tab)
+  drag_slider(tab, "Speed")
+  tab.hover(css("#chart"))
+  tab.pointer_up()
+  for button in ["Speed: one step up", "Undo"] { tab.click(button) }
+  expect readings(tab)[2] == "1.00 km/s"
+  tab.click("Undo")
+  expect readings(tab) == before
+}
+
+test "a finger's drag of a slider is one step, though another finger comes and goes" {
+  tab = open_tab("/")
+  tab.finger_down("Direction", 130.0, 8.0)
+  tab.finger_move("Direction", 160.0, 8.0)
+  tab.finger_down(css("h1"), 5.0, 5.0, finger: 2)
+  tab.finger_up(finger: 2)
+  tab.finger_move("Direction", 200.0, 8.0)
+  tab.finger_up()
+  expect tab.value("Direction") != "0"
+  tab.click("Undo")
+  expect shown_plan(tab) == opening_aim and enabled(tab) == ["Redo"]
+}
+
+test "a slider that goes away while it's held doesn't run the later steps together" {
+  tab = open_tab("/")
+  drag_slider(tab, "Direction")
+  tab.press("l")
+  tab.pointer_up()
+  tab.press("d")
+  for button in ["Speed: one step up", "Speed: one step up", "Undo"] { tab.click(button) }
+  expect tab.value("Speed") == "401"
+}
+
+test "each press of a key is one step, however long it's held" {
+  tab = open_tab("/")
+  tab.press_in("Speed", "right")
+  tab.key_down("right")
+  for _ in 0..3 { tab.key_repeat("right") }
+  tab.key_down("up")
+  for key in ["right", "up"] { tab.key_up(key) }
+  var speeds: List<Text> = [tab.value("Speed")]
+  for _ in 0..3 {
+    tab.press("ctrl+z")
+    speeds.push(tab.value("Speed"))
+  }
+
+  expect speeds == ["406", "405", "401", "400"]
 }
 
 test "Undo and Redo give a whole plan on either tab, save it, and end the offer" {
