@@ -3,20 +3,17 @@ import icons { Icon }
 import ./current
 import ./game
 import ./hand
+import ./progress { hint_count }
 import ./rules/calendar { date_text }
 import ./rules/plan { Launch }
-import ./rules/timetable { Sailing, opening_launch }
+import ./rules/timetable { opening_launch }
 import ./story/figures { heading_text, speed_text }
 
-const hint_count = 3
-
-var taken_on = Map<Sailing, Int>()
-
-live taken = @taken_on.get(game.sailing) else 0
+live taken = progress.hints_on(game.sailing)
 
 // The recorded flight had no correction, so a hint removes the player's.
 fn take_hint() {
-  @taken_on[game.sailing] = min(@taken + 1, hint_count)
+  progress.save_hints(game.sailing, min(@taken + 1, hint_count))
   (recorded, current) = (current.trip.voyage.recorded, current.trip.plan.launch)
   launch = Launch {
     week: recorded.week,

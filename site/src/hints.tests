@@ -40,6 +40,22 @@ test "a hint on one voyage gives nothing away on another" {
   expect tab.is_visible("Hint 1 of 3")
 }
 
+test "hints stay given after a reload, and in another tab" {
+  (first, second) = (open_tab("/"), open_tab("/"))
+  first.click("Hint 1 of 3")
+  second.click("Hint 2 of 3")
+  first.reload()
+  expect first.is_visible("Hint 3 of 3")
+  expect first.is_visible("The recorded flight left on 22 Jan 2303, aimed 29.7° left.")
+}
+
+test "hints are still given while nothing can be saved" {
+  tab = open_tab("/")
+  tab.set_storage_full(true)
+  for hint in 1..=3 { tab.click("Hint {hint} of 3") }
+  expect tab.is_visible("5 of 5 on course")
+}
+
 test "a plan that a hint replaced can be put back, and is saved, and the hint stays given" {
   tab = open_plan(nudged_winner)
   tab.click("Hint 1 of 3")
@@ -143,10 +159,7 @@ fn Model.take_step(edit self, tab: BrowserTab, step: Step) {
       tab.click(title)
       expect not tab.is_visible(put_back)
     }
-    :reload => {
-      tab.reload()
-      @hints = 0
-    }
+    :reload => tab.reload()
   }
 
   if step is :restore | :turn | :nudge | :change_voyage | :reload { @mine = none }

@@ -133,6 +133,7 @@ test "Undo and Redo give a whole plan on either tab, save it, and end the offer"
   tab.click("Undo")
   tab.reload()
   expect shown_plan(tab) == nudged_winner and enabled(tab).is_empty()
+  expect tab.is_visible("Hint 2 of 3")
 }
 
 test "the keys work after a button has disabled itself, and the help lists them" {

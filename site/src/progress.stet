@@ -6,12 +6,15 @@ import ./rules/plan { Plan }
 import ./rules/timetable { Sailing }
 import ./rules/voyage { passenger_count }
 
+pub const hint_count = 3
+
 // Sailings are saved by name, so that the timetable can be put in another order.
 data Progress {
   sailing: Text = "",
   plans: Map<Text, Plan> = Map(),
   best: Map<Text, Int> = Map(),
   is_muted: Bool = false,
+  hints: Map<Text, Int> = Map(),
 }
 
 Progress is Json
@@ -60,12 +63,19 @@ fn salvage(text: Str) -> Progress? {
     progress.plans[entry.name] = json.try_decode<Plan>(entry.value.json()) else continue
   }
 
-  for entry in parts.at("best").as_object() else json.no_members {
-    best = json.try_decode<Int>(entry.value.json()) else continue
-    if 0 <= best <= passenger_count { progress.best[entry.name] = best }
+  progress.best = salvage_counts(parts.at("best"), passenger_count)
+  progress.hints = salvage_counts(parts.at("hints"), hint_count)
+  progress
+}
+
+fn salvage_counts(part: json.Node, most: Int) -> Map<Text, Int> {
+  var counts = Map<Text, Int>()
+  for entry in part.as_object() else json.no_members {
+    count = json.try_decode<Int>(entry.value.json()) else continue
+    if 0 <= count <= most { counts[entry.name] = count }
   }
 
-  progress
+  counts
 }
 
 task watch_for_damage {
@@ -109,6 +119,8 @@ pub fn plan_for(sailing: Sailing) -> Plan? { @readable.plans.get(sailing.name) }
 // The most passengers that a finished trip has delivered.
 pub fn best_on(sailing: Sailing) -> Int? { @readable.best.get(sailing.name) }
 
+pub fn hints_on(sailing: Sailing) -> Int { @readable.hints.get(sailing.name) else 0 }
+
 pub fn save_sailing(sailing: Sailing) { save(progress => progress.sailing = sailing.name) }
 
 pub fn save_plan(sailing: Sailing, plan: Plan) {
@@ -121,6 +133,13 @@ pub fn save_plan(sailing: Sailing, plan: Plan) {
 pub fn save_result(sailing: Sailing, delivered: Int) {
   save(progress => {
     progress.best[sailing.name] = max(delivered, progress.best.get(sailing.name) else 0)
+  })
+}
+
+// Another tab may have taken more.
+pub fn save_hints(sailing: Sailing, taken: Int) {
+  save(progress => {
+    progress.hints[sailing.name] = max(taken, progress.hints.get(sailing.name) else 0)
   })
 }
 

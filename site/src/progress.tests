@@ -141,7 +141,7 @@ const bad_bests: List<Text> = ["-1", "6", "2.5", `"3"`, "null", "[]", "999999999
 // A save of all twelve voyages with about one part in four damaged, and what's sound in it.
 fn draw_damaged_save(seed: Int) -> (Text, Progress) {
   var rng = random.new(seed), sound = Progress {}
-  var plans = List<Text>(), bests = List<Text>()
+  var plans = List<Text>(), bests = List<Text>(), hints = List<Text>()
   for sailing in Sailing.all {
     var plan = bad_plans[rng.below(bad_plans.size)], best = bad_bests[rng.below(bad_bests.size)]
     if rng.below(4) > 0 {
@@ -155,16 +155,20 @@ fn draw_damaged_save(seed: Int) -> (Text, Progress) {
       best = json.encode(sound.best.get(sailing.name))
     }
 
+    taken = rng.below(5)
+    if taken <= 3 { sound.hints[sailing.name] = taken }
+    hints.push("\"{sailing.name}\":{taken}")
     plans.push("\"{sailing.name}\":{plan}")
     bests.push("\"{sailing.name}\":{best}")
   }
 
   if rng.below(4) > 0 { sound.sailing = "red_eye" }
   sound.is_muted = rng.below(4) > 0
-  text = `{"sailing":SAILING,"plans":{PLANS},"best":{BESTS},"is_muted":MUTED}`
+  text = `{"sailing":SAILING,"plans":{PLANS},"best":{BESTS},"is_muted":MUTED,"hints":{HINTS}}`
     .replace("SAILING", if sound.sailing == "" { "7" } else { `"red_eye"` })
     .replace("PLANS", plans.join(","))
     .replace("BESTS", bests.join(","))
+    .replace("HINTS", hints.join(","))
     .replace("MUTED", if sound.is_muted { "true" } else { `"yes"` })
   (text, sound)
 }
