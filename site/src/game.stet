@@ -3,6 +3,7 @@ import ./art/frame { frame_of }
 import ./current
 import ./progress
 import ./rules/calendar { Week, weeks_per_year }
+import ./rules/flight { Flight }
 import ./rules/logbook { logbook }
 import ./rules/passenger { is_close_pass }
 import ./rules/plan { Correction, Launch, Plan }
@@ -25,6 +26,10 @@ var part_week = 0.0
 
 // The plan as this tab last loaded or saved it.
 var kept_plan = current.trip.plan
+
+// Whether a hint had been taken by the latest launch, and whether that flight went into the album.
+var had_hints = false
+pub var is_new_best = false
 
 pub live phase = if not current.trip.is_launched {
   Phase.aiming
@@ -80,7 +85,7 @@ task save_plan {
 task save_result {
   run while @phase == :over
 
-  progress.save_result(@sailing, @delivered)
+  @is_new_best = progress.save_result(@sailing, Flight.of(current.trip, @had_hints))
 }
 
 pub fn aim(launch: Launch) { current.aim(launch) }
@@ -112,6 +117,12 @@ fn suggested_correction_week() -> Week {
 pub fn go_or_pause() {
   // The button flies just the route that's on show.
   claim current.trip.is_launched and identical(current.trip.route, old current.trip.route)
+
+  if @phase == :aiming {
+    progress.catch_up()
+    @had_hints = progress.hints_on(@sailing) > 0
+    @is_new_best = false
+  }
 
   @is_paused = @phase == :flying
   current.launch()

@@ -1,6 +1,7 @@
 // The choice of voyage.
 import icons { Icon }
 import widgets/dialog
+import ./album { Marks }
 import ./game
 import ./hand
 import ./progress
@@ -60,7 +61,7 @@ view Choice(sailing: Sailing, on.pick) {
     class="choice"
     class.perfect={@best == passenger_count}
     aria-label={sailing.title}
-    aria-describedby="best-{sailing.name}"
+    aria-describedby="best-{sailing.name} marks-{sailing.name}"
     aria-current={if sailing == game.sailing { "true" }}
     on.click={on.pick()}
   >
@@ -68,5 +69,8 @@ view Choice(sailing: Sailing, on.pick) {
     <small id="best-{sailing.name}">
       if @best is some(best) { "Best: {best} of 5" } else { "Not flown" }
     </small>
+    <span id="marks-{sailing.name}">
+      if progress.flight_on(sailing) is some(flight) { <Marks flight={flight}/> }
+    </span>
   </button>
 }

@@ -2,22 +2,34 @@
 import json { Json }
 import storage
 import widgets/toasts
+import ./rules/flight { Flight }
 import ./rules/plan { Plan }
 import ./rules/timetable { Sailing }
 import ./rules/voyage { passenger_count }
 
 pub const hint_count = 3
 
-// Sailings are saved by name, so that the timetable can be put in another order.
+// Sailings are saved by name, so that the timetable can be put in another order. A best from
+// before the album has no flight there.
 data Progress {
   sailing: Text = "",
   plans: Map<Text, Plan> = Map(),
   best: Map<Text, Int> = Map(),
   is_muted: Bool = false,
   hints: Map<Text, Int> = Map(),
+  album: Map<Text, Flight> = Map(),
 }
 
 Progress is Json
+
+// Returns whether the flight went into the album.
+fn Progress.keep(edit self, name: Text, flight: Flight) -> Bool {
+  if flight.delivered < (@best.get(name) else 0) { return false }
+  if @album.get(name) is some(kept) and not flight.beats(kept) { return false }
+  @best[name] = flight.delivered
+  @album[name] = flight
+  true
+}
 
 // Both slots hold the same text. Saves go through `saved`, which counts any damage as unreadable,
 // and so keeps that text aside before replacing it. `salvaged` stands in until then.
@@ -34,16 +46,23 @@ fn read_whole(text: Str) -> Progress? {
   progress = try json.try_decode<Progress>(text)
   parts = json.parse(text) catch _ { return none }
   is_damaged = salvage(text) != progress
-    or is_garbled(parts.root(), ["sailing", "plans", "best", "is_muted"])
-    or progress.plans.any((name, _) => is_garbled(parts.at("plans").at(name), [
-      "launch", "correction",
-    ]))
+    or is_garbled(parts.root(), expected_names(parts.root()))
+    or progress.plans.any((name, _) => is_garbled(parts.at("plans").at(name), plan_names))
   if is_damaged { none } else { progress }
+}
+
+const plan_names: List<Text> = ["launch", "correction"]
+
+// The hints and the album came together, so an older save has neither.
+fn expected_names(save: json.Node) -> List<Text> {
+  older: List<Text> = ["sailing", "plans", "best", "is_muted"]
+  newer: List<Text> = ["hints", "album"]
+  if newer.any(name => save.get(name) is not none) { older + newer } else { older }
 }
 
 // Decoding skips a name that it doesn't know, which a newer page may have added. That's damage only
 // if one of the known names is missing too.
-fn is_garbled(part: json.Node, names: [Str]) -> Bool {
+fn is_garbled(part: json.Node, names: [Text]) -> Bool {
   for entry in part.as_object() else json.no_members {
     if not names.has(entry.name) { return names.any(name => part.get(name) is none) }
   }
@@ -51,7 +70,7 @@ fn is_garbled(part: json.Node, names: [Str]) -> Bool {
   false
 }
 
-// Every plan, best result and setting that can be read by itself.
+// Every plan, best result, flight and setting that can be read by itself.
 fn salvage(text: Str) -> Progress? {
   parts = json.parse_with(text, json.Options { allow_duplicates: true }) catch _ { return none }
   var progress = Progress { is_muted: parts.at("is_muted").as_bool() else false }
@@ -65,6 +84,16 @@ fn salvage(text: Str) -> Progress? {
 
   progress.best = salvage_counts(parts.at("best"), passenger_count)
   progress.hints = salvage_counts(parts.at("hints"), hint_count)
+  for entry in parts.at("album").as_object() else json.no_members {
+    flight = json.try_decode<Flight>(entry.value.json()) else continue
+    if is_garbled(entry.value.at("plan"), plan_names) { continue }
+
+    // A flight gives back a score that was lost, and is dropped if it disagrees with one.
+    if progress.best.get_or_insert(entry.name, flight.delivered) == flight.delivered {
+      progress.album[entry.name] = flight
+    }
+  }
+
   progress
 }
 
@@ -97,19 +126,24 @@ fn tell_of_damage() {
   toasts.show(notice, kind: :warning, duration: 0s)
 }
 
-fn save(change: pure fn(edit Progress)) {
-  // A tab that was frozen may not have heard of the newest text.
+// A tab that was frozen may not have heard of the newest text.
+pub fn catch_up() {
   @saved.read_again()
+  if @saved.is_unreadable { @salvaged.read_again() }
+}
+
+fn save<R: Owned>(change: pure fn(edit Progress) -> R) -> R {
+  catch_up()
   if not @saved.is_unreadable { return @saved.change(change) }
 
-  @salvaged.read_again()
   tell_of_damage()
   var progress = copy @readable
-  change(edit progress)
+  answer = change(edit progress)
 
   // A slot won't replace unreadable text with its default, so name the voyage that's implied.
   if progress == (Progress {}) { progress.sailing = last_sailing().name }
   @saved.set(progress)
+  answer
 }
 
 pub fn last_sailing() -> Sailing { Sailing.from_name(@readable.sailing) else :night_mail }
@@ -118,6 +152,8 @@ pub fn plan_for(sailing: Sailing) -> Plan? { @readable.plans.get(sailing.name) }
 
 // The most passengers that a finished trip has delivered.
 pub fn best_on(sailing: Sailing) -> Int? { @readable.best.get(sailing.name) }
+
+pub fn flight_on(sailing: Sailing) -> Flight? { @readable.album.get(sailing.name) }
 
 pub fn hints_on(sailing: Sailing) -> Int { @readable.hints.get(sailing.name) else 0 }
 
@@ -130,10 +166,9 @@ pub fn save_plan(sailing: Sailing, plan: Plan) {
   })
 }
 
-pub fn save_result(sailing: Sailing, delivered: Int) {
-  save(progress => {
-    progress.best[sailing.name] = max(delivered, progress.best.get(sailing.name) else 0)
-  })
+// Returns whether it's a new best. It's judged against the newest save, which may be another tab's.
+pub fn save_result(sailing: Sailing, flight: Flight) -> Bool {
+  save(progress => progress.keep(sailing.name, flight))
 }
 
 // Another tab may have taken more.

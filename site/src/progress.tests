@@ -138,10 +138,20 @@ const bad_plans: List<Text> = [
 
 const bad_bests: List<Text> = ["-1", "6", "2.5", `"3"`, "null", "[]", "99999999999999999999"]
 
+const flight_damage: List<(Text, Text)> = [
+  ("plan", "plum"),
+  ("correction", "corruption"),
+  ("had_hints", "had_mints"),
+  ("false", `"no"`),
+  ("500", "901"),
+  ("110", "99"),
+  (`"delivered":`, `"delivered":6,"was":`),
+]
+
 // A save of all twelve voyages with about one part in four damaged, and what's sound in it.
 fn draw_damaged_save(seed: Int) -> (Text, Progress) {
   var rng = random.new(seed), sound = Progress {}
-  var plans = List<Text>(), bests = List<Text>(), hints = List<Text>()
+  var plans = List<Text>(), bests = List<Text>(), hints = List<Text>(), album = List<Text>()
   for sailing in Sailing.all {
     var plan = bad_plans[rng.below(bad_plans.size)], best = bad_bests[rng.below(bad_bests.size)]
     if rng.below(4) > 0 {
@@ -155,6 +165,19 @@ fn draw_damaged_save(seed: Int) -> (Text, Progress) {
       best = json.encode(sound.best.get(sailing.name))
     }
 
+    if sound.best.get(sailing.name) is some(delivered) {
+      flight = Flight { plan: nudged_winner, delivered, had_hints: true, kept_piano: false }
+      var kept = json.encode(flight)
+      if rng.below(4) > 0 {
+        sound.album[sailing.name] = flight
+      } else {
+        (part, damage) = flight_damage[rng.below(flight_damage.size)]
+        kept = kept.replace(part, damage)
+      }
+
+      album.push("\"{sailing.name}\":{kept}")
+    }
+
     taken = rng.below(5)
     if taken <= 3 { sound.hints[sailing.name] = taken }
     hints.push("\"{sailing.name}\":{taken}")
@@ -164,11 +187,12 @@ fn draw_damaged_save(seed: Int) -> (Text, Progress) {
 
   if rng.below(4) > 0 { sound.sailing = "red_eye" }
   sound.is_muted = rng.below(4) > 0
-  text = `{"sailing":SAILING,"plans":{PLANS},"best":{BESTS},"is_muted":MUTED,"hints":{HINTS}}`
+  text = `{"sailing":SAILING,"plans":{PLANS},"best":{BESTS},"is_muted":MUTED,"hints":{HINTS},"album":{ALBUM}}`
     .replace("SAILING", if sound.sailing == "" { "7" } else { `"red_eye"` })
     .replace("PLANS", plans.join(","))
     .replace("BESTS", bests.join(","))
     .replace("HINTS", hints.join(","))
+    .replace("ALBUM", album.join(","))
     .replace("MUTED", if sound.is_muted { "true" } else { `"yes"` })
   (text, sound)
 }
@@ -207,6 +231,22 @@ test "a garbled name is damage, and costs no other part" {
   )
 
   text = whole_save.replace(name, garbled)
+  expect salvage(text) == rest and read_whole(text) is none
+}
+
+test "a flight and its score are lost apart, and a garbled name beside them is noticed" {
+  var whole = json.decode<Progress>(whole_save)
+  flight = Flight { plan: nudged_winner, delivered: 5, had_hints: true, kept_piano: true }
+  (whole.album["night_mail"], whole.hints["night_mail"]) = (flight, 2)
+  (part, damage, rest) = each(
+    (`"night_mail":5`, `"night_mail":9`, copy whole),
+    (`"delivered":5`, `"delivered":4`, Progress { ..whole, album: Map() }),
+    (`{"plan":{"launch"`, `{"plan":{"lunch"`, Progress { ..whole, album: Map() }),
+    (`"album"`, `"alum"`, Progress { ..whole, album: Map() }),
+    (`"hints"`, `"mints"`, Progress { ..whole, hints: Map() }),
+  )
+
+  text = json.encode(whole).replace(part, damage)
   expect salvage(text) == rest and read_whole(text) is none
 }
 

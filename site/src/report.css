@@ -13,6 +13,8 @@
 header { grid-area: header; display: flex; flex-wrap: wrap; gap: 0.8rem; align-items: center; justify-content: space-between }
 h1 { font: 2rem / 1.15 var(--font-heading); outline: none }
 header p { margin: 0.1rem 0 0; color: var(--gold) }
+hgroup p { display: inline-block }
+header .new-best { margin-left: 0.7rem; padding: 0 0.6rem; border-radius: 1rem; background: var(--gold); color: var(--night); font-weight: 600 }
 header button { height: 2.6rem; padding-inline: 1.2rem }
 
 ul, ol { margin: 0; padding: 0; list-style: none }

@@ -30,6 +30,7 @@ pub view Report() {
       <hgroup>
         <h1 tabindex="-1" autofocus>{verdict(game.delivered)}</h1>
         <p>"{game.sailing.title}: {game.delivered} of 5 delivered"</p>
+        if game.is_new_best { <p class="new-best">"New best"</p> }
       </hgroup>
       <div class="row">
         <button class.primary={not @is_perfect} on.click={game.return_to_dock()}>

@@ -1,0 +1,37 @@
+// A finished flight, as the album keeps it.
+import json { Json }
+import ./plan { FlyablePlan }
+import ./trip { Trip }
+import ./voyage { passenger_count }
+
+pub type Score = Int where 0 <= it <= passenger_count
+
+// The plan is the one that was flown, with any correction that was made on the way.
+pub data Flight { plan: FlyablePlan, delivered: Score, had_hints: Bool, kept_piano: Bool }
+  where kept_piano or plan.correction is not none
+
+pub Flight is Json
+
+pub fn Flight.of(trip: Trip, had_hints: Bool) -> Flight {
+  require trip.is_over()
+  claim result.plan == trip.plan and result.delivered == trip.delivered()
+  claim result.had_hints == had_hints
+
+  is_thrown = trip.plan.correction is some(correction) and trip.reaches(correction)
+  Flight { plan: trip.plan, delivered: trip.delivered(), had_hints, kept_piano: not is_thrown }
+}
+
+pub fn Flight.beats(self, other: Flight) -> Bool {
+  claim result
+    == if @delivered != other.delivered {
+      @delivered > other.delivered
+    } else if @had_hints != other.had_hints {
+      other.had_hints
+    } else {
+      @kept_piano and not other.kept_piano
+    }
+
+  @rank() > other.rank()
+}
+
+fn Flight.rank(self) -> (Int, Bool, Bool) { (@delivered, not @had_hints, @kept_piano) }
