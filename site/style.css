@@ -56,7 +56,7 @@ body:has(.game) .toasts { --toasts-inset: 0.5rem 0.5rem auto auto }
 .toolbar > * { pointer-events: auto }
 .toolbar .end { display: flex; margin-left: auto }
 
-.stage canvas {
+.window canvas {
   position: absolute;
   inset: 0;
   width: 100%;

@@ -1,7 +1,8 @@
 import json
-import test_tabs { BrowserTab, css, open_tab }
+import test_tabs { BrowserTab, css, open_tab, wait }
 import ./helpers {
-  nudged_winner, open_plan, open_saved, recorded_winner, set_dials, shown_plan, unnudged,
+  nudged_winner, open_plan, open_saved, opening_aim, pick, recorded_winner, set_dials, shown_plan,
+  unnudged,
 }
 import ./rules/plan { Launch, Plan }
 
@@ -16,6 +17,27 @@ fn listed(tab: BrowserTab) -> Text {
   tab.click("Close")
   words.join(", ")
 }
+
+const open_flight = "Open best flight: The Night Mail"
+
+// The cards, the figures and the timeline.
+fn keepsakes(tab: BrowserTab) -> List<Text> { tab.texts(css(".postcards li, .timeline li")) }
+
+// The figures of The Night Mail's kept flight, if there's one to open.
+fn kept_figures(tab: BrowserTab) -> Text? {
+  tab.click(css(".current"))
+  can_open = tab.is_visible(open_flight)
+  if can_open { tab.click(open_flight) }
+  figures = tab.texts(css("figcaption")).first()
+  if can_open { tab.click("Close this flight") }
+  tab.click("Close")
+  figures
+}
+
+const nudged_figures =
+  "22 Jan 2303 · 29.7° left · 5.00 km/s, and a nudge of 0.17 km/s on 15 Apr 2303"
+
+const recorded_figures = "22 Jan 2303 · 29.7° left · 5.19 km/s"
 
 // Ends a flight, and returns whether it was a new best.
 fn land(tab: BrowserTab) -> Bool {
@@ -50,7 +72,7 @@ test "a flight that's mended on the way is kept as it was flown" {
   expect shown_plan(tab) == unnudged
   tab.click("Redo")
   expect shown_plan(tab) == nudged_winner
-  expect listed(tab) == "Best: 5 of 5, No hints"
+  expect listed(tab) == "Best: 5 of 5, No hints" and kept_figures(tab) == nudged_figures
 }
 
 test "a better flight replaces the best, and a worse or an equal one doesn't" {
@@ -60,7 +82,7 @@ test "a better flight replaces the best, and a worse or an equal one doesn't" {
   tab.click("Speed: one step up")
   expect tab.is_visible("5 of 5 on course")
   tab.click("Launch")
-  expect not land(tab)
+  expect not land(tab) and kept_figures(tab) == recorded_figures
 }
 
 test "a win with hints doesn't replace one without, even after a reload" {
@@ -68,6 +90,7 @@ test "a win with hints doesn't replace one without, even after a reload" {
   for hint in 1..=3 { tab.click("Hint {hint} of 3") }
   tab.reload()
   expect not fly(tab, recorded_winner) and listed(tab) == "Best: 5 of 5, No hints"
+  expect kept_figures(tab) == nudged_figures
 }
 
 test "a hint in another tab counts if it came before the launch, even one that wasn't heard of" {
@@ -101,17 +124,19 @@ test "a best from before the album stays until it's equaled, and outlasts a dama
   )
 
   expect listed(tab) == "Best: 5 of 5" and tab.is_visible("Hint 1 of 3")
+  expect kept_figures(tab) is none
   for button in ["Correction (planned)", "Keep the piano", "Launch"] { tab.click(button) }
-  expect not land(tab) and listed(tab) == "Best: 5 of 5"
+  expect not land(tab) and listed(tab) == "Best: 5 of 5" and kept_figures(tab) is none
   for button in ["Undo", "Launch"] { tab.click(button) }
   expect land(tab) and listed(tab) == "Best: 5 of 5, No hints"
-  expect tab.count(css(".toast")) == 0
+  expect kept_figures(tab) == nudged_figures and tab.count(css(".toast")) == 0
 
   save = tab.stored(:local, "progress") else ""
   tab.store(:local, "progress", save.replace("had_hints", "had_mints"), is_heard: false)
   tab.reload()
   expect tab.has_text(css(".toast"), "Part of your saved progress couldn't be read.")
-  expect listed(tab) == "Best: 5 of 5" and shown_plan(tab) == nudged_winner
+  expect listed(tab) == "Best: 5 of 5" and kept_figures(tab) is none
+  expect shown_plan(tab) == nudged_winner
 }
 
 test "a flight that ends later in another tab doesn't replace a better one" {
@@ -120,7 +145,7 @@ test "a flight that ends later in another tab doesn't replace a better one" {
   expect fly(second, recorded_winner) and not land(first)
   for tab in [first, second] {
     tab.reload()
-    expect listed(tab) == both_marks
+    expect listed(tab) == both_marks and kept_figures(tab) == recorded_figures
   }
 }
 
@@ -131,4 +156,83 @@ test "nor does it in a tab that hasn't heard of the better one, even if the save
   save = json.fill(`{"best":{"night_mail":?},"album":{"night_mail":?}}`, each(5, 9), flight)
   tab.store(:local, "progress", save, is_heard: false)
   expect not land(tab) and listed(tab) == both_marks
+}
+
+test "a kept flight reads as it did, looking changes nothing, and its plan can be used" {
+  set_time_limit(120s)
+  tab = open_plan(nudged_winner)
+  for button in ["Launch", "Skip to end"] { tab.click(button) }
+  ending = keepsakes(tab)
+  for button in ["Aim again", "Start over"] { tab.click(button) }
+  tab.reload()
+  tab.set_frame_rate(10)
+  pick(tab, "Forty Winks")
+  tab.click("Launch")
+  wait(1s)
+  tab.click("Pause")
+  (paused, save) = (tab.screen(), tab.stored(:local, "progress"))
+
+  for button in [css(".current"), open_flight] { tab.click(button) }
+  expect tab.is_visible("The Night Mail: 5 of 5 delivered") and keepsakes(tab) == ending
+  expect tab.texts(css(".postmark"))
+    == ["Nov 2304", "Oct 2308", "Mar 2314", "Jul 2318", "Dec 2323"].map(it => "Delivered {it}")
+  for key in ["escape", "escape"] { tab.press(key) }
+  wait(1s)
+  expect tab.screen() == paused and tab.stored(:local, "progress") == save
+
+  for button in [css(".current"), open_flight, "Use this plan"] { tab.click(button) }
+  expect tab.has_text(css(".current"), "The Night Mail") and shown_plan(tab) == nudged_winner
+  tab.click("Undo")
+  expect shown_plan(tab) == opening_aim and tab.is_disabled("Undo")
+}
+
+test "misses and a tow read in the album as they did at the ending" {
+  tab = open_plan(each(opening_aim, Plan {
+    launch: Launch { week: 104, heading: 1800, speed: 900 },
+  }))
+
+  for button in ["Launch", "Skip to end"] { tab.click(button) }
+  ending = keepsakes(tab)
+  for button in ["Next voyage", css(".current"), open_flight] { tab.click(button) }
+  expect keepsakes(tab) == ending and tab.count(css(".miss")) > 0
+}
+
+test "using a plan in mid-flight is a step apart from the flight's" {
+  tab = open_after_winning()
+  for button in ["Start over", "Launch", "Correct the course"] { tab.click(button) }
+  for button in [css(".current"), open_flight, "Use this plan"] { tab.click(button) }
+  expect shown_plan(tab) == nudged_winner and not tab.is_visible("Put my plan back")
+  tab.click("Undo")
+  flown = shown_plan(tab)
+  expect flown.launch == opening_aim.launch and flown.correction is not none
+  tab.click("Undo")
+  expect shown_plan(tab) == opening_aim
+}
+
+test "a plan that's used is saved, even if the voyage that was left had the same one" {
+  tab = open_tab("/")
+  expect fly(tab, recorded_winner)
+  tab.click("Start over")
+  pick(tab, "Forty Winks")
+  set_dials(tab, recorded_winner.launch)
+  for button in [css(".current"), open_flight, "Use this plan"] { tab.click(button) }
+  tab.reload()
+  expect tab.has_text(css(".current"), "The Night Mail") and shown_plan(tab) == recorded_winner
+}
+
+test "the keys can't undo behind a dialog, even once its focused button has gone" {
+  tab = open_after_winning()
+  for button in ["Start over", css(".current")] { tab.click(button) }
+  tab.focus(open_flight)
+  tab.store(:local, "progress", none)
+  tab.press("ctrl+z")
+  tab.click("Close")
+  expect shown_plan(tab) == opening_aim
+}
+
+test "on a phone, a kept flight fits the screen" {
+  tab = open_after_winning()
+  tab.resize(360, 740)
+  for button in [css(".current"), open_flight] { tab.click(button) }
+  expect not tab.overflows_horizontally(css(".kept")) and tab.bounding_box(css(".kept")).x >= 0.0
 }

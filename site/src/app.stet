@@ -1,4 +1,5 @@
 import widgets/toasts
+import ./album
 import ./controls { Controls }
 import ./current
 import ./game
@@ -8,16 +9,19 @@ import ./history
 import ./manifest { Manifest }
 import ./progress
 import ./report { Report }
+import ./rules/flight { Flight }
 import ./rules/trip { Trip }
 import ./stage { Stage }
 
-// A trip starts over only by going back to the dock or choosing a voyage. The other two that can
-// make one are the page's opening, and aiming, which does nothing once the ship is away.
-claim never uses Trip.new except [current.return_to_dock, current.opening_trip, Trip.aim]
+// A trip starts over only by going back to the dock or choosing a voyage. The others that can make
+// one are the page's opening, aiming, which does nothing once the ship is away, and the album,
+// whose trip is only looked at.
+claim never uses Trip.new except [current.return_to_dock, current.opening_trip, Trip.aim, Flight.replay]
+claim never uses Flight.replay except [album.KeptFlight]
 claim never uses current.return_to_dock except [game.return_to_dock]
 claim never uses current.choose except [game.choose]
 
-// Only a drag sets a whole plan without offering the old one back.
+// Only a drag sets a whole plan through `follow`, which doesn't offer the old one back.
 claim never uses game.follow except [hand.move, hand.cancel]
 
 // Nothing saves a plan but a change to it.

@@ -1,9 +1,11 @@
 // No claim covers a function that's added to current.stet, so these tests work the page's controls
 // and keys, and watch for a trip that goes back.
+import json
 import test_tabs { BrowserTab, becomes_true, css, open_blank_tab }
 import ./help { commands }
-import ./helpers { nudged_winner, open_plan, outlooks }
+import ./helpers { nudged_winner, open_plan, opening_aim, outlooks, recorded_winner }
 import ./rules/calendar { month_text }
+import ./rules/flight { Flight }
 
 with test_tabs
 
@@ -28,7 +30,9 @@ data Past { month: Int, delivered: List<Bool>, piano: Text? }
 
 // It's none in the dock. In flight there are five outlooks, the date, the speed and the correction.
 fn past(tab: BrowserTab) -> Past? {
-  match tab.texts(css(".outlook, .instruments dd, .correction, .postmark b, figcaption")) {
+  match tab.texts(
+    css(".outlook, .instruments dd, .correction, .report :is(.postmark b, figcaption)")
+  ) {
     texts if texts.size == 8 => Past {
       month: months.find(texts[5]) else panic("that isn't a date"),
       delivered: texts[..5].map(outlook => outlook == "delivered"),
@@ -44,7 +48,7 @@ fn past(tab: BrowserTab) -> Past? {
 }
 
 fn may_start_over(name: Str) -> Bool {
-  name is "Back to dock" | "d" | "Aim again" | "Next voyage"
+  name is "Back to dock" | "d" | "Aim again" | "Next voyage" | "Use this plan"
     or Sailing.all[1..].any(other => other.title == name)
 }
 
@@ -65,12 +69,26 @@ fn check_step(tab: BrowserTab, name: Str, step: fn()) {
   expect culprit == ""
 }
 
-type Scene = flying | paused | help | voyages | unplanned | correcting | over | docked | planning
+type Scene =
+  | flying
+  | paused
+  | help
+  | voyages
+  | album
+  | unplanned
+  | correcting
+  | over
+  | docked
+  | planning
 
 // Each scene comes after Aunt Ottilie has left. The piano is thrown by a plan that's made in
 // flight, so that a copy of the trip from its launch would differ even at its end. The save is
 // damaged, so that the notice's button is there too.
-const save = `{"plans":{"night_mail":{"launch":{"week":99,"heading":-297,"speed":519}}},"best":9}`
+const save = json.fill(
+  `{"plans":{"night_mail":?},"best":9,"album":{"night_mail":?}}`,
+  recorded_winner,
+  Flight { plan: opening_aim, delivered: 1, had_hints: false, kept_piano: true },
+)
 
 fn enter(tab: BrowserTab, scene: Scene) {
   tab.store(:local, "progress", save, is_heard: false)
@@ -87,6 +105,9 @@ fn enter(tab: BrowserTab, scene: Scene) {
     :paused | :unplanned => tab.click("Pause")
     :help => tab.click("How to play")
     :voyages => tab.click(css(".current"))
+    :album => for button in [css(".current"), "Open best flight: The Night Mail"] {
+      tab.click(button)
+    }
     :correcting => tab.click("Correct the course")
     :over => tab.click("Skip to end")
     :docked => tab.click("Back to dock")
@@ -105,7 +126,7 @@ fn try_each(tab: BrowserTab, scene: Scene, names: [Text], step: fn(Str)) {
 
 // They're found by Tab, so any that's added later is tried too.
 fn controls(tab: BrowserTab) -> List<Text> {
-  within = if tab.count(css("dialog")) > 0 { "dialog" } else { "body" }
+  within = if tab.count(css("dialog")) > 0 { "dialog:last-of-type" } else { "body" }
   control =
     "{within} :is(button, input, select, textarea, summary, a):not(:disabled, [tabindex='-1'])"
   count = tab.count(css(control))

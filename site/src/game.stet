@@ -75,7 +75,7 @@ pub fn choose(chosen: Sailing) {
 
 // A plan is saved as it changes and at no other time, since another tab may have saved a newer one.
 task save_plan {
-  restart on current.trip.plan
+  restart on @sailing, current.trip.plan
 
   if current.trip.plan == @kept_plan { return }
   @kept_plan = current.trip.plan
@@ -140,6 +140,13 @@ pub fn skip_to_end() {
 pub fn return_to_dock() {
   current.return_to_dock()
   @part_week = 0.0
+}
+
+// Goes to that voyage's dock, and sets the plan there as a step of its own.
+pub fn use_plan(chosen: Sailing, plan: Plan) {
+  if chosen == @sailing { return_to_dock() } else { choose(chosen) }
+  current.end_step()
+  current.follow(plan)
 }
 
 task fly {

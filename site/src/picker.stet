@@ -1,16 +1,20 @@
 // The choice of voyage.
 import icons { Icon }
 import widgets/dialog
-import ./album { Marks }
+import ./album { KeptFlight, Marks }
 import ./game
 import ./hand
 import ./progress
 import ./rules/charting { Level }
+import ./rules/flight { Flight }
 import ./rules/timetable { Sailing }
 import ./rules/voyage { passenger_count }
 
 pub view Picker() {
   var is_open = false
+
+  // It's a copy, so it stays as it is if another tab beats it meanwhile.
+  var on_show: (Sailing, Flight)? = none
 
   fn open() {
     game.pause()
@@ -20,6 +24,12 @@ pub view Picker() {
 
   fn pick(sailing: Sailing) {
     if sailing != game.sailing { game.choose(sailing) }
+    @is_open = false
+  }
+
+  fn use_plan(sailing: Sailing, flight: Flight) {
+    game.use_plan(sailing, flight.plan)
+    @on_show = none
     @is_open = false
   }
 
@@ -40,11 +50,32 @@ pub view Picker() {
         <h3>"{level.label} "<small>{level_note(level)}</small></h3>
         <div class="sailings">
           for sailing in Sailing.all if sailing.level == level {
-            <Choice sailing={sailing} on.pick={pick(sailing)}/>
+            <div class="sailing">
+              <Choice sailing={sailing} on.pick={pick(sailing)}/>
+              if progress.flight_on(sailing) is some(flight) {
+                <button
+                  class="ghost small"
+                  aria-label="Open best flight: {sailing.title}"
+                  aria-haspopup="dialog"
+                  on.click={@on_show = (sailing, flight)}
+                >
+                  <Icon name={icons.images}/>
+                  "Open best flight"
+                </button>
+              }
+            </div>
           }
         </div>
       }
     </dialog.Dialog>
+  }
+  if @on_show is some((sailing, flight)) {
+    <KeptFlight
+      sailing={sailing}
+      flight={flight}
+      on.use={use_plan(sailing, flight)}
+      on.close={@on_show = none}
+    />
   }
 }
 

@@ -1,7 +1,7 @@
 .report {
   display: grid;
-  grid-template: "header header" auto "postcards timeline" 1fr / 1fr 20rem;
-  gap: 1.2rem 2rem;
+  grid-template: auto 1fr / minmax(0, 1fr);
+  gap: 1.2rem;
   max-width: 90rem;
   min-height: 100dvh;
   margin: auto;
@@ -10,18 +10,19 @@
   color: var(--cream);
 }
 
-header { grid-area: header; display: flex; flex-wrap: wrap; gap: 0.8rem; align-items: center; justify-content: space-between }
+header { display: flex; flex-wrap: wrap; gap: 0.8rem; align-items: center; justify-content: space-between }
 h1 { font: 2rem / 1.15 var(--font-heading); outline: none }
 header p { margin: 0.1rem 0 0; color: var(--gold) }
 hgroup p { display: inline-block }
 header .new-best { margin-left: 0.7rem; padding: 0 0.6rem; border-radius: 1rem; background: var(--gold); color: var(--night); font-weight: 600 }
 header button { height: 2.6rem; padding-inline: 1.2rem }
 
+.keepsakes { display: grid; grid-template-columns: 1fr 20rem; gap: 1.2rem 2rem }
+
 ul, ol { margin: 0; padding: 0; list-style: none }
 li { margin: 0 }
 
 .postcards {
-  grid-area: postcards;
   display: grid;
   grid-template-columns: repeat(auto-fill, minmax(16rem, 1fr));
   gap: 1.3rem;
@@ -48,7 +49,6 @@ figcaption { margin: 0; padding: 0.3rem; color: var(--dim); font-size: 0.75rem; 
   text-align: center;
 }
 
-.timeline { grid-area: timeline }
 h2 { margin-bottom: 0.6rem; font: 1.3rem var(--font-heading) }
 
 /* Each entry has a date, then a dot on a line that runs down the list, and then its words. */
@@ -84,6 +84,7 @@ time { color: var(--dim); font-size: 0.75rem; font-variant-numeric: tabular-nums
 }
 
 @media (max-width: 52rem) {
-  .report { grid-template: "header" auto "postcards" auto "timeline" 1fr / minmax(0, 1fr); padding: 1rem }
+  .report { padding: 1rem }
+  .keepsakes { grid-template-columns: minmax(0, 1fr); align-content: start }
   h1 { font-size: 1.6rem }
 }

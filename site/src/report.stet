@@ -2,12 +2,17 @@
 import browser
 import ./art/camera { overview }
 import ./art/chart { draw_souvenir }
+import ./art/frame { frame_of }
 import ./art/pen { sharp_pen }
 import ./art/scene { Scene }
 import ./card { Card }
 import ./current
 import ./game
 import ./rules/calendar { date_text, month_text }
+import ./rules/logbook { Entry, logbook }
+import ./rules/plan { Plan }
+import ./rules/stop { stops_on }
+import ./rules/trip { Trip }
 import ./rules/vector { Vector }
 import ./story/cast { Ticket }
 import ./story/figures { heading_text, speed_text }
@@ -41,64 +46,74 @@ pub view Report() {
         }
       </div>
     </header>
-    <ul class="postcards" aria-label="Postcards">
-      for index, ticket in game.tickets key index { <li><Mail ticket={ticket} index={index}/></li> }
-      <li><Souvenir/></li>
-    </ul>
-    <Timeline/>
+    <Keepsakes trip={current.trip} tickets={game.tickets}/>
   </main>
 }
 
-view Mail(ticket: Ticket, index: Size) {
-  if mail_from(index, current.trip, game.tickets) is some(card) {
+// All that a finished trip gave. The ending and the album both show this.
+pub view Keepsakes(trip: Trip, tickets: List<Ticket>) {
+  live entries = logbook(trip)
+
+  <div class="keepsakes">
+    <ul class="postcards" aria-label="Postcards">
+      for index in 0..tickets.size {
+        <li><Mail trip={trip} tickets={tickets} index={index}/></li>
+      }
+      <li><Souvenir trip={trip} tickets={tickets} entries={@entries}/></li>
+    </ul>
+    <Timeline plan={trip.plan} tickets={tickets} entries={@entries}/>
+  </div>
+}
+
+view Mail(trip: Trip, tickets: List<Ticket>, index: Size) {
+  ticket = tickets[index]
+
+  if mail_from(index, trip, tickets) is some(card) {
     <Card card={card}/>
   } else {
     <p class="no-mail">"Nothing from {ticket.person.title}, who slept through the whole thing."</p>
   }
 }
 
-fn paint_souvenir(canvas: HTMLCanvasElement) {
-  camera = overview(game.frame, Vector { x: 320.0, y: 320.0 })
+fn paint_souvenir(canvas: HTMLCanvasElement, trip: Trip, tickets: List<Ticket>) {
+  camera = overview(frame_of(trip.voyage), Vector { x: 320.0, y: 320.0 })
   pen = sharp_pen(canvas, camera.size) else return
   draw_souvenir(pen, Scene {
-    trip: current.trip,
-    stops: game.stops,
-    tickets: game.tickets,
+    trip,
+    stops: stops_on(trip.route, trip.voyage.passengers),
+    tickets,
     camera,
-    time: game.time,
+    time: F64(trip.today),
   })
 }
 
-view Souvenir() {
-  launch = current.trip.plan.launch
-  was_nudged = game.entries.any(entry => entry.event is :corrected)
+view Souvenir(trip: Trip, tickets: List<Ticket>, entries: [Entry]) {
+  launch = trip.plan.launch
+  was_nudged = entries.any(entry => entry.event is :corrected)
 
   <figure>
     <canvas
       role="img"
       aria-label="The route that was flown"
-      on.mount={paint_souvenir(element)}
+      on.mount={paint_souvenir(element, trip, tickets)}
     ></canvas>
     <figcaption>
       "{date_text(launch.week)} · {heading_text(launch.heading)} · {speed_text(launch.speed)}"
-      if was_nudged and current.trip.plan.correction is some(nudge) {
+      if was_nudged and trip.plan.correction is some(nudge) {
         ", and a nudge of {speed_text(nudge.speed)} on {date_text(nudge.week)}"
       }
     </figcaption>
   </figure>
 }
 
-view Timeline() {
+view Timeline(plan: Plan, tickets: [Ticket], entries: [Entry]) {
   <section class="timeline" aria-label="Timeline">
     <h2>"Timeline"</h2>
     <ol>
-      for index, entry in game.entries key index {
-        <li
-          class.landing={entry.event is :left(_)}
-          style.color={event_color(entry.event, game.tickets)}
-        >
+      for index, entry in entries key index {
+        <li class.landing={entry.event is :left(_)} style.color={event_color(entry.event, tickets)}>
           <time>{month_text(entry.week)}</time>
-          <span>" {event_text(entry.event, current.trip.plan, game.tickets)}"</span>
+          <span>" {event_text(entry.event, plan, tickets)}"</span>
         </li>
       }
     </ol>

@@ -2,7 +2,7 @@
 import json { Json }
 import ./plan { FlyablePlan }
 import ./trip { Trip }
-import ./voyage { passenger_count }
+import ./voyage { Voyage, passenger_count }
 
 pub type Score = Int where 0 <= it <= passenger_count
 
@@ -19,6 +19,16 @@ pub fn Flight.of(trip: Trip, had_hints: Bool) -> Flight {
 
   is_thrown = trip.plan.correction is some(correction) and trip.reaches(correction)
   Flight { plan: trip.plan, delivered: trip.delivered(), had_hints, kept_piano: not is_thrown }
+}
+
+// The flight calculation has no chance in it, so the plan is enough to bring the whole trip back.
+pub fn Flight.replay(self, voyage: Voyage) -> Trip {
+  claim result.is_over()
+
+  var trip = Trip(voyage, @plan)
+  trip.launch()
+  trip.advance_to(trip.route.last_week())
+  trip
 }
 
 pub fn Flight.beats(self, other: Flight) -> Bool {
