@@ -76,3 +76,23 @@ body:has(.game) .toasts { --toasts-inset: 0.5rem 0.5rem auto auto }
   .toolbar { position: static; padding: 0.2rem 0.3rem }
   .window { height: min(100vw, 70dvh) }
 }
+
+/* On an upright phone, the chart stays at the top, and leaves room for three dials and Launch. */
+@media (max-width: 52rem) and (min-height: 40rem) {
+  .game {
+    --chart-height: min(100vw, max(38dvh, 100dvh - 30rem));
+    --stage-height: calc(var(--chart-height) + 9.5rem);
+    display: flex;
+    flex-direction: column;
+  }
+
+  .masthead { padding-block: 0.4rem 0.3rem }
+  .masthead h1 { font-size: 1.4rem }
+  .masthead p { font-size: 0.8rem; line-height: 1.25 }
+  .stage { position: sticky; z-index: 1 }
+  .window { height: var(--chart-height) }
+  .manifest { order: 1 }
+
+  /* A control that's in use comes out from under the chart and Launch. */
+  .controls :is(.dial, input, button:not(.primary)) { scroll-margin-block: var(--stage-height) 3.6rem }
+}

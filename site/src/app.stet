@@ -16,7 +16,13 @@ import ./stage { Stage }
 // A trip starts over only by going back to the dock or choosing a voyage. The others that can make
 // one are the page's opening, aiming, which does nothing once the ship is away, and the album,
 // whose trip is only looked at.
-claim never uses Trip.new except [current.return_to_dock, current.opening_trip, Trip.aim, Flight.replay]
+claim never uses Trip.new except [
+  current.return_to_dock,
+  current.opening_trip,
+  Trip.aim,
+  Flight.replay,
+]
+
 claim never uses Flight.replay except [album.KeptFlight]
 claim never uses current.return_to_dock except [game.return_to_dock]
 claim never uses current.choose except [game.choose]

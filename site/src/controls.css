@@ -34,3 +34,14 @@ dd { margin: 0; font: 1.45rem var(--font-heading); font-variant-numeric: tabular
 .controls :global([role=tabpanel]) { margin: 0; padding: 0.3rem 0 0 }
 
 .note { margin: 0 0 0.3rem; color: var(--gold); font-size: 0.8rem; line-height: 1.35 }
+
+/* On a phone the list of passengers is out of sight, so its count is repeated beside Launch. */
+.count { display: none; flex: 1; align-self: center; margin: 0; font: 1.2rem var(--font-heading) }
+
+@media (max-width: 52rem) {
+  .controls { margin-top: 0; padding: 0 1rem }
+  .actions { padding-block: 0.4rem 0.5rem }
+  .count { display: block }
+  .instruments { margin-top: 0.1rem }
+  dd { font-size: 1.15rem }
+}

@@ -6,6 +6,7 @@ import ./dial { Dial }
 import ./game
 import ./hints { Hints, PutBack }
 import ./history { UndoButtons }
+import ./manifest { count_text }
 import ./rules/calendar { date_text, month_text }
 import ./rules/plan { Launch, fastest_launch, half_turn, last_launch_week, slowest_launch }
 import ./rules/system { km_per_second }
@@ -28,6 +29,7 @@ pub view Controls() {
       </div>
     }
     <div class="actions">
+      <p class="count" aria-hidden="true">{count_text()}</p>
       <button class="primary" on.click={game.go_or_pause()}>
         match game.phase {
           :aiming => "Launch"

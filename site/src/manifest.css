@@ -41,3 +41,7 @@ li {
   from { rotate: -14deg }
   to { rotate: 14deg }
 }
+
+@media (max-width: 52rem) {
+  .manifest { padding-inline: 1rem }
+}

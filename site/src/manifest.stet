@@ -10,15 +10,17 @@ import ./story/figures { distance_text, gain_text, waking_text }
 
 type State = asleep | awake | delivered | missed
 
+pub fn count_text() -> Text {
+  if game.phase is :aiming | :paused {
+    "{game.served} of 5 on course"
+  } else {
+    "{game.delivered} of 5 delivered"
+  }
+}
+
 pub view Manifest() {
   <section class="manifest" aria-label="Passengers">
-    <h2 role="status">
-      if game.phase is :aiming | :paused {
-        "{game.served} of 5 on course"
-      } else {
-        "{game.delivered} of 5 delivered"
-      }
-    </h2>
+    <h2 role="status">{count_text()}</h2>
     <ol>
       for index, stop in game.stops key index {
         <Berth stop={stop} ticket={game.tickets[index]} gain={gain_at_stop(game.entries, index)}/>

@@ -57,5 +57,5 @@ input::-moz-range-thumb {
 }
 
 @media (max-width: 52rem) {
-  .years { grid-template-columns: 6.6rem 1fr; gap: 0.7rem; padding-inline: 1rem }
+  .years { grid-template-columns: 6.6rem 1fr; gap: 0.7rem; padding: 0.15rem 1rem }
 }

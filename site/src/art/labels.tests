@@ -13,7 +13,7 @@ const night_mail = Sailing.night_mail.voyage()
 // The chart on a desktop, and on two phones.
 const sizes: List<Vector> = [
   Vector { x: 904.0, y: 704.0 },
-  Vector { x: 390.0, y: 304.0 },
+  Vector { x: 390.0, y: 320.0 },
   Vector { x: 320.0, y: 240.0 },
 ]
 
