@@ -31,12 +31,18 @@ pub fn choose(chosen: Sailing) {
   claim @sailing == chosen and identical(@trip.voyage, chosen.voyage()) and not @trip.is_launched
   claim @replaced_plan is none
 
-  @steps.end(@trip.plan)
-  @steps_left_on[@sailing] = @steps
+  // The steps stay with their own voyage.
+  claim identical(@steps_left_on.get(old @sailing), some(old @steps.ended(@trip.plan)))
+  claim every other: Sailing {
+    other == old @sailing or identical(@steps_left_on.get(other), (old @steps_left_on).get(other))
+  }
+
+  claim identical(@steps, (@steps_left_on.get(chosen) else Steps(@trip.plan)).resumed(@trip.plan))
+
+  @steps_left_on[@sailing] = @steps.ended(@trip.plan)
   @sailing = chosen
   @trip = opening_trip(chosen)
-  @steps = @steps_left_on.get(chosen) else Steps(@trip.plan)
-  @steps.resume(@trip.plan)
+  @steps = (@steps_left_on.get(chosen) else Steps(@trip.plan)).resumed(@trip.plan)
   @replaced_plan = none
 }
 
@@ -110,24 +116,39 @@ pub fn put_plan_back() {
 // A flight's step goes on until the ship is back in the dock.
 pub fn end_step() {
   claim identical(@trip, old @trip)
+  claim identical(@steps, if @trip.is_launched { old @steps } else { old @steps.ended(@trip.plan) })
 
-  if not @trip.is_launched { @steps.end(@trip.plan) }
+  if not @trip.is_launched { @steps = @steps.ended(@trip.plan) }
 }
 
 pub fn undo() {
   claim carries_on(old @trip, @trip)
+  claim if not old @trip.is_launched and old @steps.can_undo(@trip.plan) {
+    identical(@steps, old @steps.undone(@trip.plan))
+      and @trip.plan == @steps.start
+      and @replaced_plan is none
+  } else {
+    identical(@trip, old @trip) and identical(@steps, old @steps)
+  }
 
   if not @can_undo { return }
-  @steps.undo(@trip.plan)
+  @steps = @steps.undone(@trip.plan)
   follow(@steps.start)
   @replaced_plan = none
 }
 
 pub fn redo() {
   claim carries_on(old @trip, @trip)
+  claim if not old @trip.is_launched and old @steps.can_redo(@trip.plan) {
+    identical(@steps, old @steps.redone(@trip.plan))
+      and @trip.plan == @steps.start
+      and @replaced_plan is none
+  } else {
+    identical(@trip, old @trip) and identical(@steps, old @steps)
+  }
 
   if not @can_redo { return }
-  @steps.redo(@trip.plan)
+  @steps = @steps.redone(@trip.plan)
   follow(@steps.start)
   @replaced_plan = none
 }

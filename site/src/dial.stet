@@ -12,7 +12,13 @@ pub view Dial(label: Str, reading: Str, setting: Int, low: Int, high: Int, on.tu
     Window.scroll_into_view("dial-{@name}")
   }
 
-  <div id="dial-{@name}" class="dial" role="group" aria-label="{label} controls" on.keydown={history.hold_key(event)}>
+  <div
+    id="dial-{@name}"
+    class="dial"
+    role="group"
+    aria-label="{label} controls"
+    on.keydown={history.hold_key(event)}
+  >
     <span class="dial-label">{label}</span>
     <span class="reading">{reading}</span>
     <button

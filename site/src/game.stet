@@ -82,6 +82,14 @@ task save_plan {
   progress.save_plan(@sailing, @kept_plan)
 }
 
+task note_launch {
+  run while current.trip.is_launched
+
+  progress.catch_up()
+  @had_hints = progress.hints_on(@sailing) > 0
+  @is_new_best = false
+}
+
 task save_result {
   run while @phase == :over
 
@@ -117,12 +125,6 @@ fn suggested_correction_week() -> Week {
 pub fn go_or_pause() {
   // The button flies just the route that's on show.
   claim current.trip.is_launched and identical(current.trip.route, old current.trip.route)
-
-  if @phase == :aiming {
-    progress.catch_up()
-    @had_hints = progress.hints_on(@sailing) > 0
-    @is_new_best = false
-  }
 
   @is_paused = @phase == :flying
   current.launch()

@@ -1,7 +1,9 @@
+import json
 import test_tabs { BrowserTab, css, open_tab }
 import ./helpers {
-  nudged_winner, open_plan, opening_aim, pick, point_at, readings, shown_plan, unnudged,
+  nudged_winner, open_plan, open_saved, opening_aim, pick, point_at, readings, shown_plan, unnudged,
 }
+import ./rules/flight { Flight }
 import ./rules/plan { Correction, Launch, Plan }
 import ./rules/timetable { Sailing }
 import ./rules/vector { Vector }
@@ -246,4 +248,23 @@ test "a plan from another tab is no step, and doesn't change this tab's" {
   }
 
   expect speeds == ["612", "400", "401", "613"]
+}
+
+test "a hundred steps go back and forward, beside a full album" {
+  set_time_limit(3m)
+  flight = Flight { plan: nudged_winner, delivered: 5, had_hints: true, kept_piano: false }
+  tab = open_saved(
+    json.fill(
+      `{"plans":?,"best":?,"album":?}`,
+      Map.of(Sailing.all, it => (Text(it.name), opening_aim)),
+      Map.of(Sailing.all, it => (Text(it.name), 5)),
+      Map.of(Sailing.all, it => (Text(it.name), flight)),
+    )
+  )
+
+  tab.focus("Speed")
+  for (key, speed) in [("right", "500"), ("ctrl+z", "400"), ("ctrl+shift+z", "500")] {
+    for _ in 0..100 { tab.press(key) }
+    expect tab.value("Speed") == speed
+  }
 }

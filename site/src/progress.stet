@@ -24,6 +24,21 @@ Progress is Json
 
 // Returns whether the flight went into the album.
 fn Progress.keep(edit self, name: Text, flight: Flight) -> Bool {
+  claim result
+    == ((old @best.get(name) else 0) <= flight.delivered
+      and if old @album.get(name) is some(kept) { flight.beats(kept) })
+  claim if result {
+    @album.get(name) == flight and @best.get(name) == flight.delivered
+  } else {
+    identical(self, old self)
+  }
+
+  // No voyage loses its score or its flight, and none gets a worse one.
+  claim every voyage, score in old @best { @best.get(voyage) is some(now) and now >= score }
+  claim every voyage, kept in old @album {
+    @album.get(voyage) is some(now) and (now == kept or (voyage == name and not kept.beats(now)))
+  }
+
   if flight.delivered < (@best.get(name) else 0) { return false }
   if @album.get(name) is some(kept) and not flight.beats(kept) { return false }
   @best[name] = flight.delivered

@@ -8,8 +8,7 @@ import ./labels { draw_label, labels_of }
 import ./pen { Pen, cream, disc, faded, stroke, trace_circle, with_opacity }
 import ./piano { draw_planned_piano, draw_thrown_piano }
 import ./preview {
-  draw_bead, draw_handle, draw_meeting, draw_ring, draw_route, draw_waking_arc,
-  for_each_stop,
+  draw_bead, draw_handle, draw_meeting, draw_ring, draw_route, draw_waking_arc, for_each_stop,
 }
 import ./scene { Scene }
 import ./sky { draw_sky, draw_sun }

@@ -44,10 +44,14 @@ pub fn Layout.place(edit self, size: Vector, subject: Circle, side: F64) -> Area
   if @bounds.gap_to(subject) > 0.0 { return none }
   var best: Area? = none, least_cost = F64.infinity()
   for gap in gaps {
-    invariant if best is some(area) { every other in @taken { area.is_clear_of(other) } }
+    invariant if best is some(area) {
+      every other in @taken { area.is_clear_of(other) }
+    }
 
     for turn in 0..directions {
-      invariant if best is some(area) { every other in @taken { area.is_clear_of(other) } }
+      invariant if best is some(area) {
+        every other in @taken { area.is_clear_of(other) }
+      }
 
       area = @beside(size, subject, gap, polar(1.0, side + tau * F64(turn) / F64(directions)))
       detour = max(gap, area.gap_to(subject).abs()) + F64(min(turn, directions - turn))

@@ -74,7 +74,14 @@ pub fn glow(pen: Pen, center: Vector, radius: F64, color: Str, opacity: F64) {
 }
 
 // Centered words, with a dark edge so that they can be read over lines.
-pub fn label(pen: Pen, text: Str, center: Vector, color: Str, size: Int = 12, max_width: F64 = 999.0) {
+pub fn label(
+  pen: Pen,
+  text: Str,
+  center: Vector,
+  color: Str,
+  size: Int = 12,
+  max_width: F64 = 999.0,
+) {
   pen.font = "600 {size}px system-ui, sans-serif"
   pen.text_align = :center
   pen.text_baseline = :middle

@@ -82,7 +82,8 @@ pub fn name_text(place: Place, is_ticked: Bool) -> Text {
   "{if is_ticked { "✓ " } else { "" }}{place.title}"
 }
 
-// A moving world's name goes under its ring, and is nudged inward if the canvas's edge would cut it.
+// A moving world's name goes under its ring, and is nudged inward if the canvas's edge would cut
+// it.
 pub fn draw_name(
   pen: Pen,
   scene: Scene,

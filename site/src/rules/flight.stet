@@ -1,5 +1,6 @@
 // A finished flight, as the album keeps it.
 import json { Json }
+import ./logbook { logbook }
 import ./plan { FlyablePlan }
 import ./trip { Trip }
 import ./voyage { Voyage, passenger_count }
@@ -16,6 +17,7 @@ pub fn Flight.of(trip: Trip, had_hints: Bool) -> Flight {
   require trip.is_over()
   claim result.plan == trip.plan and result.delivered == trip.delivered()
   claim result.had_hints == had_hints
+  claim result.kept_piano == (logbook(trip).count(entry => entry.event == :corrected) == 0)
 
   is_thrown = trip.plan.correction is some(correction) and trip.reaches(correction)
   Flight { plan: trip.plan, delivered: trip.delivered(), had_hints, kept_piano: not is_thrown }
@@ -29,6 +31,13 @@ pub fn Flight.replay(self, voyage: Voyage) -> Trip {
   trip.launch()
   trip.advance_to(trip.route.last_week())
   trip
+}
+
+// The album shows the very trip that was flown. A correction with no speed is dropped as the ship
+// goes on, so a trip can't come to its end with one.
+pub proof fn replays_exactly(trip: Trip, had_hints: Bool) {
+  require trip.is_over(), trip.plan.correction?.speed != 0
+  claim identical(Flight.of(trip, had_hints).replay(trip.voyage), trip)
 }
 
 pub fn Flight.beats(self, other: Flight) -> Bool {

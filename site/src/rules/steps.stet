@@ -11,6 +11,7 @@ pub type Steps {
   latest: Step? = none,
   history: History<Step?> = History<Step?>.new(),
 }
+  claim @history.max_steps >= 100
 
 pub fn Steps.new(start: FlyablePlan) -> Steps {
   claim result.start == start and not result.can_undo(start) and not result.can_redo(start)
@@ -19,17 +20,17 @@ pub fn Steps.new(start: FlyablePlan) -> Steps {
 }
 
 // Goes on from a plan that was loaded, which is no step.
-pub fn Steps.resume(edit self, plan: FlyablePlan) { @start = plan }
+pub fn Steps.resumed(self, plan: FlyablePlan) -> Steps { Steps { ..self, start: plan } }
 
 // All that has changed since the last step is one step.
-pub fn Steps.end(edit self, plan: FlyablePlan) {
-  claim @start == plan
-  claim if plan == old @start { identical(self, old self) } else { not @can_redo(plan) }
+pub fn Steps.ended(self, plan: FlyablePlan) -> Steps {
+  claim result.start == plan
+  claim if plan == @start { identical(result, self) } else { not result.can_redo(plan) }
 
-  if plan == @start { return }
-  @history.record(@latest)
-  @latest = Step { before: @start, after: plan }
-  @start = plan
+  if plan == @start { return self }
+  var history = @history
+  history.record(@latest)
+  Steps { start: plan, latest: Step { before: @start, after: plan }, history }
 }
 
 pub fn Steps.can_undo(self, plan: FlyablePlan) -> Bool {
@@ -38,14 +39,50 @@ pub fn Steps.can_undo(self, plan: FlyablePlan) -> Bool {
 
 pub fn Steps.can_redo(self, plan: FlyablePlan) -> Bool { plan == @start and @history.can_redo() }
 
-// This and `redo` leave the plan to go to in `start`.
-pub fn Steps.undo(edit self, plan: FlyablePlan) {
-  @end(plan)
-  step = @latest else return
-  if @history.undo(edit @latest) { @start = step.before }
+// This and `redone` give the plan to go to in `start`.
+pub fn Steps.undone(self, plan: FlyablePlan) -> Steps {
+  var steps = @ended(plan)
+  step = steps.latest else return steps
+  if steps.history.undo(edit steps.latest) { steps.start = step.before }
+  steps
 }
 
-pub fn Steps.redo(edit self, plan: FlyablePlan) {
-  @end(plan)
-  if @history.redo(edit @latest) and @latest is some(step) { @start = step.after }
+pub fn Steps.redone(self, plan: FlyablePlan) -> Steps {
+  var steps = @ended(plan)
+  if steps.history.redo(edit steps.latest) and steps.latest is some(step) {
+    steps.start = step.after
+  }
+
+  steps
+}
+
+// Undo gives just the plan from before a step, even one that's still under way, and Redo just the
+// one after it.
+pub proof fn undoes_a_step(steps: Steps, after: FlyablePlan) {
+  require after != steps.start
+
+  spec before = steps.start
+  claim steps.can_undo(after) and steps.ended(after).can_undo(after)
+  claim steps.undone(after).start == before and steps.ended(after).undone(after).start == before
+  claim steps.undone(after).can_redo(before) and steps.undone(after).redone(before).start == after
+}
+
+// A second Undo goes on to the step before.
+pub proof fn undoes_the_step_before(steps: Steps, after: FlyablePlan) {
+  require after != steps.start, steps.can_undo(steps.start)
+
+  spec before = steps.start
+  claim steps.undone(after).can_undo(before)
+  claim steps.undone(after).undone(before).start == steps.undone(before).start
+}
+
+// However far back it is, Redo puts back all that Undo took, and goes to the end of that step.
+pub proof fn redoes_any_undo(steps: Steps) {
+  require steps.can_undo(steps.start)
+
+  spec undone = steps.undone(steps.start)
+  claim undone.can_redo(undone.start)
+  claim steps.latest is some(step)
+    and undone.start == step.before
+    and identical(undone.redone(undone.start), Steps { ..steps, start: step.after })
 }

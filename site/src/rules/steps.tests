@@ -16,16 +16,16 @@ test "Undo and Redo walk along a list of the steps that changed the plan" (moves
       :drag(speeds) => for speed in speeds { plan = plan_at(speed) }
       :load(speed) => {
         plan = plan_at(speed)
-        steps.resume(plan)
+        steps = steps.resumed(plan)
       }
       :undo => if done > 0 {
         done -= 1
-        steps.undo(plan)
+        steps = steps.undone(plan)
         plan = steps.start
         expect plan == made[done].0
       }
       :redo => if done < made.size {
-        steps.redo(plan)
+        steps = steps.redone(plan)
         plan = steps.start
         expect plan == made[done].1
         done += 1
@@ -39,15 +39,15 @@ test "Undo and Redo walk along a list of the steps that changed the plan" (moves
     }
 
     expect steps.can_undo(plan) == (done > 0) and steps.can_redo(plan) == (done < made.size)
-    steps.end(plan)
+    steps = steps.ended(plan)
   }
 }
 
 test "the last thousand steps are kept" {
   var steps = Steps(plan_at(100))
-  for step in 1..=1100 { steps.end(plan_at(100 + step % 800)) }
+  for step in 1..=1100 { steps = steps.ended(plan_at(100 + step % 800)) }
   for step in reverse 100..1100 {
-    steps.undo(copy steps.start)
+    steps = steps.undone(steps.start)
     expect steps.start == plan_at(100 + step % 800)
   }
 

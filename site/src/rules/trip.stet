@@ -153,6 +153,7 @@ pub fn Trip.advance_to(edit self, week: Week) {
   claim if @is_launched and old @today <= week <= @route.last_week() { @today == week }
   claim if @is_launched and week >= @route.last_week() { @is_over() }
   claim @today <= max(old @today, week)
+  claim if @is_launched { @plan.correction?.speed != 0 }
   claim @plan == old @plan or (old @plan.correction?.speed == 0 and @plan.correction is none)
 
   if not @is_launched { return }
