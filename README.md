@@ -14,7 +14,7 @@ It's written in Stet, whose pages are experimental, and needs Node 22.15 or late
 - **Look ahead** on the strip of years, to see the worlds move.
 - **Correct the course** once, by throwing the piano overboard. Plan that in the dock, or decide in flight.
 - **Launch,** and read the mail. If you're stuck, three hints give away the recorded flight, a dial at a time, and "Put my plan back" returns to your own.
-- **Experiment.** Undo and Redo are in the dock, on Ctrl+Z and Ctrl+Shift+Z (Cmd on a Mac).
+- **Experiment.** Undo and Redo work in the dock and while the ship is paused, on Ctrl+Z and Ctrl+Shift+Z (Cmd on a Mac).
 
 There are twelve voyages. The browser keeps your plan, your hints and your best flight for each, and the list of voyages opens that flight's postcards again. `?` shows the help and the keys.
 
@@ -52,12 +52,19 @@ Everything else is only tested, if that:
 
 ## Undo and Redo
 
-- One step is a whole drag of the route or a slider, one press of a button or key, or all that a flight changed in the plan. A key that's held down on a dial is one press, and whatever is pressed in the middle of a drag is part of that drag.
+- One step is a whole drag of the route or a slider, or one press of a button or key. A key that's held down on a dial is one press, and whatever is pressed in the middle of a drag is part of that drag.
 - Anything that leaves the plan as it was is no step, and keeps Redo. A new step clears Redo.
 - Each voyage keeps its last 1,000 steps, in that tab, until a reload.
-- They work only in the dock, and never behind a dialog. They save the plan, and end the offer of "Put my plan back". Hints stay given.
+- They work in the dock and while the ship is paused, and never while it's moving, at the ending or behind a dialog. They save the plan, and end the offer of "Put my plan back". Hints stay given.
 - In the middle of a drag, Undo takes back the drag so far, and lets go of the route.
 - A plan that another tab saved, and that's loaded on coming back to a voyage, is no step. Undo and Redo still give the plans from before and after this tab's own steps.
+
+In flight:
+
+- Each launch starts with no steps, and keeps all that are made in any of its pauses. They don't reach the dock's. The ship stays paused on the same date.
+- **They can't change what has happened.** Once the piano is thrown, both are disabled. Each is also disabled if the plan that it would give has a correction dated today or earlier, even one with no speed. It doesn't skip that step or move its date, so the steps beyond it are out of reach too.
+- Pausing and resuming are no steps, and keep Redo, even when a correction with no speed is dropped. The step that made that correction stays, so undoing it may leave the plan as it is. Resuming in the middle of a drag ends that step.
+- Back in the dock, all that the flight changed in the plan is one step. If it was all undone, there's no step, and the dock keeps its Redo. A correction with no speed that the launch itself dropped counts as the flight's change, which only the dock's Undo takes back.
 
 ## The album
 
