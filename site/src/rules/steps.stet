@@ -19,7 +19,14 @@ pub fn Steps.new(start: FlyablePlan) -> Steps {
   Steps { start }
 }
 
-// Goes on from a plan that was loaded, which is no step.
+// A flight keeps every step, so that all of it can be undone.
+pub fn Steps.unlimited(start: FlyablePlan) -> Steps {
+  claim result.start == start and not result.can_undo(start) and not result.can_redo(start)
+
+  Steps { start, history: History<Step?>.new(max_steps: Size.largest()) }
+}
+
+// Goes on from a plan that was loaded, or that has lost a correction with no speed. It's no step.
 pub fn Steps.resumed(self, plan: FlyablePlan) -> Steps { Steps { ..self, start: plan } }
 
 // All that has changed since the last step is one step.

@@ -53,3 +53,10 @@ test "the last thousand steps are kept" {
 
   expect not steps.can_undo(steps.start)
 }
+
+test "a flight's steps are all kept" {
+  var steps = Steps.unlimited(plan_at(100))
+  for step in 1..=1100 { steps = steps.ended(plan_at(100 + step % 800)) }
+  for _ in 0..1100 { steps = steps.undone(steps.start) }
+  expect steps.start == plan_at(100) and not steps.can_undo(steps.start)
+}

@@ -2,7 +2,7 @@
 // is drawn whole while the player aims, and then revealed a week at a time.
 import ./calendar { Week }
 import ./passenger { Passenger }
-import ./plan { Correction, Launch, Plan }
+import ./plan { Correction, FlyablePlan, Launch, Plan }
 import ./route { Route, ignores_idle_correction, keeps_past, share_past }
 import ./stop { count_on_course, stops_on }
 import ./voyage { Voyage }
@@ -75,6 +75,12 @@ pub fn Trip.is_corrected(self) -> Bool {
   claim result == (@plan.correction is some(correction) and correction.week <= @today)
 
   @plan.is_corrected_by(@today)
+}
+
+// Whether the trip can change to just that plan, without changing anything that has happened.
+pub fn Trip.allows(self, plan: FlyablePlan) -> Bool {
+  not @is_launched
+    or (plan.launch == @plan.launch and not @is_corrected() and not plan.is_corrected_by(@today))
 }
 
 // Whether the route lasts long enough for the correction to be made.

@@ -79,3 +79,22 @@ test "a correction with no speed is dropped as the ship goes on, and the piano c
   trip.correct(shove(300))
   expect trip.plan.correction == shove(300)
 }
+
+test "the dock allows any plan, and a flight only another correction that's still to come" {
+  other = Plan { launch: Launch { week: 3, heading: 20, speed: 300 }, correction: shove(4) }
+  expect Trip(night_mail, winning).allows(other)
+
+  var trip = flown_to(200)
+  expect trip.allows(winning) and not trip.allows(Plan { launch: other.launch })
+  speed = each(0, 150)
+  for (week, is_allowed) in [(199, false), (200, false), (201, true)] {
+    plan = Plan { ..winning, correction: Correction { week, heading: 0, speed } }
+    expect trip.allows(plan) == is_allowed
+  }
+
+  trip.correct(shove(202))
+  trip.advance_to(201)
+  expect trip.allows(winning)
+  trip.advance_to(202)
+  expect not trip.allows(winning) and not trip.allows(Plan { ..winning, correction: shove(300) })
+}
