@@ -23,13 +23,16 @@
 .ways-out { display: grid; grid-template-columns: 1fr 1fr; gap: 0.4rem; margin-top: auto; padding-top: 0.4rem }
 .ways-out + .actions { margin-top: 0 }
 
-.instruments { display: grid; grid-template-columns: 1fr 1fr; margin: 0.4rem 0 0 }
+/* Undo and Redo share the instruments' row, so that a pause moves nothing, and a phone's dials fit. */
+.flight-head { display: flex; align-items: center }
+
+.instruments { display: grid; grid-template-columns: 6.2rem auto; flex: 1; margin: 0.4rem 0 0; white-space: nowrap }
 dt { color: var(--dim); font-size: 0.82rem }
-dd { margin: 0; font: 1.45rem var(--font-heading); font-variant-numeric: tabular-nums }
+dd { margin: 0; font: 1.3rem var(--font-heading); font-variant-numeric: tabular-nums }
 
 .planner-head { display: flex; align-items: center; box-shadow: inset 0 -1px var(--line) }
 .planner-head :global([role=tablist]) { flex: 1; min-width: 0; margin: 0 }
-.planner-head > :global(button) { gap: 0.2rem; padding-inline: 0.35rem }
+:is(.planner-head, .flight-head) > :global(button) { gap: 0.2rem; padding-inline: 0.35rem }
 
 .controls :global([role=tabpanel]) { margin: 0; padding: 0.3rem 0 0 }
 

@@ -80,10 +80,13 @@ view Planner() {
 view Instruments() {
   live speed = current.trip.route.ships[game.week].velocity.length() / km_per_second
 
-  <dl class="instruments">
-    <div><dt>"Date"</dt><dd>{month_text(game.week)}</dd></div>
-    <div><dt>"Speed"</dt><dd>"{@speed.to_fixed(1)} km/s"</dd></div>
-  </dl>
+  <div class="flight-head">
+    <dl class="instruments">
+      <div><dt>"Date"</dt><dd>{month_text(game.week)}</dd></div>
+      <div><dt>"Speed"</dt><dd>"{@speed.to_fixed(1)} km/s"</dd></div>
+    </dl>
+    if game.phase == :paused { <UndoButtons/> }
+  </div>
 }
 
 view LaunchDials(launch: Launch) {

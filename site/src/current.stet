@@ -15,12 +15,18 @@ pub var trip = opening_trip(@sailing)
 // The player's own plan, which a hint or Start over has replaced, while it can still be put back.
 pub var replaced_plan: FlyablePlan? = none
 
-// The chosen voyage's steps, and those that each had when it was left.
-var steps = Steps(@trip.plan)
+// The steps in the chosen voyage's dock, and those that each voyage had when it was left.
+var dock_steps = Steps(@trip.plan)
 var steps_left_on = Map<Sailing, Steps>()
 
-pub live can_undo = not @trip.is_launched and @steps.can_undo(@trip.plan)
-pub live can_redo = not @trip.is_launched and @steps.can_redo(@trip.plan)
+// The steps since the launch. In the dock's, the whole flight is one step that's still under way.
+var flight_steps = Steps.unlimited(@trip.plan)
+
+live steps = if @trip.is_launched { @flight_steps } else { @dock_steps }
+
+// Each gives a whole plan or nothing, so a step is out of reach once the ship has overtaken it.
+pub live can_undo = @steps.can_undo(@trip.plan) and @trip.allows(@steps.undone(@trip.plan).start)
+pub live can_redo = @steps.can_redo(@trip.plan) and @trip.allows(@steps.redone(@trip.plan).start)
 
 fn opening_trip(chosen: Sailing) -> Trip {
   voyage = chosen.voyage()
@@ -32,17 +38,17 @@ pub fn choose(chosen: Sailing) {
   claim @replaced_plan is none
 
   // The steps stay with their own voyage.
-  claim identical(@steps_left_on.get(old @sailing), some(old @steps.ended(@trip.plan)))
+  claim identical(@steps_left_on.get(old @sailing), some(old @dock_steps.ended(@trip.plan)))
   claim every other: Sailing {
     other == old @sailing or identical(@steps_left_on.get(other), (old @steps_left_on).get(other))
   }
 
-  claim identical(@steps, (@steps_left_on.get(chosen) else Steps(@trip.plan)).resumed(@trip.plan))
+  claim identical(@dock_steps, (@steps_left_on.get(chosen) else Steps(@trip.plan)).resumed(@trip.plan))
 
-  @steps_left_on[@sailing] = @steps.ended(@trip.plan)
+  @steps_left_on[@sailing] = @dock_steps.ended(@trip.plan)
   @sailing = chosen
   @trip = opening_trip(chosen)
-  @steps = (@steps_left_on.get(chosen) else Steps(@trip.plan)).resumed(@trip.plan)
+  @dock_steps = (@steps_left_on.get(chosen) else Steps(@trip.plan)).resumed(@trip.plan)
   @replaced_plan = none
 }
 
@@ -113,17 +119,20 @@ pub fn put_plan_back() {
   follow(@replaced_plan.take() else return)
 }
 
-// A flight's step goes on until the ship is back in the dock.
+fn set_steps(changed: Steps) {
+  if @trip.is_launched { @flight_steps = changed } else { @dock_steps = changed }
+}
+
 pub fn end_step() {
   claim identical(@trip, old @trip)
-  claim identical(@steps, if @trip.is_launched { old @steps } else { old @steps.ended(@trip.plan) })
+  claim identical(@steps, old @steps.ended(@trip.plan))
 
-  if not @trip.is_launched { @steps = @steps.ended(@trip.plan) }
+  set_steps(@steps.ended(@trip.plan))
 }
 
 pub fn undo() {
   claim carries_on(old @trip, @trip)
-  claim if not old @trip.is_launched and old @steps.can_undo(@trip.plan) {
+  claim if old @can_undo {
     identical(@steps, old @steps.undone(@trip.plan))
       and @trip.plan == @steps.start
       and @replaced_plan is none
@@ -132,14 +141,14 @@ pub fn undo() {
   }
 
   if not @can_undo { return }
-  @steps = @steps.undone(@trip.plan)
+  set_steps(@steps.undone(@trip.plan))
   follow(@steps.start)
   @replaced_plan = none
 }
 
 pub fn redo() {
   claim carries_on(old @trip, @trip)
-  claim if not old @trip.is_launched and old @steps.can_redo(@trip.plan) {
+  claim if old @can_redo {
     identical(@steps, old @steps.redone(@trip.plan))
       and @trip.plan == @steps.start
       and @replaced_plan is none
@@ -148,17 +157,20 @@ pub fn redo() {
   }
 
   if not @can_redo { return }
-  @steps = @steps.redone(@trip.plan)
+  set_steps(@steps.redone(@trip.plan))
   follow(@steps.start)
   @replaced_plan = none
 }
 
+// Pausing and resuming come here too. If a correction with no speed is dropped, that's no step.
 pub fn launch() {
   claim carries_on(old @trip, @trip) and identical(@trip.route, old @trip.route)
   claim @trip.is_launched
 
   end_step()
+  if not @trip.is_launched { @flight_steps = Steps.unlimited(@trip.plan) }
   @trip.launch()
+  @flight_steps = @flight_steps.resumed(@trip.plan)
 }
 
 pub fn advance_to(week: Week) {

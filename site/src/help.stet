@@ -11,8 +11,8 @@ pub type Shortcut = go | dock | undo | redo | help
 pub const commands: List<Command<Shortcut>> = [
   Command { id: :go, label: "Launch, pause or resume", keys: "l" },
   Command { id: :dock, label: "Go back to the dock", keys: "d" },
-  Command { id: :undo, label: "Undo, in the dock", keys: "mod+z" },
-  Command { id: :redo, label: "Redo, in the dock", keys: "mod+shift+z" },
+  Command { id: :undo, label: "Undo, in the dock or while paused", keys: "mod+z" },
+  Command { id: :redo, label: "Redo, in the dock or while paused", keys: "mod+shift+z" },
   Command { id: :help, label: "How to play", keys: "?" },
 ]
 
@@ -74,7 +74,10 @@ pub view Help() {
           "won't reach, try the other side of the world before it."
         </dd>
         <dt>"The piano"</dt>
-        <dd>"is your one small correction. Plan it in the dock, or decide on the way."</dd>
+        <dd>
+          "is your one small correction. Plan it in the dock, or decide on the way. In flight, Undo "
+          "and Redo can't bring it back once it's thrown, or set it for a date that has passed."
+        </dd>
       </dl>
       <shortcuts.Sheet commands={commands}/>
       <button class="primary" on.click={@is_open = false}>"Got it"</button>

@@ -45,16 +45,7 @@ pub fn open_plan(plan: Plan) -> BrowserTab {
 // Reads the plan from the sliders in the dock, and leaves the launch's on show.
 pub fn shown_plan(tab: BrowserTab) -> Plan {
   tab.press_in("The fling", "end")
-  correction = if tab.is_visible("Keep the piano") {
-    some(Correction {
-      week: setting(tab, "Correction date"),
-      heading: setting(tab, "Nudge direction"),
-      speed: setting(tab, "Nudge speed"),
-    })
-  } else {
-    none
-  }
-
+  correction = shown_correction(tab)
   tab.press("home")
   launch = Launch {
     week: setting(tab, "Launch date"),
@@ -65,8 +56,22 @@ pub fn shown_plan(tab: BrowserTab) -> Plan {
   Plan { launch, correction }
 }
 
+pub fn shown_correction(tab: BrowserTab) -> Correction? {
+  if not tab.is_visible("Keep the piano") { return none }
+  Correction {
+    week: setting(tab, "Correction date"),
+    heading: setting(tab, "Nudge direction"),
+    speed: setting(tab, "Nudge speed"),
+  }
+}
+
 fn setting(tab: BrowserTab, dial: Str) -> Int {
   tab.value(dial).to_int() else panic("that isn't a slider")
+}
+
+pub fn enabled(tab: BrowserTab) -> List<Text> {
+  names: List<Text> = ["Undo", "Redo"]
+  names.filter(name => tab.is_enabled(name))
 }
 
 pub fn readings(tab: BrowserTab) -> List<Text> { tab.texts(css(".reading")) }

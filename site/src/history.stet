@@ -13,7 +13,7 @@ var held_key: Text? = none
 live is_dragging = hand.is_dragging or @held_pointers.size > 0
 live is_held = @is_dragging or @held_key is not none
 
-// Whatever a control does to the plan is one step, unless a drag, a key or a flight goes on.
+// Whatever a control does to the plan is one step, unless a drag or a key goes on.
 task end_step {
   restart on current.trip.plan, game.phase, @is_held
 
@@ -45,19 +45,22 @@ pub fn watch_for_releases() {
 
 // A drag that went on would pull the plan away again, so both let go of the route.
 pub fn undo() {
-  if not current.can_undo or is_behind_dialog() { return }
+  if not current.can_undo or not is_at_hand() { return }
   hand.let_go()
   current.undo()
 }
 
 pub fn redo() {
-  if not current.can_redo or is_behind_dialog() { return }
+  if not current.can_redo or not is_at_hand() { return }
   hand.let_go()
   current.redo()
 }
 
-// A dialog keeps its keys to itself only while something in it has the focus.
-fn is_behind_dialog() -> Bool { page.exists("dialog[open]") }
+// Whether the buttons can be pressed, which is when their keys work too. A dialog keeps its keys to
+// itself only while something in it has the focus.
+fn is_at_hand() -> Bool {
+  game.phase is :aiming | :paused and not page.exists("dialog[open]")
+}
 
 pub view UndoButtons() {
   <button class="ghost small" disabled={not current.can_undo} on.click={undo()}>

@@ -1,7 +1,8 @@
 import json
 import test_tabs { BrowserTab, css, open_tab }
 import ./helpers {
-  nudged_winner, open_plan, open_saved, opening_aim, pick, point_at, readings, shown_plan, unnudged,
+  enabled, nudged_winner, open_plan, open_saved, opening_aim, pick, point_at, readings, shown_plan,
+  unnudged,
 }
 import ./rules/flight { Flight }
 import ./rules/plan { Correction, Launch, Plan }
@@ -11,11 +12,6 @@ import ./rules/vector { Vector }
 with test_tabs
 
 const night_mail = Sailing.night_mail.voyage()
-
-fn enabled(tab: BrowserTab) -> List<Text> {
-  names: List<Text> = ["Undo", "Redo"]
-  names.filter(name => tab.is_enabled(name))
-}
 
 // Picks up Mr. Pym's bead, moves it about, and keeps hold of it.
 fn drag_bead(tab: BrowserTab) {
@@ -148,10 +144,11 @@ test "the keys work after a button has disabled itself, and the help lists them"
   expect tab.value("Speed") == "400"
   tab.click("How to play")
   keys = tab.texts(css("dialog dl"))[1].replace(" ", "")
-  expect keys.contains("Undo,inthedockCtrlZ") and keys.contains("Redo,inthedockCtrlShiftZ")
+  expect keys.contains("Undo,inthedockorwhilepausedCtrlZ")
+  expect keys.contains("Redo,inthedockorwhilepausedCtrlShiftZ")
 }
 
-test "the keys do nothing in flight, on the report or behind a dialog" {
+test "the dock's steps are out of reach in flight, on the report and behind a dialog" {
   tab = open_tab("/")
   for button in ["Speed: one step up", "Speed: one step up", "Undo"] { tab.click(button) }
   key = each("ctrl+z", "ctrl+shift+z")

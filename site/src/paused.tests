@@ -1,0 +1,146 @@
+// Undo and Redo while the ship is paused in flight.
+import test_tabs { BrowserTab, becomes_true, css }
+import ./helpers {
+  enabled, nudged_winner, open_plan, outlooks, point_at, readings, shown_correction, shown_plan,
+  shows, unnudged,
+}
+import ./rules/plan { Correction, Launch, Plan }
+import ./rules/timetable { Sailing }
+import ./rules/vector { Vector }
+
+with test_tabs
+
+const night_mail = Sailing.night_mail.voyage()
+
+// This is on 1 Jan 2316.
+const late_nudge = Correction { week: 720, heading: 0, speed: 10 }
+
+fn click_each(tab: BrowserTab, buttons: [Str]) {
+  for button in buttons { tab.click(button) }
+}
+
+fn launch_and_pause(plan: Plan) -> BrowserTab {
+  tab = open_plan(plan)
+  tab.set_frame_rate(10)
+  click_each(tab, ["Launch", "Pause"])
+  tab
+}
+
+fn date(tab: BrowserTab) -> Text { tab.texts(css(".instruments dd"))[0] }
+fn count(tab: BrowserTab) -> Text { tab.texts(css(".manifest h2"))[0] }
+
+fn pause_in(tab: BrowserTab, year: Str) {
+  expect becomes_true(20s, () => date(tab).ends_with(year))
+  tab.click("Pause")
+}
+
+// Takes hold of a slider and moves it through each setting. A pixel is too coarse to pick a week.
+fn drag_through(tab: BrowserTab, dial: Str, settings: [Int]) {
+  tab.point_at(dial, 130.0, 8.0)
+  tab.pointer_down()
+  for setting in settings { tab.type(dial, "{setting}") }
+  tab.pointer_up()
+}
+
+fn mend_and_slip(tab: BrowserTab) {
+  expect tab.is_disabled("Undo") and tab.is_disabled("Redo")
+  tab.click("Correct the course")
+  drag_through(tab, "Correction date", [300, 110])
+  drag_through(tab, "Nudge speed", [30, 17])
+  expect count(tab) == "5 of 5 on course"
+  drag_through(tab, "Nudge speed", [40, 60])
+  expect count(tab) == "1 of 5 on course"
+}
+
+test "Undo takes back a slip of a dial, on the same date, and Redo makes it again" {
+  tab = launch_and_pause(unnudged)
+  mend_and_slip(tab)
+  paused_on = tab.value("Look ahead")
+  juno = night_mail.passengers[2]
+  on_winning_route = night_mail.route_of(nudged_winner).ships[juno.wakes() + 3].position
+  for (button, speed, served) in [("Undo", "0.17", 5), ("Redo", "0.60", 1)] {
+    tab.click(button)
+    expect readings(tab) == ["15 Apr 2303", "straight ahead", "{speed} km/s"]
+    expect count(tab) == "{served} of 5 on course"
+    expect outlooks(tab).count(outlook => outlook == "on course") == served
+    expect shows(tab, on_winning_route, "#ff8f70") == (served == 5)
+    expect tab.is_visible("Resume") and tab.value("Look ahead") == paused_on
+  }
+}
+
+test "the keys go through a flight's steps, which are one step back in the dock" {
+  tab = launch_and_pause(unnudged)
+  mend_and_slip(tab)
+  for _ in 0..4 { tab.press("ctrl+z") }
+  expect shown_correction(tab) is none and count(tab) == "2 of 5 on course"
+  expect enabled(tab) == ["Redo"]
+  for _ in 0..3 { tab.press("ctrl+shift+z") }
+  expect shown_correction(tab) == nudged_winner.correction
+
+  tab.click("Skip to end")
+  tab.press(each("ctrl+z", "ctrl+shift+z"))
+  expect tab.is_visible("The Night Mail: 5 of 5 delivered")
+  click_each(tab, ["Aim again", css(".current"), "Open best flight: The Night Mail"])
+  expect tab.has_text(css("figcaption"), "a nudge of 0.17 km/s on 15 Apr 2303")
+  click_each(tab, ["Close this flight", "Close", "Undo"])
+  expect shown_plan(tab) == unnudged and enabled(tab) == ["Redo"]
+  tab.click("Redo")
+  expect shown_plan(tab) == nudged_winner
+}
+
+test "keeping the piano and dragging a bead are a step each, and Undo saves the plan" {
+  tab = launch_and_pause(nudged_winner)
+  tab.click("Keep the piano")
+  expect count(tab) == "2 of 5 on course"
+  tab.click("Undo")
+  expect shown_correction(tab) == nudged_winner.correction
+
+  (route, juno) = (night_mail.route_of(nudged_winner), night_mail.passengers[2])
+  bead = route.ships[juno.approach_to(route, juno.world)?.week else panic("she wakes")].position
+  point_at(tab, bead)
+  tab.pointer_down()
+  for step in 1..=3 { point_at(tab, bead + Vector { x: 0.3, y: 0.2 } * F64(step)) }
+  tab.pointer_up()
+  expect shown_correction(tab) != nudged_winner.correction
+  tab.click("Undo")
+  expect shown_correction(tab) == nudged_winner.correction and enabled(tab) == ["Redo"]
+
+  click_each(tab, ["Nudge speed: one step up", "How to play"])
+  tab.press("ctrl+z")
+  tab.click("Got it")
+  expect readings(tab)[2] == "0.18 km/s" and enabled(tab) == ["Undo"]
+  tab.click("Undo")
+  tab.reload()
+  expect shown_plan(tab) == nudged_winner
+}
+
+test "steps last from one pause to the next, and the keys do nothing while the ship moves" {
+  tab = launch_and_pause(Plan { ..unnudged, correction: late_nudge })
+  click_each(tab, ["Nudge speed: one step up", "Nudge speed: one step up", "Resume"])
+  expect not tab.is_visible("Undo")
+  tab.press("ctrl+z")
+  pause_in(tab, "2305")
+  expect readings(tab)[2] == "0.12 km/s" and outlooks(tab)[4] == "2.48 AU off"
+  for (speed, miss) in [("0.11 km/s", "2.47 AU off"), ("0.10 km/s", "2.45 AU off")] {
+    tab.click("Undo")
+    expect readings(tab)[2] == speed and outlooks(tab)[4] == miss
+  }
+
+  expect enabled(tab) == ["Redo"]
+  tab.click("Resume")
+  tab.press("ctrl+shift+z")
+  pause_in(tab, "2307")
+  tab.click("Redo")
+  expect readings(tab)[2] == "0.11 km/s"
+}
+
+test "each launch starts with no steps, and a flight that's all undone keeps the dock's Redo" {
+  tab = open_plan(unnudged)
+  click_each(tab, ["Speed: one step up", "Speed: one step up", "Undo", "Launch", "Pause"])
+  expect enabled(tab).is_empty()
+  click_each(tab, ["Correct the course", "Nudge speed: one step up", "Undo", "Undo"])
+  click_each(tab, ["Back to dock", "Launch", "Pause"])
+  expect enabled(tab).is_empty()
+  click_each(tab, ["Back to dock", "Redo"])
+  expect shown_plan(tab) == Plan { launch: Launch { ..unnudged.launch, speed: 502 } }
+}
