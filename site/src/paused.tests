@@ -1,5 +1,6 @@
 // Undo and Redo while the ship is paused in flight.
-import test_tabs { BrowserTab, becomes_true, css }
+import random
+import test_tabs { BrowserTab, becomes_true, css, wait }
 import ./helpers {
   enabled, nudged_winner, open_plan, outlooks, point_at, readings, shown_correction, shown_plan,
   shows, unnudged,
@@ -143,4 +144,179 @@ test "each launch starts with no steps, and a flight that's all undone keeps the
   expect enabled(tab).is_empty()
   click_each(tab, ["Back to dock", "Redo"])
   expect shown_plan(tab) == Plan { launch: Launch { ..unnudged.launch, speed: 502 } }
+}
+
+test "once the piano is thrown, neither brings it back nor changes its throw" {
+  tab = launch_and_pause(nudged_winner)
+  click_each(tab, ["Nudge speed: one step up", "Keep the piano", "Undo", "Resume"])
+  pause_in(tab, "2304")
+  before = outlooks(tab)
+  expect tab.is_disabled("Undo") and tab.is_disabled("Redo")
+  tab.press(each("ctrl+z", "ctrl+shift+z"))
+  expect tab.is_visible("The piano went overboard on 15 Apr 2303. There isn't another.")
+  expect outlooks(tab) == before
+  tab.click("Back to dock")
+  expect shown_plan(tab).correction?.speed == 18
+  tab.click("Undo")
+  expect shown_plan(tab) == nudged_winner
+}
+
+test "Undo stops at a plan whose correction is in the past, even one with no speed" {
+  tab = launch_and_pause(nudged_winner)
+  tab.type("Nudge speed", each("0", "10"))
+  for (dial, setting) in [("Correction date", "720"), ("Nudge speed", "20")] {
+    tab.type(dial, setting)
+  }
+
+  tab.click("Resume")
+  pause_in(tab, "2304")
+  tab.click("Undo")
+  before = readings(tab)
+  tab.press("ctrl+z")
+  expect readings(tab) == before and before[0] == "1 Jan 2316" and enabled(tab) == ["Redo"]
+  tab.click("Redo")
+  expect readings(tab)[2] == "0.20 km/s"
+}
+
+test "Redo doesn't throw the piano in the past" {
+  tab = launch_and_pause(unnudged)
+  click_each(tab, ["Correct the course", "Nudge speed: one step up", "Undo", "Undo", "Resume"])
+  pause_in(tab, "2304")
+  tab.press("ctrl+shift+z")
+  expect enabled(tab).is_empty() and tab.is_enabled("Correct the course")
+}
+
+test "dropping a correction with no speed is no step, and keeps Redo" {
+  tab = launch_and_pause(Plan { ..unnudged, correction: late_nudge })
+  for speed in ["0", "25"] { tab.type("Nudge speed", speed) }
+  click_each(tab, ["Undo", "Resume"])
+  pause_in(tab, "2304")
+  expect shown_correction(tab) is none and enabled(tab) == ["Undo", "Redo"]
+  (button, speed) = each(("Undo", 10), ("Redo", 25))
+  tab.click(button)
+  expect shown_correction(tab) == Correction { ..late_nudge, speed } and tab.is_disabled(button)
+}
+
+test "what the launch drops is no step in flight, and the dock's Undo gives it back" {
+  plan = Plan { ..unnudged, correction: Correction { ..late_nudge, speed: 0 } }
+  tab = launch_and_pause(plan)
+  expect shown_correction(tab) is none and enabled(tab).is_empty()
+  click_each(tab, ["Back to dock", "Undo"])
+  expect shown_plan(tab) == plan
+}
+
+test "Undo or resuming in the middle of a drag ends its step" {
+  tab = launch_and_pause(Plan { ..unnudged, correction: late_nudge })
+  tab.point_at("Nudge speed", 130.0, 8.0)
+  tab.pointer_down()
+  tab.point_at("Nudge speed", 0.0, 8.0)
+  expect readings(tab)[2] == "0.00 km/s"
+  is_resumed = each(false, true)
+  if is_resumed {
+    for _ in 0..2 { tab.press("l") }
+  }
+
+  tab.press("ctrl+z")
+  tab.pointer_up()
+  expect shown_correction(tab) == late_nudge and enabled(tab) == ["Redo"]
+  tab.click("Redo")
+  expect shown_correction(tab) == Correction { ..late_nudge, speed: 0 }
+}
+
+type Move = start_or_keep | faster | slower | later | earlier | undo | redo | fly | relaunch
+
+// Each move takes a browser some time, so there are a few long runs, with Undo and Redo drawn most.
+fn moves_from(seed: u64) -> List<Move> {
+  var rng = random.new(seed)
+  choices = Move.all.map(move => move) + [Move.undo, :undo, :redo]
+  List.filled_by(80, _ => choices[rng.below(choices.size)])
+}
+
+// The model keeps a list of the flight's steps, and asks the page only for the date.
+test "a flight's steps are a list, as far as time allows, and one step in the dock" {
+  set_time_limit(3m)
+  moves = moves_from(each(1, 2, 3, 4))
+  var launched: Correction? = Correction { week: 104, heading: 0, speed: 1 }
+  tab = launch_and_pause(Plan { ..unnudged, correction: launched })
+  tab.set_frame_rate(30)
+  var correction = copy launched, made = List<(Correction?, Correction?)>(), done = 0
+  var today = week_of(tab)
+  for move in moves {
+    before = copy correction
+    match move {
+      :undo | :redo => {
+        tab.press(if move == :undo { "ctrl+z" } else { "ctrl+shift+z" })
+        if move == :undo and done > 0 and can_swap(correction, made[done - 1].0, today) {
+          done -= 1
+          correction = made[done].0
+        } else if move == :redo and done < made.size and can_swap(correction, made[done].1, today) {
+          correction = made[done].1
+          done += 1
+        }
+      }
+      :fly | :relaunch => {
+        if move == :relaunch {
+          tab.click("Back to dock")
+          (launched, made, done) = (correction, [], 0)
+        }
+
+        tab.press("l")
+        if move == :fly { wait(70ms) }
+        tab.press("l")
+        today = week_of(tab)
+        if correction?.speed == 0 { correction = none }
+      }
+      else => if can_swap(correction, none, today) {
+        correction = change(tab, move, correction, today)
+        if correction != before {
+          made.truncate(done)
+          made.push((before, correction))
+          done += 1
+        }
+      }
+    }
+
+    expect week_of(tab) == today and tab.is_visible("Resume")
+    expect shown_correction(tab)
+      == if can_swap(correction, none, today) { correction } else { none }
+    expect tab.is_enabled("Undo") == (done > 0 and can_swap(correction, made[done - 1].0, today))
+    expect tab.is_enabled("Redo")
+      == (done < made.size and can_swap(correction, made[done].1, today))
+  }
+
+  tab.click("Back to dock")
+  expect shown_plan(tab).correction == correction
+  if correction != launched {
+    tab.click("Undo")
+    expect shown_plan(tab) == Plan { ..unnudged, correction: launched }
+  }
+}
+
+fn week_of(tab: BrowserTab) -> Int { tab.value("Look ahead").to_int() else panic("it's a slider") }
+
+fn can_swap(old_one: Correction?, new_one: Correction?, today: Int) -> Bool {
+  [old_one, new_one].all(correction => correction is not some(it) or it.week > today)
+}
+
+// Presses the move's button, and returns the correction that it should give.
+fn change(tab: BrowserTab, move: Move, correction: Correction?, today: Int) -> Correction? {
+  it = correction else {
+    tab.click("Correct the course")
+    return Correction { week: today + 1, heading: 0, speed: 0 }
+  }
+
+  (button, changed) = match move {
+    :faster => ("Nudge speed: one step up", some(Correction { ..it, speed: it.speed + 1 }))
+    :slower =>
+      ("Nudge speed: one step down", some(Correction { ..it, speed: max(it.speed - 1, 0) }))
+    :later => ("Correction date: one step up", some(Correction { ..it, week: it.week + 1 }))
+    :earlier => (
+      "Correction date: one step down",
+      some(Correction { ..it, week: max(it.week - 1, today + 1) }),
+    )
+    else => ("Keep the piano", none)
+  }
+
+  tab.click(button)
+  changed
 }
