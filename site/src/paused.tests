@@ -69,6 +69,32 @@ test "Undo takes back a slip of a dial, on the same date, and Redo makes it agai
   }
 }
 
+// The chart and the count are on the screen, and the control is between them, with nothing over it.
+fn expect_in_sight(tab: BrowserTab, control: Str) {
+  (box, stage) = (tab.bounding_box(control), tab.bounding_box(css(".stage")))
+  (chart, actions) = (tab.bounding_box(css("#chart")), tab.bounding_box(css(".actions")))
+  expect chart.y >= 0.0 and chart.height >= 300.0 and actions.y + actions.height <= 800.0
+  expect stage.y + stage.height <= box.y and box.y + box.height <= actions.y
+  expect box.x >= 0.0 and box.x + box.width <= 390.0
+  expect tab.texts(css(".count")) == [count(tab)]
+}
+
+test "on a phone, Undo and Redo stay in sight with the chart, the count and the dials" {
+  tab = launch_and_pause(unnudged)
+  tab.resize(390, 800)
+  tab.click("Correct the course")
+  for (dial, setting) in [("Correction date", 110), ("Nudge speed", 17), ("Nudge speed", 60)] {
+    drag_through(tab, dial, [setting])
+    for control in [dial, "Undo", "Redo"] { expect_in_sight(tab, control) }
+  }
+
+  for (button, served) in [("Undo", 5), ("Redo", 1), ("Keep the piano", 2), ("Undo", 1)] {
+    tab.click(button)
+    expect count(tab) == "{served} of 5 on course"
+    for control in ["Undo", "Redo"] { expect_in_sight(tab, control) }
+  }
+}
+
 test "the keys go through a flight's steps, which are one step back in the dock" {
   tab = launch_and_pause(unnudged)
   mend_and_slip(tab)
