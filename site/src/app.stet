@@ -30,6 +30,10 @@ claim never uses current.choose except [game.choose]
 // Only a drag sets a whole plan through `follow`, which doesn't offer the old one back.
 claim never uses game.follow except [hand.move, hand.cancel]
 
+// No key or button gets around the test that the ship is docked or paused.
+claim never uses current.undo except [history.undo]
+claim never uses current.redo except [history.redo]
+
 // Nothing saves a plan but a change to it.
 claim never uses progress.save_plan except [game.save_plan]
 

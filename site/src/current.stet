@@ -19,7 +19,8 @@ pub var replaced_plan: FlyablePlan? = none
 var dock_steps = Steps(@trip.plan)
 var steps_left_on = Map<Sailing, Steps>()
 
-// The steps since the launch. In the dock's, the whole flight is one step that's still under way.
+// The steps since the launch. Nothing in flight touches the dock's, so to those, the whole flight
+// is one step that's still under way.
 var flight_steps = Steps.unlimited(@trip.plan)
 
 live steps = if @trip.is_launched { @flight_steps } else { @dock_steps }
@@ -43,7 +44,10 @@ pub fn choose(chosen: Sailing) {
     other == old @sailing or identical(@steps_left_on.get(other), (old @steps_left_on).get(other))
   }
 
-  claim identical(@dock_steps, (@steps_left_on.get(chosen) else Steps(@trip.plan)).resumed(@trip.plan))
+  claim identical(
+    @dock_steps,
+    (@steps_left_on.get(chosen) else Steps(@trip.plan)).resumed(@trip.plan),
+  )
 
   @steps_left_on[@sailing] = @dock_steps.ended(@trip.plan)
   @sailing = chosen
@@ -55,12 +59,13 @@ pub fn choose(chosen: Sailing) {
 pub fn return_to_dock() {
   claim identical(@trip.voyage, old @trip.voyage) and @trip.plan == old @trip.plan
   claim not @trip.is_launched
+  claim identical(@dock_steps, old @dock_steps)
 
   @trip = Trip(@trip.voyage, @trip.plan)
 }
 
 pub fn aim(launch: Launch) {
-  claim carries_on(old @trip, @trip)
+  claim carries_on(old @trip, @trip) and identical(@dock_steps, old @dock_steps)
   claim @replaced_plan == if @trip.plan == old @trip.plan { old @replaced_plan } else { none }
 
   before = @trip.plan
@@ -69,7 +74,7 @@ pub fn aim(launch: Launch) {
 }
 
 pub fn correct(correction: Correction?) {
-  claim carries_on(old @trip, @trip)
+  claim carries_on(old @trip, @trip) and identical(@dock_steps, old @dock_steps)
   claim @replaced_plan == if @trip.plan == old @trip.plan { old @replaced_plan } else { none }
 
   before = @trip.plan
@@ -79,8 +84,9 @@ pub fn correct(correction: Correction?) {
 
 // Changes as much of the plan as the trip still allows.
 pub fn follow(plan: Plan) {
-  claim carries_on(old @trip, @trip)
-  claim if not old @trip.is_launched and not plan.is_corrected_by(plan.launch.week) {
+  claim carries_on(old @trip, @trip) and identical(@dock_steps, old @dock_steps)
+  claim @trip.today == old @trip.today and @trip.is_launched == old @trip.is_launched
+  claim if not plan.is_corrected_by(plan.launch.week) and old @trip.allows(plan) {
     @trip.plan == plan
   }
 
@@ -92,7 +98,7 @@ pub fn follow(plan: Plan) {
 
 // Sets a launch that the player didn't make, with no correction.
 pub fn replace_plan(launch: Launch) {
-  claim carries_on(old @trip, @trip)
+  claim carries_on(old @trip, @trip) and identical(@dock_steps, old @dock_steps)
   claim @trip.plan == if old @trip.is_launched { old @trip.plan } else { Plan { launch } }
   claim if old @replaced_plan is none and @trip.plan != old @trip.plan {
     @replaced_plan == old @trip.plan
@@ -108,7 +114,7 @@ pub fn replace_plan(launch: Launch) {
 }
 
 pub fn put_plan_back() {
-  claim carries_on(old @trip, @trip)
+  claim carries_on(old @trip, @trip) and identical(@dock_steps, old @dock_steps)
   claim if not old @trip.is_launched and old @replaced_plan is some(plan) {
     @trip.plan == plan and @replaced_plan is none
   } else {
@@ -126,13 +132,16 @@ fn set_steps(changed: Steps) {
 pub fn end_step() {
   claim identical(@trip, old @trip)
   claim identical(@steps, old @steps.ended(@trip.plan))
+  claim if @trip.is_launched { identical(@dock_steps, old @dock_steps) }
 
   set_steps(@steps.ended(@trip.plan))
 }
 
 pub fn undo() {
   claim carries_on(old @trip, @trip)
-  claim if old @can_undo {
+  claim @trip.today == old @trip.today and @trip.is_launched == old @trip.is_launched
+  claim if @trip.is_launched { identical(@dock_steps, old @dock_steps) }
+  claim if old @steps.can_undo(@trip.plan) and old @trip.allows(@steps.undone(@trip.plan).start) {
     identical(@steps, old @steps.undone(@trip.plan))
       and @trip.plan == @steps.start
       and @replaced_plan is none
@@ -148,7 +157,9 @@ pub fn undo() {
 
 pub fn redo() {
   claim carries_on(old @trip, @trip)
-  claim if old @can_redo {
+  claim @trip.today == old @trip.today and @trip.is_launched == old @trip.is_launched
+  claim if @trip.is_launched { identical(@dock_steps, old @dock_steps) }
+  claim if old @steps.can_redo(@trip.plan) and old @trip.allows(@steps.redone(@trip.plan).start) {
     identical(@steps, old @steps.redone(@trip.plan))
       and @trip.plan == @steps.start
       and @replaced_plan is none
@@ -166,6 +177,16 @@ pub fn redo() {
 pub fn launch() {
   claim carries_on(old @trip, @trip) and identical(@trip.route, old @trip.route)
   claim @trip.is_launched
+  claim if old @trip.is_launched {
+    identical(@dock_steps, old @dock_steps)
+      and identical(@steps, (old @steps.ended(@trip.plan)).resumed(@trip.plan))
+  } else {
+    // The dock's next step starts from the plan that was launched, and the flight has none yet.
+    identical(@dock_steps, old @dock_steps.ended(@trip.plan))
+      and @dock_steps.start == old @trip.plan
+      and not @steps.can_undo(@trip.plan)
+      and not @steps.can_redo(@trip.plan)
+  }
 
   end_step()
   if not @trip.is_launched { @flight_steps = Steps.unlimited(@trip.plan) }
@@ -175,6 +196,7 @@ pub fn launch() {
 
 pub fn advance_to(week: Week) {
   claim carries_on(old @trip, @trip) and identical(@trip.route, old @trip.route)
+  claim identical(@dock_steps, old @dock_steps)
 
   @trip.advance_to(week)
 }

@@ -45,12 +45,16 @@ pub fn watch_for_releases() {
 
 // A drag that went on would pull the plan away again, so both let go of the route.
 pub fn undo() {
+  claim before current.undo() { is_at_hand returned true }
+
   if not current.can_undo or not is_at_hand() { return }
   hand.let_go()
   current.undo()
 }
 
 pub fn redo() {
+  claim before current.redo() { is_at_hand returned true }
+
   if not current.can_redo or not is_at_hand() { return }
   hand.let_go()
   current.redo()
@@ -59,6 +63,8 @@ pub fn redo() {
 // Whether the buttons can be pressed, which is when their keys work too. A dialog keeps its keys to
 // itself only while something in it has the focus.
 fn is_at_hand() -> Bool {
+  claim if result { game.phase is not :flying | :over }
+
   game.phase is :aiming | :paused and not page.exists("dialog[open]")
 }
 

@@ -27,7 +27,12 @@ pub fn Steps.unlimited(start: FlyablePlan) -> Steps {
 }
 
 // Goes on from a plan that was loaded, or that has lost a correction with no speed. It's no step.
-pub fn Steps.resumed(self, plan: FlyablePlan) -> Steps { Steps { ..self, start: plan } }
+pub fn Steps.resumed(self, plan: FlyablePlan) -> Steps {
+  claim result.start == plan
+  claim result.can_undo(plan) == @can_undo(@start) and result.can_redo(plan) == @can_redo(@start)
+
+  Steps { ..self, start: plan }
+}
 
 // All that has changed since the last step is one step.
 pub fn Steps.ended(self, plan: FlyablePlan) -> Steps {
@@ -92,4 +97,15 @@ pub proof fn redoes_any_undo(steps: Steps) {
   claim steps.latest is some(step)
     and undone.start == step.before
     and identical(undone.redone(undone.start), Steps { ..steps, start: step.after })
+}
+
+// A change of plan that's no step doesn't alter where Undo and Redo go.
+pub proof fn resumes_in_place(steps: Steps, plan: FlyablePlan) {
+  claim if steps.can_undo(steps.start) {
+    steps.resumed(plan).undone(plan).start == steps.undone(steps.start).start
+  }
+
+  claim if steps.can_redo(steps.start) and steps.redone(steps.start).latest is some(step) {
+    steps.resumed(plan).redone(plan).start == step.after
+  }
 }

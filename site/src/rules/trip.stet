@@ -79,6 +79,13 @@ pub fn Trip.is_corrected(self) -> Bool {
 
 // Whether the trip can change to just that plan, without changing anything that has happened.
 pub fn Trip.allows(self, plan: FlyablePlan) -> Bool {
+  claim result
+    == if @is_launched {
+      plan.launch == @plan.launch
+        and (if @plan.correction is some(planned) { planned.week > @today })
+        and (if plan.correction is some(wanted) { wanted.week > @today })
+    }
+
   not @is_launched
     or (plan.launch == @plan.launch and not @is_corrected() and not plan.is_corrected_by(@today))
 }
