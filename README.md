@@ -30,7 +30,8 @@ There are twelve voyages. The browser keeps your plan, your hints and your best 
 | There's one small correction. | A plan has room for one, with a dial that stops at 1.5 km/s. After the launch, the ship gets that one push, in its week, and otherwise only coasts. It can't change the route that has been flown, can't be taken back or replaced once it's made, and isn't spent if it has no speed. | That a push is as hard as its dial says, and goes that way, is tested, for every setting of the correction's dials. The prover can't follow sines. Coasting is only tested too. |
 | Changing the launch never changes the correction. | Only correcting changes a trip's correction, apart from dropping one with no speed once the ship is away. Aiming gives just the launch that was asked for, except that its date stops at the week before the correction. | That the dials and a drag of the launch ask for no other correction is tested. So are the slider's end and the note there. |
 | "Put my plan back" gives exactly the plan that the player had, on that voyage, and never touches a trip that's under way. | The plan that's kept is the one from before the first replacement. Putting it back in the dock gives just that plan and ends the offer, and does nothing to a ship that's away. Choosing a voyage ends the offer, and so does aiming or correcting if it changes the plan. | That the buttons call those functions, that a flight leaves the offer alone, that it shows only in the dock, and that the plan is then saved are tested. |
-| Undo gives exactly the plan from before the step, on that voyage, and Redo exactly the one after. | Undo sets the plan from before the latest step, a second Undo goes on to the step before, and Redo puts back all that any Undo took. No change is no step, and a new step clears Redo. Both end the offer, and do nothing to a ship that's away. Choosing a voyage puts the steps away under their own voyage, and brings out the chosen one's. | Where a step begins and ends (a drag, a held key, a flight, "Use this plan") is only tested. So are the buttons, the keys, dialogs, saving, and how many steps are kept. |
+| Undo gives exactly the plan from before the step, on that voyage, and Redo exactly the one after. | Undo sets the plan from before the latest step, a second Undo goes on to the step before, and Redo puts back all that any Undo took. No change is no step, and a new step clears Redo. Both end the offer. In flight, each gives that whole plan, on the same date, if its launch is the ship's and neither plan has a correction dated today or earlier, and otherwise does nothing. Neither runs while the ship is moving or at the ending. A launch starts with no steps. Pausing and resuming only end a step that's under way, and don't change where Undo and Redo go. Choosing a voyage puts the steps away under their own voyage, and brings out the chosen one's. | Where a step begins and ends (a drag, a held key, "Use this plan") is only tested. So are the buttons, the keys, dialogs, saving, how many steps are kept, and that the ship stays paused. |
+| One Undo in the dock takes back all that a flight changed in the plan. | At the launch, the dock's next step starts from the plan that's launched. Nothing that's done in flight, including Undo, Redo and going back to the dock, touches the dock's steps. So by the row above, it's one step, or none if the plan is as it was. | That's a claim on each function in current.stet, and one that's added needs it too. The whole round trip is tested, against a model. |
 | The album shows just what that flight gave. | Flying a kept plan again gives the very same trip, and so the same score, postcards and timeline. That leaves out a trip that ends with a correction of no speed, which is dropped whenever the ship goes on. The piano counts as kept just when the timeline has no throw. | That the flight is saved, read back and shown on its own voyage is tested. So is whether it had hints. |
 | A best is never replaced by a worse flight. | A flight goes into a save's album just if it's at least that voyage's score, and beats any flight that's kept: by deliveries, then hints, then the piano. No voyage loses its score or its flight by that, or gets a worse one. | That it's judged against the newest save, from whichever tab, is tested. A browser has no lock on its storage, so two tabs that save within a few milliseconds can lose one change. A tab that still runs the page from before the album drops the kept flights and hints when it saves, though not the scores. |
 | There's a postcard from everyone who woke, and from nobody else. | Each is signed by its passenger, and dated in their waking years and within the trip. It's from their own world just if they left there, with that date. A wrong world is another passenger's, and was the nearest and within 4 AU. It's from Nowhere only if there was no such world. Just the cards of those who are still aboard have a miss, and it's the passenger list's. | That the five worlds have different names is tested, for all twelve voyages. So are the letters' words, the sum that gives a miss, and the cards on the page. |
@@ -45,6 +46,7 @@ Everything else is only tested, if that:
 - **That no control or key takes a trip back,** so that the date goes back, or a passenger or the piano returns. current.tests presses every button and slider, each unshifted letter, digit and punctuation key, Escape, the arrows and other moving and deleting keys, and every shortcut in the help. It does that after the first stop of one voyage: in flight, paused, while correcting, in each dialog, on the report and back in the dock. It also tries the pointer on the chart. New controls and shortcuts are found without being listed. It would miss an edit that needs a longer run of presses, a delay, a later stop or another voyage, a combination of keys that isn't in the help, or a click on something that isn't a control.
 - **The physics,** against Kepler's ellipse and a slower, more exact method.
 - **Dragging,** including that each gentle voyage can be won by dragging the beads in turn.
+- **Undo and Redo in flight,** against a list of steps, on four long runs of presses, pauses and launches.
 - **Saving,** against a model of two tabs. The compiler checks that only one task saves a plan.
 - **That one unreadable plan, result or kept flight costs no other,** on drawn saves of all twelve voyages, and with two tabs or a full storage. Damage that leaves another valid number can't be noticed, and in a kept plan it would show another flight.
 - **The page:** its figures, lists and postcards, sample pixels of the chart, interrupted gestures, and small screens.
@@ -54,7 +56,7 @@ Everything else is only tested, if that:
 
 - One step is a whole drag of the route or a slider, or one press of a button or key. A key that's held down on a dial is one press, and whatever is pressed in the middle of a drag is part of that drag.
 - Anything that leaves the plan as it was is no step, and keeps Redo. A new step clears Redo.
-- Each voyage keeps its last 1,000 steps, in that tab, until a reload.
+- Each voyage keeps its last 1,000 steps in the dock, in that tab, until a reload.
 - They work in the dock and while the ship is paused, and never while it's moving, at the ending or behind a dialog. They save the plan, and end the offer of "Put my plan back". Hints stay given.
 - In the middle of a drag, Undo takes back the drag so far, and lets go of the route.
 - A plan that another tab saved, and that's loaded on coming back to a voyage, is no step. Undo and Redo still give the plans from before and after this tab's own steps.
@@ -80,7 +82,7 @@ In flight:
 - A "Still aboard" card says how far it missed its own world, with the passenger list's figure.
 - On the chart, a world that's drawn at its bead's moment is labeled with that month and year, and the labels keep clear of one another. A world whose passenger never wakes has no bead, and so no date. The small picture of a finished route has no labels.
 - The glow and the advice are for the first passenger who'll miss their stop, and whose bead isn't behind the ship.
-- On an upright phone, the chart stays at the top of the screen, and the count is beside Launch. The chart is a little shorter than it's wide, so that three dials fit below it, and a dial that's partly covered scrolls clear when it's turned.
+- On an upright phone, the chart stays at the top of the screen, and the count is beside Launch. In a pause, Undo and Redo are beside the date and speed. The chart is a little shorter than it's wide, so that three dials fit below it, and a dial that's partly covered scrolls clear when it's turned.
 
 ## Where the brief was silent
 
@@ -105,6 +107,6 @@ It's all in site/src.
 
 - rules/ has the flight, the passengers and the proofs, and knows nothing of the page. Start with route.stet, passenger.stet and trip.stet. charting.stet invents a system around a flight, and timetable.stet has the twelve seeds.
 - story/ has the cast, their words and the postcards' claims, and art/ draws on the canvas.
-- current.stet holds the trip and its steps, progress.stet what's saved, and game.stet the rest of the state. history.stet decides where a step ends. The files beside them are the views and the input.
+- current.stet holds the trip, the dock's steps and the flight's, progress.stet what's saved, and game.stet the rest of the state. history.stet decides where a step ends. The files beside them are the views and the input.
 
 The page uses Stet's look, icons, dialog, tabs and shortcuts, extra/undo, and a toast for a damaged save. It leaves out extra/zoomable and extra/gestures, since a drag here moves the route and the camera moves itself. The news isn't in toasts, since it runs on the ship's clock and has to stop with it, and nor is "Put my plan back", which has to hide for a flight and then return. It leaves out extra/data_table, since the passengers and the timeline are short lists in a fixed order.
