@@ -20,27 +20,49 @@ There are twelve voyages. The browser keeps your plan, your hints and your best 
 
 ## The rules, and how they're kept
 
-| Rule | What's proved | Where the proof stops |
-|-|-|-|
-| A passenger leaves only during a close pass of their own world, within their waking years. | That, and that they leave at their first chance. | The distance from the ship to a world is only tested. Every claim about rings, beads and wrong worlds relies on it. |
-| A passenger leaves only once. | The logbook has one leaving for each passenger who's served, and none for the rest. Nothing that's done later in a trip undoes or moves a leaving. | See the last row. |
-| Alarms are set from a recorded flight that serves all five. | No voyage can exist unless that flight serves everyone, and the alarms are in five different years after the last launch date. | That holds because it's checked each time that a voyage is made. That all twelve pass, and that each alarm is centered on its flyby, is tested. |
-| The preview uses the real flight calculation. | A trip has one route, which is always the flight for its current plan. Only aiming and correcting change it, so Launch, Pause, Resume and Skip to end don't. | That the canvas draws that route is tested. |
-| Those who are shown as on course get there. | Unless the route is changed, a finished trip has delivered just those passengers, in the same weeks, and the two counts agree. Everyone who wakes has a bead, at their nearest approach while awake. It's inside the ring just when they're on course. | That the list, the heading and the chart show those answers is tested. |
-| There's one small correction. | A plan has room for one, with a dial that stops at 1.5 km/s. After the launch, the ship gets that one push, in its week, and otherwise only coasts. It can't change the route that has been flown, can't be taken back or replaced once it's made, and isn't spent if it has no speed. | That a push is as hard as its dial says, and goes that way, is tested, for every setting of the correction's dials. The prover can't follow sines. Coasting is only tested too. |
-| Changing the launch never changes the correction. | Only correcting changes a trip's correction, apart from dropping one with no speed once the ship is away. Aiming gives just the launch that was asked for, except that its date stops at the week before the correction. | That the dials and a drag of the launch ask for no other correction is tested. So are the slider's end and the note there. |
-| "Put my plan back" gives exactly the plan that the player had, on that voyage, and never touches a trip that's under way. | The plan that's kept is the one from before the first replacement. Putting it back in the dock gives just that plan and ends the offer, and does nothing to a ship that's away. Choosing a voyage ends the offer, and so does aiming or correcting if it changes the plan. | That the buttons call those functions, that a flight leaves the offer alone, that it shows only in the dock, and that the plan is then saved are tested. |
-| Undo gives exactly the plan from before the step, on that voyage, and Redo exactly the one after. | Undo sets the plan from before the latest step, a second Undo goes on to the step before, and Redo puts back all that any Undo took. No change is no step, and a new step clears Redo. Both end the offer. In flight, each gives that whole plan, on the same date, if its launch is the ship's and neither plan has a correction dated today or earlier, and otherwise does nothing. Neither runs while the ship is moving or at the ending. A launch starts with no steps. Pausing and resuming only end a step that's under way, and don't change where Undo and Redo go. Choosing a voyage puts the steps away under their own voyage, and brings out the chosen one's. | Where a step begins and ends (a drag, a held key, "Use this plan") is only tested. So are the buttons, the keys, dialogs, saving, how many steps are kept, and that the ship stays paused. |
-| One Undo in the dock takes back all that a flight changed in the plan. | At the launch, the dock's next step starts from the plan that's launched. Nothing that's done in flight, including Undo, Redo and going back to the dock, touches the dock's steps. So by the row above, it's one step, or none if the plan is as it was. | That's a claim on each function in current.stet, and one that's added needs it too. The whole round trip is tested, against a model. |
-| The album shows just what that flight gave. | Flying a kept plan again gives the very same trip, and so the same score, postcards and timeline. That leaves out a trip that ends with a correction of no speed, which is dropped whenever the ship goes on. The piano counts as kept just when the timeline has no throw. | That the flight is saved, read back and shown on its own voyage is tested. So is whether it had hints. |
-| A best is never replaced by a worse flight. | A flight goes into a save's album just if it's at least that voyage's score, and beats any flight that's kept: by deliveries, then hints, then the piano. No voyage loses its score or its flight by that, or gets a worse one. | That it's judged against the newest save, from whichever tab, is tested. A browser has no lock on its storage, so two tabs that save within a few milliseconds can lose one change. A tab that still runs the page from before the album drops the kept flights and hints when it saves, though not the scores. |
-| There's a postcard from everyone who woke, and from nobody else. | Each is signed by its passenger, and dated in their waking years and within the trip. It's from their own world just if they left there, with that date. A wrong world is another passenger's, and was the nearest and within 4 AU. It's from Nowhere only if there was no such world. Just the cards of those who are still aboard have a miss, and it's the passenger list's. | That the five worlds have different names is tested, for all twelve voyages. So are the letters' words, the sum that gives a miss, and the cards on the page. |
-| The glow and the advice skip a bead that's behind the ship. | They're for the first passenger who'll miss their stop and has no bead in an earlier week. | That the chart and the words show that passenger is tested. |
-| The chart's labels keep clear of one another. | Each label's box is clear of all that were placed before it. | That every label finds room is tested, on drawn plans for all twelve voyages at three sizes. One that found none would be left out. The words and their drawing are tested too. |
-| The timeline tells what happened. | It's in order, and each event has its real date. A passenger wakes once at most, and before they step off or doze off, and nobody does both. The launch is there once, and so are the piano and the tow if they happen. Nothing comes after the tow of a ship that was launched. Each flyby is a real close pass, and no close pass is left out. | That none is told twice, that it's dated at its nearest, the speed that it adds, and the wording are tested. |
-| While the page is open, a trip starts over only by going back to the dock or choosing a voyage. | Only current.stet can change the trip, and its other functions undo nothing that has happened. The compiler refuses a handler or a task that makes a new trip in any other way, except that the album's view makes one to look at. | Any handler may call those two, as "Use this plan" does. A function that's added to current.stet needs the same claim as the others there, or it could put back a copy of an earlier trip. Only a test looks for that (see below). Stet's claims about a page's vars are experimental. |
+The proofs are about the game's rules and state. These limits apply to all of them:
 
-Everything else is only tested, if that:
+- **The page is only tested.** That means that each button, key and drag does the right thing, and that the chart, the lists and the words show the right answer.
+- **Saving and reading back are only tested.**
+- **The physics is only tested:** gravity, the strength and direction of a push, the distance to a world, and how near the sun brings a tow. The proofs take those figures as given.
+- **Stet's proofs about a page's state are experimental.** Some are made for each function in current.stet, so a function that's added there needs the same claims.
+
+### The flight
+
+| Rule | What's proved | What isn't |
+|-|-|-|
+| A passenger leaves only during a close pass of their own world, within their waking years. | All of it, and that they leave at their first chance. | |
+| A passenger leaves only once. | All of it. Nothing later in the trip undoes or moves a leaving. | |
+| Alarms are set from a recorded flight that serves all five. | A voyage is checked each time that it's made, and refused unless that flight serves everyone. Its alarms are in five different years, after the last launch date. | That all twelve pass the check, and that each alarm is centered on its flyby, is tested. |
+| The preview uses the real flight calculation. | The preview and the flight are one route, worked out from the current plan. Launch, Pause, Resume and Skip to end don't change it. | |
+| Those who are shown as on course get there. | If the route isn't changed, just those passengers are delivered. Everyone who wakes has a bead at their nearest approach while awake, and it's inside the ring just when they're on course. | |
+| There's one small correction. | After the launch, the ship gets at most one push, on its date, with a dial that stops at 1.5 km/s. It can't change the route already flown, and is final once it's made. One with no speed isn't spent. | |
+| Changing the launch never changes the correction. | Aiming gives the launch that was asked for, and leaves the correction alone. The date stops at the week before the correction. | A hint or Start over replaces the whole plan, and so removes the correction. |
+| The glow and the advice skip a bead that's behind the ship. | They're for the first passenger who'll miss their stop, and whose bead isn't in an earlier week. | |
+| The chart's labels keep clear of one another. | A dated label is placed only where a check finds it clear of the others. | The check itself is tested, and so is that every label finds room. The names of moving worlds, in flight or while looking ahead, aren't checked, and can overlap. |
+| While the page is open, a trip starts over only by going back to the dock or choosing a voyage. | Nothing else undoes what has happened on a trip. | Which controls do those two things is tested (see below). "Use this plan" is one. |
+
+### Getting a plan back
+
+| Rule | What's proved | What isn't |
+|-|-|-|
+| Undo gives exactly the plan from before the step, on that voyage, and Redo exactly the one after. | Undo gives the plan from before the latest step, and a second Undo goes on to the step before. Redo reverses any Undo. No change is no step, and a new step clears Redo. Choosing a voyage puts away the old one's steps, and brings out its own. | Where a step begins and ends, such as a drag or a held key, is tested. So is how many are kept. |
+| In flight, Undo and Redo work only while paused, and can't change what has happened. | Neither runs while the ship moves, or at the ending. Each gives a whole plan and keeps the date. It does nothing if the plan has a correction dated today or earlier, or would get one. A launch starts with no steps, and pressing Pause or Resume loses none. | That the steps survive while the ship moves, from one pause to the next, is tested. So is that the ship stays paused. |
+| One Undo in the dock takes back all that a flight changed in the plan. | The dock remembers the plan that was launched, and nothing in flight touches the dock's steps. | That the flight then counts as just one step is tested. |
+| "Put my plan back" gives exactly the plan that the player had, on that voyage, and never touches a trip that's under way. | It works only in the dock, and gives the plan that a hint or Start over replaced, or the first if there were several in a row. The offer ends when it's used, when the player changes the plan, and on Undo, Redo or choosing a voyage. | That the offer outlasts a flight is tested. |
+
+### The ending and the album
+
+| Rule | What's proved | What isn't |
+|-|-|-|
+| There's a postcard from everyone who woke, and from nobody else. | All of it. Each has its passenger's name, and a date when they were awake on the trip. It's from their own world just if they left there. Otherwise it's from the nearest world, if that's another passenger's and within 4 AU, or else from Nowhere, and it has the passenger list's figure for the miss. | Working out that figure is tested. So is that the five worlds have different names. |
+| The timeline tells what happened. | It's in order, with the real dates. The launch, the piano, the tow, and each waking, leaving and dozing off are told once if they happen, and otherwise not at all. Nothing follows the tow. Each flyby is a real close pass, and no close pass is left out. | That a flyby is told once, at its nearest, and with the right gain in speed is tested. |
+| The album shows just what that flight gave. | Flying the kept plan again gives the same trip, and so the same score, postcards and timeline. The piano counts as kept just when the timeline has no throw. | That the flight is shown on its own voyage, and whether it had hints, is tested. |
+| A best is never replaced by a worse flight. | Recording a finished flight never loses or worsens any voyage's best. It's kept just if it has at least the best score, and beats any kept flight: by deliveries, then hints, then the piano. | That other saves, such as a plan's, leave the bests alone is tested. So is that the newest save is used, from any tab. Two tabs that save within a few milliseconds can lose one change. Going back to a version from before the album drops the kept flights and hints, though not the scores. |
+
+### Only tested
+
+Nothing else is proved:
 
 - **The twelve voyages** are pinned by name: their recorded launches, alarms and leavings, and where two flights end on each. A saved plan and best result are read back on each in the browser. Players' saves depend on these, so a voyage that changes needs a new name.
 - **That no control or key takes a trip back,** so that the date goes back, or a passenger or the piano returns. current.tests presses every button and slider, each unshifted letter, digit and punctuation key, Escape, the arrows and other moving and deleting keys, and every shortcut in the help. It does that after the first stop of one voyage: in flight, paused, while correcting, in each dialog, on the report and back in the dock. It also tries the pointer on the chart. New controls and shortcuts are found without being listed. It would miss an edit that needs a longer run of presses, a delay, a later stop or another voyage, a combination of keys that isn't in the help, or a click on something that isn't a control.
