@@ -1,8 +1,8 @@
 import json
 import test_tabs { BrowserTab, css, open_tab, wait }
 import ./helpers {
-  nudged_winner, open_plan, open_saved, opening_aim, pick, recorded_winner, set_dials, shown_plan,
-  unnudged,
+  kept_figures, listed, nudged_figures, nudged_winner, open_flight, open_plan, open_saved,
+  opening_aim, pick, recorded_winner, set_dials, shown_plan, unnudged,
 }
 import ./rules/plan { Launch, Plan }
 
@@ -10,32 +10,8 @@ with test_tabs
 
 const both_marks = "Best: 5 of 5, No hints, Piano kept"
 
-// What the list says of The Night Mail.
-fn listed(tab: BrowserTab) -> Text {
-  tab.click(css(".current"))
-  words = tab.texts(css("#best-night_mail, #marks-night_mail .marks span"))
-  tab.click("Close")
-  words.join(", ")
-}
-
-const open_flight = "Open best flight: The Night Mail"
-
 // The cards, the figures and the timeline.
 fn keepsakes(tab: BrowserTab) -> List<Text> { tab.texts(css(".postcards li, .timeline li")) }
-
-// The figures of The Night Mail's kept flight, if there's one to open.
-fn kept_figures(tab: BrowserTab) -> Text? {
-  tab.click(css(".current"))
-  can_open = tab.is_visible(open_flight)
-  if can_open { tab.click(open_flight) }
-  figures = tab.texts(css("figcaption")).first()
-  if can_open { tab.click("Close this flight") }
-  tab.click("Close")
-  figures
-}
-
-const nudged_figures =
-  "22 Jan 2303 · 29.7° left · 5.00 km/s, and a nudge of 0.17 km/s on 15 Apr 2303"
 
 const recorded_figures = "22 Jan 2303 · 29.7° left · 5.19 km/s"
 

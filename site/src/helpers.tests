@@ -77,6 +77,30 @@ pub fn enabled(tab: BrowserTab) -> List<Text> {
 pub fn readings(tab: BrowserTab) -> List<Text> { tab.texts(css(".reading")) }
 pub fn outlooks(tab: BrowserTab) -> List<Text> { tab.texts(css(".outlook")) }
 
+// What the list says of The Night Mail.
+pub fn listed(tab: BrowserTab) -> Text {
+  tab.click(css(".current"))
+  words = tab.texts(css("#best-night_mail, #marks-night_mail .marks span"))
+  tab.click("Close")
+  words.join(", ")
+}
+
+pub const open_flight = "Open best flight: The Night Mail"
+
+// The figures of The Night Mail's kept flight, if there's one to open.
+pub fn kept_figures(tab: BrowserTab) -> Text? {
+  tab.click(css(".current"))
+  can_open = tab.is_visible(open_flight)
+  if can_open { tab.click(open_flight) }
+  figures = tab.texts(css("figcaption")).first()
+  if can_open { tab.click("Close this flight") }
+  tab.click("Close")
+  figures
+}
+
+pub const nudged_figures =
+  "22 Jan 2303 · 29.7° left · 5.00 km/s, and a nudge of 0.17 km/s on 15 Apr 2303"
+
 // Where a place is on the first voyage's chart, while the player aims.
 pub fn pixel_of(tab: BrowserTab, place: Vector) -> Vector {
   box = tab.bounding_box(css("#chart"))
