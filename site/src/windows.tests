@@ -2,7 +2,7 @@
 // little late, and keeps the last write to each key. So here each window has a storage of its own,
 // and the test carries the writes across.
 import json
-import test_tabs { BrowserTab, open_blank_tab }
+import test_tabs { BrowserTab, css, open_blank_tab, wait }
 import ./helpers { kept_figures, listed, nudged_figures, nudged_winner, pick }
 
 with test_tabs
@@ -53,5 +53,58 @@ test "a new best and a dial that's turned in another window at that moment are b
     expect listed(flyer) == "Best: 5 of 5, No hints" and kept_figures(flyer) == nudged_figures
     pick(flyer, "Forty Winks")
     expect flyer.value("Direction") == "123"
+  }
+}
+
+// Every kind of save that a window can make.
+type Meanwhile = plan | hint | sound | voyage | other_flight | worse_flight | tie | better_flight
+
+fn act(tab: BrowserTab, meanwhile: Meanwhile) {
+  match meanwhile {
+    :plan => tab.type("Speed", "612")
+    :hint => tab.click("Hint 1 of 3")
+    :sound => tab.click("Turn sound off")
+    :voyage | :other_flight => pick(tab, "Forty Winks")
+    :worse_flight => tab.type("Speed", "100")
+    :tie => tab.click("Direction: one step up")
+    :better_flight => {
+      for button in ["Correction (planned)", "Keep the piano", "The fling"] { tab.click(button) }
+      tab.type("Speed", "519")
+    }
+  }
+
+  if meanwhile is :other_flight | :worse_flight | :tie | :better_flight {
+    for button in ["Launch", "Skip to end"] { tab.click(button) }
+    expect tab.is_visible("New best")
+    tab.click("Aim again")
+  }
+}
+
+// All that a window shows of its save, apart from The Night Mail's best.
+fn the_rest(tab: BrowserTab) -> List<Text> {
+  tab.click(css(".current"))
+  shown = tab.texts(css(".current, .reading, .hints, .choice small:not(#best-night_mail)"))
+  tab.click("Close")
+  shown + [tab.name_of(css("[aria-label^='Turn sound']"))]
+}
+
+test "whatever another window saves as a flight ends, the better flight and all the rest are kept" {
+  set_time_limit(120s)
+  meanwhile = each(Meanwhile.all)
+  (flyer, other) = (open_window("flyer", with_winner), open_window("other", with_winner))
+  for button in ["Launch", "Skip to end"] { flyer.click(button) }
+  wait(1ms)
+  act(other, meanwhile)
+  best = if meanwhile == :better_flight {
+    (listed(other), kept_figures(other))
+  } else {
+    (Text("Best: 5 of 5, No hints"), some(Text(nudged_figures)))
+  }
+
+  (ending, theirs, rest) = (stored(flyer), stored(other), the_rest(other))
+  for order in [[ending, theirs], [theirs, ending]] {
+    load(flyer, after_writes(with_winner, order))
+    expect (listed(flyer), kept_figures(flyer)) == best
+    expect the_rest(flyer) == rest and flyer.count(css(".toast")) == 0
   }
 }
