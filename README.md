@@ -58,7 +58,8 @@ The proofs are about the game's rules and state. These limits apply to all of th
 | There's a postcard from everyone who woke, and from nobody else. | All of it. Each has its passenger's name, and a date when they were awake on the trip. It's from their own world just if they left there. Otherwise it's from the nearest world, if that's another passenger's and within 4 AU, or else from Nowhere, and it has the passenger list's figure for the miss. | Working out that figure is tested. So is that the five worlds have different names. |
 | The timeline tells what happened. | It's in order, with the real dates. The launch, the piano, the tow, and each waking, leaving and dozing off are told once if they happen, and otherwise not at all. Nothing follows the tow. Each flyby is a real close pass, and no close pass is left out. | That a flyby is told once, at its nearest, and with the right gain in speed is tested. |
 | The album shows just what that flight gave. | Flying the kept plan again gives the same trip, and so the same score, postcards and timeline. The piano counts as kept just when the timeline has no throw. | That the flight is shown on its own voyage, and whether it had hints, is tested. |
-| A best is never replaced by a worse flight. | Recording a finished flight never loses or worsens any voyage's best. It's kept just if it has at least the best score, and beats any kept flight: by deliveries, then hints, then the piano. | That other saves, such as a plan's, leave the bests alone is tested. So is that the newest save is used, from any tab. Two tabs that save within a few milliseconds can lose one change. Going back to a version from before the album drops the kept flights and hints, though not the scores. |
+| A best is never replaced by a worse flight. | Recording a finished flight never loses or worsens any voyage's best. It's kept just if it has at least the best score, and beats any kept flight: by deliveries, then hints, then the piano. | That other saves, such as a plan's, leave the bests alone is tested. So is that the newest save is used, from any tab. |
+| A saved best stays until a better one replaces it, whatever another window is doing. | When two saves are put together, no score goes down, and a flight gives way only to a better one or a higher score, or to an earlier one that ties. The compiler checks that a flight's ending doesn't use the save that has the plans. | That each best gets a key of its own, and that all of them are read, is tested against every kind of save in a second window. |
 
 ### Only tested
 
@@ -97,7 +98,9 @@ In flight:
 - A flight had hints if any was taken on that voyage before its launch, in any tab. It kept the piano if that was never thrown, even if a throw was planned for after the tow.
 - Looking at a kept flight changes nothing. "Use this plan" goes to that voyage's dock, which abandons any flight, and sets the plan as one step.
 - A best from before the album keeps its score, with no marks and nothing to open, until a flight equals or beats that score.
-- A kept flight that can't be read, or whose saved count of deliveries isn't its voyage's best score, is dropped alone, and the score stays. If just the score can't be read, the flight gives it back.
+- A kept flight that can't be read, or whose saved count of deliveries isn't its voyage's best score, is dropped alone, and the score stays. If just the score can't be read, the flight gives it back. If neither can, the best before it comes back.
+- Each new best is saved under a key of its own, which begins `best/`, so another window can't write over it. If two flights on one voyage tie within a few milliseconds, both may say "New best", and the earlier stays.
+- A best that finds no room has a notice, and is tried again at that tab's next save.
 
 ## Reading a miss
 
@@ -120,8 +123,13 @@ In flight:
 - A correction with no speed is dropped when the ship goes on, and doesn't use up the piano.
 - A reload in flight returns to the dock, with the same plan.
 - Two tabs on one voyage each show their own plan, and the last change is kept.
-- A saved plan, best result, count of hints or setting that can't be read is dropped, and everything else is kept. That includes a best outside 0 to 5, and a chosen voyage that isn't in the timetable. Text that's cut short, or isn't a save, gives a fresh start. Either way there's a notice, once a visit, which stays until it's dismissed. Opening the page saves nothing, and the next save first keeps the damaged text under `progress.unread`.
+- A saved plan, best result, count of hints or setting that can't be read is dropped, and everything else is kept. That includes a best outside 0 to 5, and a chosen voyage that isn't in the timetable. Text that's cut short, or isn't a save, gives a fresh start. Either way there's a notice, once a visit, which stays until it's dismissed. Opening the page saves nothing, and the next save first keeps the damaged text under `progress.unread`, or a best's under `unread/` and its key.
 - A plan or result under a voyage's name that the page doesn't know is kept, with no notice. If just the word "correction" is garbled, there's a notice, and the plan keeps its launch.
+
+## Known limits
+
+- Plans, hints and settings share one key. If the player changes them in two windows within a few milliseconds, one change can be lost.
+- An older version of the page doesn't show the bests under `best/`, though it leaves them alone. One from before the album drops the hints and the older kept flights, though not their scores.
 
 ## The code
 
@@ -129,6 +137,6 @@ It's all in site/src.
 
 - rules/ has the flight, the passengers and the proofs, and knows nothing of the page. Start with route.stet, passenger.stet and trip.stet. charting.stet invents a system around a flight, and timetable.stet has the twelve seeds.
 - story/ has the cast, their words and the postcards' claims, and art/ draws on the canvas.
-- current.stet holds the trip, the dock's steps and the flight's, progress.stet what's saved, and game.stet the rest of the state. history.stet decides where a step ends. The files beside them are the views and the input.
+- current.stet holds the trip, the dock's steps and the flight's, progress.stet what's saved, with the new bests in ledger.stet, and game.stet the rest of the state. history.stet decides where a step ends. The files beside them are the views and the input.
 
-The page uses Stet's look, icons, dialog, tabs and shortcuts, extra/undo, and a toast for a damaged save. It leaves out extra/zoomable and extra/gestures, since a drag here moves the route and the camera moves itself. The news isn't in toasts, since it runs on the ship's clock and has to stop with it, and nor is "Put my plan back", which has to hide for a flight and then return. It leaves out extra/data_table, since the passengers and the timeline are short lists in a fixed order.
+The page uses Stet's look, icons, dialog, tabs and shortcuts, extra/undo, and toasts for a damaged save and an unsaved best. It leaves out extra/zoomable and extra/gestures, since a drag here moves the route and the camera moves itself. The news isn't in toasts, since it runs on the ship's clock and has to stop with it, and nor is "Put my plan back", which has to hide for a flight and then return. It leaves out extra/data_table, since the passengers and the timeline are short lists in a fixed order.

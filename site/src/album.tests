@@ -2,7 +2,7 @@ import json
 import test_tabs { BrowserTab, css, open_tab, wait }
 import ./helpers {
   kept_figures, listed, nudged_figures, nudged_winner, open_flight, open_plan, open_saved,
-  opening_aim, pick, recorded_winner, set_dials, shown_plan, unnudged,
+  opening_aim, pick, recorded_winner, set_dials, shown_plan, stored, unnudged,
 }
 import ./rules/plan { Launch, Plan }
 
@@ -107,8 +107,10 @@ test "a best from before the album stays until it's equaled, and outlasts a dama
   expect land(tab) and listed(tab) == "Best: 5 of 5, No hints"
   expect kept_figures(tab) == nudged_figures and tab.count(css(".toast")) == 0
 
-  save = tab.stored(:local, "progress") else ""
-  tab.store(:local, "progress", save.replace("had_hints", "had_mints"), is_heard: false)
+  for key, text in stored(tab) {
+    tab.store(:local, key, text.replace("had_hints", "had_mints"), is_heard: false)
+  }
+
   tab.reload()
   expect tab.has_text(css(".toast"), "Part of your saved progress couldn't be read.")
   expect listed(tab) == "Best: 5 of 5" and kept_figures(tab) is none
@@ -146,7 +148,7 @@ test "a kept flight reads as it did, looking changes nothing, and its plan can b
   tab.click("Launch")
   wait(1s)
   tab.click("Pause")
-  (paused, save) = (tab.screen(), tab.stored(:local, "progress"))
+  (paused, save) = (tab.screen(), stored(tab))
 
   for button in [css(".current"), open_flight] { tab.click(button) }
   expect tab.is_visible("The Night Mail: 5 of 5 delivered") and keepsakes(tab) == ending
@@ -154,7 +156,7 @@ test "a kept flight reads as it did, looking changes nothing, and its plan can b
     == ["Nov 2304", "Oct 2308", "Mar 2314", "Jul 2318", "Dec 2323"].map(it => "Delivered {it}")
   for key in ["escape", "escape"] { tab.press(key) }
   wait(1s)
-  expect tab.screen() == paused and tab.stored(:local, "progress") == save
+  expect tab.screen() == paused and stored(tab) == save
 
   for button in [css(".current"), open_flight, "Use this plan"] { tab.click(button) }
   expect tab.has_text(css(".current"), "The Night Mail") and shown_plan(tab) == nudged_winner
@@ -200,7 +202,8 @@ test "the keys can't undo behind a dialog, even once its focused button has gone
   tab = open_after_winning()
   for button in ["Start over", css(".current")] { tab.click(button) }
   tab.focus(open_flight)
-  tab.store(:local, "progress", none)
+  for key in tab.stored_keys(:local) { tab.store(:local, key, none) }
+  expect not tab.is_visible(open_flight)
   tab.press("ctrl+z")
   tab.click("Close")
   expect shown_plan(tab) == opening_aim

@@ -91,6 +91,7 @@ const save = json.fill(
 )
 
 fn enter(tab: BrowserTab, scene: Scene) {
+  for key in tab.stored_keys(:local) { tab.store(:local, key, none, is_heard: false) }
   tab.store(:local, "progress", save, is_heard: false)
   tab.visit("/")
   tab.set_frame_rate(10)

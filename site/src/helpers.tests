@@ -38,6 +38,10 @@ pub fn open_saved(text: Str) -> BrowserTab {
   tab
 }
 
+pub fn stored(tab: BrowserTab) -> Map<Text, Text> {
+  Map.of(tab.stored_keys(:local), key => (copy key, tab.stored(:local, key) else ""))
+}
+
 pub fn open_plan(plan: Plan) -> BrowserTab {
   open_saved(json.fill(`{"plans": {"night_mail": ?}}`, plan))
 }

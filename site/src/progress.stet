@@ -2,6 +2,7 @@
 import json { Json }
 import storage
 import widgets/toasts
+import ./ledger
 import ./rules/flight { Flight }
 import ./rules/plan { Plan }
 import ./rules/timetable { Sailing }
@@ -10,7 +11,8 @@ import ./rules/voyage { passenger_count }
 pub const hint_count = 3
 
 // Sailings are saved by name, so that the timetable can be put in another order. A best from
-// before the album has no flight there.
+// before the album has no flight there. Each new best is saved in the ledger, as a Progress with
+// nothing else in it, so the main save has only the bests from before there was a ledger.
 data Progress {
   sailing: Text = "",
   plans: Map<Text, Plan> = Map(),
@@ -46,6 +48,34 @@ fn Progress.keep(edit self, name: Text, flight: Flight) -> Bool {
   true
 }
 
+// Takes in the scores and flights of a later save, wherever they're better.
+fn Progress.take_bests(edit self, later: Progress) {
+  // Whichever save a flight is in, only a better one or a higher score takes its place.
+  claim every voyage, kept in old @album {
+    @album.get(voyage) == kept or @has_bettered(voyage, kept)
+  }
+
+  claim every voyage, flight in later.album {
+    (@album.get(voyage) is some(now) and not flight.beats(now)) or @has_bettered(voyage, flight)
+  }
+
+  claim every voyage, score in old @best { @best.get(voyage) is some(now) and now >= score }
+  claim every voyage, score in later.best { @best.get(voyage) is some(now) and now >= score }
+
+  for name, flight in later.album { _ = @keep(name, flight) }
+
+  // A score is by itself if its flight couldn't be read.
+  for name, score in later.best {
+    @best[name] = max(score, @best.get(name) else 0)
+    if @album.get(name) is some(kept) and kept.delivered < score { _ = @album.swap_remove(name) }
+  }
+}
+
+spec fn Progress.has_bettered(self, voyage: Text, flight: Flight) -> Bool {
+  (@best.get(voyage) else 0) > flight.delivered
+    or (@album.get(voyage) is some(now) and now.beats(flight))
+}
+
 // Both slots hold the same text. Saves go through `saved`, which counts any damage as unreadable,
 // and so keeps that text aside before replacing it. `salvaged` stands in until then.
 live saved = storage.slot("progress", Progress {}, from_text: read_whole)
@@ -53,9 +83,19 @@ live salvaged = storage.slot("progress", Progress {}, from_text: salvage)
 
 live readable = @saved.found else @salvaged.value
 
+live new_bests = ledger.entries.filter_map(((_, text)) => salvage(text))
+live damaged_bests = ledger.entries.filter(((_, text)) => read_whole(text) is none)
+
+live everything = with_bests(@readable, @new_bests)
+
 var has_told_of_damage = false
 
 pub live is_muted = @readable.is_muted
+
+fn with_bests(take progress: Progress, bests: [Progress]) -> Progress {
+  for best in bests { progress.take_bests(best) }
+  progress
+}
 
 fn read_whole(text: Str) -> Progress? {
   progress = try json.try_decode<Progress>(text)
@@ -123,7 +163,7 @@ fn salvage_counts(part: json.Node, most: Int) -> Map<Text, Int> {
 }
 
 task watch_for_damage {
-  run while @saved.is_unreadable
+  run while @saved.is_unreadable or not @damaged_bests.is_empty()
 
   @salvaged.read_again()
   tell_of_damage()
@@ -132,7 +172,7 @@ task watch_for_damage {
 fn tell_of_damage() {
   if @has_told_of_damage { return }
   @has_told_of_damage = true
-  notice = if @salvaged.value == (Progress {}) {
+  notice = if @everything == (Progress {}) {
     "Your saved progress couldn't be read, so this is a fresh start."
   } else {
     "Part of your saved progress couldn't be read. The rest has been kept."
@@ -145,20 +185,31 @@ fn tell_of_damage() {
 pub fn catch_up() {
   @saved.read_again()
   if @saved.is_unreadable { @salvaged.read_again() }
+  ledger.read_again()
 }
 
-fn save<R: Owned>(change: pure fn(edit Progress) -> R) -> R {
+fn tend_ledger() {
+  ledger.try_unsaved()
+  for (key, text) in copy @damaged_bests {
+    tell_of_damage()
+    ledger.mend(key, json.encode(salvage(text) else Progress {}))
+  }
+}
+
+// This rewrites the whole of the main save, so it's only for what the player has just done in this
+// window. They can't be doing something else in another.
+fn save(change: pure fn(edit Progress)) {
   catch_up()
+  tend_ledger()
   if not @saved.is_unreadable { return @saved.change(change) }
 
   tell_of_damage()
   var progress = copy @readable
-  answer = change(edit progress)
+  change(edit progress)
 
   // A slot won't replace unreadable text with its default, so name the voyage that's implied.
   if progress == (Progress {}) { progress.sailing = last_sailing().name }
   @saved.set(progress)
-  answer
 }
 
 pub fn last_sailing() -> Sailing { Sailing.from_name(@readable.sailing) else :night_mail }
@@ -166,9 +217,9 @@ pub fn last_sailing() -> Sailing { Sailing.from_name(@readable.sailing) else :ni
 pub fn plan_for(sailing: Sailing) -> Plan? { @readable.plans.get(sailing.name) }
 
 // The most passengers that a finished trip has delivered.
-pub fn best_on(sailing: Sailing) -> Int? { @readable.best.get(sailing.name) }
+pub fn best_on(sailing: Sailing) -> Int? { @everything.best.get(sailing.name) }
 
-pub fn flight_on(sailing: Sailing) -> Flight? { @readable.album.get(sailing.name) }
+pub fn flight_on(sailing: Sailing) -> Flight? { @everything.album.get(sailing.name) }
 
 pub fn hints_on(sailing: Sailing) -> Int { @readable.hints.get(sailing.name) else 0 }
 
@@ -183,7 +234,16 @@ pub fn save_plan(sailing: Sailing, plan: Plan) {
 
 // Returns whether it's a new best. It's judged against the newest save, which may be another tab's.
 pub fn save_result(sailing: Sailing, flight: Flight) -> Bool {
-  save(progress => progress.keep(sailing.name, flight))
+  // A flight ends by itself, while the player may be changing the main save in another window.
+  claim never uses save
+
+  catch_up()
+  tend_ledger()
+  var so_far = copy @everything, entry = Progress {}
+  if not so_far.keep(sailing.name, flight) { return false }
+  _ = entry.keep(sailing.name, flight)
+  ledger.add(json.encode(entry))
+  true
 }
 
 // Another tab may have taken more.

@@ -3,13 +3,9 @@
 // and the test carries the writes across.
 import json
 import test_tabs { BrowserTab, css, open_blank_tab, wait }
-import ./helpers { kept_figures, listed, nudged_figures, nudged_winner, pick }
+import ./helpers { kept_figures, listed, nudged_figures, nudged_winner, pick, stored }
 
 with test_tabs
-
-fn stored(tab: BrowserTab) -> Map<Text, Text> {
-  Map.of(tab.stored_keys(:local), key => (copy key, tab.stored(:local, key) else ""))
-}
 
 fn load(tab: BrowserTab, texts: Map<Text, Text>) {
   for key in tab.stored_keys(:local) { tab.store(:local, key, none, is_heard: false) }

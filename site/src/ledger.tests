@@ -1,0 +1,93 @@
+import test_tabs { BrowserTab, css, open_tab }
+import ./helpers {
+  kept_figures, listed, nudged_figures, nudged_winner, open_plan, open_saved, pick, shown_plan,
+  stored, unnudged,
+}
+
+with test_tabs
+
+const won = "Best: 5 of 5, No hints"
+
+fn fly(tab: BrowserTab) {
+  for button in ["Launch", "Skip to end"] { tab.click(button) }
+  expect tab.is_visible("New best")
+  tab.click("Aim again")
+}
+
+// The page wrote this before there was a ledger.
+const older_save = `{"sailing":"night_mail","plans":{"night_mail":{"launch":{"week":99,"heading":-297,"speed":500},"correction":{"week":110,"heading":0,"speed":17}},"forty_winks":{"launch":{"week":113,"heading":-84,"speed":450},"correction":null}},"best":{"night_mail":5,"forty_winks":5,"milk_run":3},"is_muted":true,"hints":{"forty_winks":3,"milk_run":1},"album":{"night_mail":{"plan":{"launch":{"week":99,"heading":-297,"speed":500},"correction":{"week":110,"heading":0,"speed":17}},"delivered":5,"had_hints":false,"kept_piano":false},"forty_winks":{"plan":{"launch":{"week":113,"heading":-84,"speed":450},"correction":null},"delivered":5,"had_hints":true,"kept_piano":true}}}`
+
+test "a save from before the ledger has all that it held, through a turn of a dial and a reload" {
+  set_time_limit(120s)
+  tab = open_saved(older_save)
+  expect shown_plan(tab) == nudged_winner
+  for speed in ["500", "501"] {
+    expect tab.value("Speed") == speed and tab.is_visible("Turn sound on")
+    expect kept_figures(tab) == nudged_figures and tab.count(css(".toast")) == 0
+    tab.click(css(".current"))
+    expect tab.texts(css(".choice small"))[..4]
+      == ["Best: 5 of 5", "Best: 5 of 5", "Best: 3 of 5", "Not flown"]
+    expect tab.texts(css(".marks span")) == ["No hints", "Piano kept"]
+    tab.click("Forty Winks")
+    expect tab.value("Direction") == "-84" and tab.is_visible("Copy that flight")
+    pick(tab, "The Night Mail")
+    tab.click("Speed: one step up")
+    tab.reload()
+  }
+}
+
+test "another tab lists a new best at once" {
+  (flyer, other) = (open_plan(nudged_winner), open_tab("/"))
+  fly(flyer)
+  expect listed(other) == won
+}
+
+test "a worse flight is no new best, in a tab that hasn't heard of the better one" {
+  (flyer, frozen) = (open_plan(nudged_winner), open_tab("/", browser: "frozen"))
+  frozen.click("Launch")
+  fly(flyer)
+  for key, text in stored(flyer) { frozen.store(:local, key, text, is_heard: false) }
+  frozen.click("Skip to end")
+  expect not frozen.is_visible("New best") and stored(frozen) == stored(flyer)
+}
+
+test "a best that finds no room says so, stays on show, and is kept by the next save" {
+  tab = open_plan(nudged_winner)
+  tab.set_storage_full(true)
+  fly(tab)
+  expect tab.has_text(css(".toast"), "Your new best couldn't be saved on this device.")
+  expect listed(tab) == won
+  tab.set_storage_full(false)
+  tab.click("Turn sound off")
+  tab.reload()
+  expect listed(tab) == won and kept_figures(tab) == nudged_figures
+}
+
+test "a damaged entry costs only what can't be read, and the next save keeps its text aside" {
+  set_time_limit(120s)
+  (part, damage, left) = each(
+    ("had_hints", "had_mints", "Best: 5 of 5"),
+    (`"night_mail":5`, `"night_mail":9`, won),
+    (`"album"`, "", "Best: 2 of 5, No hints, Piano kept"),
+  )
+
+  tab = open_plan(unnudged)
+  fly(tab)
+  for button in ["Correction", "Plan a correction"] { tab.click(button) }
+  tab.type("Correction date", "110")
+  tab.type("Nudge speed", "17")
+  fly(tab)
+  [(key, sound)] = stored(tab).map(entry_of).filter(it => it.1.contains(`"delivered":5`))
+    else panic("the win is saved once")
+  damaged = sound.replace(part, damage)
+  tab.store(:local, key, damaged, is_heard: false)
+  before = stored(tab)
+  tab.reload()
+  expect tab.has_text(css(".toast"), "Part of your saved progress couldn't be read.")
+  expect listed(tab) == left and stored(tab) == before
+
+  tab.click("Turn sound off")
+  tab.reload()
+  expect listed(tab) == left and tab.count(css(".toast")) == 0
+  expect shown_plan(tab) == nudged_winner and tab.stored(:local, "unread/{key}") == damaged
+}
