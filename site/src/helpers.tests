@@ -46,6 +46,15 @@ pub fn open_plan(plan: Plan) -> BrowserTab {
   open_saved(json.fill(`{"plans": {"night_mail": ?}}`, plan))
 }
 
+pub fn open_phone(plan: Plan) -> BrowserTab {
+  tab = open_blank_tab()
+  tab.add_touch_screen()
+  tab.resize(390, 800)
+  tab.store(:local, "progress", json.fill(`{"plans": {"night_mail": ?}}`, plan))
+  tab.visit("/")
+  tab
+}
+
 // Reads the plan from the sliders in the dock, and leaves the launch's on show.
 pub fn shown_plan(tab: BrowserTab) -> Plan {
   tab.press_in("The fling", "end")
