@@ -72,6 +72,7 @@ Nothing else is proved:
 - **Undo and Redo in flight,** against a list of steps, on four long runs of presses, pauses and launches.
 - **Saving,** against a model of two tabs. The compiler checks that only one task saves a plan.
 - **That one unreadable plan, result or kept flight costs no other,** on drawn saves of all twelve voyages, and with two tabs or a full storage. Damage that leaves another valid number can't be noticed, and in a kept plan it would show another flight.
+- **That scrolling turns no dial,** with swipes of six shapes on every dial, in the dock and in a pause. A tap that stops a gliding page was only tried by hand.
 - **The page:** its figures, lists and postcards, sample pixels of the chart, interrupted gestures, and small screens.
 - **Not tested:** what the chimes sound like, and most of the decoration.
 
@@ -90,6 +91,10 @@ In flight:
 - **They can't change what has happened.** Once the piano is thrown, both are disabled. Each is also disabled if the plan that it would give has a correction dated today or earlier, even one with no speed. It doesn't skip that step or move its date, so the steps beyond it are out of reach too.
 - Pausing and resuming are no steps, and keep Redo, even when a correction with no speed is dropped. The step that made that correction stays, so undoing it may leave the plan as it is. Resuming in the middle of a drag ends that step.
 - Back in the dock, all that the flight changed in the plan is one step. If it was all undone, there's no step, and the dock keeps its Redo. A correction with no speed that the launch itself dropped counts as the flight's change, which only the dock's Undo takes back.
+
+## Swipes and double taps
+
+- **A swipe from a dial's slider is judged by its first 16 pixels.** If those go more sideways than up or down, it drags the slider, wherever it goes next. Otherwise it scrolls, and changes nothing. A tap sets the slider as the finger lifts. A finger that lands while the page is scrolling sets nothing.
 
 ## The album
 

@@ -11,9 +11,10 @@ fn swipe(tab: BrowserTab, dial: Str, share: F64, offsets: [(F64, F64)]) {
   box = tab.bounding_box(dial)
   (x, y) = (box.width * share, box.height / 2.0)
   tab.finger_down(dial, x, y)
+  top = tab.bounding_box(dial).y
   for (right, down) in offsets {
-    now = tab.bounding_box(dial)
-    tab.finger_move(dial, x + right, box.y - now.y + y + down)
+    scrolled = top - tab.bounding_box(dial).y
+    tab.finger_move(dial, x + right, y + down + scrolled)
   }
 
   tab.finger_up()
@@ -50,7 +51,7 @@ test "in a pause, a swipe up from a slider leaves the correction and its save al
 // Each is a path of offsets, in pixels to the right and down.
 const scrolls: List<List<(F64, F64)>> = [
   [(0.0, -90.0)],
-  [(0.0, 90.0)],
+  [(0.0, 40.0)],
   [(-40.0, -60.0)],
   [(60.0, -60.0)],
   [(0.0, -30.0), (90.0, -40.0)],
