@@ -1,6 +1,8 @@
 // The second half of a double tap or click.
 import test_tabs { BrowserTab, css, wait }
-import ./helpers { open_phone, open_plan, readings, shown_plan, unnudged }
+import ./helpers {
+  nudged_winner, open_flight, open_phone, open_plan, readings, shown_plan, stored, unnudged,
+}
 import ./rules/plan { Plan }
 import ./rules/vector { Vector }
 
@@ -17,13 +19,14 @@ fn open_on(device: Device, plan: Plan) -> BrowserTab {
 
 // Presses whatever is at a point of the window.
 fn press_at(tab: BrowserTab, device: Device, spot: Vector) {
-  page = tab.bounding_box(css("body"))
-  (x, y) = (spot.x - page.x, spot.y - page.y)
+  top = css(if tab.count(css("dialog")) > 0 { "dialog:last-of-type" } else { "body" })
+  box = tab.bounding_box(top)
+  (x, y) = (spot.x - box.x, spot.y - box.y)
   if device == :phone {
-    tab.finger_down(css("body"), x, y)
+    tab.finger_down(top, x, y)
     tab.finger_up()
   } else {
-    tab.point_at(css("body"), x, y)
+    tab.point_at(top, x, y)
     tab.pointer_down()
     tab.pointer_up()
   }
@@ -57,5 +60,39 @@ test "a double press on Back to dock keeps the plan, and one on a step button, U
   for (control, heading) in [("Direction: one step up", 29.5), ("Undo", 29.7), ("Redo", 29.5)] {
     press_twice(tab, device, control)
     expect readings(tab)[1] == "{heading}° left"
+  }
+}
+
+// This goes through every button that puts something else on the screen, apart from Launch and
+// Pause, which stay where they are.
+const tour: List<Text> = [
+  "Launch", "Pause", "Keep the piano", "Correct the course", "Back to dock",
+  "Correction (planned)", "Keep the piano", "Plan a correction", "The fling",
+  "Hint 1 of 3", "Put my plan back", "Start over", "Hint 2 of 3", "How to play", "Got it",
+  "Launch", "Pause", "Skip to end", "Aim again",
+  ".current", open_flight, "Close this flight", open_flight, "Use this plan",
+  ".current", "Close", ".current", "Fever Dream", "Launch", "Pause", "Skip to end", "Next voyage",
+]
+
+test "wherever a button is pressed twice, the second press changes nothing" {
+  set_time_limit(3m)
+  (device, share) = (each(Device.all), each(0.15, 0.5, 0.85))
+  tab = open_on(device, nudged_winner)
+  tab.set_frame_rate(4)
+  for name in tour {
+    if name is "Launch" | "Pause" {
+      tab.click(name)
+      continue
+    }
+
+    wait(1s)
+    spot = spot_on(tab, if name.starts_with(".") { css(name) } else { copy name }, share: share)
+    press_at(tab, device, spot)
+    once = (tab.screen(), stored(tab))
+    wait(300ms)
+    press_at(tab, device, spot + Vector { x: 3.0, y: -6.0 })
+    culprit = if (tab.screen(), stored(tab)) == once { "" } else { "pressing {name} twice" }
+    expect culprit == ""
+    wait(1s)
   }
 }
