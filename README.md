@@ -73,6 +73,7 @@ Nothing else is proved:
 - **Saving,** against a model of two tabs. The compiler checks that only one task saves a plan.
 - **That one unreadable plan, result or kept flight costs no other,** on drawn saves of all twelve voyages, and with two tabs or a full storage. Damage that leaves another valid number can't be noticed, and in a kept plan it would show another flight.
 - **That scrolling turns no dial,** with swipes of six shapes on every dial, in the dock and in a pause. A tap that stops a gliding page was only tried by hand.
+- **That a double press changes nothing more than a single one,** by finger and by mouse, on a list of the buttons that change the screen.
 - **The page:** its figures, lists and postcards, sample pixels of the chart, interrupted gestures, and small screens.
 - **Not tested:** what the chimes sound like, and most of the decoration.
 
@@ -95,6 +96,7 @@ In flight:
 ## Swipes and double taps
 
 - **A swipe from a dial's slider is judged by its first 16 pixels.** If those go more sideways than up or down, it drags the slider, wherever it goes next. Otherwise it scrolls, and changes nothing. A tap sets the slider as the finger lifts. A finger that lands while the page is scrolling sets nothing.
+- **A double tap or click is a second press within half a second and 30 pixels of where the first ended.** Its second half is ignored, unless it's on the same control as the first. So quick presses of a step button, Undo or Redo each count. The hint button is the exception, since each hint turns another dial: a double press takes just one. Keys are never ignored.
 
 ## The album
 

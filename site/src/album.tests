@@ -1,8 +1,8 @@
 import json
 import test_tabs { BrowserTab, css, open_tab, wait }
 import ./helpers {
-  kept_figures, listed, nudged_figures, nudged_winner, open_flight, open_plan, open_saved,
-  opening_aim, pick, recorded_winner, set_dials, shown_plan, stored, unnudged,
+  click_afresh, kept_figures, listed, nudged_figures, nudged_winner, open_flight, open_plan,
+  open_saved, opening_aim, pick, recorded_winner, set_dials, shown_plan, stored, unnudged,
 }
 import ./rules/plan { Launch, Plan }
 
@@ -63,7 +63,7 @@ test "a better flight replaces the best, and a worse or an equal one doesn't" {
 
 test "a win with hints doesn't replace one without, even after a reload" {
   tab = open_after_winning()
-  for hint in 1..=3 { tab.click("Hint {hint} of 3") }
+  for hint in 1..=3 { click_afresh(tab, "Hint {hint} of 3") }
   tab.reload()
   expect not fly(tab, recorded_winner) and listed(tab) == "Best: 5 of 5, No hints"
   expect kept_figures(tab) == nudged_figures

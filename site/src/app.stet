@@ -7,6 +7,7 @@ import ./hand
 import ./help { Help, press_key }
 import ./history
 import ./manifest { Manifest }
+import ./presses
 import ./progress
 import ./report { Report }
 import ./rules/flight { Flight }
@@ -41,7 +42,10 @@ view Page() {
   <div
     class="dark"
     on.keydown={if event.key == "Escape" { hand.cancel() } else { press_key(event) }}
-    on.mount={history.watch_for_releases()}
+    on.mount={
+      history.watch_for_releases()
+      presses.watch_for_doubles()
+    }
   >
     if game.phase == :over { <Report/> } else { <Bridge/> }
     <Help/>

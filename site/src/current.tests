@@ -3,7 +3,7 @@
 import json
 import test_tabs { BrowserTab, becomes_true, css, open_blank_tab }
 import ./help { commands }
-import ./helpers { nudged_winner, open_plan, opening_aim, outlooks, recorded_winner }
+import ./helpers { click_afresh, nudged_winner, open_plan, opening_aim, outlooks, recorded_winner }
 import ./rules/calendar { month_text }
 import ./rules/flight { Flight }
 
@@ -97,7 +97,8 @@ fn enter(tab: BrowserTab, scene: Scene) {
   tab.set_frame_rate(10)
   tab.click("Launch")
   if scene is not :unplanned | :correcting {
-    for button in ["Correct the course", "Nudge speed: one step up", "Resume"] { tab.click(button) }
+    tab.click("Correct the course")
+    for button in ["Nudge speed: one step up", "Resume"] { click_afresh(tab, button) }
   }
 
   expect becomes_true(5s, () => outlooks(tab)[0] == "delivered")
@@ -107,7 +108,7 @@ fn enter(tab: BrowserTab, scene: Scene) {
     :help => tab.click("How to play")
     :voyages => tab.click(css(".current"))
     :album => for button in [css(".current"), "Open best flight: The Night Mail"] {
-      tab.click(button)
+      click_afresh(tab, button)
     }
     :correcting => tab.click("Correct the course")
     :over => tab.click("Skip to end")
@@ -152,7 +153,7 @@ test "no control takes a trip back, though some start a new one" {
       for key in ["end", "home"] { check_step(tab, name, () => tab.press(key)) }
     }
 
-    check_step(tab, name, () => tab.click(name))
+    check_step(tab, name, () => click_afresh(tab, name))
 
     // A second press turns the sound on again, or resumes the flight.
     if tab.count(css("button:focus")) == 1 {

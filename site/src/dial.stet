@@ -8,7 +8,7 @@ const tap_reach = 16.0
 
 // The browser sets a slider as soon as a finger lands on it, before anyone knows whether the finger
 // is there to scroll. That setting is held back, and used if it turns out to be a tap.
-type Finger = landed(at: Vector, held: Int?) | turning | scrolling
+type Finger = landed(at: Vector, held: Int?) | turning | ignored
 
 fn spot_of(event: PointerEvent) -> Vector { Vector { x: event.client_x, y: event.client_y } }
 
@@ -30,17 +30,17 @@ pub view Dial(label: Str, reading: Str, setting: Int, low: Int, high: Int, on.tu
     @finger = if event.touch or event.pen { :landed(spot_of(event), none) } else { none }
   }
 
-  // A finger that joins a scroll has no pointer events, and one that stops a glide can't be
-  // canceled.
+  // No pointerdown comes for a finger that joins a scroll, or for an ignored half of a double tap.
+  // A touch that stops a gliding page isn't cancelable.
   fn touch(event: Event?) {
-    if @finger is none or event?.cancelable == false { @finger = :scrolling }
+    if @finger is none or event?.cancelable == false { @finger = :ignored }
   }
 
   fn move(event: PointerEvent) {
     some(:landed(at, _)) = @finger else return
     way = spot_of(event) - at
     if way.length() < tap_reach { return }
-    @finger = if way.x.abs() > way.y.abs() { :turning } else { :scrolling }
+    @finger = if way.x.abs() > way.y.abs() { :turning } else { :ignored }
   }
 
   fn slide(to: Int, slider: HTMLInputElement?) {
@@ -83,7 +83,7 @@ pub view Dial(label: Str, reading: Str, setting: Int, low: Int, high: Int, on.tu
         value.clamp(low, high),
         event_of(event.handle)?.target?.as<HTMLInputElement>(),
       )}
-      on.pointercancel={if @finger is not none { @finger = :scrolling }}
+      on.pointercancel={if @finger is not none { @finger = :ignored }}
       on.touchstart={touch(event_of(event.handle))}
       on.touchend={@finger = none}
       on.touchcancel={@finger = none}

@@ -1,6 +1,6 @@
 // Steps and questions that the page's tests share.
 import json
-import test_tabs { BrowserTab, TestColor, css, open_blank_tab }
+import test_tabs { BrowserTab, TestColor, css, open_blank_tab, wait }
 import ./art/camera { overview }
 import ./art/frame { frame_of }
 import ./rules/plan { Correction, Launch, Plan }
@@ -19,6 +19,12 @@ pub const nudged_winner = Plan {
 pub const opening_aim = Plan { launch: Launch { week: 96, heading: 0, speed: 400 } }
 pub const unnudged = Plan { launch: nudged_winner.launch }
 pub const recorded_winner = Plan { launch: Launch { week: 99, heading: -297, speed: 519 } }
+
+// Clicks after long enough that it isn't the second half of a double click.
+pub fn click_afresh(tab: BrowserTab, target: Str) {
+  wait(600ms)
+  tab.click(target)
+}
 
 pub fn pick(tab: BrowserTab, title: Str) {
   tab.click(css(".current"))

@@ -43,7 +43,8 @@ fn hint_text(recorded: Launch) -> Text {
 pub view Hints() {
   <div class="hints">
     <p aria-live="polite">{hint_text(current.trip.voyage.recorded)}</p>
-    <button class="small" on.click={take_hint()}>
+    // Each hint turns another dial, so a double press mustn't take two.
+    <button class="small" data-once="" on.click={take_hint()}>
       <Icon name={icons.lightbulb}/>
       if @taken < hint_count { "Hint {@taken + 1} of {hint_count}" } else { "Copy that flight" }
     </button>

@@ -1,6 +1,6 @@
 import random
 import test_tabs { BrowserTab, css, open_tab }
-import ./helpers { nudged_winner, open_plan, readings, shown_plan }
+import ./helpers { click_afresh, nudged_winner, open_plan, readings, shown_plan }
 import ./rules/plan { Correction, Plan }
 
 with test_tabs
@@ -12,7 +12,7 @@ test "three hints set the three dials in turn, and the last wins despite a corre
   tab = open_tab("/")
   tab.click("Hint 1 of 3")
   expect readings(tab) == ["22 Jan 2303", "straight ahead", "4.00 km/s"]
-  tab.click("Hint 2 of 3")
+  click_afresh(tab, "Hint 2 of 3")
   expect readings(tab) == ["22 Jan 2303", "29.7° left", "4.00 km/s"]
   tab.click("Correction")
   tab.click("Plan a correction")
@@ -25,7 +25,7 @@ test "three hints set the three dials in turn, and the last wins despite a corre
 
 test "starting over resets the dials, and the hints that were taken can be used again" {
   tab = open_tab("/")
-  for hint in 1..=3 { tab.click("Hint {hint} of 3") }
+  for hint in 1..=3 { click_afresh(tab, "Hint {hint} of 3") }
   tab.click("Start over")
   expect readings(tab) == ["1 Jan 2303", "straight ahead", "4.00 km/s"]
   tab.click("Copy that flight")
@@ -52,7 +52,7 @@ test "hints stay given after a reload, and in another tab" {
 test "hints are still given while nothing can be saved" {
   tab = open_tab("/")
   tab.set_storage_full(true)
-  for hint in 1..=3 { tab.click("Hint {hint} of 3") }
+  for hint in 1..=3 { click_afresh(tab, "Hint {hint} of 3") }
   expect tab.is_visible("5 of 5 on course")
 }
 
@@ -70,7 +70,7 @@ test "a plan that a hint replaced can be put back, and is saved, and the hint st
 
 test "the offer outlasts more hints and a flight, but shows only in the dock" {
   tab = open_plan(nudged_winner)
-  for hint in 1..=3 { tab.click("Hint {hint} of 3") }
+  for hint in 1..=3 { click_afresh(tab, "Hint {hint} of 3") }
   tab.click("Start over")
   for button in ["Launch", "Pause"] {
     tab.click(button)
@@ -127,7 +127,7 @@ fn Model.take_step(edit self, tab: BrowserTab, step: Step) {
   match step {
     :hint => {
       @hints += 1
-      tab.click(if @hints > 3 { "Copy that flight" } else { "Hint {@hints} of 3" })
+      click_afresh(tab, if @hints > 3 { "Copy that flight" } else { "Hint {@hints} of 3" })
       var launch = Launch { ..@plan.launch, week: 99 }
       if @hints > 1 { launch.heading = -297 }
       if @hints > 2 { launch.speed = 519 }
@@ -149,7 +149,7 @@ fn Model.take_step(edit self, tab: BrowserTab, step: Step) {
       tab.press_in("The fling", "end")
       if @plan.correction is none { tab.click("Plan a correction") }
       tab.press_in("Correction date", "home")
-      tab.click("Nudge speed: one step up")
+      click_afresh(tab, "Nudge speed: one step up")
       speed = (@plan.correction?.speed else 0) + 1
       @plan.correction = Correction { week: @plan.launch.week + 1, heading: 0, speed }
     }

@@ -2,8 +2,8 @@
 import random
 import test_tabs { BrowserTab, becomes_true, css, wait }
 import ./helpers {
-  enabled, nudged_winner, open_plan, outlooks, point_at, readings, shown_correction, shown_plan,
-  shows, unnudged,
+  click_afresh, enabled, nudged_winner, open_plan, outlooks, point_at, readings, shown_correction,
+  shown_plan, shows, unnudged,
 }
 import ./rules/plan { Correction, Launch, Plan }
 import ./rules/timetable { Sailing }
@@ -282,7 +282,7 @@ test "a flight's steps are a list, as far as time allows, and one step in the do
       }
       :fly | :relaunch => {
         if move == :relaunch {
-          tab.click("Back to dock")
+          click_afresh(tab, "Back to dock")
           (launched, made, done) = (correction, [], 0)
         }
 
@@ -310,7 +310,7 @@ test "a flight's steps are a list, as far as time allows, and one step in the do
       == (done < made.size and can_swap(correction, made[done].1, today))
   }
 
-  tab.click("Back to dock")
+  click_afresh(tab, "Back to dock")
   expect shown_plan(tab).correction == correction
   if correction != launched {
     tab.click("Undo")
@@ -327,7 +327,7 @@ fn can_swap(old_one: Correction?, new_one: Correction?, today: Int) -> Bool {
 // Presses the move's button, and returns the correction that it should give.
 fn change(tab: BrowserTab, move: Move, correction: Correction?, today: Int) -> Correction? {
   it = correction else {
-    tab.click("Correct the course")
+    click_afresh(tab, "Correct the course")
     return Correction { week: today + 1, heading: 0, speed: 0 }
   }
 
@@ -343,6 +343,6 @@ fn change(tab: BrowserTab, move: Move, correction: Correction?, today: Int) -> C
     else => ("Keep the piano", none)
   }
 
-  tab.click(button)
+  click_afresh(tab, button)
   changed
 }
