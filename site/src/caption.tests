@@ -1,6 +1,7 @@
+import json
 import test_tabs { BrowserTab, becomes_true, css, open_tab, wait }
-import ./helpers { pixel_of, set_dials }
-import ./rules/plan { Launch, Plan }
+import ./helpers { open_saved, pixel_of, set_dials }
+import ./rules/plan { Correction, Launch, Plan }
 import ./rules/timetable { Sailing, opening_launch }
 
 with test_tabs
@@ -76,4 +77,65 @@ test "the glow and the advice move on from a bead that's behind the ship" {
   expect tab.texts(css(".advice"))
     == ["Juno Vega will miss Ember. An early correction might mend that."]
   expect not glows(tab, 342) and glows(tab, 719)
+}
+
+// This misses only Brother Anselm, whose bead is in August 2322. He's awake until the end of 2323.
+const near_miss = Launch { week: 85, heading: 84, speed: 421 }
+
+fn launch_lie_in(plan: Plan) -> BrowserTab {
+  tab = open_saved(json.fill(`{"sailing":"long_lie_in","plans":{"long_lie_in":?}}`, plan))
+  tab.set_frame_rate(10)
+  tab.click("Launch")
+  tab
+}
+
+fn today(tab: BrowserTab) -> Int { tab.value("Look ahead").to_int() else panic("it's a slider") }
+
+// The ship flies at most 60 weeks a second. Near the end, each frame is less than a week.
+fn pause_on(tab: BrowserTab, week: Int) {
+  while today(tab) < week - 6 { wait(100ms * ((week - 1 - today(tab)) / 6)) }
+  tab.set_frame_rate(100)
+  while today(tab) < week { wait(10ms) }
+  tab.press("l")
+  tab.set_frame_rate(10)
+  expect today(tab) == week
+}
+
+const july_2322 = 1032
+const september_2322 = 1040
+
+test "the advice names someone who's still awake, though their bead is behind the ship" {
+  set_time_limit(120s)
+  tab = launch_lie_in(Plan { launch: near_miss })
+  pause_on(tab, july_2322)
+  expect tab.texts(css(".advice"))
+    == ["Brother Anselm will miss Tarn. An early correction might mend that."]
+  tab.click("Resume")
+  pause_on(tab, september_2322)
+  still_awake: List<Text> = [
+    "Brother Anselm is still awake. Only a correction could reach Tarn now.",
+  ]
+  expect tab.texts(css(".years b")) == ["Sep 2322"] and tab.texts(css(".advice")) == still_awake
+  tab.click("Correct the course")
+  expect tab.texts(css(".advice")) == still_awake
+
+  tab.type("Nudge direction", "300")
+  tab.type("Nudge speed", "150")
+  expect tab.texts(css(".reading")) == ["8 Sep 2322", "30.0° right", "1.50 km/s"]
+  expect tab.texts(css(".advice")) == ["Everyone's on course. Resume when you're ready."]
+  tab.click("Skip to end")
+  expect tab.is_visible("The Long Lie-In: 5 of 5 delivered")
+}
+
+test "once the piano has gone too, there's nobody left to steer for" {
+  set_time_limit(120s)
+  tab = launch_lie_in(Plan {
+    launch: near_miss,
+    correction: Correction { week: 1000, heading: 0, speed: 1 },
+  })
+
+  pause_on(tab, september_2322)
+  expect tab.has_text(css(".correction"), "went overboard on 1 Nov 2321")
+  expect tab.texts(css(".outlook"))[4] == "0.11 AU off"
+  expect tab.texts(css(".advice")) == ["There's nobody left to steer for."]
 }
