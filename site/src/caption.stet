@@ -2,6 +2,7 @@
 import ./current
 import ./game
 import ./rules/calendar { Week, month_text }
+import ./rules/hope { hope_on }
 import ./rules/tug { can_move }
 import ./story/cast { Ticket }
 import ./story/narration { event_color, event_text }
@@ -36,7 +37,13 @@ fn advice() -> Text {
     return "Everyone's on course. {if game.phase == :aiming { "Launch" } else { "Resume" }} when you're ready."
   }
 
-  index = game.next_miss else return "There's nobody left to steer for."
+  match hope_on(current.trip, game.stops) {
+    :bead_ahead(who) => advice_on_miss(who)
+    :nobody => "There's nobody left to steer for."
+  }
+}
+
+fn advice_on_miss(index: Size) -> Text {
   ticket = game.tickets[index]
   if game.stops[index].nearest is some(bead) and can_move(current.trip, bead.week) {
     return advice_on_dragging(ticket, bead.week)
