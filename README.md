@@ -38,7 +38,8 @@ The proofs are about the game's rules and state. These limits apply to all of th
 | Those who are shown as on course get there. | If the route isn't changed, just those passengers are delivered. Everyone who wakes has a bead at their nearest approach while awake, and it's inside the ring just when they're on course. | |
 | There's one small correction. | After the launch, the ship gets at most one push, on its date, with a dial that stops at 1.5 km/s. It can't change the route already flown, and is final once it's made. One with no speed isn't spent. | |
 | Changing the launch never changes the correction. | Aiming gives the launch that was asked for, and leaves the correction alone. The date stops at the week before the correction. | A hint or Start over replaces the whole plan, and so removes the correction. |
-| The glow and the advice skip a bead that's behind the ship. | They're for the first passenger who'll miss their stop, and whose bead isn't in an earlier week. | |
+| The glow and the advice skip a bead that's behind the ship. | They're for the first passenger who'll miss their stop, and whose bead isn't in an earlier week. If there's none, anyone whom the advice names is awake and will miss, and a correction can still be made or changed. | |
+| The advice never says that there's nobody left to steer for while a correction could deliver someone. | When it says so, no correction at all delivers anyone who isn't already on course. | A route that falls into the sun gets other advice first, which is tested. |
 | The chart's labels keep clear of one another. | A dated label is placed only where a check finds it clear of the others. | The check itself is tested, and so is that every label finds room. The names of moving worlds, in flight or while looking ahead, aren't checked, and can overlap. |
 | While the page is open, a trip starts over only by going back to the dock or choosing a voyage. | Nothing else undoes what has happened on a trip. | Which controls do those two things is tested (see below). "Use this plan" is one. |
 
@@ -113,7 +114,7 @@ In flight:
 
 - A "Still aboard" card says how far it missed its own world, with the passenger list's figure.
 - On the chart, a world that's drawn at its bead's moment is labeled with that month and year, and the labels keep clear of one another. A world whose passenger never wakes has no bead, and so no date. The small picture of a finished route has no labels.
-- The glow and the advice are for the first passenger who'll miss their stop, and whose bead isn't behind the ship.
+- The glow and the advice are for the first passenger who'll miss their stop, and whose bead isn't behind the ship. If there's none, the advice names anyone who'll miss and is still awake, so long as a correction can be made or changed. It doesn't work out whether one would reach.
 - On an upright phone, the chart stays at the top of the screen, and the count is beside Launch. In a pause, Undo and Redo are beside the date and speed. The chart is a little shorter than it's wide, so that three dials fit below it, and a dial that's partly covered scrolls clear when it's turned.
 
 ## Where the brief was silent

@@ -39,6 +39,10 @@ fn advice() -> Text {
 
   match hope_on(current.trip, game.stops) {
     :bead_ahead(who) => advice_on_miss(who)
+    :still_awake(who) => {
+      ticket = game.tickets[who]
+      "{ticket.person.title} is still awake. Only a correction could reach {ticket.place.title} now."
+    }
     :nobody => "There's nobody left to steer for."
   }
 }

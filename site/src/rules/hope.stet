@@ -1,14 +1,28 @@
 // Whom there's still any point in steering for.
 import ./plan { Correction }
+import ./route { keeps_past }
 import ./stop { Stop, first_miss_ahead, stops_on }
 import ./trip { Trip }
 
 // `who` is a passenger who's going to miss their stop.
-pub type Hope = bead_ahead(who: Size) | nobody
+pub type Hope = bead_ahead(who: Size) | still_awake(who: Size) | nobody
 
 pub fn hope_on(trip: Trip, stops: [Stop]) -> Hope {
+  claim (result is :bead_ahead(_)) == (first_miss_ahead(stops, trip.today) is not none)
+  claim if result is :bead_ahead(who) { first_miss_ahead(stops, trip.today) == who }
+  claim if result is :still_awake(who) {
+    who < stops.size
+      and stops[who].leaves is none
+      and stops[who].passenger.is_awake(trip.today)
+      and (if trip.plan.correction is some(planned) { planned.week > trip.today })
+      and trip.today + 1 < trip.route.last_week()
+  }
+
   if first_miss_ahead(stops, trip.today) is some(who) { return :bead_ahead(who) }
-  :nobody
+  if trip.is_corrected() or trip.today + 1 >= trip.route.last_week() { return :nobody }
+  who = stops.find_where(stop => not stop.is_served() and stop.passenger.is_awake(trip.today))
+    else return :nobody
+  :still_awake(who)
 }
 
 spec fn corrected(trip: Trip, correction: Correction?) -> Trip {
@@ -26,5 +40,10 @@ pub proof fn gives_up_only_when_hopeless(trip: Trip, correction: Correction?) {
     if passenger.leaving_week(trip.route) is none {
       passenger.leaving_week(corrected(trip, correction).route) is none
     }
+  }
+
+  changed = corrected(trip, correction)
+  if changed.plan != trip.plan {
+    keeps_past(trip.voyage.system, trip.plan, changed.plan, trip.voyage.last_week, trip.today)
   }
 }
