@@ -75,6 +75,7 @@ Nothing else is proved:
 - **That one unreadable plan, result or kept flight costs no other,** on drawn saves of all twelve voyages, and with two tabs or a full storage. Damage that leaves another valid number can't be noticed, and in a kept plan it would show another flight.
 - **That scrolling turns no dial,** with swipes of six shapes on every dial, in the dock and in a pause. A tap that stops a gliding page was only tried by hand.
 - **That a double press changes nothing more than a single one,** by finger and by mouse, on a list of the buttons that change the screen.
+- **That no button covers a ring or a bead,** for each voyage's opening aim and recorded launch, at twelve sizes of window.
 - **The page:** its figures, lists and postcards, sample pixels of the chart, interrupted gestures, and small screens.
 - **Not tested:** what the chimes sound like, and most of the decoration.
 
@@ -115,6 +116,7 @@ In flight:
 - A "Still aboard" card says how far it missed its own world, with the passenger list's figure.
 - On the chart, a world that's drawn at its bead's moment is labeled with that month and year, and the labels keep clear of one another. A world whose passenger never wakes has no bead, and so no date. The small picture of a finished route has no labels.
 - The glow and the advice are for the first passenger who'll miss their stop, and whose bead isn't behind the ship. If there's none, the advice names anyone who'll miss and is still awake, so long as a correction can be made or changed. It doesn't work out whether one would reach.
+- In a window that's under 1,280 pixels wide, the voyage's name and the buttons beside it have a row above the chart, and so cover none of it. In a wider one they're over its top corners, clear of the rings and beads of every opening aim and recorded launch.
 - On an upright phone, the chart stays at the top of the screen, and the count is beside Launch. In a pause, Undo and Redo are beside the date and speed. The chart is a little shorter than it's wide, so that three dials fit below it, and a dial that's partly covered scrolls clear when it's turned.
 
 ## Where the brief was silent

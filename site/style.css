@@ -68,12 +68,17 @@ body:has(.game) .toasts { --toasts-inset: 0.5rem 0.5rem auto auto }
 .stage .grabbable { cursor: grab }
 .stage .grabbed { cursor: grabbing }
 
+/* A narrow chart has no spare corner, so its buttons get a row of their own. */
+@media (width < 80rem) {
+  .stage { grid-template-rows: auto 1fr auto auto }
+  .toolbar { position: static; padding: 0.2rem 0.3rem }
+}
+
 @media (max-width: 52rem) {
   .game { grid-template: "masthead" auto "stage" auto "controls" auto "manifest" 1fr / minmax(0, 1fr) }
   .masthead { padding: 0.7rem 1rem }
   .masthead h1 { font-size: 1.6rem }
   .stage { position: relative; height: auto }
-  .toolbar { position: static; padding: 0.2rem 0.3rem }
   .window { height: min(100vw, 70dvh) }
 }
 
