@@ -31,7 +31,8 @@ pub view Dial(label: Str, reading: Str, setting: Int, low: Int, high: Int, on.tu
   }
 
   // No pointerdown comes for a finger that joins a scroll, or for an ignored half of a double tap.
-  // A touch that stops a gliding page isn't cancelable.
+  // A touch that stops a gliding page isn't cancelable. Nor is one that lands where nothing
+  // listens, so the whole dial does, for a tap that's just off the slider.
   fn touch(event: Event?) {
     if @finger is none or event?.cancelable == false { @finger = :ignored }
   }
@@ -60,6 +61,9 @@ pub view Dial(label: Str, reading: Str, setting: Int, low: Int, high: Int, on.tu
     aria-label="{label} controls"
     on.keydown={history.hold_key(event)}
     on.pointermove={move(event)}
+    on.touchstart={touch(event_of(event.handle))}
+    on.touchend={@finger = none}
+    on.touchcancel={@finger = none}
   >
     <span class="dial-label">{label}</span>
     <span class="reading">{reading}</span>
@@ -84,9 +88,6 @@ pub view Dial(label: Str, reading: Str, setting: Int, low: Int, high: Int, on.tu
         event_of(event.handle)?.target?.as<HTMLInputElement>(),
       )}
       on.pointercancel={if @finger is not none { @finger = :ignored }}
-      on.touchstart={touch(event_of(event.handle))}
-      on.touchend={@finger = none}
-      on.touchcancel={@finger = none}
     />
     <button
       class="icon ghost"

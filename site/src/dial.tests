@@ -118,3 +118,13 @@ test "a tap, or a swipe that starts more sideways than up, sets the dial in one 
     expect readings(tab) == winning_readings and enabled(tab) == ["Redo"]
   }
 }
+
+test "a tap that's just off a slider sets it, since a finger is wider than a point" {
+  tab = open_phone(nudged_winner)
+  group = css("[aria-label='Direction controls']")
+  (dial, slider) = (tab.bounding_box(group), tab.bounding_box("Direction"))
+  y = each(slider.y - 3.0, slider.y + slider.height + 3.0)
+  tab.finger_down(group, slider.x + slider.width * 0.8 - dial.x, y - dial.y)
+  tab.finger_up()
+  expect readings(tab)[1] == "115.1° right"
+}
