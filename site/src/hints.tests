@@ -1,5 +1,5 @@
 import random
-import test_tabs { BrowserTab, css, open_tab }
+import test_tabs { BrowserTab, css, open_tab, wait }
 import ./helpers { click_afresh, nudged_winner, open_plan, readings, shown_plan }
 import ./rules/plan { Correction, Plan }
 
@@ -124,10 +124,12 @@ fn Model.replace(edit self, launch: Launch) {
 }
 
 fn Model.take_step(edit self, tab: BrowserTab, step: Step) {
+  // No step's first click is the second half of a double click.
+  wait(1s)
   match step {
     :hint => {
       @hints += 1
-      click_afresh(tab, if @hints > 3 { "Copy that flight" } else { "Hint {@hints} of 3" })
+      tab.click(if @hints > 3 { "Copy that flight" } else { "Hint {@hints} of 3" })
       var launch = Launch { ..@plan.launch, week: 99 }
       if @hints > 1 { launch.heading = -297 }
       if @hints > 2 { launch.speed = 519 }

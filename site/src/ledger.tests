@@ -14,8 +14,8 @@ fn fly(tab: BrowserTab) {
   tab.click("Aim again")
 }
 
-// The page wrote this before there was a ledger.
-const older_save = `{"sailing":"night_mail","plans":{"night_mail":{"launch":{"week":99,"heading":-297,"speed":500},"correction":{"week":110,"heading":0,"speed":17}},"forty_winks":{"launch":{"week":113,"heading":-84,"speed":450},"correction":null}},"best":{"night_mail":5,"forty_winks":5,"milk_run":3},"is_muted":true,"hints":{"forty_winks":3,"milk_run":1},"album":{"night_mail":{"plan":{"launch":{"week":99,"heading":-297,"speed":500},"correction":{"week":110,"heading":0,"speed":17}},"delivered":5,"had_hints":false,"kept_piano":false},"forty_winks":{"plan":{"launch":{"week":113,"heading":-84,"speed":450},"correction":null},"delivered":5,"had_hints":true,"kept_piano":true}}}`
+// This is as the page wrote a save before there was a ledger.
+const older_save = `{"sailing":"night_mail","plans":{"night_mail":{"launch":{"week":99,"heading":-297,"speed":500},"correction":{"week":110,"heading":0,"speed":17}},"forty_winks":{"launch":{"week":113,"heading":-84,"speed":450}}},"best":{"night_mail":5,"forty_winks":5,"milk_run":3},"is_muted":true,"hints":{"forty_winks":3,"milk_run":1},"album":{"night_mail":{"plan":{"launch":{"week":99,"heading":-297,"speed":500},"correction":{"week":110,"heading":0,"speed":17}},"delivered":5,"had_hints":false,"kept_piano":false},"forty_winks":{"plan":{"launch":{"week":113,"heading":-84,"speed":450}},"delivered":5,"had_hints":true,"kept_piano":true}}}`
 
 test "a save from before the ledger has all that it held, through a turn of a dial and a reload" {
   set_time_limit(120s)
