@@ -140,6 +140,11 @@ In flight:
 
 - Plans, hints and settings share one key. If the player changes them in two windows within a few milliseconds, one change can be lost.
 - An older version of the page doesn't show the bests under `best/`, though it leaves them alone. One from before the album drops the hints and the older kept flights, though not their scores.
+- While the storage is full, the notice of a failed save can cover Launch, and its Dismiss button is faint. A hint or a plan that couldn't be saved is lost if another tab saves first, and a best if its tab is closed.
+- On a route that falls into the sun, the advice says "Aim wider" even when nothing can be aimed.
+- A tow ends in silence, and so does the last passenger's dozing off.
+- Opening the help doesn't let go of a slider that's being dragged.
+- At 320 pixels wide, most voyages make the page a little too wide. In light high-contrast colors, the sound and help buttons are hard to see.
 
 ## The code
 
