@@ -73,7 +73,7 @@ Nothing else is proved:
 - **Undo and Redo in flight,** against a list of steps, on four long runs of presses, pauses and launches.
 - **Saving,** against a model of two tabs. The compiler checks that only one task saves a plan.
 - **That one unreadable plan, result or kept flight costs no other,** on drawn saves of all twelve voyages, and with two tabs or a full storage. Damage that leaves another valid number can't be noticed, and in a kept plan it would show another flight.
-- **That scrolling turns no dial,** with swipes of six shapes on every dial, in the dock and in a pause. A tap that stops a gliding page was only tried by hand.
+- **That scrolling turns no dial,** with swipes of six shapes on every dial, in the dock and in a pause. A tap that stops a gliding page has no test.
 - **That a double press changes nothing more than a single one,** by finger and by mouse, on a list of the buttons that change the screen.
 - **That no button covers a ring or a bead,** for each voyage's opening aim and recorded launch, at twelve sizes of window.
 - **The page:** its figures, lists and postcards, sample pixels of the chart, interrupted gestures, and small screens.
@@ -133,7 +133,7 @@ In flight:
 - A correction with no speed is dropped when the ship goes on, and doesn't use up the piano.
 - A reload in flight returns to the dock, with the same plan.
 - Two tabs on one voyage each show their own plan, and the last change is kept.
-- A saved plan, best result, count of hints or setting that can't be read is dropped, and everything else is kept. That includes a best outside 0 to 5, and a chosen voyage that isn't in the timetable. Text that's cut short, or isn't a save, gives a fresh start. Either way there's a notice, once a visit, which stays until it's dismissed. Opening the page saves nothing, and the next save first keeps the damaged text under `progress.unread`, or a best's under `unread/` and its key.
+- A saved plan, best result, count of hints or setting that can't be read is dropped, and everything else is kept. That includes a best outside 0 to 5, and a chosen voyage that isn't in the timetable. Text that's cut short, or isn't a save, gives a fresh start, apart from the bests that have keys of their own. Either way there's a notice, once a visit, which stays until it's dismissed. Opening the page saves nothing, and the next save of a plan, a hint or a setting first keeps the damaged text under `progress.unread`, or a best's under `unread/` and its key.
 - A plan or result under a voyage's name that the page doesn't know is kept, with no notice. If just the word "correction" is garbled, there's a notice, and the plan keeps its launch.
 
 ## Known limits
@@ -152,6 +152,6 @@ It's all in site/src.
 
 - rules/ has the flight, the passengers and the proofs, and knows nothing of the page. Start with route.stet, passenger.stet and trip.stet. charting.stet invents a system around a flight, and timetable.stet has the twelve seeds.
 - story/ has the cast, their words and the postcards' claims, and art/ draws on the canvas.
-- current.stet holds the trip, the dock's steps and the flight's, progress.stet what's saved, with the new bests in ledger.stet, and game.stet the rest of the state. history.stet decides where a step ends. The files beside them are the views and the input.
+- current.stet holds the trip, the dock's steps and the flight's, progress.stet what's saved, with the new bests in ledger.stet, and game.stet the rest of the state. history.stet decides where a step ends, and presses.stet what's a double tap. The files beside them are the views and the input.
 
 The page uses Stet's look, icons, dialog, tabs and shortcuts, extra/undo, and toasts for a damaged save and an unsaved best. It leaves out extra/zoomable and extra/gestures, since a drag here moves the route and the camera moves itself. The news isn't in toasts, since it runs on the ship's clock and has to stop with it, and nor is "Put my plan back", which has to hide for a flight and then return. It leaves out extra/data_table, since the passengers and the timeline are short lists in a fixed order.
