@@ -1,10 +1,11 @@
 import json
 import test_tabs { BrowserTab, css, open_tab, wait }
 import ./helpers {
-  click_afresh, kept_figures, listed, nudged_figures, nudged_winner, open_flight, open_plan,
-  open_saved, opening_aim, pick, recorded_winner, set_dials, shown_plan, stored, unnudged,
+  click_afresh, kept_figures, listed, nudged_figures, open_flight, open_plan, open_saved, pick,
+  set_dials, shown_plan, stored,
 }
 import ./rules/plan { Launch, Plan }
+import ./rules/samples { at_the_sun, nudged_winner, opening_aim, recorded_winner, unnudged }
 
 with test_tabs
 
@@ -86,7 +87,7 @@ test "a towed flight is kept, and an abandoned one isn't" {
   tab = open_plan(recorded_winner)
   for button in ["Launch", "Back to dock"] { tab.click(button) }
   expect listed(tab) == "Not flown"
-  expect fly(tab, Plan { launch: Launch { week: 104, heading: 1800, speed: 900 } })
+  expect fly(tab, Plan { launch: at_the_sun })
   expect listed(tab) == "Best: 0 of 5, No hints, Piano kept"
 }
 
@@ -165,9 +166,7 @@ test "a kept flight reads as it did, looking changes nothing, and its plan can b
 }
 
 test "misses and a tow read in the album as they did at the ending" {
-  tab = open_plan(each(opening_aim, Plan {
-    launch: Launch { week: 104, heading: 1800, speed: 900 },
-  }))
+  tab = open_plan(each(opening_aim, Plan { launch: at_the_sun }))
 
   for button in ["Launch", "Skip to end"] { tab.click(button) }
   ending = keepsakes(tab)

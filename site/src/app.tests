@@ -2,13 +2,12 @@ import test_tabs { css, open_tab }
 import ./art/labels { labels_of, scene_of }
 import ./helpers { color_of, outlooks, readings, set_dials, shows, shows_at_pixel }
 import ./rules/plan { Launch, Plan }
+import ./rules/samples { night_mail }
 import ./rules/timetable { Sailing, opening_launch }
 import ./rules/vector { Vector }
 import ./story/cast { tickets_for }
 
 with test_tabs
-
-const night_mail = Sailing.night_mail.voyage()
 
 test "the sun is drawn in its place" { expect shows(open_tab("/"), Vector {}, "#fff1c9") }
 

@@ -2,11 +2,10 @@ import json
 import test_tabs { BrowserTab, becomes_true, css, open_tab, wait }
 import ./helpers { open_saved, pixel_of, set_dials }
 import ./rules/plan { Correction, Launch, Plan }
+import ./rules/samples { near_miss, night_mail }
 import ./rules/timetable { Sailing, opening_launch }
 
 with test_tabs
-
-const night_mail = Sailing.night_mail.voyage()
 
 test "the advice names the first stop that's missed, and knows a win and a fall" {
   tab = open_tab("/")
@@ -78,9 +77,6 @@ test "the glow and the advice move on from a bead that's behind the ship" {
     == ["Juno Vega will miss Ember. An early correction might mend that."]
   expect not glows(tab, 342) and glows(tab, 719)
 }
-
-// This misses only Brother Anselm, whose bead is in August 2322. He's awake until the end of 2323.
-const near_miss = Launch { week: 85, heading: 84, speed: 421 }
 
 fn launch_lie_in(plan: Plan) -> BrowserTab {
   tab = open_saved(json.fill(`{"sailing":"long_lie_in","plans":{"long_lie_in":?}}`, plan))

@@ -1,7 +1,7 @@
 import test_tabs { BrowserTab, css }
-import ./helpers { nudged_winner, open_plan, point_at, readings, shown_plan }
+import ./helpers { open_plan, point_at, readings, shown_plan }
 import ./rules/plan { Correction, Plan }
-import ./rules/timetable { Sailing }
+import ./rules/samples { night_mail, nudged_winner }
 import ./rules/vector { Vector }
 
 with test_tabs
@@ -42,11 +42,10 @@ test "a correction with no speed limits the launch too, unless it's after the la
 }
 
 test "a drag that would launch later stops at the week before the correction" {
-  voyage = Sailing.night_mail.voyage()
   correction = Correction { week: 101, heading: 0, speed: 0 }
-  place = voyage.route_of(Plan { launch: voyage.recorded }).ships[719].position
+  place = night_mail.route_of(Plan { launch: night_mail.recorded }).ships[719].position
   tab = open_plan(Plan {
-    launch: voyage.recorded,
+    launch: night_mail.recorded,
     correction: Correction { ..correction, week: 1199 },
   })
 

@@ -1,12 +1,10 @@
 import test_tabs { BrowserTab, css, open_tab, wait }
 import ./helpers { outlooks, point_at, readings, set_dials }
 import ./rules/plan { Launch, Plan }
-import ./rules/timetable { Sailing }
+import ./rules/samples { at_the_sun, night_mail }
 import ./rules/vector { Vector }
 
 with test_tabs
-
-const night_mail = Sailing.night_mail.voyage()
 
 fn aim_winner() -> BrowserTab {
   tab = open_tab("/")
@@ -116,7 +114,7 @@ test "neither the keys nor the sheets give the piano back, until the ship is bac
 // The ship is towed in week 144.
 fn launch_at_sun(correction_week: Int) -> BrowserTab {
   tab = open_tab("/")
-  set_dials(tab, Launch { week: 104, heading: 1800, speed: 900 })
+  set_dials(tab, at_the_sun)
   plan_shove(tab, correction_week)
   tab.click("Launch")
   tab

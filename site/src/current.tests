@@ -3,9 +3,10 @@
 import json
 import test_tabs { BrowserTab, becomes_true, css, open_blank_tab }
 import ./help { commands }
-import ./helpers { click_afresh, nudged_winner, open_plan, opening_aim, outlooks, recorded_winner }
+import ./helpers { click_afresh, open_plan, outlooks }
 import ./rules/calendar { month_text }
 import ./rules/flight { Flight }
+import ./rules/samples { nudged_winner, opening_aim, recorded_winner }
 
 with test_tabs
 

@@ -1,6 +1,7 @@
 // A finger on a dial's slider, which may mean to turn it or to scroll the page.
 import test_tabs { BrowserTab, css }
-import ./helpers { enabled, nudged_winner, open_phone, readings, shown_plan, stored }
+import ./helpers { enabled, open_phone, readings, shown_plan, stored }
+import ./rules/samples { nudged_winner }
 
 with test_tabs
 

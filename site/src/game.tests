@@ -1,10 +1,9 @@
 import test_tabs { BrowserTab, becomes_true, css, open_tab, wait }
 import ./helpers { outlooks, readings, set_dials, shows }
+import ./rules/samples { night_mail }
 import ./rules/vector { Vector }
 
 with test_tabs
-
-const night_mail = Sailing.night_mail.voyage()
 
 fn launch_winner() -> BrowserTab {
   tab = open_tab("/")

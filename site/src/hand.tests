@@ -1,13 +1,11 @@
 import test_tabs { BrowserTab, css, open_tab }
-import ./helpers {
-  nudged_winner, open_plan, outlooks, pixel_of, point_at, readings, shown_plan, shows,
-}
+import ./helpers { open_plan, outlooks, pixel_of, point_at, readings, shown_plan, shows }
 import ./rules/plan { Plan }
+import ./rules/samples { night_mail, nudged_winner }
 import ./rules/timetable { Sailing, opening_launch }
 
 with test_tabs
 
-const night_mail = Sailing.night_mail.voyage()
 const opening_route = night_mail.route_of(Plan { launch: opening_launch(night_mail) })
 const opening_readings: List<Text> = ["1 Jan 2303", "straight ahead", "4.00 km/s"]
 

@@ -4,21 +4,10 @@ import test_tabs { BrowserTab, TestColor, css, open_blank_tab, wait }
 import ./art/camera { overview }
 import ./art/frame { frame_of }
 import ./rules/plan { Correction, Launch, Plan }
-import ./rules/timetable { Sailing }
+import ./rules/samples { night_mail }
 import ./rules/vector { Vector }
 
-const first_frame = frame_of(Sailing.night_mail.voyage())
-
-// This wins The Night Mail, but only with its correction, which is on 15 Apr 2303.
-pub const nudged_winner = Plan {
-  launch: Launch { week: 99, heading: -297, speed: 500 },
-  correction: Correction { week: 110, heading: 0, speed: 17 },
-}
-
-// The Night Mail's opening aim, that plan without its correction, and the recorded flight.
-pub const opening_aim = Plan { launch: Launch { week: 96, heading: 0, speed: 400 } }
-pub const unnudged = Plan { launch: nudged_winner.launch }
-pub const recorded_winner = Plan { launch: Launch { week: 99, heading: -297, speed: 519 } }
+const first_frame = frame_of(night_mail)
 
 // Clicks after long enough that it isn't the second half of a double click.
 pub fn click_afresh(tab: BrowserTab, target: Str) {

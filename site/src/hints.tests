@@ -1,7 +1,8 @@
 import random
 import test_tabs { BrowserTab, css, open_tab, wait }
-import ./helpers { click_afresh, nudged_winner, open_plan, readings, shown_plan }
+import ./helpers { click_afresh, open_plan, readings, shown_plan }
 import ./rules/plan { Correction, Plan }
+import ./rules/samples { nudged_winner }
 
 with test_tabs
 

@@ -1,17 +1,13 @@
 import json
 import test_tabs { BrowserTab, css, open_tab }
-import ./helpers {
-  enabled, nudged_winner, open_plan, open_saved, opening_aim, pick, point_at, readings, shown_plan,
-  unnudged,
-}
+import ./helpers { enabled, open_plan, open_saved, pick, point_at, readings, shown_plan }
 import ./rules/flight { Flight }
 import ./rules/plan { Correction, Launch, Plan }
+import ./rules/samples { night_mail, nudged_winner, opening_aim, unnudged }
 import ./rules/timetable { Sailing }
 import ./rules/vector { Vector }
 
 with test_tabs
-
-const night_mail = Sailing.night_mail.voyage()
 
 // Picks up Mr. Pym's bead, moves it about, and keeps hold of it.
 fn drag_bead(tab: BrowserTab) {

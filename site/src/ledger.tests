@@ -1,8 +1,8 @@
 import test_tabs { BrowserTab, css, open_tab }
 import ./helpers {
-  kept_figures, listed, nudged_figures, nudged_winner, open_plan, open_saved, pick, shown_plan,
-  stored, unnudged,
+  kept_figures, listed, nudged_figures, open_plan, open_saved, pick, shown_plan, stored,
 }
+import ./rules/samples { nudged_winner, unnudged }
 
 with test_tabs
 

@@ -2,16 +2,15 @@
 import random
 import test_tabs { BrowserTab, becomes_true, css, wait }
 import ./helpers {
-  click_afresh, enabled, nudged_winner, open_plan, outlooks, point_at, readings, shown_correction,
-  shown_plan, shows, unnudged,
+  click_afresh, enabled, open_plan, outlooks, point_at, readings, shown_correction, shown_plan,
+  shows,
 }
 import ./rules/plan { Correction, Launch, Plan }
+import ./rules/samples { night_mail, nudged_winner, unnudged }
 import ./rules/timetable { Sailing }
 import ./rules/vector { Vector }
 
 with test_tabs
-
-const night_mail = Sailing.night_mail.voyage()
 
 // This is on 1 Jan 2316.
 const late_nudge = Correction { week: 720, heading: 0, speed: 10 }

@@ -1,9 +1,8 @@
 // The second half of a double tap or click.
 import test_tabs { BrowserTab, css, wait }
-import ./helpers {
-  nudged_winner, open_flight, open_phone, open_plan, readings, shown_plan, stored, unnudged,
-}
+import ./helpers { open_flight, open_phone, open_plan, readings, shown_plan, stored }
 import ./rules/plan { Plan }
+import ./rules/samples { nudged_winner, unnudged }
 import ./rules/vector { Vector }
 
 with test_tabs

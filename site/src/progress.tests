@@ -1,8 +1,9 @@
 import json
 import random
 import test_tabs { BrowserTab, css, open_tab, wait }
-import ./helpers { nudged_winner, open_saved, shown_plan }
+import ./helpers { open_saved, shown_plan }
 import ./rules/plan { Correction, Launch }
+import ./rules/samples { nudged_winner }
 import ./rules/timetable { opening_launch }
 
 with test_tabs

@@ -1,11 +1,9 @@
 import test_tabs { BrowserTab, becomes_true, css, open_tab }
 import ./helpers { readings, set_dials }
 import ./rules/plan { Launch }
-import ./rules/timetable { Sailing }
+import ./rules/samples { at_the_sun, night_mail }
 
 with test_tabs
-
-const night_mail = Sailing.night_mail.voyage()
 
 fn finish(launch: Launch) -> BrowserTab {
   tab = open_tab("/")
@@ -86,7 +84,7 @@ test "aiming again keeps the plan" {
 
 test "a piano that's due as the ship is towed is neither in the timeline nor under the chart" {
   tab = open_tab("/")
-  set_dials(tab, Launch { week: 104, heading: 1800, speed: 900 })
+  set_dials(tab, at_the_sun)
   tab.click("Correction")
   tab.click("Plan a correction")
   tab.type("Correction date", "144")

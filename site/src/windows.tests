@@ -3,7 +3,8 @@
 // and the test carries the writes across.
 import json
 import test_tabs { BrowserTab, css, open_blank_tab, wait }
-import ./helpers { kept_figures, listed, nudged_figures, nudged_winner, pick, stored }
+import ./helpers { kept_figures, listed, nudged_figures, pick, stored }
+import ./rules/samples { nudged_winner }
 
 with test_tabs
 

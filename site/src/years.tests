@@ -1,10 +1,8 @@
 import test_tabs { css, open_tab, wait }
 import ./helpers { color_of, readings }
-import ./rules/timetable { Sailing }
+import ./rules/samples { night_mail }
 
 with test_tabs
-
-const night_mail = Sailing.night_mail.voyage()
 
 // The voyage lasts 25 years, and Mr. Pym is awake for the three that follow its first seven.
 test "each passenger's bar covers their waking years, and is filled if they're on course" {

@@ -1,5 +1,6 @@
 import random
 import ../rules/plan { Launch, Plan }
+import ../rules/samples { at_the_sun, night_mail, opening_aim }
 import ../rules/stop { stops_on }
 import ../rules/timetable { Sailing, opening_launch }
 import ../rules/trip { Trip }
@@ -7,8 +8,6 @@ import ../rules/voyage { Voyage }
 import ../story/cast { tickets_for }
 import ./camera { overview }
 import ./frame { frame_of }
-
-const night_mail = Sailing.night_mail.voyage()
 
 // The chart on a desktop, and on two phones.
 const sizes: List<Vector> = [
@@ -33,7 +32,7 @@ fn words(launch: Launch) -> List<Text> {
 }
 
 test "each world is dated by its bead" {
-  expect words(Launch { week: 96, heading: 0, speed: 400 }) == [
+  expect words(opening_aim.launch) == [
     "✓ Verdigris Mar 2305",
     "Tarn Feb 2308",
     "Ember Dec 2315",
@@ -43,8 +42,7 @@ test "each world is dated by its bead" {
 }
 
 test "a world that has no bead has no date" {
-  expect words(Launch { week: 104, heading: 1800, speed: 900 })
-    == ["Verdigris Jan 2304", "Tarn", "Ember", "Saturn", "Vesper"]
+  expect words(at_the_sun) == ["Verdigris Jan 2304", "Tarn", "Ember", "Saturn", "Vesper"]
 }
 
 fn corners(area: Area) -> (Vector, Vector) {

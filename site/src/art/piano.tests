@@ -1,12 +1,11 @@
 import ../rules/logbook { logbook }
 import ../rules/plan { Launch, Plan }
-import ../rules/timetable { Sailing }
+import ../rules/samples { at_the_sun, night_mail }
 
 // They part at 4 km/s, which is 0.070 AU in four weeks.
 test "a piano that nudges the ship ahead falls behind it" {
-  voyage = Sailing.night_mail.voyage()
   correction = Correction { week: 500, heading: 0, speed: 100 }
-  trip = Trip(voyage, Plan { launch: voyage.recorded, correction })
+  trip = Trip(night_mail, Plan { launch: night_mail.recorded, correction })
   expect thrown_position(trip, correction, 499.5) is none
 
   ship = trip.route.ships[504]
@@ -17,8 +16,7 @@ test "a piano that nudges the ship ahead falls behind it" {
 // The ship is towed in week 144.
 test "a piano is drawn overboard just when the logbook tells of it" {
   correction = Correction { week: each(140..150), heading: 0, speed: 1 }
-  launch = Launch { week: 104, heading: 1800, speed: 900 }
-  trip = Trip(Sailing.night_mail.voyage(), Plan { launch, correction })
+  trip = Trip(night_mail, Plan { launch: at_the_sun, correction })
   expect (thrown_position(trip, correction, F64(correction.week)) is not none)
     == logbook(trip).any(entry => entry.event is :corrected)
 }

@@ -1,10 +1,8 @@
 import ./plan { Correction, Launch, Plan }
-import ./timetable { Sailing }
-
-const night_mail = Sailing.night_mail.voyage()
+import ./samples { at_the_sun, night_mail }
 
 const sunward = Plan {
-  launch: Launch { week: 104, heading: 1800, speed: 900 },
+  launch: at_the_sun,
   correction: Correction { week: 143, heading: 0, speed: 1 },
 }
 

@@ -1,10 +1,11 @@
 import ./plan { Launch, Plan }
+import ./samples { near_miss }
 import ./timetable { Sailing }
 
 const lie_in = Sailing.long_lie_in.voyage()
 
 fn hope_in(week: Int, correction: Correction? = none) -> Hope {
-  var trip = Trip(lie_in, Plan { launch: Launch { week: 85, heading: 84, speed: 421 }, correction })
+  var trip = Trip(lie_in, Plan { launch: near_miss, correction })
   trip.launch()
   trip.advance_to(week)
   hope_on(trip, stops_on(trip.route, lie_in.passengers))

@@ -1,8 +1,7 @@
 import random
 import ./plan { Correction, Launch, Plan }
+import ./samples { at_the_sun, night_mail }
 import ./timetable { Sailing }
-
-const night_mail = Sailing.night_mail.voyage()
 
 fn story_of(plan: Plan) -> Text {
   logbook(Trip(night_mail, plan))
@@ -52,8 +51,7 @@ test "a stop's gain is from its own world's flyby at that time, and not an earli
 }
 
 test "if the ship is towed in the very week of an alarm, the passenger wakes first" {
-  expect story_of(Plan { launch: Launch { week: 104, heading: 1800, speed: 900 } })
-    == "launch woke0 towed"
+  expect story_of(Plan { launch: at_the_sun }) == "launch woke0 towed"
 }
 
 fn flybys_of(entries: [Entry], world: Size) -> List<Flyby> {

@@ -1,8 +1,6 @@
 import ./plan { Launch, Plan }
+import ./samples { night_mail, opening_aim }
 import ./system { Orbit, World }
-import ./timetable { Sailing }
-
-const night_mail = Sailing.night_mail.voyage()
 
 test "a miss is measured from the ring, and rounded up" {
   world = World { orbit: Orbit { radius: 4.0, phase: 0.0 }, mass: 1.0, ring: 0.5 }
@@ -28,8 +26,7 @@ test "a passenger waits from their alarm until they leave, or else until they sl
 }
 
 test "a miss is ahead until the week after its bead" {
-  plan = Plan { launch: Launch { week: 96, heading: 0, speed: 400 } }
-  stops = stops_on(night_mail.route_of(plan), night_mail.passengers)
+  stops = stops_on(night_mail.route_of(opening_aim), night_mail.passengers)
   expect [96, 342, 343, 719, 720, 1199].map(week => first_miss_ahead(stops, Week(week)))
     == [some(1), some(1), some(2), some(2), some(3), none]
 }

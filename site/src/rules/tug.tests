@@ -1,7 +1,6 @@
+import ./samples { night_mail }
 import ./timetable { Sailing, opening_launch }
 import ./voyage { Voyage }
-
-const night_mail = Sailing.night_mail.voyage()
 
 fn opening_trip(voyage: Voyage) -> Trip { Trip(voyage, Plan { launch: opening_launch(voyage) }) }
 
