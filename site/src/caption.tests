@@ -1,6 +1,5 @@
-import json
 import test_tabs { BrowserTab, becomes_true, css, open_tab, wait }
-import ./helpers { open_saved, pixel_of, set_dials }
+import ./helpers { open_and_aim, open_plan, pick, pixel_of, set_dials }
 import ./rules/plan { Correction, Launch, Plan }
 import ./rules/samples { near_miss, night_mail }
 import ./rules/timetable { Sailing, opening_launch }
@@ -18,8 +17,7 @@ test "the advice names the first stop that's missed, and knows a win and a fall"
 
 test "the advice doesn't point to a bead that's off the chart" {
   tab = open_tab("/")
-  tab.click(css(".current"))
-  tab.click("Snooze Button")
+  pick(tab, "Snooze Button")
   set_dials(tab, Launch { week: 0, heading: 0, speed: 900 })
   expect tab.has_text(css(".advice"), "wakes far off course.")
 }
@@ -35,9 +33,7 @@ test "in flight, the advice is to drag only once there's a correction to drag by
 }
 
 test "the news tells the last three things that happened, and nothing that's still to come" {
-  tab = open_tab("/")
-  tab.set_frame_rate(10)
-  set_dials(tab, night_mail.recorded)
+  tab = open_and_aim(night_mail.recorded)
   tab.click("Launch")
   expect tab.texts(css(".news")) == ["Jan 2303 The ship is flung at 5.19 km/s."]
   expect becomes_true(5s, () => tab.has_text(css(".news"), "Verdigris steals 1.5 km/s."))
@@ -78,17 +74,11 @@ test "the glow and the advice move on from a bead that's behind the ship" {
   expect not glows(tab, 342) and glows(tab, 719)
 }
 
-fn launch_lie_in(plan: Plan) -> BrowserTab {
-  tab = open_saved(json.fill(`{"sailing":"long_lie_in","plans":{"long_lie_in":?}}`, plan))
-  tab.set_frame_rate(10)
-  tab.click("Launch")
-  tab
-}
-
 fn today(tab: BrowserTab) -> Int { tab.value("Look ahead").to_int() else panic("it's a slider") }
 
 // The ship flies at most 60 weeks a second. Near the end, each frame is less than a week.
 fn pause_on(tab: BrowserTab, week: Int) {
+  tab.set_frame_rate(10)
   while today(tab) < week - 6 { wait(100ms * ((week - 1 - today(tab)) / 6)) }
   tab.set_frame_rate(100)
   while today(tab) < week { wait(10ms) }
@@ -102,7 +92,8 @@ const september_2322 = 1040
 
 test "the advice names someone who's still awake, though their bead is behind the ship" {
   set_time_limit(120s)
-  tab = launch_lie_in(Plan { launch: near_miss })
+  tab = open_plan(Plan { launch: near_miss }, sailing: :long_lie_in)
+  tab.click("Launch")
   pause_on(tab, july_2322)
   expect tab.texts(css(".advice"))
     == ["Brother Anselm will miss Tarn. An early correction might mend that."]
@@ -125,11 +116,9 @@ test "the advice names someone who's still awake, though their bead is behind th
 
 test "once the piano has gone too, there's nobody left to steer for" {
   set_time_limit(120s)
-  tab = launch_lie_in(Plan {
-    launch: near_miss,
-    correction: Correction { week: 1000, heading: 0, speed: 1 },
-  })
-
+  correction = Correction { week: 1000, heading: 0, speed: 1 }
+  tab = open_plan(Plan { launch: near_miss, correction }, sailing: :long_lie_in)
+  tab.click("Launch")
   pause_on(tab, september_2322)
   expect tab.has_text(css(".correction"), "went overboard on 1 Nov 2321")
   expect tab.texts(css(".outlook"))[4] == "0.11 AU off"

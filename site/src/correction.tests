@@ -1,17 +1,10 @@
 import test_tabs { BrowserTab, css, open_tab, wait }
-import ./helpers { outlooks, point_at, readings, set_dials }
+import ./helpers { open_and_aim, outlooks, point_at, readings, set_dials }
 import ./rules/plan { Launch, Plan }
 import ./rules/samples { at_the_sun, night_mail }
 import ./rules/vector { Vector }
 
 with test_tabs
-
-fn aim_winner() -> BrowserTab {
-  tab = open_tab("/")
-  tab.set_frame_rate(10)
-  set_dials(tab, night_mail.recorded)
-  tab
-}
 
 fn plan_shove(tab: BrowserTab, week: Int) {
   tab.click("Correction")
@@ -21,7 +14,7 @@ fn plan_shove(tab: BrowserTab, week: Int) {
 }
 
 test "a planned correction changes the stops after it, and keeping the piano undoes it" {
-  tab = aim_winner()
+  tab = open_and_aim(night_mail.recorded)
   plan_shove(tab, 480)
   expect readings(tab) == ["1 Jan 2311", "straight ahead", "1.50 km/s"]
   expect outlooks(tab)[..2] == ["on course", "on course"] and outlooks(tab)[3].ends_with("AU off")
@@ -30,7 +23,7 @@ test "a planned correction changes the stops after it, and keeping the piano und
 }
 
 test "a correction can be changed in flight until it's made, and there's no second" {
-  tab = aim_winner()
+  tab = open_and_aim(night_mail.recorded)
   plan_shove(tab, 192)
   tab.click("Launch")
   expect tab.is_visible("The piano goes overboard on 1 Jan 2305.")
@@ -44,7 +37,7 @@ test "a correction can be changed in flight until it's made, and there's no seco
 }
 
 test "correcting in flight pauses the ship, and can't reach into the past" {
-  tab = aim_winner()
+  tab = open_and_aim(night_mail.recorded)
   tab.click("Launch")
   wait(3s)
   tab.click("Correct the course")
@@ -57,7 +50,7 @@ test "correcting in flight pauses the ship, and can't reach into the past" {
 }
 
 test "a nudge of nothing doesn't use up the correction" {
-  tab = aim_winner()
+  tab = open_and_aim(night_mail.recorded)
   tab.click("Launch")
   tab.click("Correct the course")
   tab.click("Resume")
@@ -68,7 +61,7 @@ test "a nudge of nothing doesn't use up the correction" {
 }
 
 test "dragging the route after the piano turns the correction's dials, and not the launch's" {
-  tab = aim_winner()
+  tab = open_and_aim(night_mail.recorded)
   plan_shove(tab, 300)
   tab.type("Nudge speed", "0")
   place = night_mail.route_of(Plan { launch: night_mail.recorded }).ships[340].position
@@ -94,7 +87,7 @@ test "a correction is first offered for half a year after the last good stop, an
 }
 
 test "neither the keys nor the sheets give the piano back, until the ship is back in the dock" {
-  tab = aim_winner()
+  tab = open_and_aim(night_mail.recorded)
   plan_shove(tab, 192)
   tab.click("Launch")
   wait(3s)

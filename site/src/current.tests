@@ -3,7 +3,7 @@
 import json
 import test_tabs { BrowserTab, becomes_true, css, open_blank_tab }
 import ./help { commands }
-import ./helpers { click_afresh, open_plan, outlooks }
+import ./helpers { click_afresh, load, main_save_of, open_plan, outlooks }
 import ./rules/calendar { month_text }
 import ./rules/flight { Flight }
 import ./rules/samples { nudged_winner, opening_aim, recorded_winner }
@@ -92,9 +92,7 @@ const save = json.fill(
 )
 
 fn enter(tab: BrowserTab, scene: Scene) {
-  for key in tab.stored_keys(:local) { tab.store(:local, key, none, is_heard: false) }
-  tab.store(:local, "progress", save, is_heard: false)
-  tab.visit("/")
+  load(tab, main_save_of(save))
   tab.set_frame_rate(10)
   tab.click("Launch")
   if scene is not :unplanned | :correcting {

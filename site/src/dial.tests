@@ -1,6 +1,6 @@
 // A finger on a dial's slider, which may mean to turn it or to scroll the page.
 import test_tabs { BrowserTab, css }
-import ./helpers { enabled, open_phone, readings, shown_plan, stored }
+import ./helpers { enabled, open_plan, readings, shown_plan, stored }
 import ./rules/samples { nudged_winner }
 
 with test_tabs
@@ -24,7 +24,7 @@ fn swipe(tab: BrowserTab, dial: Str, share: F64, offsets: [(F64, F64)]) {
 fn has_scrolled(tab: BrowserTab) -> Bool { tab.bounding_box(css("h1")).y < 0.0 }
 
 test "a swipe up from a slider scrolls and keeps Redo, and a sideways drag is one step" {
-  tab = open_phone(nudged_winner)
+  tab = open_plan(nudged_winner, device: :phone)
   for button in ["Speed: one step up", "Undo"] { tab.tap(button) }
   swipe(tab, "Direction", 0.8, [(0.0, -150.0)])
   expect has_scrolled(tab) and readings(tab) == winning_readings
@@ -41,7 +41,7 @@ test "a swipe up from a slider scrolls and keeps Redo, and a sideways drag is on
 }
 
 test "in a pause, a swipe up from a slider leaves the correction and its save alone" {
-  tab = open_phone(nudged_winner)
+  tab = open_plan(nudged_winner, device: :phone)
   for button in ["Launch", "Pause"] { tab.tap(button) }
   swipe(tab, "Correction date", 0.5, [(0.0, -150.0)])
   expect readings(tab)[0] == "15 Apr 2303" and tab.is_disabled("Undo")
@@ -70,7 +70,7 @@ const scenes: List<List<Text>> = [
 
 test "no swipe that scrolls changes anything, from any dial or its buttons" {
   set_time_limit(3m)
-  tab = open_phone(nudged_winner)
+  tab = open_plan(nudged_winner, device: :phone)
   for button in each(scenes) { tab.tap(button) }
   tab.set_frame_rate(10)
   before = state(tab)
@@ -88,7 +88,7 @@ test "no swipe that scrolls changes anything, from any dial or its buttons" {
 }
 
 test "a second finger that lands on a slider during a scroll doesn't turn it" {
-  tab = open_phone(nudged_winner)
+  tab = open_plan(nudged_winner, device: :phone)
   before = state(tab)
   label = css(".dial-label", text: "Direction")
   tab.finger_down(label, 20.0, 5.0)
@@ -101,7 +101,7 @@ test "a second finger that lands on a slider during a scroll doesn't turn it" {
 // Direction's slider is 3,600 tenths long, apart from the width of its thumb.
 test "a tap, or a swipe that starts more sideways than up, sets the dial in one step and scrolls nothing" {
   set_time_limit(120s)
-  tab = open_phone(nudged_winner)
+  tab = open_plan(nudged_winner, device: :phone)
   length = tab.bounding_box("Direction").width - 16.0
   turns: List<List<(F64, F64)>> = [
     [],
@@ -121,7 +121,7 @@ test "a tap, or a swipe that starts more sideways than up, sets the dial in one 
 }
 
 test "a tap that's just off a slider sets it, since a finger is wider than a point" {
-  tab = open_phone(nudged_winner)
+  tab = open_plan(nudged_winner, device: :phone)
   group = css("[aria-label='Direction controls']")
   (dial, slider) = (tab.bounding_box(group), tab.bounding_box("Direction"))
   y = each(slider.y - 3.0, slider.y + slider.height + 3.0)

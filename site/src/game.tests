@@ -1,17 +1,9 @@
 import test_tabs { BrowserTab, becomes_true, css, open_tab, wait }
-import ./helpers { outlooks, readings, set_dials, shows }
+import ./helpers { open_and_aim, outlooks, readings, set_dials, shows }
 import ./rules/samples { night_mail }
 import ./rules/vector { Vector }
 
 with test_tabs
-
-fn launch_winner() -> BrowserTab {
-  tab = open_tab("/")
-  tab.set_frame_rate(10)
-  set_dials(tab, night_mail.recorded)
-  tab.click("Launch")
-  tab
-}
 
 fn instruments(tab: BrowserTab) -> List<Text> { tab.texts(css(".instruments dd")) }
 
@@ -26,7 +18,8 @@ test "the flight begins on the launch date, at the dock's speed and then the fli
 }
 
 test "the first passenger sleeps, wakes in their year, and then leaves" {
-  tab = launch_winner()
+  tab = open_and_aim(night_mail.recorded)
+  tab.click("Launch")
   expect outlooks(tab).all(outlook => outlook == "asleep")
   expect becomes_true(3s, () => outlooks(tab)[0] == "awake")
   expect instruments(tab)[0].ends_with("2304") and tab.is_visible("0 of 5 delivered")
@@ -44,7 +37,8 @@ test "a passenger whose world isn't passed misses it" {
 }
 
 test "a pause stops time, and so does a hidden tab" {
-  tab = launch_winner()
+  tab = open_and_aim(night_mail.recorded)
+  tab.click("Launch")
   wait(1s)
   tab.click("Pause")
   paused = instruments(tab)
@@ -59,7 +53,8 @@ test "a pause stops time, and so does a hidden tab" {
 }
 
 test "going back to the dock keeps the plan, and the next launch starts afresh" {
-  tab = launch_winner()
+  tab = open_and_aim(night_mail.recorded)
+  tab.click("Launch")
   wait(3s)
   tab.click("Pause")
   tab.click("Back to dock")

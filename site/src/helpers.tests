@@ -1,10 +1,11 @@
 // Steps and questions that the page's tests share.
 import json
-import test_tabs { BrowserTab, TestColor, css, open_blank_tab, wait }
+import test_tabs { BrowserTab, TestColor, css, open_blank_tab, open_tab, wait }
 import ./art/camera { overview }
 import ./art/frame { frame_of }
 import ./rules/plan { Correction, Launch, Plan }
 import ./rules/samples { night_mail }
+import ./rules/timetable { Sailing }
 import ./rules/vector { Vector }
 
 const first_frame = frame_of(night_mail)
@@ -26,28 +27,57 @@ pub fn set_dials(tab: BrowserTab, launch: Launch) {
   tab.type("Speed", "{launch.speed}")
 }
 
-pub fn open_saved(text: Str) -> BrowserTab {
+// A laptop's window is a short one, and a desktop's is the tests' usual one.
+pub type Device = desktop | laptop | phone | sideways_phone
+
+pub fn open_saved(text: Str, device: Device = :desktop) -> BrowserTab {
   tab = open_blank_tab()
-  tab.store(:local, "progress", text)
-  tab.visit("/")
+  if device is :phone | :sideways_phone { tab.add_touch_screen() }
+  match device {
+    :desktop => {}
+    :laptop => tab.resize(1366, 650)
+    :phone => tab.resize(390, 800)
+    :sideways_phone => tab.resize(844, 390)
+  }
+
+  load(tab, main_save_of(text))
   tab
+}
+
+// Opens the page with only that plan saved.
+pub fn open_plan(
+  plan: Plan,
+  sailing: Sailing = :night_mail,
+  device: Device = :desktop,
+) -> BrowserTab {
+  open_saved(text_of_plan(plan, sailing: sailing), device: device)
+}
+
+// Opens the page with nothing saved, and turns the dials. It has few frames, so flying is quick.
+pub fn open_and_aim(launch: Launch) -> BrowserTab {
+  tab = open_tab("/")
+  tab.set_frame_rate(10)
+  set_dials(tab, launch)
+  tab
+}
+
+pub fn text_of_plan(plan: Plan, sailing: Sailing = :night_mail) -> Text {
+  json.fill(`{"sailing":?,"plans":?}`, sailing.name, Map.of([sailing], it => (Text(it.name), plan)))
+}
+
+pub fn main_save_of(text: Str) -> Map<Text, Text> {
+  Map.of(["progress"], key => (Text(key), Text(text)))
+}
+
+// Loads the page with just these texts stored, each under its key.
+pub fn load(tab: BrowserTab, texts: Map<Text, Text>) {
+  for key in tab.stored_keys(:local) { tab.store(:local, key, none, is_heard: false) }
+  for key, text in texts { tab.store(:local, key, text, is_heard: false) }
+  tab.visit("/")
 }
 
 pub fn stored(tab: BrowserTab) -> Map<Text, Text> {
   Map.of(tab.stored_keys(:local), key => (copy key, tab.stored(:local, key) else ""))
-}
-
-pub fn open_plan(plan: Plan) -> BrowserTab {
-  open_saved(json.fill(`{"plans": {"night_mail": ?}}`, plan))
-}
-
-pub fn open_phone(plan: Plan) -> BrowserTab {
-  tab = open_blank_tab()
-  tab.add_touch_screen()
-  tab.resize(390, 800)
-  tab.store(:local, "progress", json.fill(`{"plans": {"night_mail": ?}}`, plan))
-  tab.visit("/")
-  tab
 }
 
 // Reads the plan from the sliders in the dock, and leaves the launch's on show.

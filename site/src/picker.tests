@@ -1,5 +1,5 @@
-import test_tabs { BrowserTab, css, open_blank_tab, open_tab, wait }
-import ./helpers { pick, readings, set_dials }
+import test_tabs { BrowserTab, css, open_tab, wait }
+import ./helpers { open_saved, pick, readings, set_dials }
 import ./rules/plan { Launch }
 
 with test_tabs
@@ -84,17 +84,13 @@ test "opening the list pauses a flight, which goes on if the same voyage is pick
 }
 
 test "saved text that makes no sense gives a fresh start" {
-  tab = open_blank_tab()
-  tab.store(
-    :local,
-    "progress",
+  tab = open_saved(
     each(
       "nonsense",
       `{"sailing":"atlantis"}`,
       `{"plans":{"night_mail":{"launch":{"week":999,"heading":0,"speed":400}}}}`,
-    ),
+    )
   )
-  tab.visit("/")
   expect readings(tab) == ["1 Jan 2303", "straight ahead", "4.00 km/s"]
 }
 
@@ -124,9 +120,7 @@ test "a plan and a best result that were saved earlier still mean the same, on e
       .replace("NAME", name)
       .replace("LAUNCH", "\"week\":{week},\"heading\":{heading},\"speed\":{speed}")
       .replace("NUDGE", `"week":500,"heading":600,"speed":20`)
-  tab = open_blank_tab()
-  tab.store(:local, "progress", saved)
-  tab.visit("/")
+  tab = open_saved(saved)
   expect tab.is_visible("{delivered} of 5 on course")
   tab.click(css(".current"))
   expect tab.texts(css("#best-{name}")) == ["Best: 2 of 5"]

@@ -1,20 +1,10 @@
 // The second half of a double tap or click.
 import test_tabs { BrowserTab, css, wait }
-import ./helpers { open_flight, open_phone, open_plan, readings, shown_plan, stored }
-import ./rules/plan { Plan }
+import ./helpers { Device, open_flight, open_plan, readings, shown_plan, stored }
 import ./rules/samples { nudged_winner, unnudged }
 import ./rules/vector { Vector }
 
 with test_tabs
-
-type Device = phone | laptop
-
-fn open_on(device: Device, plan: Plan) -> BrowserTab {
-  if device == :phone { return open_phone(plan) }
-  tab = open_plan(plan)
-  tab.resize(1366, 650)
-  tab
-}
 
 // Presses whatever is at a point of the window.
 fn press_at(tab: BrowserTab, device: Device, spot: Vector) {
@@ -48,8 +38,8 @@ fn press_twice(tab: BrowserTab, device: Device, control: Str) {
 
 test "a double press on Back to dock keeps the plan, and one on a step button, Undo or Redo counts" {
   set_time_limit(120s)
-  device = each(Device.all)
-  tab = open_on(device, unnudged)
+  device = each(Device.phone, :laptop)
+  tab = open_plan(unnudged, device: device)
   tab.set_frame_rate(10)
   for button in ["Launch", "Pause"] { tab.click(button) }
   press_twice(tab, device, "Back to dock")
@@ -75,8 +65,8 @@ const tour: List<Text> = [
 
 test "wherever a button is pressed twice, the second press changes nothing" {
   set_time_limit(3m)
-  (device, share) = (each(Device.all), each(0.15, 0.5, 0.85))
-  tab = open_on(device, nudged_winner)
+  (device, share) = (each(Device.phone, :laptop), each(0.15, 0.5, 0.85))
+  tab = open_plan(nudged_winner, device: device)
   tab.set_frame_rate(4)
   for name in tour {
     if name is "Launch" | "Pause" {

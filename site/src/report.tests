@@ -1,5 +1,5 @@
 import test_tabs { BrowserTab, becomes_true, css, open_tab }
-import ./helpers { readings, set_dials }
+import ./helpers { open_and_aim, readings, set_dials }
 import ./rules/plan { Launch }
 import ./rules/samples { at_the_sun, night_mail }
 
@@ -22,9 +22,7 @@ fn porthole_blue(tab: BrowserTab, person: Str) -> Int {
 // The dates and the worlds in these tests were checked with a separate program.
 test "a flight that's watched to the end brings five postcards, and a timeline that agrees" {
   set_time_limit(120s)
-  tab = open_tab("/")
-  tab.set_frame_rate(10)
-  set_dials(tab, night_mail.recorded)
+  tab = open_and_aim(night_mail.recorded)
   tab.click("Launch")
   expect becomes_true(40s, () => tab.is_visible("The Night Mail: 5 of 5 delivered"))
   expect tab.texts(css("h1")) == ["Everyone woke at the right world."]

@@ -1,11 +1,11 @@
 // The chart and the buttons beside it.
 import json
-import test_tabs { css, open_blank_tab }
+import test_tabs { css }
 import ./art/labels { scene_of }
 import ./art/layout { Area, Circle }
 import ./art/preview { meeting_pixel }
 import ./art/scene { Scene }
-import ./helpers { open_saved, readings, shows_at_pixel }
+import ./helpers { open_plan, open_saved, readings, shows_at_pixel }
 import ./rules/plan { Launch, Plan }
 import ./rules/timetable { Sailing, opening_launch }
 
@@ -13,12 +13,7 @@ with test_tabs
 
 test "on a phone that's on its side, the bead at Saturn can be seen and dragged" {
   launch = Launch { week: 77, heading: -1, speed: 497 }
-  tab = open_blank_tab()
-  tab.add_touch_screen()
-  tab.resize(844, 390)
-  save = json.fill(`{"sailing":"counting_sheep","plans":{"counting_sheep":?}}`, Plan { launch })
-  tab.store(:local, "progress", save)
-  tab.visit("/")
+  tab = open_plan(Plan { launch }, sailing: :counting_sheep, device: :sideways_phone)
   winning: List<Text> = ["8 Aug 2302", "0.1° left", "4.97 km/s"]
   expect readings(tab) == winning
 

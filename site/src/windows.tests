@@ -3,16 +3,12 @@
 // and the test carries the writes across.
 import json
 import test_tabs { BrowserTab, css, open_blank_tab, wait }
-import ./helpers { kept_figures, listed, nudged_figures, pick, stored }
+import ./helpers {
+  kept_figures, listed, load, main_save_of, nudged_figures, pick, stored, text_of_plan,
+}
 import ./rules/samples { nudged_winner }
 
 with test_tabs
-
-fn load(tab: BrowserTab, texts: Map<Text, Text>) {
-  for key in tab.stored_keys(:local) { tab.store(:local, key, none, is_heard: false) }
-  for key, text in texts { tab.store(:local, key, text, is_heard: false) }
-  tab.visit("/")
-}
 
 fn open_window(name: Str, texts: Map<Text, Text>) -> BrowserTab {
   tab = open_blank_tab(browser: name)
@@ -33,8 +29,7 @@ fn after_writes(start: Map<Text, Text>, windows: [Map<Text, Text>]) -> Map<Text,
   texts
 }
 
-const with_winner: Map<Text, Text> =
-  Map.of(["progress"], key => (Text(key), json.fill(`{"plans":{"night_mail":?}}`, nudged_winner)))
+const with_winner = main_save_of(text_of_plan(nudged_winner))
 
 test "a new best and a dial that's turned in another window at that moment are both kept" {
   set_time_limit(120s)
