@@ -1,7 +1,7 @@
 import json
 import test_tabs { BrowserTab, css, open_tab, wait }
 import ./helpers {
-  click_afresh, kept_figures, listed, nudged_figures, open_flight, open_plan, open_saved, pick,
+  bests, click_afresh, kept_figures, nudged_figures, open_flight, open_plan, open_saved, pick,
   set_dials, shown_plan, stored,
 }
 import ./rules/plan { Launch, Plan }
@@ -49,13 +49,13 @@ test "a flight that's mended on the way is kept as it was flown" {
   expect shown_plan(tab) == unnudged
   tab.click("Redo")
   expect shown_plan(tab) == nudged_winner
-  expect listed(tab) == "Best: 5 of 5, No hints" and kept_figures(tab) == nudged_figures
+  expect bests(tab)[0] == "Best: 5 of 5, No hints" and kept_figures(tab) == nudged_figures
 }
 
 test "a better flight replaces the best, and a worse or an equal one doesn't" {
   tab = open_after_winning()
   expect not fly(tab, unnudged)
-  expect fly(tab, recorded_winner) and listed(tab) == both_marks
+  expect fly(tab, recorded_winner) and bests(tab)[0] == both_marks
   tab.click("Speed: one step up")
   expect tab.is_visible("5 of 5 on course")
   tab.click("Launch")
@@ -66,7 +66,7 @@ test "a win with hints doesn't replace one without, even after a reload" {
   tab = open_after_winning()
   for hint in 1..=3 { click_afresh(tab, "Hint {hint} of 3") }
   tab.reload()
-  expect not fly(tab, recorded_winner) and listed(tab) == "Best: 5 of 5, No hints"
+  expect not fly(tab, recorded_winner) and bests(tab)[0] == "Best: 5 of 5, No hints"
   expect kept_figures(tab) == nudged_figures
 }
 
@@ -80,15 +80,15 @@ test "a hint in another tab counts if it came before the launch, even one that w
   tab.store(:local, "progress", `{"hints":{"night_mail":1}}`, is_heard: not is_before)
   tab.click(if is_before { "Launch" } else { "Resume" })
   expect land(tab)
-  expect listed(tab) == "Best: 1 of 5, {if is_before { "" } else { "No hints, " }}Piano kept"
+  expect bests(tab)[0] == "Best: 1 of 5, {if is_before { "" } else { "No hints, " }}Piano kept"
 }
 
 test "a towed flight is kept, and an abandoned one isn't" {
   tab = open_plan(recorded_winner)
   for button in ["Launch", "Back to dock"] { tab.click(button) }
-  expect listed(tab) == "Not flown"
+  expect bests(tab)[0] == "Not flown"
   expect fly(tab, Plan { launch: at_the_sun })
-  expect listed(tab) == "Best: 0 of 5, No hints, Piano kept"
+  expect bests(tab)[0] == "Best: 0 of 5, No hints, Piano kept"
 }
 
 test "a best from before the album stays until it's equaled, and outlasts a damaged flight" {
@@ -100,12 +100,12 @@ test "a best from before the album stays until it's equaled, and outlasts a dama
     )
   )
 
-  expect listed(tab) == "Best: 5 of 5" and tab.is_visible("Hint 1 of 3")
+  expect bests(tab)[0] == "Best: 5 of 5" and tab.is_visible("Hint 1 of 3")
   expect kept_figures(tab) is none
   for button in ["Correction (planned)", "Keep the piano", "Launch"] { tab.click(button) }
-  expect not land(tab) and listed(tab) == "Best: 5 of 5" and kept_figures(tab) is none
+  expect not land(tab) and bests(tab)[0] == "Best: 5 of 5" and kept_figures(tab) is none
   for button in ["Undo", "Launch"] { tab.click(button) }
-  expect land(tab) and listed(tab) == "Best: 5 of 5, No hints"
+  expect land(tab) and bests(tab)[0] == "Best: 5 of 5, No hints"
   expect kept_figures(tab) == nudged_figures and tab.count(css(".toast")) == 0
 
   for key, text in stored(tab) {
@@ -114,7 +114,7 @@ test "a best from before the album stays until it's equaled, and outlasts a dama
 
   tab.reload()
   expect tab.has_text(css(".toast"), "Part of your saved progress couldn't be read.")
-  expect listed(tab) == "Best: 5 of 5" and kept_figures(tab) is none
+  expect bests(tab)[0] == "Best: 5 of 5" and kept_figures(tab) is none
   expect shown_plan(tab) == nudged_winner
 }
 
@@ -124,7 +124,7 @@ test "a flight that ends later in another tab doesn't replace a better one" {
   expect fly(second, recorded_winner) and not land(first)
   for tab in [first, second] {
     tab.reload()
-    expect listed(tab) == both_marks and kept_figures(tab) == recorded_figures
+    expect bests(tab)[0] == both_marks and kept_figures(tab) == recorded_figures
   }
 }
 
@@ -134,7 +134,7 @@ test "nor does it in a tab that hasn't heard of the better one, even if the save
   flight = Flight { plan: recorded_winner, delivered: 5, had_hints: false, kept_piano: true }
   save = json.fill(`{"best":{"night_mail":?},"album":{"night_mail":?}}`, each(5, 9), flight)
   tab.store(:local, "progress", save, is_heard: false)
-  expect not land(tab) and listed(tab) == both_marks
+  expect not land(tab) and bests(tab)[0] == both_marks
 }
 
 test "a kept flight reads as it did, looking changes nothing, and its plan can be used" {

@@ -1,5 +1,5 @@
 import test_tabs { BrowserTab, becomes_true, css, open_tab, wait }
-import ./helpers { open_and_aim, open_plan, pick, pixel_of, set_dials }
+import ./helpers { open_and_aim, open_plan, outlooks, pick, pixel_of, readings, set_dials, setting }
 import ./rules/plan { Correction, Launch, Plan }
 import ./rules/samples { near_miss, night_mail }
 import ./rules/timetable { Sailing, opening_launch }
@@ -74,17 +74,20 @@ test "the glow and the advice move on from a bead that's behind the ship" {
   expect not glows(tab, 342) and glows(tab, 719)
 }
 
-fn today(tab: BrowserTab) -> Int { tab.value("Look ahead").to_int() else panic("it's a slider") }
-
 // The ship flies at most 60 weeks a second. Near the end, each frame is less than a week.
 fn pause_on(tab: BrowserTab, week: Int) {
   tab.set_frame_rate(10)
-  while today(tab) < week - 6 { wait(100ms * ((week - 1 - today(tab)) / 6)) }
+  loop {
+    weeks_left = week - setting(tab, "Look ahead")
+    if weeks_left <= 6 { break }
+    wait(100ms * ((weeks_left - 1) / 6))
+  }
+
   tab.set_frame_rate(100)
-  while today(tab) < week { wait(10ms) }
+  while setting(tab, "Look ahead") < week { wait(10ms) }
   tab.press("l")
   tab.set_frame_rate(10)
-  expect today(tab) == week
+  expect setting(tab, "Look ahead") == week
 }
 
 const july_2322 = 1032
@@ -108,7 +111,7 @@ test "the advice names someone who's still awake, though their bead is behind th
 
   tab.type("Nudge direction", "300")
   tab.type("Nudge speed", "150")
-  expect tab.texts(css(".reading")) == ["8 Sep 2322", "30.0° right", "1.50 km/s"]
+  expect readings(tab) == ["8 Sep 2322", "30.0° right", "1.50 km/s"]
   expect tab.texts(css(".advice")) == ["Everyone's on course. Resume when you're ready."]
   tab.click("Skip to end")
   expect tab.is_visible("The Long Lie-In: 5 of 5 delivered")
@@ -121,6 +124,6 @@ test "once the piano has gone too, there's nobody left to steer for" {
   tab.click("Launch")
   pause_on(tab, september_2322)
   expect tab.has_text(css(".correction"), "went overboard on 1 Nov 2321")
-  expect tab.texts(css(".outlook"))[4] == "0.11 AU off"
+  expect outlooks(tab)[4] == "0.11 AU off"
   expect tab.texts(css(".advice")) == ["There's nobody left to steer for."]
 }

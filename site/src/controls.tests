@@ -1,5 +1,5 @@
-import test_tabs { BrowserTab, css }
-import ./helpers { open_plan, point_at, readings, shown_plan }
+import test_tabs { css }
+import ./helpers { expect_in_sight, open_plan, point_at, readings, shown_plan, tally, whole_dial }
 import ./rules/plan { Correction, Plan }
 import ./rules/samples { night_mail, nudged_winner }
 import ./rules/vector { Vector }
@@ -70,16 +70,6 @@ test "a hint or Start over sets its date, though the correction that it removes 
   expect shown_plan(tab) == Plan { launch: Launch { ..launch, week } }
 }
 
-// The dial, the chart and the count are all on the screen, and nothing is over the dial.
-fn expect_in_sight(tab: BrowserTab, name: Str) {
-  dial = tab.bounding_box(css("[aria-label='{name} controls']"))
-  (stage, chart) = (tab.bounding_box(css(".stage")), tab.bounding_box(css("#chart")))
-  (actions, count) = (tab.bounding_box(css(".actions")), tab.bounding_box(css(".count")))
-  expect chart.y >= 0.0 and chart.height >= 300.0
-  expect stage.y + stage.height <= dial.y and dial.y + dial.height <= actions.y
-  expect actions.y <= count.y and count.y + count.height <= 800.0
-}
-
 test "on a phone, the chart and the count stay in sight of every dial, and Launch covers none" {
   set_time_limit(120s)
   tab = open_plan(nudged_winner)
@@ -93,14 +83,14 @@ test "on a phone, the chart and the count stay in sight of every dial, and Launc
 
   for button in buttons { tab.click(button) }
   expect tab.texts(css(".count")) == ["5 of 5 on course"]
-  for dial in dials { expect_in_sight(tab, dial) }
+  for dial in dials { expect_in_sight(tab, whole_dial(dial)) }
   for dial in dials {
     tab.scroll_by(css("#chart"), 0.0, 2000.0)
     expect tab.bounding_box(css("h1")).y < 0.0
     tab.press_in(dial, "end")
-    expect_in_sight(tab, dial)
+    expect_in_sight(tab, whole_dial(dial))
   }
 
-  expect tab.texts(css(".count")) == tab.texts(css(".manifest h2"))
+  expect tab.texts(css(".count")) == [tally(tab)]
   expect tab.texts(css(".count")) != ["5 of 5 on course"]
 }

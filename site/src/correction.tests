@@ -1,5 +1,5 @@
 import test_tabs { BrowserTab, css, open_tab, wait }
-import ./helpers { open_and_aim, outlooks, point_at, readings, set_dials }
+import ./helpers { open_and_aim, outlooks, pick, point_at, readings, set_dials }
 import ./rules/plan { Launch, Plan }
 import ./rules/samples { at_the_sun, night_mail }
 import ./rules/vector { Vector }
@@ -95,8 +95,7 @@ test "neither the keys nor the sheets give the piano back, until the ship is bac
   tab.press("escape")
   tab.click("How to play")
   tab.click("Got it")
-  tab.click(css(".current"))
-  tab.click("The Night Mail")
+  pick(tab, "The Night Mail")
   expect tab.is_visible("The piano went overboard on 1 Jan 2305. There isn't another.")
   expect outlooks(tab)[0] == "delivered"
   tab.press("d")

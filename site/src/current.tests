@@ -3,7 +3,7 @@
 import json
 import test_tabs { BrowserTab, becomes_true, css, open_blank_tab }
 import ./help { commands }
-import ./helpers { click_afresh, load, main_save_of, open_plan, outlooks }
+import ./helpers { click_afresh, instruments, load, main_save_of, open_plan, outlooks }
 import ./rules/calendar { month_text }
 import ./rules/flight { Flight }
 import ./rules/samples { nudged_winner, opening_aim, recorded_winner }
@@ -16,9 +16,9 @@ test "the sound button brings back neither Aunt Ottilie nor the piano" {
   tab.click("Launch")
   expect becomes_true(5s, () => tab.has_text(css(".instruments"), "2305"))
   tab.click("Pause")
-  date = tab.texts(css(".instruments dd"))[0]
+  date = instruments(tab)[0]
   tab.click("Turn sound off")
-  expect tab.texts(css(".instruments dd"))[0] == date and date.ends_with("2305")
+  expect instruments(tab)[0] == date and date.ends_with("2305")
   expect outlooks(tab)[0] == "delivered"
   expect tab.texts(css(".correction"))
     == ["The piano went overboard on 15 Apr 2303. There isn't another."]

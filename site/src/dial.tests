@@ -1,6 +1,6 @@
 // A finger on a dial's slider, which may mean to turn it or to scroll the page.
 import test_tabs { BrowserTab, css }
-import ./helpers { enabled, open_plan, readings, shown_plan, stored }
+import ./helpers { enabled, open_plan, readings, shown_plan, stored, whole_dial }
 import ./rules/samples { nudged_winner }
 
 with test_tabs
@@ -122,7 +122,7 @@ test "a tap, or a swipe that starts more sideways than up, sets the dial in one 
 
 test "a tap that's just off a slider sets it, since a finger is wider than a point" {
   tab = open_plan(nudged_winner, device: :phone)
-  group = css("[aria-label='Direction controls']")
+  group = whole_dial("Direction")
   (dial, slider) = (tab.bounding_box(group), tab.bounding_box("Direction"))
   y = each(slider.y - 3.0, slider.y + slider.height + 3.0)
   tab.finger_down(group, slider.x + slider.width * 0.8 - dial.x, y - dial.y)

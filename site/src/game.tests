@@ -1,11 +1,9 @@
 import test_tabs { BrowserTab, becomes_true, css, open_tab, wait }
-import ./helpers { open_and_aim, outlooks, readings, set_dials, shows }
+import ./helpers { instruments, open_and_aim, outlooks, readings, set_dials, shows }
 import ./rules/samples { night_mail }
 import ./rules/vector { Vector }
 
 with test_tabs
-
-fn instruments(tab: BrowserTab) -> List<Text> { tab.texts(css(".instruments dd")) }
 
 // The dock goes at 18.47 km/s, and 5.19 more at 29.7° to that makes 23.12. That's toward the sun,
 // which adds another 0.05 in the first week.

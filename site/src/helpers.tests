@@ -103,9 +103,13 @@ pub fn shown_correction(tab: BrowserTab) -> Correction? {
   }
 }
 
-fn setting(tab: BrowserTab, dial: Str) -> Int {
-  tab.value(dial).to_int() else panic("that isn't a slider")
+// The setting of "Look ahead" is today's week, unless that slider is held.
+pub fn setting(tab: BrowserTab, slider: Str) -> Int {
+  tab.value(slider).to_int() else panic("that isn't a slider")
 }
+
+// A dial's slider, together with its words and buttons.
+pub fn whole_dial(label: Str) -> Text { css("[aria-label='{label} controls']") }
 
 pub fn enabled(tab: BrowserTab) -> List<Text> {
   names: List<Text> = ["Undo", "Redo"]
@@ -115,12 +119,39 @@ pub fn enabled(tab: BrowserTab) -> List<Text> {
 pub fn readings(tab: BrowserTab) -> List<Text> { tab.texts(css(".reading")) }
 pub fn outlooks(tab: BrowserTab) -> List<Text> { tab.texts(css(".outlook")) }
 
-// What the list says of The Night Mail.
-pub fn listed(tab: BrowserTab) -> Text {
+// The date and the speed, in flight.
+pub fn instruments(tab: BrowserTab) -> List<Text> { tab.texts(css(".instruments dd")) }
+
+// The heading of the passenger list, such as "2 of 5 on course".
+pub fn tally(tab: BrowserTab) -> Text {
+  [heading] = tab.texts(css(".manifest h2")) else panic("there's one passenger list")
+  heading
+}
+
+// On an upright phone, the chart and the count are on the screen, and the control is between them,
+// with nothing over it.
+pub fn expect_in_sight(tab: BrowserTab, control: Str) {
+  (stage, chart) = (tab.bounding_box(css(".stage")), tab.bounding_box(css("#chart")))
+  (actions, count) = (tab.bounding_box(css(".actions")), tab.bounding_box(css(".count")))
+  expect chart.y >= 0.0 and chart.height >= 300.0 and actions.y + actions.height <= 800.0
+  expect actions.y <= count.y and count.y + count.height <= 800.0
+  expect tab.texts(css(".count")) == [tally(tab)]
+
+  box = tab.bounding_box(control)
+  expect stage.y + stage.height <= box.y and box.y + box.height <= actions.y
+  expect box.x >= 0.0 and box.x + box.width <= 390.0
+}
+
+// What the list says of each voyage's best, such as "Best: 5 of 5, No hints". The Night Mail is
+// first.
+pub fn bests(tab: BrowserTab) -> List<Text> {
   tab.click(css(".current"))
-  words = tab.texts(css("#best-night_mail, #marks-night_mail .marks span"))
+  said = Sailing.all.map(sailing => {
+    tab.texts(css("#best-{sailing.name}, #marks-{sailing.name} .marks span")).join(", ")
+  })
+
   tab.click("Close")
-  words.join(", ")
+  said
 }
 
 pub const open_flight = "Open best flight: The Night Mail"

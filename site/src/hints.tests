@@ -1,6 +1,6 @@
 import random
 import test_tabs { BrowserTab, css, open_tab, wait }
-import ./helpers { click_afresh, open_plan, readings, shown_plan }
+import ./helpers { click_afresh, open_plan, pick, readings, shown_plan }
 import ./rules/plan { Correction, Plan }
 import ./rules/samples { nudged_winner }
 
@@ -36,8 +36,7 @@ test "starting over resets the dials, and the hints that were taken can be used 
 test "a hint on one voyage gives nothing away on another" {
   tab = open_tab("/")
   tab.click("Hint 1 of 3")
-  tab.click(css(".current"))
-  tab.click("Forty Winks")
+  pick(tab, "Forty Winks")
   expect tab.is_visible("Hint 1 of 3")
 }
 
@@ -98,8 +97,7 @@ test "there's no offer on another voyage, nor on coming back" {
   tab = open_plan(nudged_winner)
   tab.click("Start over")
   for title in ["Forty Winks", "The Night Mail"] {
-    tab.click(css(".current"))
-    tab.click(title)
+    pick(tab, title)
     expect not tab.is_visible(put_back)
   }
 }
@@ -158,8 +156,7 @@ fn Model.take_step(edit self, tab: BrowserTab, step: Step) {
     }
     :fly => for button in ["Launch", "Skip to end", "Aim again"] { tab.click(button) }
     :change_voyage => for title in ["Forty Winks", "The Night Mail"] {
-      tab.click(css(".current"))
-      tab.click(title)
+      pick(tab, title)
       expect not tab.is_visible(put_back)
     }
     :reload => tab.reload()

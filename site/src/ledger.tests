@@ -1,6 +1,6 @@
 import test_tabs { BrowserTab, css, open_tab }
 import ./helpers {
-  kept_figures, listed, nudged_figures, open_plan, open_saved, pick, shown_plan, stored,
+  bests, kept_figures, nudged_figures, open_plan, open_saved, pick, shown_plan, stored,
 }
 import ./rules/samples { nudged_winner, unnudged }
 
@@ -24,11 +24,9 @@ test "a save from before the ledger has all that it held, through a turn of a di
   for speed in ["500", "501"] {
     expect tab.value("Speed") == speed and tab.is_visible("Turn sound on")
     expect kept_figures(tab) == nudged_figures and tab.count(css(".toast")) == 0
-    tab.click(css(".current"))
-    expect tab.texts(css(".choice small"))[..4]
-      == ["Best: 5 of 5", "Best: 5 of 5", "Best: 3 of 5", "Not flown"]
-    expect tab.texts(css(".marks span")) == ["No hints", "Piano kept"]
-    tab.click("Forty Winks")
+    expect bests(tab)
+      == [won, "Best: 5 of 5, Piano kept", "Best: 3 of 5"] + List.filled(9, Text("Not flown"))
+    pick(tab, "Forty Winks")
     expect tab.value("Direction") == "-84" and tab.is_visible("Copy that flight")
     pick(tab, "The Night Mail")
     tab.click("Speed: one step up")
@@ -39,7 +37,7 @@ test "a save from before the ledger has all that it held, through a turn of a di
 test "another tab lists a new best at once" {
   (flyer, other) = (open_plan(nudged_winner), open_tab("/"))
   fly(flyer)
-  expect listed(other) == won
+  expect bests(other)[0] == won
 }
 
 test "a worse flight is no new best, in a tab that hasn't heard of the better one" {
@@ -56,11 +54,11 @@ test "a best that finds no room says so, stays on show, and is kept by the next 
   tab.set_storage_full(true)
   fly(tab)
   expect tab.has_text(css(".toast"), "Your new best couldn't be saved on this device.")
-  expect listed(tab) == won
+  expect bests(tab)[0] == won
   tab.set_storage_full(false)
   tab.click("Turn sound off")
   tab.reload()
-  expect listed(tab) == won and kept_figures(tab) == nudged_figures
+  expect bests(tab)[0] == won and kept_figures(tab) == nudged_figures
 }
 
 test "a damaged entry costs only what can't be read, and the next save keeps its text aside" {
@@ -84,10 +82,10 @@ test "a damaged entry costs only what can't be read, and the next save keeps its
   before = stored(tab)
   tab.reload()
   expect tab.has_text(css(".toast"), "Part of your saved progress couldn't be read.")
-  expect listed(tab) == left and stored(tab) == before
+  expect bests(tab)[0] == left and stored(tab) == before
 
   tab.click("Turn sound off")
   tab.reload()
-  expect listed(tab) == left and tab.count(css(".toast")) == 0
+  expect bests(tab)[0] == left and tab.count(css(".toast")) == 0
   expect shown_plan(tab) == nudged_winner and tab.stored(:local, "unread/{key}") == damaged
 }

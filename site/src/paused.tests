@@ -2,8 +2,8 @@
 import random
 import test_tabs { BrowserTab, becomes_true, css, wait }
 import ./helpers {
-  click_afresh, enabled, open_plan, outlooks, point_at, readings, shown_correction, shown_plan,
-  shows,
+  click_afresh, enabled, expect_in_sight, instruments, open_plan, outlooks, point_at, readings,
+  setting, shown_correction, shown_plan, shows, tally,
 }
 import ./rules/plan { Correction, Launch, Plan }
 import ./rules/samples { night_mail, nudged_winner, unnudged }
@@ -26,11 +26,8 @@ fn launch_and_pause(plan: Plan) -> BrowserTab {
   tab
 }
 
-fn date(tab: BrowserTab) -> Text { tab.texts(css(".instruments dd"))[0] }
-fn count(tab: BrowserTab) -> Text { tab.texts(css(".manifest h2"))[0] }
-
 fn pause_in(tab: BrowserTab, year: Str) {
-  expect becomes_true(20s, () => date(tab).ends_with(year))
+  expect becomes_true(20s, () => instruments(tab)[0].ends_with(year))
   tab.click("Pause")
 }
 
@@ -47,9 +44,9 @@ fn mend_and_slip(tab: BrowserTab) {
   tab.click("Correct the course")
   drag_through(tab, "Correction date", [300, 110])
   drag_through(tab, "Nudge speed", [30, 17])
-  expect count(tab) == "5 of 5 on course"
+  expect tally(tab) == "5 of 5 on course"
   drag_through(tab, "Nudge speed", [40, 60])
-  expect count(tab) == "1 of 5 on course"
+  expect tally(tab) == "1 of 5 on course"
 }
 
 test "Undo takes back a slip of a dial, on the same date, and Redo makes it again" {
@@ -61,21 +58,11 @@ test "Undo takes back a slip of a dial, on the same date, and Redo makes it agai
   for (button, speed, served) in [("Undo", "0.17", 5), ("Redo", "0.60", 1)] {
     tab.click(button)
     expect readings(tab) == ["15 Apr 2303", "straight ahead", "{speed} km/s"]
-    expect count(tab) == "{served} of 5 on course"
+    expect tally(tab) == "{served} of 5 on course"
     expect outlooks(tab).count(outlook => outlook == "on course") == served
     expect shows(tab, on_winning_route, "#ff8f70") == (served == 5)
     expect tab.is_visible("Resume") and tab.value("Look ahead") == paused_on
   }
-}
-
-// The chart and the count are on the screen, and the control is between them, with nothing over it.
-fn expect_in_sight(tab: BrowserTab, control: Str) {
-  (box, stage) = (tab.bounding_box(control), tab.bounding_box(css(".stage")))
-  (chart, actions) = (tab.bounding_box(css("#chart")), tab.bounding_box(css(".actions")))
-  expect chart.y >= 0.0 and chart.height >= 300.0 and actions.y + actions.height <= 800.0
-  expect stage.y + stage.height <= box.y and box.y + box.height <= actions.y
-  expect box.x >= 0.0 and box.x + box.width <= 390.0
-  expect tab.texts(css(".count")) == [count(tab)]
 }
 
 test "on a phone, Undo and Redo stay in sight with the chart, the count and the dials" {
@@ -89,7 +76,7 @@ test "on a phone, Undo and Redo stay in sight with the chart, the count and the 
 
   for (button, served) in [("Undo", 5), ("Redo", 1), ("Keep the piano", 2), ("Undo", 1)] {
     tab.click(button)
-    expect count(tab) == "{served} of 5 on course"
+    expect tally(tab) == "{served} of 5 on course"
     for control in ["Undo", "Redo"] { expect_in_sight(tab, control) }
   }
 }
@@ -98,7 +85,7 @@ test "the keys go through a flight's steps, which are one step back in the dock"
   tab = launch_and_pause(unnudged)
   mend_and_slip(tab)
   for _ in 0..4 { tab.press("ctrl+z") }
-  expect shown_correction(tab) is none and count(tab) == "2 of 5 on course"
+  expect shown_correction(tab) is none and tally(tab) == "2 of 5 on course"
   expect enabled(tab) == ["Redo"]
   for _ in 0..3 { tab.press("ctrl+shift+z") }
   expect shown_correction(tab) == nudged_winner.correction
@@ -117,7 +104,7 @@ test "the keys go through a flight's steps, which are one step back in the dock"
 test "keeping the piano and dragging a bead are a step each, and Undo saves the plan" {
   tab = launch_and_pause(nudged_winner)
   tab.click("Keep the piano")
-  expect count(tab) == "2 of 5 on course"
+  expect tally(tab) == "2 of 5 on course"
   tab.click("Undo")
   expect shown_correction(tab) == nudged_winner.correction
 
@@ -265,7 +252,7 @@ test "a flight's steps are a list, as far as time allows, and one step in the do
   tab = launch_and_pause(Plan { ..unnudged, correction: launched })
   tab.set_frame_rate(30)
   var correction = copy launched, made = List<(Correction?, Correction?)>(), done = 0
-  var today = week_of(tab)
+  var today = setting(tab, "Look ahead")
   for move in moves {
     before = copy correction
     match move {
@@ -288,7 +275,7 @@ test "a flight's steps are a list, as far as time allows, and one step in the do
         tab.press("l")
         if move == :fly { wait(70ms) }
         tab.press("l")
-        today = week_of(tab)
+        today = setting(tab, "Look ahead")
         if correction?.speed == 0 { correction = none }
       }
       else => if can_swap(correction, none, today) {
@@ -301,7 +288,7 @@ test "a flight's steps are a list, as far as time allows, and one step in the do
       }
     }
 
-    expect week_of(tab) == today and tab.is_visible("Resume")
+    expect setting(tab, "Look ahead") == today and tab.is_visible("Resume")
     expect shown_correction(tab)
       == if can_swap(correction, none, today) { correction } else { none }
     expect tab.is_enabled("Undo") == (done > 0 and can_swap(correction, made[done - 1].0, today))
@@ -316,8 +303,6 @@ test "a flight's steps are a list, as far as time allows, and one step in the do
     expect shown_plan(tab) == Plan { ..unnudged, correction: launched }
   }
 }
-
-fn week_of(tab: BrowserTab) -> Int { tab.value("Look ahead").to_int() else panic("it's a slider") }
 
 fn can_swap(old_one: Correction?, new_one: Correction?, today: Int) -> Bool {
   [old_one, new_one].all(correction => correction is not some(it) or it.week > today)

@@ -1,5 +1,5 @@
 import test_tabs { BrowserTab, css, open_tab, wait }
-import ./helpers { open_saved, pick, readings, set_dials }
+import ./helpers { bests, open_saved, pick, readings, set_dials }
 import ./rules/plan { Launch }
 
 with test_tabs
@@ -7,13 +7,6 @@ with test_tabs
 fn finish(tab: BrowserTab) {
   tab.click("Launch")
   tab.click("Skip to end")
-}
-
-fn bests(tab: BrowserTab) -> List<Text> {
-  tab.click(css(".current"))
-  found = tab.texts(css(".choice small"))
-  tab.click("Close")
-  found[..3]
 }
 
 test "each voyage keeps its own plan, through a change of voyage and a reload" {
@@ -33,16 +26,16 @@ test "the best is the best finished trip, and a worse one doesn't replace it" {
   tab = open_tab("/")
   tab.click("Launch")
   tab.click("Back to dock")
-  expect bests(tab) == ["Not flown", "Not flown", "Not flown"]
+  expect bests(tab)[..3] == ["Not flown", "Not flown", "Not flown"]
   finish(tab)
   tab.click("Aim again")
-  expect bests(tab)[0] == "Best: 1 of 5"
+  expect bests(tab)[0] == "Best: 1 of 5, No hints, Piano kept"
   tab.type("Speed", "100")
   finish(tab)
   expect tab.is_visible("The Night Mail: 0 of 5 delivered")
   tab.click("Next voyage")
   expect tab.has_text(css(".current"), "Forty Winks")
-  expect bests(tab) == ["Best: 1 of 5", "Not flown", "Not flown"]
+  expect bests(tab)[..3] == ["Best: 1 of 5, No hints, Piano kept", "Not flown", "Not flown"]
 }
 
 test "two tabs don't lose each other's results" {
@@ -53,7 +46,8 @@ test "two tabs don't lose each other's results" {
   first.click("Skip to end")
   second.click("Skip to end")
   first.reload()
-  expect bests(first) == ["Best: 1 of 5", "Best: 0 of 5", "Not flown"]
+  expect bests(first)[..3]
+    == ["Best: 1 of 5, No hints, Piano kept", "Best: 0 of 5, No hints, Piano kept", "Not flown"]
 }
 
 test "a tab that has only shown a voyage doesn't replace the plan that another tab made for it" {

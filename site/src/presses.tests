@@ -1,6 +1,6 @@
 // The second half of a double tap or click.
 import test_tabs { BrowserTab, css, wait }
-import ./helpers { Device, open_flight, open_plan, readings, shown_plan, stored }
+import ./helpers { Device, open_flight, open_plan, readings, shown_plan, stored, tally }
 import ./rules/samples { nudged_winner, unnudged }
 import ./rules/vector { Vector }
 
@@ -44,7 +44,7 @@ test "a double press on Back to dock keeps the plan, and one on a step button, U
   for button in ["Launch", "Pause"] { tab.click(button) }
   press_twice(tab, device, "Back to dock")
   expect shown_plan(tab) == unnudged and tab.is_disabled("Undo")
-  expect tab.texts(css(".manifest h2")) == ["2 of 5 on course"]
+  expect tally(tab) == "2 of 5 on course"
 
   for (control, heading) in [("Direction: one step up", 29.5), ("Undo", 29.7), ("Redo", 29.5)] {
     press_twice(tab, device, control)

@@ -1,7 +1,7 @@
 import json
 import random
 import test_tabs { BrowserTab, css, open_tab, wait }
-import ./helpers { open_saved, shown_plan }
+import ./helpers { bests, open_saved, pick, shown_plan }
 import ./rules/plan { Correction, Launch }
 import ./rules/samples { nudged_winner }
 import ./rules/timetable { opening_launch }
@@ -63,8 +63,7 @@ test "each voyage's saved plan is always the last that a player made for it, in 
       }
       :change_voyage => {
         it = Shown { voyage: 1 - it.voyage, plan: kept[1 - it.voyage] }
-        tab.click(css(".current"))
-        tab.click(sailings[it.voyage].title)
+        pick(tab, sailings[it.voyage].title)
       }
       :fly => for button in ["Launch", "Skip to end", "Aim again"] { tab.click(button) }
       :idle => wait(1s)
@@ -95,26 +94,20 @@ fn notices(tab: BrowserTab) -> List<Text> {
   tab.texts(css(".toast")).map(text => text.replace("×", "").trim())
 }
 
-// Goes to Forty Winks, and gives the first two voyages' bests, which are seen on the way.
-fn pick_forty_winks(tab: BrowserTab) -> List<Text> {
-  tab.click(css(".current"))
-  bests = tab.texts(css(".choice small"))
-  tab.click("Forty Winks")
-  bests[..2]
-}
-
 test "a plan that can't be read is all that's dropped, through later saves too" {
   damaged = whole_save.replace("450", "901")
   tab = open_saved(damaged)
   expect shown_plan(tab) == nudged_winner and tab.is_visible("Turn sound on")
   expect notices(tab) == [part_notice] and tab.stored(:local, "progress") == damaged
-  expect pick_forty_winks(tab) == ["Best: 5 of 5", "Best: 3 of 5"]
+  expect bests(tab)[..2] == ["Best: 5 of 5", "Best: 3 of 5"]
+  pick(tab, "Forty Winks")
   expect shown_plan(tab) == openings[1]
 
   tab.click("Speed: one step up")
   tab.reload()
   expect tab.value("Speed") == "401" and saved_plans(tab)[0] == nudged_winner
-  expect pick_forty_winks(tab) == ["Best: 5 of 5", "Best: 3 of 5"]
+  expect bests(tab)[..2] == ["Best: 5 of 5", "Best: 3 of 5"]
+  pick(tab, "Forty Winks")
   expect tab.is_visible("Turn sound on") and notices(tab).is_empty()
   expect tab.stored(:local, "progress.unread") == damaged
 }
@@ -122,7 +115,8 @@ test "a plan that can't be read is all that's dropped, through later saves too" 
 test "a best of 9 is dropped, and that voyage keeps its plan" {
   tab = open_saved(whole_save.replace(`"forty_winks":3`, `"forty_winks":9`))
   expect shown_plan(tab) == nudged_winner
-  expect pick_forty_winks(tab) == ["Best: 5 of 5", "Not flown"]
+  expect bests(tab)[..2] == ["Best: 5 of 5", "Not flown"]
+  pick(tab, "Forty Winks")
   expect shown_plan(tab) == winks_plan and notices(tab) == [part_notice]
 }
 
@@ -268,7 +262,8 @@ test "text that's cut short or isn't a save gives a notice and a fresh start, an
   wait(1s)
   expect notices(tab).is_empty()
   expect tab.stored(:local, "progress") == text and tab.stored_keys(:local) == ["progress"]
-  expect pick_forty_winks(tab) == ["Not flown", "Not flown"]
+  expect bests(tab)[..2] == ["Not flown", "Not flown"]
+  pick(tab, "Forty Winks")
   expect tab.stored(:local, "progress.unread") == text and notices(tab).is_empty()
 }
 
@@ -300,7 +295,8 @@ test "two tabs that opened a damaged save keep each other's changes" {
   first = open_saved(whole_save.replace("450", "901"))
   second = open_tab("/")
   first.click("Speed: one step up")
-  expect pick_forty_winks(second) == ["Best: 5 of 5", "Best: 3 of 5"]
+  expect bests(second)[..2] == ["Best: 5 of 5", "Best: 3 of 5"]
+  pick(second, "Forty Winks")
   second.click("Speed: one step up")
   expect saved_plans(first).map(plan => plan.launch.speed) == [501, 401]
 }
@@ -322,7 +318,8 @@ test "damaged text stays where it is while there's no room to keep it aside" {
   tab.click("Speed: one step up")
   expect saved_plans(tab)[0].launch.speed == 502
   expect tab.stored(:local, "progress.unread") == damaged
-  expect pick_forty_winks(tab) == ["Best: 5 of 5", "Best: 3 of 5"]
+  expect bests(tab)[..2] == ["Best: 5 of 5", "Best: 3 of 5"]
+  pick(tab, "Forty Winks")
 }
 
 test "while nothing can be saved, one change doesn't undo another on the page" {
@@ -331,5 +328,6 @@ test "while nothing can be saved, one change doesn't undo another on the page" {
   tab.click("Turn sound on")
   tab.click("Speed: one step up")
   expect tab.is_visible("Turn sound off")
-  expect pick_forty_winks(tab) == ["Best: 5 of 5", "Best: 3 of 5"]
+  expect bests(tab)[..2] == ["Best: 5 of 5", "Best: 3 of 5"]
+  pick(tab, "Forty Winks")
 }

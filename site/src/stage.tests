@@ -5,7 +5,7 @@ import ./art/labels { scene_of }
 import ./art/layout { Area, Circle }
 import ./art/preview { meeting_pixel }
 import ./art/scene { Scene }
-import ./helpers { open_plan, open_saved, readings, shows_at_pixel }
+import ./helpers { open_plan, open_saved, readings, shows_at_pixel, tally }
 import ./rules/plan { Launch, Plan }
 import ./rules/timetable { Sailing, opening_launch }
 
@@ -30,7 +30,7 @@ test "on a phone that's on its side, the bead at Saturn can be seen and dragged"
   tab.finger_up()
   expect readings(tab) != winning and tab.count(css("dialog")) == 0
   tab.tap("Undo")
-  expect readings(tab) == winning and tab.texts(css(".manifest h2")) == ["5 of 5 on course"]
+  expect readings(tab) == winning and tally(tab) == "5 of 5 on course"
   tab.tap(css(".current"))
   expect tab.is_visible("Voyages")
 }

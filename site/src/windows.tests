@@ -4,7 +4,7 @@
 import json
 import test_tabs { BrowserTab, css, open_blank_tab, wait }
 import ./helpers {
-  kept_figures, listed, load, main_save_of, nudged_figures, pick, stored, text_of_plan,
+  bests, kept_figures, load, main_save_of, nudged_figures, pick, stored, text_of_plan,
 }
 import ./rules/samples { nudged_winner }
 
@@ -42,7 +42,7 @@ test "a new best and a dial that's turned in another window at that moment are b
   (ending, turn) = (stored(flyer), stored(other))
   for order in [[ending, turn], [turn, ending]] {
     load(flyer, after_writes(with_winner, order))
-    expect listed(flyer) == "Best: 5 of 5, No hints" and kept_figures(flyer) == nudged_figures
+    expect bests(flyer)[0] == "Best: 5 of 5, No hints" and kept_figures(flyer) == nudged_figures
     pick(flyer, "Forty Winks")
     expect flyer.value("Direction") == "123"
   }
@@ -88,7 +88,7 @@ test "whatever another window saves as a flight ends, the better flight and all 
   wait(1ms)
   act(other, meanwhile)
   best = if meanwhile == :better_flight {
-    (listed(other), kept_figures(other))
+    (bests(other)[0], kept_figures(other))
   } else {
     (Text("Best: 5 of 5, No hints"), some(Text(nudged_figures)))
   }
@@ -96,7 +96,7 @@ test "whatever another window saves as a flight ends, the better flight and all 
   (ending, theirs, rest) = (stored(flyer), stored(other), the_rest(other))
   for order in [[ending, theirs], [theirs, ending]] {
     load(flyer, after_writes(with_winner, order))
-    expect (listed(flyer), kept_figures(flyer)) == best
+    expect (bests(flyer)[0], kept_figures(flyer)) == best
     expect the_rest(flyer) == rest and flyer.count(css(".toast")) == 0
   }
 }

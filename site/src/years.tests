@@ -1,5 +1,5 @@
 import test_tabs { css, open_tab, wait }
-import ./helpers { color_of, readings }
+import ./helpers { color_of, instruments, readings }
 import ./rules/samples { night_mail }
 
 with test_tabs
@@ -40,5 +40,5 @@ test "in flight, the strip follows the date and can't be moved" {
   tab.click("Launch")
   wait(1s)
   expect tab.is_disabled("Look ahead")
-  expect tab.texts(css(".years b")) == tab.texts(css(".instruments dd"))[..1]
+  expect tab.texts(css(".years b")) == instruments(tab)[..1]
 }
