@@ -1,5 +1,7 @@
 import test_tabs { css }
-import ./helpers { expect_in_sight, open_plan, point_at, readings, shown_plan, tally, whole_dial }
+import ./helpers {
+  click_each, expect_in_sight, open_plan, point_at, readings, shown_plan, tally, whole_dial,
+}
 import ./rules/plan { Correction, Plan }
 import ./rules/samples { night_mail, nudged_winner }
 import ./rules/vector { Vector }
@@ -81,7 +83,7 @@ test "on a phone, the chart and the count stay in sight of every dial, and Launc
     (["Launch", "Pause"][..], nudge_dials),
   )
 
-  for button in buttons { tab.click(button) }
+  click_each(tab, buttons)
   expect tab.texts(css(".count")) == ["5 of 5 on course"]
   for dial in dials { expect_in_sight(tab, whole_dial(dial)) }
   for dial in dials {

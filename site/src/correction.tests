@@ -1,5 +1,5 @@
 import test_tabs { BrowserTab, css, open_tab, wait }
-import ./helpers { open_and_aim, outlooks, pick, point_at, readings, set_dials }
+import ./helpers { fly_to_end, open_and_aim, outlooks, pick, point_at, readings, set_dials }
 import ./rules/plan { Launch, Plan }
 import ./rules/samples { at_the_sun, night_mail }
 import ./rules/vector { Vector }
@@ -80,8 +80,7 @@ test "a correction is first offered for half a year after the last good stop, an
   tab.click("Plan a correction")
   expect readings(tab) == ["15 Sep 2305", "straight ahead", "0.00 km/s"]
   tab.click("Nudge speed: one step up")
-  tab.click("Launch")
-  tab.click("Skip to end")
+  fly_to_end(tab)
   expect tab.texts(css(".timeline li")).has("Sep 2305 The piano goes overboard.")
   expect tab.has_text(css("figcaption"), "4.00 km/s, and a nudge of 0.01 km/s on 15 Sep 2305")
 }

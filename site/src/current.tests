@@ -3,7 +3,7 @@
 import json
 import test_tabs { BrowserTab, becomes_true, css, open_blank_tab }
 import ./help { commands }
-import ./helpers { click_afresh, instruments, load, main_save_of, open_plan, outlooks }
+import ./helpers { click_afresh, click_each, instruments, load, main_save_of, open_plan, outlooks }
 import ./rules/calendar { month_text }
 import ./rules/flight { Flight }
 import ./rules/samples { nudged_winner, opening_aim, recorded_winner }
@@ -112,7 +112,7 @@ fn enter(tab: BrowserTab, scene: Scene) {
     :correcting => tab.click("Correct the course")
     :over => tab.click("Skip to end")
     :docked => tab.click("Back to dock")
-    :planning => for button in ["Back to dock", "Correction (planned)"] { tab.click(button) }
+    :planning => click_each(tab, ["Back to dock", "Correction (planned)"])
   }
 }
 

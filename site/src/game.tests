@@ -1,5 +1,5 @@
 import test_tabs { BrowserTab, becomes_true, css, open_tab, wait }
-import ./helpers { instruments, open_and_aim, outlooks, readings, set_dials, shows }
+import ./helpers { fly_to_end, instruments, open_and_aim, outlooks, readings, set_dials, shows }
 import ./rules/samples { night_mail }
 import ./rules/vector { Vector }
 
@@ -88,8 +88,7 @@ test "those who are shown as on course are the ones whose postcards say that the
   expect shown.map(it => if it { "y" } else { "n" }).join("") == expected
   count = shown.count(it => it)
   expect tab.is_visible("{count} of 5 on course") and tab.count(css(".waking.served")) == count
-  tab.click("Launch")
-  tab.click("Skip to end")
+  fly_to_end(tab)
   expect tab.texts(css(".postmark b")).map(mark => mark == "Delivered") == shown
   expect tab.is_visible("The Night Mail: {count} of 5 delivered")
 }

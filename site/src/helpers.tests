@@ -16,6 +16,21 @@ pub fn click_afresh(tab: BrowserTab, target: Str) {
   tab.click(target)
 }
 
+pub fn click_each(tab: BrowserTab, buttons: [Str]) {
+  for button in buttons { tab.click(button) }
+}
+
+// Goes from the dock to the ending.
+pub fn fly_to_end(tab: BrowserTab) { click_each(tab, ["Launch", "Skip to end"]) }
+
+// Flies to the end and comes back to the dock. Returns whether the ending said "New best".
+pub fn sets_new_best(tab: BrowserTab) -> Bool {
+  fly_to_end(tab)
+  is_new_best = tab.is_visible("New best")
+  tab.click("Aim again")
+  is_new_best
+}
+
 pub fn pick(tab: BrowserTab, title: Str) {
   tab.click(css(".current"))
   tab.click(title)

@@ -1,6 +1,6 @@
 import random
 import test_tabs { BrowserTab, css, open_tab, wait }
-import ./helpers { click_afresh, open_plan, pick, readings, shown_plan }
+import ./helpers { click_afresh, fly_to_end, open_plan, pick, readings, shown_plan }
 import ./rules/plan { Correction, Plan }
 import ./rules/samples { nudged_winner }
 
@@ -154,7 +154,10 @@ fn Model.take_step(edit self, tab: BrowserTab, step: Step) {
       speed = (@plan.correction?.speed else 0) + 1
       @plan.correction = Correction { week: @plan.launch.week + 1, heading: 0, speed }
     }
-    :fly => for button in ["Launch", "Skip to end", "Aim again"] { tab.click(button) }
+    :fly => {
+      fly_to_end(tab)
+      tab.click("Aim again")
+    }
     :change_voyage => for title in ["Forty Winks", "The Night Mail"] {
       pick(tab, title)
       expect not tab.is_visible(put_back)

@@ -1,6 +1,8 @@
 import json
 import test_tabs { BrowserTab, css, open_tab }
-import ./helpers { enabled, open_plan, open_saved, pick, point_at, readings, shown_plan }
+import ./helpers {
+  click_each, enabled, open_plan, open_saved, pick, point_at, readings, shown_plan,
+}
 import ./rules/flight { Flight }
 import ./rules/plan { Correction, Launch, Plan }
 import ./rules/samples { night_mail, nudged_winner, opening_aim, unnudged }
@@ -53,7 +55,7 @@ test "a slider that's dragged back to where it was keeps Redo, even if it's let 
   tab = open_tab("/")
   drag_slider(tab, "Direction")
   tab.pointer_up()
-  for button in ["Speed: one step up", "Undo"] { tab.click(button) }
+  click_each(tab, ["Speed: one step up", "Undo"])
   drag_slider(tab, "Direction")
   tab.pointer_up()
   expect enabled(tab) == ["Undo", "Redo"]
@@ -62,7 +64,7 @@ test "a slider that's dragged back to where it was keeps Redo, even if it's let 
   drag_slider(tab, "Speed")
   tab.hover(css("#chart"))
   tab.pointer_up()
-  for button in ["Speed: one step up", "Undo"] { tab.click(button) }
+  click_each(tab, ["Speed: one step up", "Undo"])
   expect readings(tab)[2] == "1.00 km/s"
   tab.click("Undo")
   expect readings(tab) == before
@@ -87,7 +89,7 @@ test "a slider that goes away while it's held doesn't run the later steps togeth
   tab.press("l")
   tab.pointer_up()
   tab.press("d")
-  for button in ["Speed: one step up", "Speed: one step up", "Undo"] { tab.click(button) }
+  click_each(tab, ["Speed: one step up", "Speed: one step up", "Undo"])
   expect tab.value("Speed") == "401"
 }
 
@@ -146,7 +148,7 @@ test "the keys work after a button has disabled itself, and the help lists them"
 
 test "the dock's steps are out of reach in flight, on the report and behind a dialog" {
   tab = open_tab("/")
-  for button in ["Speed: one step up", "Speed: one step up", "Undo"] { tab.click(button) }
+  click_each(tab, ["Speed: one step up", "Speed: one step up", "Undo"])
   key = each("ctrl+z", "ctrl+shift+z")
   for button in ["How to play", "Got it", css(".current"), "Close", "Launch", "Skip to end"] {
     tab.click(button)
@@ -161,9 +163,7 @@ test "what leaves the plan as it was is no step, and keeps Redo" {
   tab = open_tab("/")
   tab.click("Speed: one step up")
   tab.click("Undo")
-  for button in ["Start over", "Launch", "Correct the course", "Skip to end", "Aim again"] {
-    tab.click(button)
-  }
+  click_each(tab, ["Start over", "Launch", "Correct the course", "Skip to end", "Aim again"])
 
   drag_bead(tab)
   tab.press("escape")
@@ -173,13 +173,13 @@ test "what leaves the plan as it was is no step, and keeps Redo" {
 
 test "all that a flight changed is one step, however the flight is left" {
   tab = open_plan(unnudged)
-  for button in ["Launch", "Correct the course"] { tab.click(button) }
+  click_each(tab, ["Launch", "Correct the course"])
   tab.type("Correction date", "110")
   tab.type("Nudge speed", "17")
   if each(true, false) {
     tab.click("Back to dock")
   } else {
-    for button in ["Skip to end", "Next voyage"] { tab.click(button) }
+    click_each(tab, ["Skip to end", "Next voyage"])
     expect enabled(tab).is_empty()
     pick(tab, "The Night Mail")
   }
@@ -196,7 +196,7 @@ test "a drag that ends in a launch is a step apart from the flight's" {
   dragged = shown_plan(tab)
   tab.press("l")
   tab.pointer_up()
-  for button in ["Correct the course", "Back to dock", "Undo"] { tab.click(button) }
+  click_each(tab, ["Correct the course", "Back to dock", "Undo"])
   expect shown_plan(tab) == dragged
   tab.click("Undo")
   expect shown_plan(tab) == opening_aim
@@ -221,7 +221,7 @@ test "Undo and Redo move the launch and the correction past each other" {
   }
 
   tab = open_plan(early)
-  for button in ["Start over", "Undo"] { tab.click(button) }
+  click_each(tab, ["Start over", "Undo"])
   expect shown_plan(tab) == early
   tab.click("Redo")
   expect shown_plan(tab) == opening_aim

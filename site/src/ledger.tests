@@ -1,18 +1,13 @@
 import test_tabs { BrowserTab, css, open_tab }
 import ./helpers {
-  bests, kept_figures, nudged_figures, open_plan, open_saved, pick, shown_plan, stored,
+  bests, click_each, kept_figures, nudged_figures, open_plan, open_saved, pick, sets_new_best,
+  shown_plan, stored,
 }
 import ./rules/samples { nudged_winner, unnudged }
 
 with test_tabs
 
 const won = "Best: 5 of 5, No hints"
-
-fn fly(tab: BrowserTab) {
-  for button in ["Launch", "Skip to end"] { tab.click(button) }
-  expect tab.is_visible("New best")
-  tab.click("Aim again")
-}
 
 // This is as the page wrote a save before there was a ledger.
 const older_save = `{"sailing":"night_mail","plans":{"night_mail":{"launch":{"week":99,"heading":-297,"speed":500},"correction":{"week":110,"heading":0,"speed":17}},"forty_winks":{"launch":{"week":113,"heading":-84,"speed":450}}},"best":{"night_mail":5,"forty_winks":5,"milk_run":3},"is_muted":true,"hints":{"forty_winks":3,"milk_run":1},"album":{"night_mail":{"plan":{"launch":{"week":99,"heading":-297,"speed":500},"correction":{"week":110,"heading":0,"speed":17}},"delivered":5,"had_hints":false,"kept_piano":false},"forty_winks":{"plan":{"launch":{"week":113,"heading":-84,"speed":450}},"delivered":5,"had_hints":true,"kept_piano":true}}}`
@@ -36,14 +31,14 @@ test "a save from before the ledger has all that it held, through a turn of a di
 
 test "another tab lists a new best at once" {
   (flyer, other) = (open_plan(nudged_winner), open_tab("/"))
-  fly(flyer)
+  expect sets_new_best(flyer)
   expect bests(other)[0] == won
 }
 
 test "a worse flight is no new best, in a tab that hasn't heard of the better one" {
   (flyer, frozen) = (open_plan(nudged_winner), open_tab("/", browser: "frozen"))
   frozen.click("Launch")
-  fly(flyer)
+  expect sets_new_best(flyer)
   for key, text in stored(flyer) { frozen.store(:local, key, text, is_heard: false) }
   frozen.click("Skip to end")
   expect not frozen.is_visible("New best") and stored(frozen) == stored(flyer)
@@ -52,7 +47,7 @@ test "a worse flight is no new best, in a tab that hasn't heard of the better on
 test "a best that finds no room says so, stays on show, and is kept by the next save" {
   tab = open_plan(nudged_winner)
   tab.set_storage_full(true)
-  fly(tab)
+  expect sets_new_best(tab)
   expect tab.has_text(css(".toast"), "Your new best couldn't be saved on this device.")
   expect bests(tab)[0] == won
   tab.set_storage_full(false)
@@ -70,11 +65,11 @@ test "a damaged entry costs only what can't be read, and the next save keeps its
   )
 
   tab = open_plan(unnudged)
-  fly(tab)
-  for button in ["Correction", "Plan a correction"] { tab.click(button) }
+  expect sets_new_best(tab)
+  click_each(tab, ["Correction", "Plan a correction"])
   tab.type("Correction date", "110")
   tab.type("Nudge speed", "17")
-  fly(tab)
+  expect sets_new_best(tab)
   [(key, sound)] = stored(tab).map(entry_of).filter(it => it.1.contains(`"delivered":5`))
     else panic("the win is saved once")
   damaged = sound.replace(part, damage)

@@ -1,10 +1,7 @@
 // Undo and Redo while the ship is paused in flight.
 import random
 import test_tabs { BrowserTab, becomes_true, css, wait }
-import ./helpers {
-  click_afresh, enabled, expect_in_sight, instruments, open_plan, outlooks, point_at, readings,
-  setting, shown_correction, shown_plan, shows, tally,
-}
+import ./helpers { click_afresh, click_each, enabled, expect_in_sight, instruments, open_plan, outlooks, point_at, readings, setting, shown_correction, shown_plan, shows, tally }
 import ./rules/plan { Correction, Launch, Plan }
 import ./rules/samples { night_mail, nudged_winner, unnudged }
 import ./rules/timetable { Sailing }
@@ -14,10 +11,6 @@ with test_tabs
 
 // This is on 1 Jan 2316.
 const late_nudge = Correction { week: 720, heading: 0, speed: 10 }
-
-fn click_each(tab: BrowserTab, buttons: [Str]) {
-  for button in buttons { tab.click(button) }
-}
 
 fn launch_and_pause(plan: Plan) -> BrowserTab {
   tab = open_plan(plan)

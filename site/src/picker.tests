@@ -1,13 +1,8 @@
-import test_tabs { BrowserTab, css, open_tab, wait }
-import ./helpers { bests, open_saved, pick, readings, set_dials }
+import test_tabs { css, open_tab, wait }
+import ./helpers { bests, fly_to_end, open_saved, pick, readings, set_dials }
 import ./rules/plan { Launch }
 
 with test_tabs
-
-fn finish(tab: BrowserTab) {
-  tab.click("Launch")
-  tab.click("Skip to end")
-}
 
 test "each voyage keeps its own plan, through a change of voyage and a reload" {
   tab = open_tab("/")
@@ -27,11 +22,11 @@ test "the best is the best finished trip, and a worse one doesn't replace it" {
   tab.click("Launch")
   tab.click("Back to dock")
   expect bests(tab)[..3] == ["Not flown", "Not flown", "Not flown"]
-  finish(tab)
+  fly_to_end(tab)
   tab.click("Aim again")
   expect bests(tab)[0] == "Best: 1 of 5, No hints, Piano kept"
   tab.type("Speed", "100")
-  finish(tab)
+  fly_to_end(tab)
   expect tab.is_visible("The Night Mail: 0 of 5 delivered")
   tab.click("Next voyage")
   expect tab.has_text(css(".current"), "Forty Winks")
@@ -73,7 +68,7 @@ test "opening the list pauses a flight, which goes on if the same voyage is pick
   pick(tab, "The Night Mail")
   expect tab.is_visible("Resume")
   pick(tab, "Rude Awakening")
-  finish(tab)
+  fly_to_end(tab)
   expect tab.is_visible("Aim again") and tab.count(css("header button")) == 1
 }
 

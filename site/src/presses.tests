@@ -1,6 +1,6 @@
 // The second half of a double tap or click.
 import test_tabs { BrowserTab, css, wait }
-import ./helpers { Device, open_flight, open_plan, readings, shown_plan, stored, tally }
+import ./helpers { Device, click_each, open_flight, open_plan, readings, shown_plan, stored, tally }
 import ./rules/samples { nudged_winner, unnudged }
 import ./rules/vector { Vector }
 
@@ -41,7 +41,7 @@ test "a double press on Back to dock keeps the plan, and one on a step button, U
   device = each(Device.phone, :laptop)
   tab = open_plan(unnudged, device: device)
   tab.set_frame_rate(10)
-  for button in ["Launch", "Pause"] { tab.click(button) }
+  click_each(tab, ["Launch", "Pause"])
   press_twice(tab, device, "Back to dock")
   expect shown_plan(tab) == unnudged and tab.is_disabled("Undo")
   expect tally(tab) == "2 of 5 on course"

@@ -1,7 +1,7 @@
 import json
 import random
 import test_tabs { BrowserTab, css, open_tab, wait }
-import ./helpers { bests, open_saved, pick, shown_plan }
+import ./helpers { bests, fly_to_end, open_saved, pick, shown_plan }
 import ./rules/plan { Correction, Launch }
 import ./rules/samples { nudged_winner }
 import ./rules/timetable { opening_launch }
@@ -65,7 +65,10 @@ test "each voyage's saved plan is always the last that a player made for it, in 
         it = Shown { voyage: 1 - it.voyage, plan: kept[1 - it.voyage] }
         pick(tab, sailings[it.voyage].title)
       }
-      :fly => for button in ["Launch", "Skip to end", "Aim again"] { tab.click(button) }
+      :fly => {
+        fly_to_end(tab)
+        tab.click("Aim again")
+      }
       :idle => wait(1s)
       :reload => {
         tab.reload()

@@ -1,17 +1,9 @@
 import test_tabs { BrowserTab, becomes_true, css, open_tab }
-import ./helpers { open_and_aim, readings, set_dials }
+import ./helpers { fly_to_end, open_and_aim, readings, set_dials }
 import ./rules/plan { Launch }
-import ./rules/samples { at_the_sun, night_mail }
+import ./rules/samples { at_the_sun, night_mail, opening_aim }
 
 with test_tabs
-
-fn finish(launch: Launch) -> BrowserTab {
-  tab = open_tab("/")
-  set_dials(tab, launch)
-  tab.click("Launch")
-  tab.click("Skip to end")
-  tab
-}
 
 fn porthole_blue(tab: BrowserTab, person: Str) -> Int {
   picture = css("[aria-label='From {person}'] canvas")
@@ -41,7 +33,8 @@ test "a flight that's watched to the end brings five postcards, and a timeline t
 }
 
 test "those who miss their stops write from the wrong world, or from nowhere" {
-  tab = finish(Launch { week: 96, heading: 0, speed: 400 })
+  tab = open_and_aim(opening_aim.launch)
+  fly_to_end(tab)
   expect tab.is_visible("The Night Mail: 1 of 5 delivered")
   expect tab.texts(css(".postcard h3"))
     == ["Verdigris", "Tarn Nowhere", "Ember Nowhere", "Saturn Tarn", "Vesper Nowhere"].map(
@@ -56,7 +49,8 @@ test "those who miss their stops write from the wrong world, or from nowhere" {
 }
 
 test "each card from someone who's still aboard says how far they missed their own world" {
-  tab = finish(Launch { week: 96, heading: 0, speed: 400 })
+  tab = open_and_aim(opening_aim.launch)
+  fly_to_end(tab)
   expect tab.texts(css(".miss")) == [
     "Missed Tarn by 0.66 AU",
     "Missed Ember by 8.40 AU",
@@ -68,14 +62,16 @@ test "each card from someone who's still aboard says how far they missed their o
 }
 
 test "if the ship is towed, those who never woke send nothing" {
-  tab = finish(Launch { week: 143, heading: 1800, speed: 900 })
+  tab = open_and_aim(Launch { week: 143, heading: 1800, speed: 900 })
+  fly_to_end(tab)
   expect tab.texts(css(".signature b")) == ["Aunt Ottilie"] and tab.count(css(".no-mail")) == 4
   expect tab.texts(css(".timeline li"))[2].ends_with("is towed away.")
   expect tab.texts(css("h1")) == ["There will be complaints."]
 }
 
 test "aiming again keeps the plan" {
-  tab = finish(Launch { week: 54, heading: -125, speed: 507 })
+  tab = open_and_aim(Launch { week: 54, heading: -125, speed: 507 })
+  fly_to_end(tab)
   tab.click("Aim again")
   expect readings(tab) == ["15 Feb 2302", "12.5° left", "5.07 km/s"]
 }
@@ -87,8 +83,7 @@ test "a piano that's due as the ship is towed is neither in the timeline nor und
   tab.click("Plan a correction")
   tab.type("Correction date", "144")
   tab.type("Nudge speed", "50")
-  tab.click("Launch")
-  tab.click("Skip to end")
+  fly_to_end(tab)
   expect tab.texts(css("figcaption")) == ["1 Mar 2303 · straight back · 9.00 km/s"]
   expect tab.texts(css(".timeline li")) == [
     "Mar 2303 The ship is flung at 9.00 km/s.",

@@ -4,7 +4,8 @@
 import json
 import test_tabs { BrowserTab, css, open_blank_tab, wait }
 import ./helpers {
-  bests, kept_figures, load, main_save_of, nudged_figures, pick, stored, text_of_plan,
+  bests, click_each, fly_to_end, kept_figures, load, main_save_of, nudged_figures, pick,
+  sets_new_best, stored, text_of_plan,
 }
 import ./rules/samples { nudged_winner }
 
@@ -35,7 +36,7 @@ test "a new best and a dial that's turned in another window at that moment are b
   set_time_limit(120s)
   (flyer, other) = (open_window("flyer", with_winner), open_window("other", with_winner))
   pick(other, "Forty Winks")
-  for button in ["Launch", "Skip to end"] { flyer.click(button) }
+  fly_to_end(flyer)
   other.type("Direction", "123")
   expect flyer.is_visible("New best")
 
@@ -60,15 +61,13 @@ fn act(tab: BrowserTab, meanwhile: Meanwhile) {
     :worse_flight => tab.type("Speed", "100")
     :tie => tab.click("Direction: one step up")
     :better_flight => {
-      for button in ["Correction (planned)", "Keep the piano", "The fling"] { tab.click(button) }
+      click_each(tab, ["Correction (planned)", "Keep the piano", "The fling"])
       tab.type("Speed", "519")
     }
   }
 
   if meanwhile is :other_flight | :worse_flight | :tie | :better_flight {
-    for button in ["Launch", "Skip to end"] { tab.click(button) }
-    expect tab.is_visible("New best")
-    tab.click("Aim again")
+    expect sets_new_best(tab)
   }
 }
 
@@ -84,7 +83,7 @@ test "whatever another window saves as a flight ends, the better flight and all 
   set_time_limit(120s)
   meanwhile = each(Meanwhile.all)
   (flyer, other) = (open_window("flyer", with_winner), open_window("other", with_winner))
-  for button in ["Launch", "Skip to end"] { flyer.click(button) }
+  fly_to_end(flyer)
   wait(1ms)
   act(other, meanwhile)
   best = if meanwhile == :better_flight {
