@@ -70,7 +70,7 @@ fn check_step(tab: BrowserTab, name: Str, step: fn()) {
   expect culprit == ""
 }
 
-type Scene =
+type Situation =
   | flying
   | paused
   | help
@@ -82,7 +82,7 @@ type Scene =
   | docked
   | planning
 
-// Each scene comes after Aunt Ottilie has left. The piano is thrown by a plan that's made in
+// Each situation comes after Aunt Ottilie has left. The piano is thrown by a plan that's made in
 // flight, so that a copy of the trip from its launch would differ even at its end. The save is
 // damaged, so that the notice's button is there too.
 const save = json.fill(
@@ -91,17 +91,17 @@ const save = json.fill(
   Flight { plan: opening_aim, delivered: 1, had_hints: false, kept_piano: true },
 )
 
-fn enter(tab: BrowserTab, scene: Scene) {
+fn enter(tab: BrowserTab, situation: Situation) {
   load(tab, main_save_of(save))
   tab.set_frame_rate(10)
   tab.click("Launch")
-  if scene is not :unplanned | :correcting {
+  if situation is not :unplanned | :correcting {
     tab.click("Correct the course")
     for button in ["Nudge speed: one step up", "Resume"] { click_afresh(tab, button) }
   }
 
   expect becomes_true(5s, () => outlooks(tab)[0] == "delivered")
-  match scene {
+  match situation {
     :flying => {}
     :paused | :unplanned => tab.click("Pause")
     :help => tab.click("How to play")
@@ -116,11 +116,11 @@ fn enter(tab: BrowserTab, scene: Scene) {
   }
 }
 
-// Takes each step in the scene, which is entered again whenever one has changed its buttons.
-fn try_each(tab: BrowserTab, scene: Scene, names: [Text], step: fn(Str)) {
+// Takes each step in the situation, which is entered again whenever one has changed its buttons.
+fn try_each(tab: BrowserTab, situation: Situation, names: [Text], step: fn(Str)) {
   buttons = tab.texts(css("button"))
   for name in names {
-    if tab.texts(css("button")) != buttons { enter(tab, scene) }
+    if tab.texts(css("button")) != buttons { enter(tab, situation) }
     step(name)
   }
 }
@@ -144,9 +144,9 @@ fn controls(tab: BrowserTab) -> List<Text> {
 
 test "no control takes a trip back, though some start a new one" {
   set_time_limit(5m)
-  (tab, scene) = (open_blank_tab(), each(Scene.all))
-  enter(tab, scene)
-  try_each(tab, scene, controls(tab), name => {
+  (tab, situation) = (open_blank_tab(), each(Situation.all))
+  enter(tab, situation)
+  try_each(tab, situation, controls(tab), name => {
     tab.focus(name)
     if tab.count(css("input:focus")) == 1 {
       for key in ["end", "home"] { check_step(tab, name, () => tab.press(key)) }
@@ -168,12 +168,12 @@ const named_keys: List<Text> = [
 
 test "no key takes a trip back, though one starts a new one" {
   set_time_limit(5m)
-  (tab, scene) = (open_blank_tab(), each(Scene.all))
-  enter(tab, scene)
+  (tab, situation) = (open_blank_tab(), each(Situation.all))
+  enter(tab, situation)
   plain_keys = "abcdefghijklmnopqrstuvwxyz0123456789`-=[]\\;',./".bytes.map(key => "{Char(key)}")
   try_each(
     tab,
-    scene,
+    situation,
     plain_keys + named_keys + commands.map(command => Text(command.keys)),
     keys => {
       check_step(
@@ -187,7 +187,7 @@ test "no key takes a trip back, though one starts a new one" {
 
 test "nothing that the pointer does on the chart takes a trip back" {
   tab = open_blank_tab()
-  enter(tab, each(Scene.flying, :paused, :correcting))
+  enter(tab, each(Situation.flying, :paused, :correcting))
 
   check_step(tab, "hover", () => tab.hover(css("#chart")))
   check_step(tab, "press", () => tab.pointer_down())

@@ -62,7 +62,7 @@ const scrolls: List<List<(F64, F64)>> = [
 // Everything that a scroll has to leave alone. Redo and "Put my plan back" are on the screen.
 fn state(tab: BrowserTab) -> (Text, Map<Text, Text>) { (tab.screen(), stored(tab)) }
 
-const scenes: List<List<Text>> = [
+const ways_to_the_dials: List<List<Text>> = [
   ["Start over"],
   ["Speed: one step up", "Speed: one step up", "Undo", "Correction (planned)"],
   ["Launch", "Pause", "Nudge speed: one step up", "Nudge speed: one step up", "Undo"],
@@ -71,7 +71,7 @@ const scenes: List<List<Text>> = [
 test "no swipe that scrolls changes anything, from any dial or its buttons" {
   set_time_limit(3m)
   tab = open_plan(nudged_winner, device: :phone)
-  for button in each(scenes) { tab.tap(button) }
+  for button in each(ways_to_the_dials) { tab.tap(button) }
   tab.set_frame_rate(10)
   before = state(tab)
   for dial in tab.texts(css(".dial-label")) {

@@ -109,10 +109,10 @@ test "on a fresh page, Start over changes nothing and offers nothing" {
   expect tab.screen() == before and not tab.is_visible(put_back)
 }
 
-type Step = hint | start_over | restore | turn | nudge | fly | change_voyage | reload
+type DockMove = hint | start_over | restore | turn | nudge | fly | change_voyage | reload
 
-// The steps that make and use the offer come up more often than those that end it.
-const steps: List<Step> = Step.all + [:hint, :start_over, :restore, :restore, :nudge]
+// The moves that make and use the offer come up more often than those that end it.
+const dock_moves: List<DockMove> = DockMove.all + [:hint, :start_over, :restore, :restore, :nudge]
 
 // What the page should have on The Night Mail. `mine` is the plan that's on offer.
 data Model { plan: Plan, mine: Plan? = none, hints: Int = 0 }
@@ -122,10 +122,10 @@ fn Model.replace(edit self, launch: Launch) {
   @plan = Plan { launch }
 }
 
-fn Model.take_step(edit self, tab: BrowserTab, step: Step) {
-  // No step's first click is the second half of a double click.
+fn Model.make_move(edit self, tab: BrowserTab, move: DockMove) {
+  // No move's first click is the second half of a double click.
   wait(1s)
-  match step {
+  match move {
     :hint => {
       @hints += 1
       tab.click(if @hints > 3 { "Copy that flight" } else { "Hint {@hints} of 3" })
@@ -165,7 +165,7 @@ fn Model.take_step(edit self, tab: BrowserTab, step: Step) {
     :reload => tab.reload()
   }
 
-  if step is :restore | :turn | :nudge | :change_voyage | :reload { @mine = none }
+  if move is :restore | :turn | :nudge | :change_voyage | :reload { @mine = none }
 }
 
 test "the offer is always of the last plan that the player made, until they make another" {
@@ -174,7 +174,7 @@ test "the offer is always of the last plan that the player made, until they make
   tab = open_plan(nudged_winner)
   var model = Model { plan: nudged_winner }
   for _ in 0..25 {
-    model.take_step(tab, steps[rng.below(steps.size)])
+    model.make_move(tab, dock_moves[rng.below(dock_moves.size)])
     expect shown_plan(tab) == model.plan
     expect tab.is_visible(put_back) == (model.mine is not none)
     expect tab.is_visible(removal_note) == (model.mine?.correction is not none)

@@ -1,7 +1,10 @@
 // Undo and Redo while the ship is paused in flight.
 import random
 import test_tabs { BrowserTab, becomes_true, css, wait }
-import ./helpers { click_afresh, click_each, enabled, expect_in_sight, instruments, open_plan, outlooks, point_at, readings, setting, shown_correction, shown_plan, shows, tally }
+import ./helpers {
+  click_afresh, click_each, enabled, expect_in_sight, instruments, open_plan, outlooks, point_at,
+  readings, setting, shown_correction, shown_plan, shows, tally,
+}
 import ./rules/plan { Correction, Launch, Plan }
 import ./rules/samples { night_mail, nudged_winner, unnudged }
 import ./rules/timetable { Sailing }
@@ -228,12 +231,12 @@ test "Undo or resuming in the middle of a drag ends its step" {
   expect shown_correction(tab) == Correction { ..late_nudge, speed: 0 }
 }
 
-type Move = start_or_keep | faster | slower | later | earlier | undo | redo | fly | relaunch
+type PauseMove = start_or_keep | faster | slower | later | earlier | undo | redo | fly | relaunch
 
 // Each move takes a browser some time, so there are a few long runs, with Undo and Redo drawn most.
-fn moves_from(seed: u64) -> List<Move> {
+fn moves_from(seed: u64) -> List<PauseMove> {
   var rng = random.new(seed)
-  choices = Move.all.map(move => move) + [Move.undo, :undo, :redo]
+  choices = PauseMove.all.map(move => move) + [PauseMove.undo, :undo, :redo]
   List.filled_by(80, _ => choices[rng.below(choices.size)])
 }
 
@@ -302,7 +305,7 @@ fn can_swap(old_one: Correction?, new_one: Correction?, today: Int) -> Bool {
 }
 
 // Presses the move's button, and returns the correction that it should give.
-fn change(tab: BrowserTab, move: Move, correction: Correction?, today: Int) -> Correction? {
+fn change(tab: BrowserTab, move: PauseMove, correction: Correction?, today: Int) -> Correction? {
   it = correction else {
     click_afresh(tab, "Correct the course")
     return Correction { week: today + 1, heading: 0, speed: 0 }

@@ -8,9 +8,9 @@ import ./rules/timetable { opening_launch }
 
 with test_tabs
 
-type Step = turn | nudge | start_over | change_voyage | fly | idle | reload
+type TabMove = turn | nudge | start_over | change_voyage | fly | idle | reload
 
-// With only two voyages and two tabs, steps often meet on the same plan.
+// With only two voyages and two tabs, moves often meet on the same plan.
 const sailings: List<Sailing> = [:night_mail, :forty_winks]
 const openings = sailings.map(sailing => Plan { launch: opening_launch(sailing.voyage()) })
 
@@ -23,8 +23,8 @@ fn saved_plans(tab: BrowserTab) -> List<Plan> {
   List.filled_by(sailings.size, voyage => plans.get(sailings[voyage].name) else openings[voyage])
 }
 
-fn change_plan(tab: BrowserTab, step: Step, edit shown: Shown) {
-  match step {
+fn change_plan(tab: BrowserTab, move: TabMove, edit shown: Shown) {
+  match move {
     :turn => {
       tab.click("Speed: one step up")
       shown.plan.launch.speed += 1
@@ -52,13 +52,13 @@ test "each voyage's saved plan is always the last that a player made for it, in 
   tabs = [open_tab("/"), open_tab("/")]
   var shown = List.filled(2, Shown { voyage: 0, plan: openings[0] }), kept = openings
   for _ in 0..30 {
-    (which, step) = (rng.below(2), Step.all[rng.below(Step.all.size)])
+    (which, move) = (rng.below(2), TabMove.all[rng.below(TabMove.all.size)])
     tab = tabs[which]
     edit it = shown[which]
-    match step {
+    match move {
       :turn | :nudge | :start_over => {
         before = it.plan
-        change_plan(tab, step, edit it)
+        change_plan(tab, move, edit it)
         if it.plan != before { kept[it.voyage] = it.plan }
       }
       :change_voyage => {

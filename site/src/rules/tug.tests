@@ -2,12 +2,12 @@ import ./samples { night_mail }
 import ./timetable { Sailing, opening_launch }
 import ./voyage { Voyage }
 
-fn opening_trip(voyage: Voyage) -> Trip { Trip(voyage, Plan { launch: opening_launch(voyage) }) }
+fn first_try_at(voyage: Voyage) -> Trip { Trip(voyage, Plan { launch: opening_launch(voyage) }) }
 
 fn tug_at(trip: Trip, week: Week) -> Tug { Tug.of(trip, week) else panic("it can't be tugged") }
 
 test "a tug brings the real route to the pointer, and back again" {
-  trip = opening_trip(night_mail)
+  trip = first_try_at(night_mail)
   week = trip.plan.launch.week + 60
   tug = tug_at(trip, week)
   start = trip.route.ships[week].position
@@ -56,7 +56,7 @@ test "a tug on the launch keeps the plan's correction, and launches before it" {
 }
 
 test "in flight, only the route after a correction that's still to come can be tugged" {
-  var trip = opening_trip(night_mail)
+  var trip = first_try_at(night_mail)
   expect Tug.of(trip, trip.plan.launch.week) is none
   trip.launch()
   expect Tug.of(trip, 500) is none
@@ -91,7 +91,7 @@ fn drag_next_bead(edit trip: Trip) {
 
 test "the gentle voyages can be won by dragging each bead in turn" {
   set_time_limit(120s)
-  var trip = opening_trip(each(Sailing.all.filter(sailing => sailing.level == :gentle)).voyage())
+  var trip = first_try_at(each(Sailing.all.filter(sailing => sailing.level == :gentle)).voyage())
   for _ in 0..6 { drag_next_bead(edit trip) }
   expect trip.voyage.served_by(trip.route) == 5
 }
