@@ -1,20 +1,17 @@
 import json
 import test_tabs { BrowserTab, css, open_tab, wait }
 import ./helpers {
-  bests, click_afresh, click_each, fly_to_end, kept_figures, nudged_figures, open_flight, open_plan,
-  open_saved, pick, set_dials, sets_new_best, shown_plan, stored,
+  bests, both_marks, click_afresh, click_each, fly_to_end, kept_figures, nudged_figures,
+  open_flight, open_plan, open_saved, pick, recorded_figures, set_dials, sets_new_best, shown_plan,
+  stored,
 }
 import ./rules/plan { Launch, Plan }
 import ./rules/samples { at_the_sun, nudged_winner, opening_aim, recorded_winner, unnudged }
 
 with test_tabs
 
-const both_marks = "Best: 5 of 5, No hints, Piano kept"
-
 // The cards, the figures and the timeline.
 fn keepsakes(tab: BrowserTab) -> List<Text> { tab.texts(css(".postcards li, .timeline li")) }
-
-const recorded_figures = "22 Jan 2303 · 29.7° left · 5.19 km/s"
 
 // Sets a plan that has no correction.
 fn start_over_at(tab: BrowserTab, launch: Launch) {

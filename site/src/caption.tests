@@ -1,7 +1,10 @@
 import test_tabs { BrowserTab, becomes_true, css, open_tab, wait }
-import ./helpers { open_and_aim, open_plan, outlooks, pick, pixel_of, readings, set_dials, setting }
+import ./helpers {
+  instruments, open_and_aim, open_plan, outlooks, pick, pixel_of, readings, set_dials, setting,
+  tally,
+}
 import ./rules/plan { Correction, Launch, Plan }
-import ./rules/samples { near_miss, night_mail }
+import ./rules/samples { near_miss, night_mail, unnudged }
 import ./rules/timetable { Sailing, opening_launch }
 
 with test_tabs
@@ -90,6 +93,7 @@ fn pause_on(tab: BrowserTab, week: Int) {
   expect setting(tab, "Look ahead") == week
 }
 
+const february_2304 = 148
 const july_2322 = 1032
 const september_2322 = 1040
 
@@ -126,4 +130,12 @@ test "once the piano has gone too, there's nobody left to steer for" {
   expect tab.has_text(css(".correction"), "went overboard on 1 Nov 2321")
   expect outlooks(tab)[4] == "0.11 AU off"
   expect tab.texts(css(".advice")) == ["There's nobody left to steer for."]
+}
+
+test "once the piano has gone, a miss that's still ahead is up to gravity" {
+  tab = open_plan(Plan { ..unnudged, correction: Correction { week: 110, heading: 0, speed: 1 } })
+  tab.click("Launch")
+  pause_on(tab, february_2304)
+  expect instruments(tab)[0] == "Feb 2304" and tally(tab) == "2 of 5 on course"
+  expect tab.texts(css(".advice")) == ["The correction is spent. It's all up to gravity now."]
 }

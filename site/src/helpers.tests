@@ -182,6 +182,9 @@ pub fn kept_figures(tab: BrowserTab) -> Text? {
   figures
 }
 
+pub const both_marks = "Best: 5 of 5, No hints, Piano kept"
+pub const recorded_figures = "22 Jan 2303 · 29.7° left · 5.19 km/s"
+
 pub const nudged_figures =
   "22 Jan 2303 · 29.7° left · 5.00 km/s, and a nudge of 0.17 km/s on 15 Apr 2303"
 

@@ -1,9 +1,9 @@
-import test_tabs { BrowserTab, css, open_tab }
+import test_tabs { css, open_blank_tab, open_tab }
 import ./helpers {
-  bests, click_each, kept_figures, nudged_figures, open_plan, open_saved, pick, sets_new_best,
-  shown_plan, stored,
+  bests, both_marks, click_each, fly_to_end, kept_figures, load, main_save_of, nudged_figures,
+  open_plan, open_saved, pick, recorded_figures, sets_new_best, shown_plan, stored,
 }
-import ./rules/samples { nudged_winner, unnudged }
+import ./rules/samples { nudged_winner, recorded_winner, unnudged }
 
 with test_tabs
 
@@ -83,4 +83,26 @@ test "a damaged entry costs only what can't be read, and the next save keeps its
   tab.reload()
   expect bests(tab)[0] == left and tab.count(css(".toast")) == 0
   expect shown_plan(tab) == nudged_winner and tab.stored(:local, "unread/{key}") == damaged
+}
+
+// Players' browsers hold this text, for the recorded flight of The Night Mail.
+const recorded_entry = `{"sailing":"","plans":{},"best":{"night_mail":5},"is_muted":false,"hints":{},"album":{"night_mail":{"plan":{"launch":{"week":99,"heading":-297,"speed":519}},"delivered":5,"had_hints":false,"kept_piano":true}}}`
+
+test "a new best is one new key with just that text, and the main save is left alone" {
+  tab = open_plan(recorded_winner)
+  before = stored(tab)
+  fly_to_end(tab)
+  [key] = tab.stored_keys(:local).filter(it => it != "progress") else panic("there's one new key")
+  expect key.starts_with("best/") and tab.stored(:local, key) == recorded_entry
+  expect tab.stored(:local, "progress") == before.get("progress")
+}
+
+test "the earlier of two entries that tie is the best, and reading them changes nothing" {
+  var texts = each(main_save_of(`{"best":{"night_mail":3}}`), Map())
+  texts["best/1"] = recorded_entry
+  texts["best/2"] = recorded_entry.replace("519", "520")
+  tab = open_blank_tab()
+  load(tab, texts)
+  expect bests(tab)[0] == both_marks and kept_figures(tab) == recorded_figures
+  expect tab.count(css(".toast")) == 0 and stored(tab) == texts
 }

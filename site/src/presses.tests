@@ -1,7 +1,7 @@
 // The second half of a double tap or click.
 import test_tabs { BrowserTab, css, wait }
 import ./helpers { Device, click_each, open_flight, open_plan, readings, shown_plan, stored, tally }
-import ./rules/samples { nudged_winner, unnudged }
+import ./rules/samples { nudged_winner, opening_aim, unnudged }
 import ./rules/vector { Vector }
 
 with test_tabs
@@ -50,6 +50,21 @@ test "a double press on Back to dock keeps the plan, and one on a step button, U
     press_twice(tab, device, control)
     expect readings(tab)[1] == "{heading}° left"
   }
+}
+
+test "two quick presses of Enter take two hints, but a double tap takes one" {
+  tab = open_plan(opening_aim)
+  tab.press_in("Hint 1 of 3", "enter")
+  wait(200ms)
+  tab.press("enter")
+  expect readings(tab) == ["22 Jan 2303", "29.7° left", "4.00 km/s"]
+  expect tab.is_visible("Hint 3 of 3")
+  tab.close()
+
+  phone = open_plan(opening_aim, device: :phone)
+  press_twice(phone, :phone, "Hint 1 of 3")
+  expect readings(phone) == ["22 Jan 2303", "straight ahead", "4.00 km/s"]
+  expect phone.is_visible("Hint 2 of 3")
 }
 
 // This goes through every button that puts something else on the screen, apart from Launch and

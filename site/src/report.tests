@@ -1,7 +1,8 @@
 import test_tabs { BrowserTab, becomes_true, css, open_tab }
-import ./helpers { fly_to_end, open_and_aim, readings, set_dials }
-import ./rules/plan { Launch }
-import ./rules/samples { at_the_sun, night_mail, opening_aim }
+import ./helpers { fly_to_end, open_and_aim, open_plan, readings, set_dials }
+import ./rules/plan { Launch, Plan }
+import ./rules/samples { at_the_sun, near_miss, night_mail, opening_aim, unnudged }
+import ./rules/timetable { Sailing }
 
 with test_tabs
 
@@ -91,4 +92,33 @@ test "a piano that's due as the ship is towed is neither in the timeline nor und
     "Jan 2304 The ship comes too near the sun, and is towed away.",
   ]
   expect tab.texts(css(".postmark")) == ["Still aboard Jan 2304"]
+}
+
+fn ways_on(tab: BrowserTab) -> List<Text> { tab.texts(css(".report header button")) }
+
+test "the verdict goes by how many were delivered, and there are two ways on" {
+  (sailing, plan, verdict) = each(
+    (Sailing.night_mail, opening_aim, "Well, one of them is happy."),
+    (Sailing.night_mail, unnudged, "The reviews are mixed."),
+    (Sailing.long_lie_in, Plan { launch: near_miss }, "So nearly a perfect trip."),
+  )
+
+  tab = open_plan(plan, sailing: sailing)
+  fly_to_end(tab)
+  expect tab.texts(css("h1")) == [verdict] and ways_on(tab) == ["Aim again", "Next voyage"]
+}
+
+test "a first flight that delivers nobody is a new best, and the last voyage has no next" {
+  tab = open_plan(opening_aim, sailing: :rude_awakening)
+  fly_to_end(tab)
+  expect tab.is_visible("Rude Awakening: 0 of 5 delivered") and tab.is_visible("New best")
+  expect ways_on(tab) == ["Aim again"]
+}
+
+test "if the ship is towed before anyone wakes, five lines take the postcards' place" {
+  tab = open_plan(Plan { launch: Launch { week: 0, heading: 1800, speed: 900 } })
+  fly_to_end(tab)
+  lines = tab.texts(css(".no-mail"))
+  expect tab.count(css(".postcard")) == 0 and lines.size == 5
+  expect lines[0] == "Nothing from Aunt Ottilie, who slept through the whole thing."
 }
