@@ -8,10 +8,10 @@ import ./help { Help, press_key }
 import ./history
 import ./manifest { Manifest }
 import ./presses
-import ./progress
 import ./report { Report }
 import ./rules/flight { Flight }
 import ./rules/trip { Trip }
+import ./saves
 import ./stage { Stage }
 
 // A trip starts over only by going back to the dock or choosing a voyage. The others that can make
@@ -36,7 +36,7 @@ claim never uses current.undo except [history.undo]
 claim never uses current.redo except [history.redo]
 
 // Nothing saves a plan but a change to it.
-claim never uses progress.save_plan except [game.save_plan]
+claim never uses saves.save_plan except [game.save_plan]
 
 view Page() {
   <div

@@ -2,14 +2,14 @@
 // so no handler can put an earlier trip back. Each function here claims that the trip carries on,
 // apart from `return_to_dock` and `choose`, which app.stet limits. Give any new one that claim too.
 // In case that's forgotten, current.tests tries the page's controls and keys.
-import ./progress
 import ./rules/calendar { Week }
 import ./rules/plan { Correction, FlyablePlan, Launch, Plan }
 import ./rules/steps { Steps }
 import ./rules/timetable { Sailing, opening_launch }
 import ./rules/trip { Trip, carries_on }
+import ./saves
 
-pub var sailing = progress.last_sailing()
+pub var sailing = saves.last_sailing()
 pub var trip = opening_trip(@sailing)
 
 // The player's own plan, which a hint or Start over has replaced, while it can still be put back.
@@ -31,7 +31,7 @@ pub live can_redo = @steps.can_redo(@trip.plan) and @trip.allows(@steps.redone(@
 
 fn opening_trip(chosen: Sailing) -> Trip {
   voyage = chosen.voyage()
-  Trip(voyage, progress.plan_for(chosen) else Plan { launch: opening_launch(voyage) })
+  Trip(voyage, saves.plan_for(chosen) else Plan { launch: opening_launch(voyage) })
 }
 
 pub fn choose(chosen: Sailing) {

@@ -1,7 +1,6 @@
 // The state of the game, and all that the player can do. The trip itself is in current.stet.
 import ./art/frame { frame_of }
 import ./current
-import ./progress
 import ./rules/calendar { Week, weeks_per_year }
 import ./rules/flight { Flight }
 import ./rules/logbook { logbook }
@@ -9,6 +8,7 @@ import ./rules/passenger { is_close_pass }
 import ./rules/plan { Correction, Launch, Plan }
 import ./rules/stop { count_on_course, first_miss_ahead, stops_on }
 import ./rules/timetable { Sailing }
+import ./saves
 import ./story/cast { tickets_for }
 
 // These are in weeks a second. Time slows for a close pass, so that it can be watched.
@@ -70,7 +70,7 @@ pub fn choose(chosen: Sailing) {
   current.choose(chosen)
   @part_week = 0.0
   @kept_plan = current.trip.plan
-  progress.save_sailing(chosen)
+  saves.save_sailing(chosen)
 }
 
 // A plan is saved as it changes and at no other time, since another tab may have saved a newer one.
@@ -79,21 +79,21 @@ task save_plan {
 
   if current.trip.plan == @kept_plan { return }
   @kept_plan = current.trip.plan
-  progress.save_plan(@sailing, @kept_plan)
+  saves.save_plan(@sailing, @kept_plan)
 }
 
 task note_launch {
   run while current.trip.is_launched
 
-  progress.catch_up()
-  @had_hints = progress.hints_on(@sailing) > 0
+  saves.catch_up()
+  @had_hints = saves.hints_on(@sailing) > 0
   @is_new_best = false
 }
 
 task save_result {
   run while @phase == :over
 
-  @is_new_best = progress.save_result(@sailing, Flight.of(current.trip, @had_hints))
+  @is_new_best = saves.save_result(@sailing, Flight.of(current.trip, @had_hints))
 }
 
 pub fn aim(launch: Launch) { current.aim(launch) }

@@ -3,17 +3,18 @@ import icons { Icon }
 import ./current
 import ./game
 import ./hand
-import ./progress { hint_count }
 import ./rules/calendar { date_text }
 import ./rules/plan { Launch }
 import ./rules/timetable { opening_launch }
+import ./saves
+import ./saves/progress { hint_count }
 import ./story/figures { heading_text, speed_text }
 
-live taken = progress.hints_on(game.sailing)
+live taken = saves.hints_on(game.sailing)
 
 // The recorded flight had no correction, so a hint removes the player's.
 fn take_hint() {
-  progress.save_hints(game.sailing, min(@taken + 1, hint_count))
+  saves.save_hints(game.sailing, min(@taken + 1, hint_count))
   (recorded, current) = (current.trip.voyage.recorded, current.trip.plan.launch)
   launch = Launch {
     week: recorded.week,

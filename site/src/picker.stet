@@ -4,11 +4,11 @@ import widgets/dialog
 import ./album { KeptFlight, Marks }
 import ./game
 import ./hand
-import ./progress
 import ./rules/charting { Level }
 import ./rules/flight { Flight }
 import ./rules/timetable { Sailing }
 import ./rules/voyage { passenger_count }
+import ./saves
 
 pub view Picker() {
   var is_open = false
@@ -52,7 +52,7 @@ pub view Picker() {
           for sailing in Sailing.all if sailing.level == level {
             <div class="sailing">
               <Choice sailing={sailing} on.pick={pick(sailing)}/>
-              if progress.flight_on(sailing) is some(flight) {
+              if saves.flight_on(sailing) is some(flight) {
                 <button
                   class="ghost small"
                   aria-label="Open best flight: {sailing.title}"
@@ -86,7 +86,7 @@ table level_note(level: Level) -> Str {
 }
 
 view Choice(sailing: Sailing, on.pick) {
-  live best = progress.best_on(sailing)
+  live best = saves.best_on(sailing)
 
   <button
     class="choice"
@@ -101,7 +101,7 @@ view Choice(sailing: Sailing, on.pick) {
       if @best is some(best) { "Best: {best} of 5" } else { "Not flown" }
     </small>
     <span id="marks-{sailing.name}">
-      if progress.flight_on(sailing) is some(flight) { <Marks flight={flight}/> }
+      if saves.flight_on(sailing) is some(flight) { <Marks flight={flight}/> }
     </span>
   </button>
 }

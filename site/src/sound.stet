@@ -3,7 +3,7 @@ import browser
 import icons { Icon }
 import ./game
 import ./hand
-import ./progress
+import ./saves
 import ./story/tunes { Tune, frequency_of, tune_for, tune_for_count }
 
 const loudness = 0.09
@@ -30,7 +30,7 @@ task chime_as_a_bead_drops_in {
 }
 
 fn play(tune: Tune) {
-  if progress.is_muted { return }
+  if saves.is_muted { return }
   if @audio is none and window.supports("AudioContext") { @audio = AudioContext() }
   context = @audio else return
   for index, pitch in tune.pitches {
@@ -52,9 +52,9 @@ fn ring(context: AudioContext, frequency: F64, start: F64) {
 pub view SoundButton() {
   <button
     class="ghost icon"
-    aria-label={if progress.is_muted { "Turn sound on" } else { "Turn sound off" }}
-    on.click={progress.save_muted(not progress.is_muted)}
+    aria-label={if saves.is_muted { "Turn sound on" } else { "Turn sound off" }}
+    on.click={saves.save_muted(not saves.is_muted)}
   >
-    <Icon name={if progress.is_muted { icons.volume_x } else { icons.volume_2 }}/>
+    <Icon name={if saves.is_muted { icons.volume_x } else { icons.volume_2 }}/>
   </button>
 }
