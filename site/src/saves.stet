@@ -1,11 +1,11 @@
 // What's kept in the browser between visits.
-import json
 import storage
 import widgets/toasts
-import ./ledger
+import ./rules/album { Album }
 import ./rules/flight { Flight }
 import ./rules/plan { Plan }
 import ./rules/timetable { Sailing }
+import ./saves/ledger
 import ./saves/progress { Progress }
 import ./saves/salvage { read_whole, salvage }
 
@@ -16,22 +16,19 @@ live salvaged = storage.slot("progress", Progress {}, from_text: salvage)
 
 live readable = @saved.found else @salvaged.value
 
-live new_bests = ledger.entries.filter_map(((_, text)) => salvage(text))
-live damaged_bests = ledger.entries.filter(((_, text)) => read_whole(text) is none)
-
-live everything = with_bests(@readable, @new_bests)
+live album = with_bests(@readable.bests(), ledger.bests)
 
 var has_told_of_damage = false
 
 pub live is_muted = @readable.is_muted
 
-fn with_bests(take progress: Progress, bests: [Progress]) -> Progress {
-  for best in bests { progress.take_bests(best) }
-  progress
+fn with_bests(take oldest: Album, later: [Album]) -> Album {
+  for bests in later { oldest.take_bests(bests) }
+  oldest
 }
 
 task watch_for_damage {
-  run while @saved.is_unreadable or not @damaged_bests.is_empty()
+  run while @saved.is_unreadable or ledger.is_damaged
 
   @salvaged.read_again()
   tell_of_damage()
@@ -40,7 +37,7 @@ task watch_for_damage {
 fn tell_of_damage() {
   if @has_told_of_damage { return }
   @has_told_of_damage = true
-  notice = if @everything == (Progress {}) {
+  notice = if @readable == (Progress {}) and @album == (Album {}) {
     "Your saved progress couldn't be read, so this is a fresh start."
   } else {
     "Part of your saved progress couldn't be read. The rest has been kept."
@@ -56,19 +53,16 @@ pub fn catch_up() {
   ledger.read_again()
 }
 
-fn tend_ledger() {
-  ledger.try_unsaved()
-  for (key, text) in copy @damaged_bests {
-    tell_of_damage()
-    ledger.mend(key, json.encode(salvage(text) else Progress {}))
-  }
+fn repair_ledger() {
+  if ledger.is_damaged { tell_of_damage() }
+  ledger.repair()
 }
 
 // This rewrites the whole of the main save, so it's only for what the player has just done in this
 // window. They can't be doing something else in another.
 fn save(change: pure fn(edit Progress)) {
   catch_up()
-  tend_ledger()
+  repair_ledger()
   if not @saved.is_unreadable { return @saved.change(change) }
 
   tell_of_damage()
@@ -85,9 +79,9 @@ pub fn last_sailing() -> Sailing { Sailing.from_name(@readable.sailing) else :ni
 pub fn plan_for(sailing: Sailing) -> Plan? { @readable.plans.get(sailing.name) }
 
 // The most passengers that a finished trip has delivered.
-pub fn best_on(sailing: Sailing) -> Int? { @everything.best.get(sailing.name) }
+pub fn best_on(sailing: Sailing) -> Int? { @album.scores.get(sailing.name) }
 
-pub fn flight_on(sailing: Sailing) -> Flight? { @everything.album.get(sailing.name) }
+pub fn flight_on(sailing: Sailing) -> Flight? { @album.flights.get(sailing.name) }
 
 pub fn hints_on(sailing: Sailing) -> Int { @readable.hints.get(sailing.name) else 0 }
 
@@ -106,11 +100,13 @@ pub fn save_result(sailing: Sailing, flight: Flight) -> Bool {
   claim never uses save
 
   catch_up()
-  tend_ledger()
-  var so_far = copy @everything, entry = Progress {}
-  if not so_far.keep(sailing.name, flight) { return false }
-  _ = entry.keep(sailing.name, flight)
-  ledger.add(json.encode(entry))
+  repair_ledger()
+  if not @album.is_new_best(sailing.name, flight) { return false }
+  ledger.add(sailing, flight)
+  if ledger.has_unsaved {
+    toasts.show("Your new best couldn't be saved on this device.", kind: :error, duration: 0s)
+  }
+
   true
 }
 

@@ -1,9 +1,9 @@
 import test_tabs { css, open_blank_tab, open_tab }
-import ./helpers {
+import ../helpers {
   bests, both_marks, click_each, fly_to_end, kept_figures, load, main_save_of, nudged_figures,
   open_plan, open_saved, pick, recorded_figures, sets_new_best, shown_plan, stored,
 }
-import ./rules/samples { nudged_winner, recorded_winner, unnudged }
+import ../rules/samples { nudged_winner, recorded_winner, unnudged }
 
 with test_tabs
 
