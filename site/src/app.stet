@@ -28,8 +28,29 @@ claim never uses Flight.replay except [album.KeptFlight]
 claim never uses current.return_to_dock except [game.return_to_dock]
 claim never uses current.choose except [game.choose]
 
-// Only a drag sets a whole plan through `follow`, which doesn't offer the old one back.
-claim never uses game.follow except [hand.move, hand.cancel]
+// Only game.stet sets the ship going, and moves it on.
+claim never uses current.launch except [game.go_or_pause]
+claim never uses current.advance_to except [game.skip_to_end, game.pass_time]
+
+// `follow` sets a whole plan, and doesn't offer the old one back. Outside current.stet, that's only
+// for a drag of the route and "Use this plan".
+claim never uses current.follow except [
+  hand.move,
+  hand.cancel,
+  game.use_plan,
+  current.replace_plan,
+  current.put_plan_back,
+  current.undo,
+  current.redo,
+]
+
+// A step ends as the player lets go or presses another key, on "Use this plan", and at a launch.
+claim never uses current.end_step except [
+  history.end_step,
+  history.hold_key,
+  game.use_plan,
+  current.launch,
+]
 
 // No key or button gets around the test that the ship is docked or paused.
 claim never uses current.undo except [history.undo]

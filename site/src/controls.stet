@@ -96,7 +96,7 @@ view LaunchDials(launch: Launch) {
     setting={launch.week}
     low={0}
     high={current.trip.plan.latest_launch()}
-    on.turn={game.aim(Launch { ..launch, week: value })}
+    on.turn={current.aim(Launch { ..launch, week: value })}
   />
   <LaunchLimit/>
   <Dial
@@ -105,7 +105,7 @@ view LaunchDials(launch: Launch) {
     setting={launch.heading}
     low={-half_turn}
     high={half_turn}
-    on.turn={game.aim(Launch { ..launch, heading: value })}
+    on.turn={current.aim(Launch { ..launch, heading: value })}
   />
   <Dial
     label="Speed"
@@ -113,7 +113,7 @@ view LaunchDials(launch: Launch) {
     setting={launch.speed}
     low={slowest_launch}
     high={fastest_launch}
-    on.turn={game.aim(Launch { ..launch, speed: value })}
+    on.turn={current.aim(Launch { ..launch, speed: value })}
   />
 }
 

@@ -41,7 +41,7 @@ view CorrectionDials(correction: Correction) {
     setting={correction.week}
     low={game.week + 1}
     high={current.trip.voyage.last_week - 1}
-    on.turn={game.correct(Correction { ..correction, week: value })}
+    on.turn={current.correct(Correction { ..correction, week: value })}
   />
   <Dial
     label="Nudge direction"
@@ -49,7 +49,7 @@ view CorrectionDials(correction: Correction) {
     setting={correction.heading}
     low={-half_turn}
     high={half_turn}
-    on.turn={game.correct(Correction { ..correction, heading: value })}
+    on.turn={current.correct(Correction { ..correction, heading: value })}
   />
   <Dial
     label="Nudge speed"
@@ -57,7 +57,7 @@ view CorrectionDials(correction: Correction) {
     setting={correction.speed}
     low={0}
     high={largest_correction}
-    on.turn={game.correct(Correction { ..correction, speed: value })}
+    on.turn={current.correct(Correction { ..correction, speed: value })}
   />
-  <button class="link small" on.click={game.correct(none)}>"Keep the piano"</button>
+  <button class="link small" on.click={current.correct(none)}>"Keep the piano"</button>
 }

@@ -2,6 +2,9 @@
 // so no handler can put an earlier trip back. Each function here claims that the trip carries on,
 // apart from `return_to_dock` and `choose`, which app.stet limits. Give any new one that claim too.
 // In case that's forgotten, current.tests tries the page's controls and keys.
+//
+// To change the plan, a control calls `aim`, `correct`, `replace_plan` or `put_plan_back`. Every
+// other function here is only for the callers that app.stet's claims list.
 import ./rules/calendar { Week }
 import ./rules/plan { Correction, FlyablePlan, Launch, Plan }
 import ./rules/steps { Steps }

@@ -1,11 +1,14 @@
-// The state of the game, and all that the player can do. The trip itself is in current.stet.
+// The game around the trip: its clock, what the views show of it, and when it's saved.
+//
+// A control calls this file to choose a voyage, or to launch, pause or end a trip. One that changes
+// nothing but the plan calls current.stet.
 import ./art/frame { frame_of }
 import ./current
 import ./rules/calendar { Week, weeks_per_year }
 import ./rules/flight { Flight }
 import ./rules/logbook { logbook }
 import ./rules/passenger { is_close_pass }
-import ./rules/plan { Correction, Launch, Plan }
+import ./rules/plan { Correction, Plan }
 import ./rules/stop { count_on_course, first_miss_ahead, stops_on }
 import ./rules/timetable { Sailing }
 import ./saves
@@ -95,16 +98,6 @@ task save_result {
 
   @is_new_best = saves.save_result(@sailing, Flight.of(current.trip, @had_hints))
 }
-
-pub fn aim(launch: Launch) { current.aim(launch) }
-
-pub fn follow(plan: Plan) { current.follow(plan) }
-
-pub fn replace_plan(launch: Launch) { current.replace_plan(launch) }
-
-pub fn put_plan_back() { current.put_plan_back() }
-
-pub fn correct(correction: Correction?) { current.correct(correction) }
 
 // Adds a correction that does nothing yet. In flight it's for next week, and the ship is paused.
 pub fn start_correction() {

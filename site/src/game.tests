@@ -1,5 +1,6 @@
 import test_tabs { BrowserTab, becomes_true, css, open_tab, wait }
 import ./helpers { fly_to_end, instruments, open_and_aim, outlooks, readings, set_dials, shows }
+import ./rules/plan { Launch }
 import ./rules/samples { night_mail }
 import ./rules/vector { Vector }
 

@@ -64,7 +64,7 @@ pub fn press(event: PointerEvent, camera: Camera) {
 pub fn move(event: PointerEvent, camera: Camera) {
   if @grip is some(grip) {
     if event.id == grip.pointer_id {
-      game.follow(grip.tug.toward(place_of(event, camera) + grip.offset, current.trip.plan))
+      current.follow(grip.tug.toward(place_of(event, camera) + grip.offset, current.trip.plan))
     }
   } else {
     @hovered = tug_under(event, camera)?.week
@@ -77,7 +77,7 @@ pub fn lift(event: PointerEvent) {
 
 // Puts the route back as it was before the drag.
 pub fn cancel() {
-  if @grip is some(grip) { game.follow(grip.tug.start) }
+  if @grip is some(grip) { current.follow(grip.tug.start) }
   let_go()
 }
 

@@ -15,19 +15,19 @@ live taken = saves.hints_on(game.sailing)
 // The recorded flight had no correction, so a hint removes the player's.
 fn take_hint() {
   saves.save_hints(game.sailing, min(@taken + 1, hint_count))
-  (recorded, current) = (current.trip.voyage.recorded, current.trip.plan.launch)
+  (recorded, own) = (current.trip.voyage.recorded, current.trip.plan.launch)
   launch = Launch {
     week: recorded.week,
-    heading: if @taken >= 2 { recorded.heading } else { current.heading },
-    speed: if @taken >= 3 { recorded.speed } else { current.speed },
+    heading: if @taken >= 2 { recorded.heading } else { own.heading },
+    speed: if @taken >= 3 { recorded.speed } else { own.speed },
   }
 
-  replace_plan(launch)
+  replace_and_show_offer(launch)
 }
 
 // In a short window, the offer would appear behind Launch.
-fn replace_plan(launch: Launch) {
-  game.replace_plan(launch)
+fn replace_and_show_offer(launch: Launch) {
+  current.replace_plan(launch)
   if current.replaced_plan is not none { Window.scroll_into_view("put-back") }
 }
 
@@ -49,7 +49,7 @@ pub view Hints() {
       <Icon name={icons.lightbulb}/>
       if @taken < hint_count { "Hint {@taken + 1} of {hint_count}" } else { "Copy that flight" }
     </button>
-    <button class="small" on.click={replace_plan(opening_launch(current.trip.voyage))}>
+    <button class="small" on.click={replace_and_show_offer(opening_launch(current.trip.voyage))}>
       <Icon name={icons.rotate_ccw}/>
       "Start over"
     </button>
@@ -57,16 +57,16 @@ pub view Hints() {
 }
 
 // A drag that went on would pull the plan away again.
-fn put_plan_back() {
+fn take_offer() {
   hand.let_go()
-  game.put_plan_back()
+  current.put_plan_back()
 }
 
 pub view PutBack() {
   <div id="put-back" class="put-back" tabindex="-1" aria-live="polite">
     if current.replaced_plan is some(plan) {
       if plan.correction is not none { <small>"Your correction was removed."</small> }
-      <button class="small" on.click={put_plan_back()}>
+      <button class="small" on.click={take_offer()}>
         <Icon name={icons.undo_2}/>
         "Put my plan back"
       </button>

@@ -52,7 +52,9 @@ pub fn Album.take_bests(edit self, later: Album) {
   // A higher score that has no flight takes the place of a flight too.
   for name, score in later.scores {
     @scores[name] = max(score, @scores.get(name) else 0)
-    if @flights.get(name) is some(kept) and kept.delivered < score { _ = @flights.swap_remove(name) }
+    if @flights.get(name) is some(kept) and kept.delivered < score {
+      _ = @flights.swap_remove(name)
+    }
   }
 }
 

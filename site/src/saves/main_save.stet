@@ -6,7 +6,8 @@ import ./progress { Progress }
 import ./salvage { read_whole, salvage }
 
 // Both slots read the same text. Saves go through the strict one, which counts any damage as
-// unreadable, and so keeps that text aside before replacing it. The lenient one stands in until then.
+// unreadable, and so keeps that text aside before replacing it. The lenient one stands in until
+// then.
 live strict_slot = storage.slot("progress", Progress {}, from_text: read_whole)
 live lenient_slot = storage.slot("progress", Progress {}, from_text: salvage)
 
