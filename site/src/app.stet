@@ -3,11 +3,13 @@ import ./album
 import ./controls { Controls }
 import ./current
 import ./game
-import ./hand
-import ./help { Help, press_key }
+import ./help { Help }
 import ./history
+import ./input/hand
+import ./input/holds
+import ./input/keys
+import ./input/presses
 import ./manifest { Manifest }
-import ./presses
 import ./report { Report }
 import ./rules/flight { Flight }
 import ./rules/trip { Trip }
@@ -46,8 +48,8 @@ claim never uses current.follow except [
 
 // A step ends as the player lets go or presses another key, on "Use this plan", and at a launch.
 claim never uses current.end_step except [
-  history.end_step,
-  history.hold_key,
+  holds.end_step,
+  holds.hold_key,
   game.use_plan,
   current.launch,
 ]
@@ -62,9 +64,9 @@ claim never uses saves.save_plan except [game.save_plan]
 view Page() {
   <div
     class="dark"
-    on.keydown={if event.key == "Escape" { hand.cancel() } else { press_key(event) }}
+    on.keydown={keys.press_key(event)}
     on.mount={
-      history.watch_for_releases()
+      holds.watch_for_releases()
       presses.watch_for_doubles()
     }
   >

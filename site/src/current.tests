@@ -2,8 +2,8 @@
 // and keys, and watch for a trip that goes back.
 import json
 import test_tabs { BrowserTab, becomes_true, css, open_blank_tab }
-import ./help { commands }
 import ./helpers { click_afresh, click_each, instruments, load, main_save_of, open_plan, outlooks }
+import ./input/keys { commands }
 import ./rules/calendar { month_text }
 import ./rules/flight { Flight }
 import ./rules/samples { nudged_winner, opening_aim, recorded_winner }

@@ -1,6 +1,6 @@
 import browser
 import icons { Icon }
-import ./history
+import ./input/holds
 import ./rules/vector { Vector }
 
 // In pixels. By this distance, the browser has made up its own mind about scrolling.
@@ -26,7 +26,7 @@ pub view Dial(label: Str, reading: Str, setting: Int, low: Int, high: Int, on.tu
   }
 
   fn press(event: PointerEvent) {
-    history.hold_pointer(event)
+    holds.hold_pointer(event)
     @finger = if event.touch or event.pen { :landed(spot_of(event), none) } else { none }
   }
 
@@ -59,7 +59,7 @@ pub view Dial(label: Str, reading: Str, setting: Int, low: Int, high: Int, on.tu
     class="dial"
     role="group"
     aria-label="{label} controls"
-    on.keydown={history.hold_key(event)}
+    on.keydown={holds.hold_key(event)}
     on.pointermove={move(event)}
     on.touchstart={touch(event_of(event.handle))}
     on.touchend={@finger = none}

@@ -1,41 +1,13 @@
-// How to play, and the keyboard's shortcuts.
+// How to play.
 import icons { Icon }
 import widgets/dialog
-import widgets/shortcuts { Command }
-import ./game
-import ./hand
-import ./history
+import widgets/shortcuts
+import ./input/dialogs
+import ./input/keys
 
-pub type Shortcut = go | dock | undo | redo | help
+live sheet = dialogs.opener()
 
-pub const commands: List<Command<Shortcut>> = [
-  Command { id: :go, label: "Launch, pause or resume", keys: "l" },
-  Command { id: :dock, label: "Go back to the dock", keys: "d" },
-  Command { id: :undo, label: "Undo, in the dock or while paused", keys: "mod+z" },
-  Command { id: :redo, label: "Redo, in the dock or while paused", keys: "mod+shift+z" },
-  Command { id: :help, label: "How to play", keys: "?" },
-]
-
-var listener = shortcuts.Listener()
-var is_open = false
-
-pub fn press_key(event: KeyEvent) {
-  shortcut = @listener.press(event, commands) else return
-  if event.repeat { return }
-  match shortcut {
-    :go => game.go_or_pause()
-    :dock => game.return_to_dock()
-    :undo => history.undo()
-    :redo => history.redo()
-    :help => open()
-  }
-}
-
-fn open() {
-  game.pause()
-  hand.let_go()
-  @is_open = true
-}
+pub fn open() { @sheet.open() }
 
 pub view HelpButton() {
   <button class="ghost icon" aria-label="How to play" on.click={open()}>
@@ -44,8 +16,8 @@ pub view HelpButton() {
 }
 
 pub view Help() {
-  if @is_open {
-    <dialog.Dialog class="help" aria-label="The rules" on.close={@is_open = false}>
+  if @sheet.is_open {
+    <dialog.Dialog class="help" aria-label="The rules" on.close={@sheet.close()}>
       <h2>"How to play"</h2>
       <p>
         "Each passenger wakes in a different year, and stays up for two or three. They leave only if "
@@ -79,8 +51,8 @@ pub view Help() {
           "and Redo can't bring it back once it's thrown, or set it for a date that has passed."
         </dd>
       </dl>
-      <shortcuts.Sheet commands={commands}/>
-      <button class="primary" on.click={@is_open = false}>"Got it"</button>
+      <shortcuts.Sheet commands={keys.commands}/>
+      <button class="primary" on.click={@sheet.close()}>"Got it"</button>
     </dialog.Dialog>
   }
 }

@@ -2,7 +2,7 @@
 import icons { Icon }
 import ./current
 import ./game
-import ./hand
+import ./input/hand
 import ./rules/calendar { date_text }
 import ./rules/plan { Launch }
 import ./rules/timetable { opening_launch }

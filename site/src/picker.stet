@@ -3,7 +3,7 @@ import icons { Icon }
 import widgets/dialog
 import ./album { KeptFlight, Marks }
 import ./game
-import ./hand
+import ./input/dialogs
 import ./rules/charting { Level }
 import ./rules/flight { Flight }
 import ./rules/timetable { Sailing }
@@ -11,38 +11,32 @@ import ./rules/voyage { passenger_count }
 import ./saves
 
 pub view Picker() {
-  var is_open = false
+  live list = dialogs.opener()
 
   // It's a copy, so it stays as it is if another tab beats it meanwhile.
   var on_show: (Sailing, Flight)? = none
 
-  fn open() {
-    game.pause()
-    hand.let_go()
-    @is_open = true
-  }
-
   fn pick(sailing: Sailing) {
     if sailing != game.sailing { game.choose(sailing) }
-    @is_open = false
+    @list.close()
   }
 
   fn use_plan(sailing: Sailing, flight: Flight) {
     game.use_plan(sailing, flight.plan)
     @on_show = none
-    @is_open = false
+    @list.close()
   }
 
-  <button class="ghost current" aria-haspopup="dialog" on.click={open()}>
+  <button class="ghost current" aria-haspopup="dialog" on.click={@list.open()}>
     <small>"Voyage {game.sailing.number()} "</small>
     "{game.sailing.title}"
     <Icon name={icons.chevron_down}/>
   </button>
-  if @is_open {
-    <dialog.Dialog class="voyages" aria-label="Voyages" on.close={@is_open = false}>
+  if @list.is_open {
+    <dialog.Dialog class="voyages" aria-label="Voyages" on.close={@list.close()}>
       <header>
         <h2>"Voyages"</h2>
-        <button class="ghost icon" aria-label="Close" on.click={@is_open = false}>
+        <button class="ghost icon" aria-label="Close" on.click={@list.close()}>
           <Icon name={icons.x}/>
         </button>
       </header>

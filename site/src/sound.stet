@@ -2,7 +2,7 @@
 import browser
 import icons { Icon }
 import ./game
-import ./hand
+import ./input/hand
 import ./saves
 import ./story/tunes { Tune, frequency_of, tune_for, tune_for_count }
 

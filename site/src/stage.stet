@@ -7,8 +7,8 @@ import ./art/scene { Scene }
 import ./caption { Caption }
 import ./current
 import ./game
-import ./hand
 import ./help { HelpButton }
+import ./input/hand
 import ./picker { Picker }
 import ./rules/vector { Vector }
 import ./sound { SoundButton }

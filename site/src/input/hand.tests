@@ -1,8 +1,8 @@
 import test_tabs { BrowserTab, css, open_tab }
-import ./helpers { open_plan, outlooks, pixel_of, point_at, readings, shown_plan, shows }
-import ./rules/plan { Plan }
-import ./rules/samples { night_mail, nudged_winner }
-import ./rules/timetable { Sailing, opening_launch }
+import ../helpers { open_plan, outlooks, pixel_of, point_at, readings, shown_plan, shows }
+import ../rules/plan { Plan }
+import ../rules/samples { night_mail, nudged_winner }
+import ../rules/timetable { Sailing, opening_launch }
 
 with test_tabs
 

@@ -1,7 +1,7 @@
 // Ignores the second half of a double tap or click, unless it's on the same control as the first.
 // Stet drops some of those by itself, but a slider is set without waiting for a click.
 import browser
-import ./rules/vector { Vector }
+import ../rules/vector { Vector }
 
 // How soon after the first press ends, and how many pixels from there, a second can begin.
 const double_time = 500ms

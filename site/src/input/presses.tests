@@ -1,8 +1,10 @@
 // The second half of a double tap or click.
 import test_tabs { BrowserTab, css, wait }
-import ./helpers { Device, click_each, open_flight, open_plan, readings, shown_plan, stored, tally }
-import ./rules/samples { nudged_winner, opening_aim, unnudged }
-import ./rules/vector { Vector }
+import ../helpers {
+  Device, click_each, open_flight, open_plan, readings, shown_plan, stored, tally,
+}
+import ../rules/samples { nudged_winner, opening_aim, unnudged }
+import ../rules/vector { Vector }
 
 with test_tabs
 

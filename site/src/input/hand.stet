@@ -1,10 +1,10 @@
 // Dragging the route with a mouse or a finger.
-import ./art/camera { Camera }
-import ./current
-import ./game
-import ./rules/calendar { Week }
-import ./rules/tug { Tug, can_move }
-import ./rules/vector { Vector }
+import ../art/camera { Camera }
+import ../current
+import ../game
+import ../rules/calendar { Week }
+import ../rules/tug { Tug, can_move }
+import ../rules/vector { Vector }
 
 // How near the pointer has to be, in pixels.
 const mouse_reach = 16.0
@@ -83,7 +83,7 @@ pub fn cancel() {
 
 pub fn leave() { @hovered = none }
 
-// The pointer's moves still come here from over a dialog, so whatever opens one calls this.
+// Leaves the route where it is.
 pub fn let_go() {
   @grip = none
   @hovered = none
