@@ -44,7 +44,7 @@ fn hint_text(recorded: Launch) -> Text {
 pub view Hints() {
   <div class="hints">
     <p aria-live="polite">{hint_text(current.trip.voyage.recorded)}</p>
-    // Each hint turns another dial, so a double press mustn't take two.
+    // With `data-once`, input/presses.stet lets a double press take just one hint.
     <button class="small" data-once="" on.click={take_hint()}>
       <Icon name={icons.lightbulb}/>
       if @taken < hint_count { "Hint {@taken + 1} of {hint_count}" } else { "Copy that flight" }

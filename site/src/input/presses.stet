@@ -2,6 +2,7 @@
 // Stet drops some of those by itself, but a slider is set without waiting for a click.
 import browser
 import ../rules/vector { Vector }
+import ./spot { spot_of }
 
 // How soon after the first press ends, and how many pixels from there, a second can begin.
 const double_time = 500ms
@@ -24,16 +25,20 @@ pub fn watch_for_doubles() {
   window.on_click(event => if event.detail > 0 { drop_if_ignoring(event) }, capture: true)
 }
 
-fn spot_of(event: MouseEvent) -> Vector { Vector { x: event.client_x, y: event.client_y } }
-
 fn press(event: MouseEvent) {
   target = event.target_element else return
   control: Element = target.closest("button") else target
   is_double = @lifted_at is some(first) and spot_of(event).distance_to(first) <= double_reach
-  is_repeat = control.is_same_node(@pressed) and not control.has_attribute("data-once")
-  @is_ignoring = is_double and not is_repeat
+  @is_ignoring = is_double and not is_repeat(control)
   if not @is_ignoring { (@pressed, @lifted_at) = (control, none) }
   drop_if_ignoring(event)
+}
+
+// Quick presses of one control each count, as on a step button or Undo. But a control that does
+// something else each time is marked `data-once`, so that a double press can't do both things. The
+// hint button is one, since each hint turns another dial.
+fn is_repeat(control: Element) -> Bool {
+  control.is_same_node(@pressed) and not control.has_attribute("data-once")
 }
 
 action lift(spot: Vector) {
