@@ -14,7 +14,7 @@ pub view CorrectionPanel() {
         "The piano went overboard on {date_text(correction.week)}. There isn't another."
       </p>
       some(correction) if game.phase != :flying => <CorrectionDials correction={correction}/>
-      some(correction) if current.trip.reaches(correction) => <p>
+      some(correction) if current.trip.piano_throw() is not none => <p>
         "The piano goes overboard on {date_text(correction.week)}."
       </p>
       some(_) => <p>"The ship will be towed before the piano is thrown."</p>
@@ -28,7 +28,7 @@ view Offer() {
     "There's no engine, but there is a piano. Throwing it overboard nudges the ship by up to "
     "{speed_text(largest_correction)}, once."
   </p>
-  <button disabled={not game.has_time_to_correct} on.click={game.start_correction()}>
+  <button disabled={not current.trip.has_time_to_correct()} on.click={game.start_correction()}>
     <Icon name={icons.piano}/>
     if game.phase == :aiming { "Plan a correction" } else { "Correct the course" }
   </button>

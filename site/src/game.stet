@@ -58,16 +58,9 @@ pub live news_count = @entries.count(entry => current.trip.is_launched and entry
 // The passenger whom the glow and the advice are for.
 pub live next_miss = first_miss_ahead(@stops, @week)
 
-// While the player aims, it's the day of the launch.
-pub live week: Week = if current.trip.is_launched {
-  current.trip.today
-} else {
-  current.trip.plan.launch.week
-}
+pub live week = current.trip.week()
 
 pub live time = F64(@week) + if @phase == :over { 0.0 } else { @part_week }
-
-pub live has_time_to_correct = @week + 1 < current.trip.route.last_week()
 
 pub fn choose(chosen: Sailing) {
   current.choose(chosen)
@@ -101,7 +94,7 @@ task save_result {
 
 // Adds a correction that does nothing yet. In flight it's for next week, and the ship is paused.
 pub fn start_correction() {
-  if not @has_time_to_correct { return }
+  if not current.trip.has_time_to_correct() { return }
   when = if current.trip.is_launched { @week + 1 } else { suggested_correction_week() }
   current.correct(Correction { week: when, heading: 0, speed: 0 })
   pause()

@@ -59,7 +59,7 @@ pub view Keepsakes(trip: Trip, tickets: List<Ticket>) {
       for index in 0..tickets.size {
         <li><Mail trip={trip} tickets={tickets} index={index}/></li>
       }
-      <li><Souvenir trip={trip} tickets={tickets} entries={@entries}/></li>
+      <li><Souvenir trip={trip} tickets={tickets}/></li>
     </ul>
     <Timeline plan={trip.plan} tickets={tickets} entries={@entries}/>
   </div>
@@ -87,9 +87,8 @@ fn paint_souvenir(canvas: HTMLCanvasElement, trip: Trip, tickets: List<Ticket>) 
   })
 }
 
-view Souvenir(trip: Trip, tickets: List<Ticket>, entries: [Entry]) {
+view Souvenir(trip: Trip, tickets: List<Ticket>) {
   launch = trip.plan.launch
-  was_nudged = entries.any(entry => entry.event is :corrected)
 
   <figure>
     <canvas
@@ -99,7 +98,7 @@ view Souvenir(trip: Trip, tickets: List<Ticket>, entries: [Entry]) {
     ></canvas>
     <figcaption>
       "{date_text(launch.week)} · {heading_text(launch.heading)} · {speed_text(launch.speed)}"
-      if was_nudged and trip.plan.correction is some(nudge) {
+      if trip.piano_throw() is some(nudge) {
         ", and a nudge of {speed_text(nudge.speed)} on {date_text(nudge.week)}"
       }
     </figcaption>

@@ -18,14 +18,15 @@ pub fn draw_planned_piano(pen: Pen, scene: Scene, correction: Correction) {
 }
 
 pub fn draw_thrown_piano(pen: Pen, scene: Scene, correction: Correction) {
-  position = thrown_position(scene.trip, correction, scene.time) else return
+  position = thrown_position(scene.trip, scene.time) else return
   tumble = (scene.time - F64(correction.week)) * 0.05
   draw_piano(pen, scene.pixel_of(position), max(0.7, scene.camera.scale / 60.0), tumble)
 }
 
 // It follows an orbit of its own. This is none before it's thrown, and if the sun has got it.
-fn thrown_position(trip: Trip, correction: Correction, time: F64) -> Vector? {
-  if time < F64(correction.week) or not trip.reaches(correction) { return none }
+fn thrown_position(trip: Trip, time: F64) -> Vector? {
+  correction = try trip.piano_throw()
+  if time < F64(correction.week) { return none }
   ship = trip.route.ships[correction.week]
   throw = push(ship.velocity, correction.heading, correction.speed) * -recoil
   var piano = Ship { position: ship.position, velocity: ship.velocity + throw }

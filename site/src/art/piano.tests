@@ -6,10 +6,10 @@ import ../rules/samples { at_the_sun, night_mail }
 test "a piano that nudges the ship ahead falls behind it" {
   correction = Correction { week: 500, heading: 0, speed: 100 }
   trip = Trip(night_mail, Plan { launch: night_mail.recorded, correction })
-  expect thrown_position(trip, correction, 499.5) is none
+  expect thrown_position(trip, 499.5) is none
 
   ship = trip.route.ships[504]
-  piano = thrown_position(trip, correction, 504.0) else panic("it has been thrown")
+  piano = thrown_position(trip, 504.0) else panic("it has been thrown")
   expect (piano - ship.position).dot(ship.velocity / ship.velocity.length()).is_near(-0.070, 0.001)
 }
 
@@ -17,6 +17,6 @@ test "a piano that nudges the ship ahead falls behind it" {
 test "a piano is drawn overboard just when the logbook tells of it" {
   correction = Correction { week: each(140..150), heading: 0, speed: 1 }
   trip = Trip(night_mail, Plan { launch: at_the_sun, correction })
-  expect (thrown_position(trip, correction, F64(correction.week)) is not none)
+  expect (thrown_position(trip, F64(correction.week)) is not none)
     == logbook(trip).any(entry => entry.event is :corrected)
 }

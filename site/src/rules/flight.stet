@@ -19,8 +19,8 @@ pub fn Flight.of(trip: Trip, had_hints: Bool) -> Flight {
   claim result.had_hints == had_hints
   claim result.kept_piano == (logbook(trip).count(entry => entry.event == :corrected) == 0)
 
-  is_thrown = trip.plan.correction is some(correction) and trip.reaches(correction)
-  Flight { plan: trip.plan, delivered: trip.delivered(), had_hints, kept_piano: not is_thrown }
+  kept_piano = trip.piano_throw() is none
+  Flight { plan: trip.plan, delivered: trip.delivered(), had_hints, kept_piano }
 }
 
 // The flight calculation has no chance in it, so the plan is enough to bring the whole trip back.

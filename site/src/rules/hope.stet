@@ -19,7 +19,7 @@ pub fn hope_on(trip: Trip, stops: [Stop]) -> Hope {
   }
 
   if first_miss_ahead(stops, trip.today) is some(who) { return :bead_ahead(who) }
-  if trip.is_corrected() or trip.today + 1 >= trip.route.last_week() { return :nobody }
+  if trip.is_corrected() or not trip.has_time_to_correct() { return :nobody }
   who = stops.find_where(stop => not stop.is_served() and stop.passenger.is_awake(trip.today))
     else return :nobody
   :still_awake(who)

@@ -199,7 +199,7 @@ fn ship_entries(trip: Trip) -> List<Entry> {
     entries.push(Entry { week: flyby.week, event: :flew_by(flyby) })
   }
 
-  if trip.plan.correction is some(correction) and correction.week < route.last_week() {
+  if trip.piano_throw() is some(correction) {
     entries.push(Entry { week: correction.week, event: :corrected })
   }
 

@@ -90,8 +90,19 @@ pub fn Trip.allows(self, plan: FlyablePlan) -> Bool {
     or (plan.launch == @plan.launch and not @is_corrected() and not plan.is_corrected_by(@today))
 }
 
-// Whether the route lasts long enough for the correction to be made.
-pub fn Trip.reaches(self, correction: Correction) -> Bool { correction.week < @route.last_week() }
+// While the player aims, it's the week of the launch.
+pub fn Trip.week(self) -> Week {
+  if @is_launched { @today } else { @plan.launch.week }
+}
+
+// Whether a correction that's set for next week would come before the end of the route.
+pub fn Trip.has_time_to_correct(self) -> Bool { @week() + 1 < @route.last_week() }
+
+// The plan's correction, if the route lasts long enough for the piano to be thrown.
+pub fn Trip.piano_throw(self) -> Correction? {
+  correction = try @plan.correction
+  if correction.week < @route.last_week() { correction } else { none }
+}
 
 pub fn Trip.is_over(self) -> Bool {
   claim result == (@is_launched and @today + 1 == @route.ships.size)
