@@ -4,6 +4,7 @@ import widgets/dialog
 import ./report { Keepsakes }
 import ./rules/flight { Flight }
 import ./rules/timetable { Sailing }
+import ./rules/voyage { passenger_count }
 import ./story/cast { tickets_for }
 
 pub view KeptFlight(sailing: Sailing, flight: Flight, on.use, on.close) {
@@ -12,7 +13,7 @@ pub view KeptFlight(sailing: Sailing, flight: Flight, on.use, on.close) {
   <dialog.Dialog class="kept" aria-label="Your best flight" on.close={on.close()}>
     <header>
       <hgroup>
-        <h2>"{sailing.title}: {@trip.delivered()} of 5 delivered"</h2>
+        <h2>"{sailing.title}: {@trip.delivered()} of {passenger_count} delivered"</h2>
         <Marks flight={flight}/>
       </hgroup>
       <button class="primary" on.click={on.use()}>"Use this plan"</button>

@@ -4,6 +4,7 @@ import ./game
 import ./rules/calendar { Week, month_text }
 import ./rules/hope { hope_on }
 import ./rules/tug { can_move }
+import ./rules/voyage { passenger_count }
 import ./story/cast { Ticket }
 import ./story/narration { event_color, event_text }
 
@@ -33,7 +34,7 @@ view News() {
 
 fn advice() -> Text {
   if current.trip.route.ends_in_sun() { return "This route falls into the sun. Aim wider of it." }
-  if game.served == game.stops.size {
+  if game.served == passenger_count {
     return "Everyone's on course. {if game.phase == :aiming { "Launch" } else { "Resume" }} when you're ready."
   }
 

@@ -11,6 +11,7 @@ import ./rules/passenger { is_close_pass }
 import ./rules/plan { Correction, Plan }
 import ./rules/stop { count_on_course, first_miss_ahead, stops_on }
 import ./rules/timetable { Sailing }
+import ./rules/voyage { passenger_count }
 import ./saves
 import ./story/cast { tickets_for }
 
@@ -102,7 +103,7 @@ pub fn start_correction() {
 
 // A nudge does the most good if it's early, but not so early that it spoils the stops before it.
 fn suggested_correction_week() -> Week {
-  first_miss = @next_miss else @stops.size - 1
+  first_miss = @next_miss else passenger_count - 1
   last_stop = @stops[..first_miss].last()?.nearest?.week else @week
   min(last_stop + weeks_per_year / 2, current.trip.route.last_week() - 1)
 }

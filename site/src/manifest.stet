@@ -5,6 +5,7 @@ import ./game
 import ./rules/logbook { gain_at_stop }
 import ./rules/passenger { Passenger }
 import ./rules/stop { Stop }
+import ./rules/voyage { passenger_count }
 import ./story/cast { Ticket }
 import ./story/figures { distance_text, gain_text, waking_text }
 
@@ -12,9 +13,9 @@ type State = asleep | awake | delivered | missed
 
 pub fn count_text() -> Text {
   if game.phase is :aiming | :paused {
-    "{game.served} of 5 on course"
+    "{game.served} of {passenger_count} on course"
   } else {
-    "{game.delivered} of 5 delivered"
+    "{game.delivered} of {passenger_count} delivered"
   }
 }
 

@@ -92,7 +92,7 @@ view Choice(sailing: Sailing, on.pick) {
   >
     <span>"{sailing.number()}. {sailing.title}"</span>
     <small id="best-{sailing.name}">
-      if @best is some(best) { "Best: {best} of 5" } else { "Not flown" }
+      if @best is some(best) { "Best: {best} of {passenger_count}" } else { "Not flown" }
     </small>
     <span id="marks-{sailing.name}">
       if saves.flight_on(sailing) is some(flight) { <Marks flight={flight}/> }

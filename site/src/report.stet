@@ -14,27 +14,28 @@ import ./rules/plan { Plan }
 import ./rules/stop { stops_on }
 import ./rules/trip { Trip }
 import ./rules/vector { Vector }
+import ./rules/voyage { passenger_count }
 import ./story/cast { Ticket }
 import ./story/figures { heading_text, speed_text }
 import ./story/narration { event_color, event_text }
 import ./story/postcard { mail_from }
 
 table verdict(delivered: Int) -> Str {
-  5     => "Everyone woke at the right world."
-  4     => "So nearly a perfect trip."
-  2..=3 => "The reviews are mixed."
-  1     => "Well, one of them is happy."
-  else  => "There will be complaints."
+  voyage.passenger_count => "Everyone woke at the right world."
+  4                      => "So nearly a perfect trip."
+  2..=3                  => "The reviews are mixed."
+  1                      => "Well, one of them is happy."
+  else                   => "There will be complaints."
 }
 
 pub view Report() {
-  live is_perfect = game.delivered == game.tickets.size
+  live is_perfect = game.delivered == passenger_count
 
   <main class="report">
     <header>
       <hgroup>
         <h1 tabindex="-1" autofocus>{verdict(game.delivered)}</h1>
-        <p>"{game.sailing.title}: {game.delivered} of 5 delivered"</p>
+        <p>"{game.sailing.title}: {game.delivered} of {passenger_count} delivered"</p>
         if game.is_new_best { <p class="new-best">"New best"</p> }
       </hgroup>
       <div class="row">
@@ -56,7 +57,7 @@ pub view Keepsakes(trip: Trip, tickets: List<Ticket>) {
 
   <div class="keepsakes">
     <ul class="postcards" aria-label="Postcards">
-      for index in 0..tickets.size {
+      for index in 0..passenger_count {
         <li><Mail trip={trip} tickets={tickets} index={index}/></li>
       }
       <li><Souvenir trip={trip} tickets={tickets}/></li>

@@ -1,8 +1,9 @@
-// The voyages and plans that the tests share.
+// The voyages, plans and measures that the tests share.
 import ./plan { Correction, Launch, Plan }
-import ./route { Ship }
+import ./route { Route, Ship }
 import ./system { Orbit, System, sun_mass }
 import ./timetable { Sailing }
+import ./voyage { Voyage }
 
 pub const night_mail = Sailing.night_mail.voyage()
 
@@ -23,6 +24,11 @@ pub const at_the_sun = Launch { week: 104, heading: 1800, speed: 900 }
 // On The Long Lie-In, this misses only Brother Anselm, whose bead is in August 2322. He's awake
 // until the end of 2323.
 pub const near_miss = Launch { week: 85, heading: 84, speed: 421 }
+
+// How many passengers would leave at their own worlds.
+pub fn served_on(voyage: Voyage, route: Route) -> Size {
+  voyage.passengers.count(passenger => passenger.leaving_week(route) is not none)
+}
 
 pub const no_worlds = System { dock: Orbit { radius: 4.0, phase: 0.0 }, worlds: [] }
 

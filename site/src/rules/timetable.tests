@@ -1,17 +1,18 @@
 import ./flyby { flybys }
 import ./plan { Correction, Plan, push }
 import ./route { fly }
+import ./samples { served_on }
 import ./system { System }
 import ./vector { Vector }
 
-fn served(voyage: Voyage, launch: Launch) -> Size {
-  voyage.served_by(voyage.route_of(Plan { launch }))
+fn served_by_launch(voyage: Voyage, launch: Launch) -> Size {
+  served_on(voyage, voyage.route_of(Plan { launch }))
 }
 
 test "every sailing is won by its recorded launch, and not by its opening one" {
   voyage = each(Sailing.all).voyage()
-  expect served(voyage, voyage.recorded) == 5
-  expect served(voyage, opening_launch(voyage)) <= 2
+  expect served_by_launch(voyage, voyage.recorded) == 5
+  expect served_by_launch(voyage, opening_launch(voyage)) <= 2
 }
 
 test "the five alarms are in five years, and each is set around a recorded flyby" {
@@ -27,12 +28,12 @@ test "every recorded flyby changes the ship's speed, and the flight fails withou
   voyage = each(Sailing.all).voyage()
   plan = Plan { launch: voyage.recorded }
   expect flybys(voyage.system, voyage.route_of(plan)).all(flyby => flyby.gain.abs() >= 0.3)
-  expect voyage.served_by(fly(System { ..voyage.system, worlds: [] }, plan, voyage.last_week)) <= 2
+  expect served_on(voyage, fly(System { ..voyage.system, worlds: [] }, plan, voyage.last_week)) <= 2
 }
 
 test "a launch that's a tenth of a degree off still wins" {
   voyage = each(Sailing.all).voyage()
-  expect served(voyage, Launch {
+  expect served_by_launch(voyage, Launch {
     ..voyage.recorded,
     heading: voyage.recorded.heading + each(-1, 1),
   }) == 5

@@ -1,4 +1,4 @@
-import ./samples { night_mail, recorded_winner }
+import ./samples { night_mail, recorded_winner, served_on }
 
 fn flown_to(week: Week) -> Trip {
   var trip = Trip(night_mail, recorded_winner)
@@ -25,7 +25,7 @@ test "the aim can be changed until the launch, and not after" {
   other = Launch { week: 3, heading: 20, speed: 300 }
   var trip = Trip(night_mail, Plan { launch: other })
   trip.aim(recorded_winner.launch)
-  expect night_mail.served_by(trip.route) == 5
+  expect served_on(night_mail, trip.route) == 5
   trip.launch()
   trip.aim(other)
   expect trip.plan == recorded_winner

@@ -1,4 +1,4 @@
-import ./samples { night_mail }
+import ./samples { night_mail, served_on }
 import ./timetable { Sailing, opening_launch }
 import ./voyage { Voyage }
 
@@ -93,5 +93,5 @@ test "the gentle voyages can be won by dragging each bead in turn" {
   set_time_limit(120s)
   var trip = first_try_at(each(Sailing.all.filter(sailing => sailing.level == :gentle)).voyage())
   for _ in 0..6 { drag_next_bead(edit trip) }
-  expect trip.voyage.served_by(trip.route) == 5
+  expect served_on(trip.voyage, trip.route) == 5
 }

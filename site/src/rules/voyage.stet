@@ -90,8 +90,3 @@ pub fn Voyage.route_of(self, plan: Plan) -> Route {
 
   fly(@system, plan, @last_week)
 }
-
-// How many passengers would leave at their own worlds.
-pub fn Voyage.served_by(self, route: Route) -> Size {
-  @passengers.count(passenger => passenger.leaving_week(route) is not none)
-}

@@ -1,5 +1,6 @@
 // The few notes that go with each event.
 import ../rules/logbook { Event }
+import ../rules/voyage { passenger_count }
 
 // Pitches are in semitones above middle C. Each passenger has a note of a pentatonic scale.
 const passenger_pitches: List<Int> = [0, 2, 4, 7, 9]
@@ -20,7 +21,7 @@ pub fn tune_for(event: Event) -> Tune {
 
 // A note that climbs with the number of passengers who are on course.
 pub fn tune_for_count(served: Size) -> Tune {
-  Tune { pitches: [passenger_pitches[served.clamp(1, 5) - 1] + 12], gap: 0.0 }
+  Tune { pitches: [passenger_pitches[served.clamp(1, passenger_count) - 1] + 12], gap: 0.0 }
 }
 
 // In hertz.
