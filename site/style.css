@@ -18,8 +18,8 @@ dialog { background: var(--panel); color: var(--cream) }
 button:not(.primary, .ghost, .link, [role=tab]) { background: #f6eedc14; color: var(--cream) }
 button:not(.primary, .ghost, .link, [role=tab]):hover { background: #f6eedc29 }
 
-/* A notice goes over the title, since Launch is in the bottom corner. */
-body:has(.game) .toasts { --toasts-inset: 0.5rem 0.5rem auto auto }
+/* Until the ending, a notice goes over the title, since Launch is in the bottom corner. */
+.toasts.over-title { --toasts-inset: 0.5rem 0.5rem auto auto }
 
 /* The chart fills the window, with a panel down its side. */
 .game {

@@ -72,7 +72,7 @@ view Page() {
   >
     if game.phase == :over { <Report/> } else { <Bridge/> }
     <Help/>
-    <toasts.ToastList/>
+    <toasts.ToastList class.over-title={game.phase != :over}/>
   </div>
 }
 
