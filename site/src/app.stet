@@ -14,6 +14,8 @@ import ./report { Report }
 import ./rules/flight { Flight }
 import ./rules/trip { Trip }
 import ./saves
+import ./saves/ledger
+import ./saves/main_save
 import ./stage { Stage }
 
 // A trip starts over only by going back to the dock or choosing a voyage. The others that can make
@@ -60,6 +62,10 @@ claim never uses current.redo except [history.redo]
 
 // Nothing saves a plan but a change to it.
 claim never uses saves.save_plan except [game.save_plan]
+
+// No control goes around saves.stet.
+claim never uses main_save.rewrite except [saves.save]
+claim never uses ledger.add except [saves.save_result]
 
 view Page() {
   <div
